@@ -1,0 +1,31 @@
+# Notes
+
+## Open questions
+- **Can a locked run be unlocked?** The brief doesn't say. For now a lock is final, since the list may already be on the car.
+- **May a telemetry engineer approve their own request?** For now they may, since a team often has only one. The history names who decided.
+- **Do all samples cost the same?** For now capacity is in samples per second, whatever the sensor. A logger that counts bytes would need a width for each sensor.
+- **What does deferring do?** For now it leaves a request out of this run, and can put it in the queue of another.
+
+## Rules that always hold
+Who may see and do what:
+1. Only people who were invited can sign in, and a visitor sees nothing of the team's work.
+2. Everyone on the team sees every run, request and sensor, since what one asks for changes what another's costs. Only telemetry engineers and admins see email addresses.
+3. An engineer asks in their own name. Nobody else can reword or withdraw their request.
+4. Only a telemetry engineer approves, defers or declines, plans or locks a run, or changes the sensors. An admin may do all that too, and gives out roles.
+
+The logger:
+
+5. Each sensor is recorded once, at the highest rate that an approved request needs. Nothing else is recorded.
+6. A request is granted whole or left out. What was approved is what was asked for, and can't be reworded while it's approved.
+7. What's approved never exceeds the run's capacity, whether requests are approved one by one, in a batch or by two people at once, or the capacity is lowered.
+8. Withdrawing a request never lowers a rate that another approved request still needs.
+9. The cost shown for a request is what approving it would add, and the saving shown is what withdrawing it would free.
+
+The record:
+
+10. A locked run never changes, and has no request left waiting.
+11. No request is ever erased.
+12. Once a request names a sensor, that sensor's name and top rate stay as they are, so an old list keeps its meaning.
+13. The history is only ever added to.
+
+## Other rules that a user would notice
