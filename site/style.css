@@ -4,6 +4,7 @@
 @palette { color: #d40000; gray: neutral; buttons: ink }
 
 .sign-in { width: 100%; max-width: 24rem; margin-inline: auto }
+.password-form { max-width: 24rem }
 .signed-out { visibility: hidden }
 .sign-in-again { width: 26rem; border: 0; background: none; box-shadow: none }
 .sign-in-again[open] { display: grid; gap: 1rem }

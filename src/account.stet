@@ -10,7 +10,7 @@ pub type UserName = state.UserName
 
 export query my_name(user: User, db: State) -> Text { db.name_of(user, user.id) }
 
-export query is_staff(user: User) -> Bool { user.role >= Role.staff.rank() }
+export query is_staff(user: User) -> Bool { user.role >= Role.telemetry.rank() }
 export query is_admin(user: User) -> Bool { user.role >= Role.admin.rank() }
 
 // The page calls this twice: the first call mails a code, and the second brings it. Without that, a

@@ -39,7 +39,7 @@ pub const store_options: saved_state.Options = saved_state.Options {
 pub State is saved_state.Stored {
   keeps_members = true
   keeps_jobs = true
-  staff_role = Role.staff.rank()  // The lowest rank for an export that takes `Staff`.
+  staff_role = Role.telemetry.rank()  // The lowest rank for an export that takes `Staff`.
 
   // This runs after every change, whichever mutation, job or sign-up made it. If a rule is broken,
   // nothing is saved.
@@ -49,10 +49,10 @@ pub State is saved_state.Stored {
     only_own_name = names.all_changes(before.names, (member_id, _, _) => member_id == tx.user_id)
     tx.guard_rule(
       "only staff can set someone else's name",
-      only_own_name or tx.role >= Role.staff.rank(),
+      only_own_name or tx.role >= Role.telemetry.rank(),
     )
 
-    is_telemetry = tx.role >= Role.staff.rank()
+    is_telemetry = tx.role >= Role.telemetry.rank()
     same_sensors = sensors.all_changes(before.sensors, (_, _, _) => false)
     kept_sensors = tx.keeps_rule("only telemetry changes the sensors", is_telemetry or same_sensors)
     proved require kept_sensors

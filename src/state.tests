@@ -13,11 +13,11 @@ fn is_allowed(user_id: Str, role: Int = 0, make_edit: fn(edit State)) -> Bool {
 test "only staff can set someone else's name" {
   expect is_allowed("ann", current => current.names.put("ann", "Ann"))
   expect not is_allowed("bo", current => current.names.put("ann", "Ann"))
-  expect is_allowed("bo", Role.staff.rank(), current => current.names.put("ann", "Ann"))
+  expect is_allowed("bo", Role.telemetry.rank(), current => current.names.put("ann", "Ann"))
 }
 
 test "only telemetry changes the sensors" {
   pitot = Sensor { details: SensorDetails { name: "Pitot", system: :aero, top_rate: 500 } }
-  expect is_allowed("tea", Role.staff.rank(), current => current.sensors.put("pitot", pitot))
+  expect is_allowed("tea", Role.telemetry.rank(), current => current.sensors.put("pitot", pitot))
   expect not is_allowed("ann", current => current.sensors.put("pitot", pitot))
 }
