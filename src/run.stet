@@ -1,0 +1,129 @@
+// A practice run and its requests. They're one row, and the logger's list is always worked out from
+// the approved requests, so there's no second copy that could disagree with them.
+import calls
+import ../share/ask { Ask, Note, Status }
+import ../share/logger { Need }
+import ../share/run_details { RunDetails }
+import ../share/sensor { Rate }
+
+pub data Request {
+  author_id: Text,
+  asked_at: Moment,
+  ask: Ask,
+  status: Status = :waiting,
+  note: Note = "",  // why it was deferred or declined
+}
+
+pub data Run { details: RunDetails, requests: Map<Text, Request> = Map() }
+
+// ## What the logger records
+
+pub fn Run.approved_needs(self) -> List<Need> {
+  claim every _, request in @requests {
+    if request.status is :approved {
+      every need in request.ask.needs { result.has(need) }
+    }
+  }
+
+  claim every need in result {
+    any _, request in @requests { request.status is :approved and request.ask.needs.has(need) }
+  }
+
+  var needs = List<Need>()
+  for _, request in @requests {
+    if request.status is :approved { needs.extend(request.ask.needs) }
+  }
+
+  needs
+}
+
+// The list that goes on the car.
+pub fn Run.channels(self) -> Map<Text, Rate> {
+  // An approved request is granted whole, whatever has happened to the others.
+  claim every _, request in @requests {
+    if request.status is :approved { serves(result, request) }
+  }
+
+  // Each rate is one that an approved request asks for.
+  claim every sensor_id, rate in result {
+    any _, request in @requests {
+      request.status is :approved and request.ask.needs.has(Need { sensor_id, rate })
+    }
+  }
+
+  logger.channels(@approved_needs())
+}
+
+spec fn serves(channels: Map<Text, Rate>, request: Request) -> Bool {
+  every need in request.ask.needs {
+    channels.get(need.sensor_id) is some(rate) and rate >= need.rate
+  }
+}
+
+pub fn Run.load(self) -> Int {
+  claim result == @channels().values().sum(rate => Int(rate))
+
+  logger.load(@approved_needs())
+}
+
+pub fn Run.fits(self) -> Bool { @load() <= @details.capacity }
+
+// ## Decisions
+
+// Approves all of these requests, or none of them.
+pub fn Run.approve(edit self, ids: [Text]) {
+  claim succeeds == (old self).with_approved(ids).fits()
+  claim if succeeds { @fits() } else { identical(self, old self) }
+
+  proposed = @with_approved(ids)
+  if not proposed.fits() {
+    (cost, free) = (proposed.load() - @load(), @details.capacity - @load())
+    fail calls.invalid(
+      "There's no room. That would add {cost.with_commas()} samples/s, and only {free.with_commas()} are free."
+    )
+  }
+
+  self = proposed
+}
+
+fn Run.with_approved(self, ids: [Text]) -> Run {
+  var proposed = copy self
+  for id in ids { proposed.set_status(id, :approved, "") }
+  proposed
+}
+
+// Defers, declines or withdraws a request.
+pub fn Run.leave_out(edit self, id: Str, status: Status, note: Note) {
+  require status is not :approved
+
+  // Everyone else who was approved still gets each of their sensors, fast enough.
+  claim every other_id, other in old @requests {
+    if other_id != id and other.status is :approved { serves(@channels(), other) }
+  }
+
+  claim @load() <= (old self).load()
+
+  spec before = self
+  @set_status(id, status, note)
+  proof logger.fewer_needs_take_no_more_room(@approved_needs(), before.approved_needs())
+}
+
+fn Run.set_status(edit self, id: Str, status: Status, note: Note) {
+  if edit @requests.get(id) is some(request) {
+    request.status = status
+    request.note = note
+  }
+}
+
+pub fn Run.set_details(edit self, details: RunDetails) {
+  claim succeeds == ((old self).load() <= details.capacity)
+
+  if @load() > details.capacity {
+    fail calls.invalid(
+      "The approved requests already take {@load().with_commas()} samples/s. Defer some before you lower the capacity.",
+      field: "capacity",
+    )
+  }
+
+  @details = details
+}
