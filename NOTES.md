@@ -29,3 +29,5 @@ The record:
 13. The history is only ever added to.
 
 ## Other rules that a user would notice
+- No two sensors have the same name, whatever the capitals.
+- A sensor is retired, and never deleted.

@@ -16,9 +16,9 @@ pub fn has_no_repeats(needs: [Need]) -> Bool {
 pub data Ask { title: Title, purpose: Note = "", needs: Needs }
 
 pub table Status | label: Str {
-  waiting | "Waiting"
-  approved | "Approved"
-  deferred | "Deferred"
-  declined | "Declined"
-  withdrawn | "Withdrawn"
+  waiting        | "Waiting"
+  approved       | "Approved"
+  deferred       | "Deferred"
+  declined       | "Declined"
+  withdrawn      | "Withdrawn"
 }

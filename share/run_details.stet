@@ -5,8 +5,7 @@ pub type Label = Text
   where not it.is_blank() and it.char_count() <= 60, "Enter up to 60 characters."
 
 // In samples per second.
-pub type Capacity = Int
-  where 1 <= it <= 100_000_000, "Enter a whole number from 1 to 100,000,000."
+pub type Capacity = Int where 1 <= it <= 100_000_000, "Enter a whole number from 1 to 100,000,000."
 
 pub data RunDetails { name: Label, circuit: Label, day: time.Date, capacity: Capacity }
 

@@ -2,7 +2,8 @@
 // these functions, and don't test the caller themselves.
 //
 // Everyone who can sign in is on the team, and may read all of its work. So a read only asks for a
-// User, which an export that's open to visitors doesn't have.
+// User, which an export that's open to visitors doesn't have. What's only for telemetry
+// engineers and admins asks for Staff.
 part of state
 
 // ## People
@@ -13,3 +14,12 @@ pub fn State.name_for_staff(self, _staff: Staff, id: Str) -> Text { @names.get(i
 // ## Sensors
 
 pub fn State.all_sensors(self, _user: User) -> Map<Text, Sensor> { @sensors.all().to_map() }
+
+// Returns its id.
+pub fn State.sensor_named(self, _staff: Staff, name: Str) -> Text? {
+  @sensors.find(it => it.name, unicode.name_key(name))?.0
+}
+
+pub fn State.sensor_to_change(self, _staff: Staff, id: Str) -> Sensor {
+  @sensors.get(id) else fail calls.not_found("There's no such sensor.")
+}

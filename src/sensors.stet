@@ -1,11 +1,53 @@
 // The sensors that engineers can ask for.
-import server/backend { User }
+import calls { Edit }
+import server/backend { Staff, Tx, User }
 import ../share/sensor { SensorDetails }
-import ./state { State }
+import ./state { Sensor, State }
+import ./usual_sensors
 
 pub data ListedSensor { key id: Text, details: SensorDetails, is_retired: Bool }
 
 export query list(user: User, db: State) -> List<ListedSensor> {
   db.all_sensors(user)
     .map((id, saved) => ListedSensor { id, details: saved.details, is_retired: saved.is_retired })
+}
+
+export mutation add(staff: Staff, edit db: State, edit tx: Tx, details: SensorDetails) -> Text {
+  id = tx.new_id()
+  check_name_is_free(staff, db, id, details.name)
+  db.put_sensor(id, Sensor { details })
+  id
+}
+
+// Skips those whose names are taken, so a second press adds nothing.
+export mutation add_usual(staff: Staff, edit db: State, edit tx: Tx) {
+  for details in usual_sensors.all {
+    if db.sensor_named(staff, details.name) is none {
+      db.put_sensor(tx.new_id(), Sensor { details })
+    }
+  }
+}
+
+export mutation update(
+  staff: Staff,
+  edit db: State,
+  id: Text,
+  change: Edit<SensorDetails>,
+) -> SensorDetails {
+  var saved = db.sensor_to_change(staff, id)
+  saved.details = change.over(saved.details)
+  check_name_is_free(staff, db, id, saved.details.name)
+  db.put_sensor(id, saved)
+  saved.details
+}
+
+export mutation set_retired(staff: Staff, edit db: State, id: Text, is_retired: Bool) {
+  db.put_sensor(id, Sensor { ..db.sensor_to_change(staff, id), is_retired })
+}
+
+// If one sensor were listed twice, its recording would be paid for twice.
+fn check_name_is_free(staff: Staff, db: State, id: Str, name: Str) {
+  if db.sensor_named(staff, name) is some(other_id) and other_id != id {
+    fail calls.invalid("There's already a sensor with that name.", field: "name")
+  }
 }

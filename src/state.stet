@@ -2,6 +2,8 @@
 // synced to a log on disk before the reply is sent.
 part access
 
+import calls
+import unicode
 import server/backend { Staff, User }
 import server/members
 import server/saved_state
@@ -15,10 +17,18 @@ pub type UserName = Text
 
 pub data Sensor { details: SensorDetails, is_retired: Bool = false }
 
+pub data SensorIndexes { name: store.Index<Text> }
+
+pub SensorIndexes is store.Indexes<Text, Sensor> {
+  fn add_keys(edit self, _id: Text, saved: Sensor) {
+    @name.add_unique(unicode.name_key(saved.details.name))
+  }
+}
+
 pub type State {
   // By user id. Show these to others, and not email addresses.
   names: store.Table<Text, UserName> = store.Table(),
-  sensors: store.Table<Text, Sensor> = store.Table(),  // by id
+  sensors: store.Table<Text, Sensor, store.InMemory, SensorIndexes> = store.Table(),  // by id
 }
 
 pub State is store.Tables
@@ -63,3 +73,4 @@ pub State is saved_state.Stored {
 
 pub fn State.set_name(edit self, id: Str, name: UserName) { @names.put(id, name) }
 pub fn State.remove_name(edit self, id: Str) { @names.remove(id) }
+pub fn State.put_sensor(edit self, id: Str, take saved: Sensor) { @sensors.put(id, saved) }
