@@ -31,3 +31,5 @@ The record:
 ## Other rules that a user would notice
 - No two sensors have the same name, whatever the capitals.
 - A sensor is retired, and never deleted.
+- A run can't be planned for a day that has passed. The team travels, so a day has passed only once it's over in every time zone.
+- A run can be deleted only while it has no requests.

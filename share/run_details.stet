@@ -10,3 +10,11 @@ pub type Capacity = Int where 1 <= it <= 100_000_000, "Enter a whole number from
 pub data RunDetails { name: Label, circuit: Label, day: time.Date, capacity: Capacity }
 
 pub fn RunDetails.label(self) -> Text { "{@circuit} · {@name}" }
+
+// The team travels, so a day has only passed once it's over in every time zone.
+pub fn RunDetails.has_passed(self, now: Moment) -> Bool { @day < time.date(now - 12h) }
+
+pub table Phase | label: Str {
+  open          | "Open for requests"
+  passed        | "Passed, not locked"
+}

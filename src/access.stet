@@ -23,3 +23,17 @@ pub fn State.sensor_named(self, _staff: Staff, name: Str) -> Text? {
 pub fn State.sensor_to_change(self, _staff: Staff, id: Str) -> Sensor {
   @sensors.get(id) else fail calls.not_found("There's no such sensor.")
 }
+
+// ## Runs
+
+pub fn State.all_runs(self, _user: User) -> Map<Text, Run> { @runs.all().to_map() }
+
+pub fn State.run(self, _user: User, id: Str) -> Run { @find_run(id) }
+
+pub fn may_manage(user: User) -> Bool { user.role >= Role.telemetry.rank() }
+
+pub fn State.run_to_manage(self, _staff: Staff, id: Str) -> Run { @find_run(id) }
+
+fn State.find_run(self, id: Str) -> Run {
+  @runs.get(id) else fail calls.not_found("There's no such run. It may have been deleted.")
+}

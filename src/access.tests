@@ -12,6 +12,8 @@ test "each route keeps users apart" with scenarios {
   access_test.run(play, set_up_users, [
     :shared("/_calls/account/join"),
     :shared("/_calls/reset/*"),
+    :shared("/_calls/desk/*"),
+    :shared("/_calls/runs/list"),
     :shared("/_calls/sensors/list"),
   ])
 }
@@ -47,7 +49,11 @@ fn set_up_users(name: Str) -> Customer {
   Customer {
     people: [user],
     staff: [copy admin, copy clerk],  // They may see every user's data.
-    staff_only: ["/_calls/people/*", "/_calls/sensors/* except /_calls/sensors/list"],
+    staff_only: [
+      "/_calls/people/*",
+      "/_calls/sensors/* except /_calls/sensors/list",
+      "/_calls/runs/* except /_calls/runs/list",
+    ],
     refused: [(signed_out, "/_calls/account/my_name"), (clerk, only_for_admins)],
     leavers: [(leaver, admin.new_call(Server.people.set_disabled(leaver_id, true)))],
   }

@@ -3,9 +3,11 @@ import server/backend
 import server/http
 import ./account
 import ./account_mail
-import ./sensors
+import ./desk
 import ./people
 import ./reset
+import ./runs
+import ./sensors
 import ./state { database }
 
 pub fn config() -> http.Config {
@@ -17,9 +19,11 @@ pub fn config() -> http.Config {
 // A file's add_routes serves its queries and mutations.
 pub fn add(edit router: backend.Router) {
   account.add_routes(edit router)
-  sensors.add_routes(edit router)
+  desk.add_routes(edit router)
   people.add_routes(edit router)
   reset.add_routes(edit router)
+  runs.add_routes(edit router)
+  sensors.add_routes(edit router)
   backend.add_sign_out(edit router, database)
   router.background(() => account_mail.send_codes(database))
   router.background(() => account_mail.send_links(database))

@@ -3,7 +3,7 @@
 import calls
 import ../share/ask { Ask, Note, Status }
 import ../share/logger { Need }
-import ../share/run_details { RunDetails }
+import ../share/run_details { Phase, RunDetails }
 import ../share/sensor { Rate }
 
 pub data Request {
@@ -15,6 +15,10 @@ pub data Request {
 }
 
 pub data Run { details: RunDetails, requests: Map<Text, Request> = Map() }
+
+pub fn Run.phase(self, now: Moment) -> Phase {
+  if @details.has_passed(now) { :passed } else { :open }
+}
 
 // ## What the logger records
 

@@ -6,7 +6,7 @@ import ./team { Team }
 
 test "a new team has no sensors, and a visitor can't list them" with scenarios, test_tabs {
   play(() => {
-    tab = open_tab("/")
+    tab = open_tab("/sensors")
     join_by_form(tab, "ann")
     expect tab.is_visible("There are no sensors yet.")
     expect anonymous().send(Server.sensors.list()) fails e and e.kind is :signed_out
@@ -15,7 +15,7 @@ test "a new team has no sensors, and a visitor can't list them" with scenarios, 
 
 test "telemetry adds a sensor, edits it and retires it" with scenarios, test_tabs {
   play(() => {
-    tab = signed_in("admin").open_tab("/")
+    tab = signed_in("admin").open_tab("/sensors")
     tab.click("Add a sensor")
     tab.type("Name", "Knock")
     tab.type("Part of the car", "Powertrain")
@@ -51,7 +51,7 @@ test "a sensor can't be listed twice, however it's capitalized" with scenarios {
 test "an engineer sees the sensors, and can't change them" with scenarios, test_tabs {
   play(() => {
     team = Team()
-    (tab, yaw) = (team.ann.open_tab("/"), team.sensor("Yaw rate"))
+    (tab, yaw) = (team.ann.open_tab("/sensors"), team.sensor("Yaw rate"))
     expect tab.is_visible("Yaw rate")
     expect not tab.is_visible("Add a sensor") and not tab.is_visible("Retire Yaw rate")
 

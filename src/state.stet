@@ -10,6 +10,7 @@ import server/saved_state
 import server/store
 import ../share/sensor { SensorDetails }
 import ./roles { Role }
+import ./run { Run }
 
 // A form shows the message that follows each `where`.
 pub type UserName = Text
@@ -29,6 +30,7 @@ pub type State {
   // By user id. Show these to others, and not email addresses.
   names: store.Table<Text, UserName> = store.Table(),
   sensors: store.Table<Text, Sensor, store.InMemory, SensorIndexes> = store.Table(),  // by id
+  runs: store.Table<Text, Run> = store.Table(),                                       // by id
 }
 
 pub State is store.Tables
@@ -54,7 +56,7 @@ pub State is saved_state.Stored {
   // This runs after every change, whichever mutation, job or sign-up made it. If a rule is broken,
   // nothing is saved.
   fn rules(before: State, after: State, edit tx: saved_state.Tx) {
-    State { names, sensors } = after
+    State { names, sensors, runs } = after
 
     only_own_name = names.all_changes(before.names, (member_id, _, _) => member_id == tx.user_id)
     tx.guard_rule(
@@ -66,6 +68,21 @@ pub State is saved_state.Stored {
     same_sensors = sensors.all_changes(before.sensors, (_, _, _) => false)
     kept_sensors = tx.keeps_rule("only telemetry changes the sensors", is_telemetry or same_sensors)
     proved require kept_sensors
+
+    same_plans =
+      runs.all_changes(before.runs, (_, old_run, new_run) => old_run?.details == new_run?.details)
+    kept_plans = tx.keeps_rule("only telemetry plans a run", is_telemetry or same_plans)
+    proved require kept_plans
+  }
+
+  // A release also tests this on the rows that it starts with, each of which then counts as new.
+  fn invariants(before: State, after: State, edit checks: saved_state.Checks) {
+    all_fit = after.runs.all_changes(before.runs, (_, old_run, new_run) => {
+      old_run?.fits() == false or new_run?.fits() != false
+    })
+
+    kept_capacity = checks.keeps_rule("what's approved never exceeds the capacity", all_fit)
+    proved require kept_capacity
   }
 }
 
@@ -74,3 +91,6 @@ pub State is saved_state.Stored {
 pub fn State.set_name(edit self, id: Str, name: UserName) { @names.put(id, name) }
 pub fn State.remove_name(edit self, id: Str) { @names.remove(id) }
 pub fn State.put_sensor(edit self, id: Str, take saved: Sensor) { @sensors.put(id, saved) }
+pub fn State.add_run(edit self, id: Str, take saved: Run) { @runs.insert(id, saved) }
+pub fn State.put_run(edit self, id: Str, take saved: Run) { @runs.put(id, saved) }
+pub fn State.remove_run(edit self, id: Str) { @runs.remove(id) }

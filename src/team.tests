@@ -1,6 +1,9 @@
 // The people and the data that scenes start from.
+import time
 import server/scenarios { TestClient }
+import ../share/run_details { RunDetails }
 import ./people { invited }
+import ./runs
 import ./sensors { ListedSensor }
 
 // Tea is the telemetry engineer, and Ann and Bo are engineers.
@@ -16,3 +19,16 @@ pub fn Team.sensor(self, name: Str) -> ListedSensor {
   catalog = @tea.send(Server.sensors.list())
   copy (catalog.first_where(it => it.details.name == name) else panic("no such sensor"))
 }
+
+// A scene starts on 1 March.
+pub fn monza(name: Str, capacity: Int = 1_000, day: Str = "2027-03-05") -> RunDetails {
+  RunDetails {
+    name,
+    circuit: "Monza",
+    day: time.Date.parse(day) else panic("not a date"),
+    capacity,
+  }
+}
+
+// Returns the id of a new run, which has room for 1,000 samples/s.
+pub fn Team.plan(self, name: Str) -> Text { @tea.send(Server.runs.plan(monza(name))) }

@@ -4,9 +4,11 @@ import calls { CallError }
 import site
 import ./layout { Layout }
 import ./account_screen
-import ./sensors_screen
+import ./desk_screen
 import ./people_screen
 import ./reset_screens
+import ./runs_screen
+import ./sensors_screen
 import ./sign_in { SignInForm }
 
 // The page's settings, which an ordinary app leaves as they are.
@@ -21,7 +23,7 @@ view ErrorPage(error: CallError) at else in Layout {
       <SignInForm/>
     } else {
       <h1>{error.message}</h1>
-      <a href="/">"Back to the desk"</a>
+      <a href="/">"Back to the runs"</a>
     }
   </main>
 }

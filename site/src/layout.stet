@@ -33,7 +33,10 @@ pub view Shell(children: view()) in Layout {
     <header class="dark">
       <a class="brand" href="/"><Icon name={icons.activity}/>"Logger Room"</a>
       <nav>
-        <a href="/" aria-current={if is_in("") { "page" }}>
+        <a href="/" aria-current={if is_in("") or is_in("runs") { "page" }}>
+          <Icon name={icons.flag}/>"Runs"
+        </a>
+        <a href="/sensors" aria-current={if is_in("sensors") { "page" }}>
           <Icon name={icons.radio}/>"Sensors"
         </a>
         if @is_staff {

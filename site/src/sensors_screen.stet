@@ -21,7 +21,7 @@ fn SensorRow.new(sensor: ListedSensor) -> SensorRow {
   }
 }
 
-view SensorsScreen() at "/" in Shell {
+view SensorsScreen() at "/sensors" in Shell {
   live catalog = await Server.sensors.list()
   live is_staff = await Server.account.is_staff()
   live rows = @catalog.map(sensor => SensorRow(sensor))
@@ -61,6 +61,7 @@ view SensorsScreen() at "/" in Shell {
           "actions" => if @catalog.first_where(it => it.id == row.id) is some(listed) {
             <SensorButtons listed={listed}/>
           }
+          "top_rate" => "{row.top_rate.with_commas()}"
           else => "{@table.cell_text(row, field)}"
         }
       }

@@ -1,0 +1,80 @@
+// One run's desk: how full its logger is, and what everyone has asked for.
+import calls
+import icons { Icon }
+import locale
+import router
+import widgets/dialog
+import ../../src/desk { Desk }
+import ../../src/runs { RunSummary }
+import ./gauge { Gauge }
+import ./layout { Shell }
+import ./run_form { EditRunDialog }
+
+view DeskScreen(id: Text) at "/runs/{id}" in Shell {
+  live board = await Server.desk.get(id)
+
+  <title>{@board.run.details.label()}</title>
+  <DeskHeader board={@board}/>
+  <LoggerPanel run={@board.run}/>
+}
+
+view DeskHeader(board: Desk) {
+  live details = board.run.details
+  var is_editing = false
+
+  <header>
+    <hgroup>
+      <h1>{@details.label()}</h1>
+      <p>"{locale.date(@details.day)} · {board.run.phase.label}"</p>
+    </hgroup>
+    if board.may_manage {
+      <DeleteButton run={board.run}/>
+      <button class="ghost" on.click={@is_editing = true}>
+        <Icon name={icons.pencil}/>"Edit run"
+      </button>
+    }
+  </header>
+  if @is_editing {
+    <EditRunDialog run={board.run} on.close={@is_editing = false}/>
+  }
+}
+
+view DeleteButton(run: RunSummary) {
+  live decision = calls.deciding_on(run.details)
+
+  <button
+    class="ghost"
+    on.click={
+      if await dialog.confirm(
+        "Delete {run.details.label()}?",
+        accept: "Delete",
+        is_destructive: true,
+      ) {
+        await Server.runs.delete(run.id, @decision.seen)
+        router.replace("/")
+      }
+    }
+  >
+    "Delete run"
+  </button>
+}
+
+view LoggerPanel(run: RunSummary) {
+  live capacity = run.details.capacity
+
+  <div class="logger-panel dark">
+    <dl class="readouts">
+      <Readout label="Recording" amount={run.load}/>
+      <Readout label="Free" amount={@capacity - run.load}/>
+      <Readout label="Capacity" amount={@capacity}/>
+    </dl>
+    <Gauge load={run.load} capacity={@capacity}/>
+  </div>
+}
+
+view Readout(label: Str, amount: Int) {
+  <div>
+    <dt class="eyebrow">{label}</dt>
+    <dd><strong>{amount.with_commas()}</strong><small>" samples/s"</small></dd>
+  </div>
+}

@@ -1,0 +1,63 @@
+import test_tabs { css }
+import server/scenarios { wait }
+import ./main { play }
+import ./team { Team, monza }
+
+with scenarios
+
+test "telemetry plans a run, edits it and deletes it" with test_tabs {
+  play(() => {
+    tab = Team().tea.open_tab("/")
+    tab.click("Plan a run")
+    tab.type("Name", "FP1")
+    tab.type("Circuit", "Imola")
+    tab.type("Day", "2027-02-20")
+    tab.type("Logger capacity, in samples/s", "4000")
+    tab.click("Open for requests")
+    expect tab.is_visible("That day has passed.")
+    tab.type("Day", "2027-03-01")
+    tab.click("Open for requests")
+    expect tab.texts(css("h1")) == ["Imola · FP1"]
+    expect tab.texts(css(".readouts strong")) == ["0", "4,000", "4,000"]
+
+    tab.click("Edit run")
+    tab.type("Logger capacity, in samples/s", "2500")
+    tab.click("Save")
+    expect tab.texts(css(".readouts strong")) == ["0", "2,500", "2,500"]
+
+    tab.click("Delete run")
+    tab.click("Delete")
+    expect tab.address() == "/" and tab.has_text(css("main"), "No run is open for requests.")
+  })
+}
+
+test "runs are listed by day, and stay open until theirs is over everywhere" with test_tabs {
+  play(() => {
+    team = Team()
+    _ = team.tea.send(Server.runs.plan(monza("FP3", day: "2027-03-06")))
+    _ = team.tea.send(Server.runs.plan(monza("FP1", day: "2027-03-01")))
+    wait(26h)
+    expect team.ann.send(Server.runs.list()).map(it => (it.details.name, it.phase))
+      == [("FP1", :open), ("FP3", :open)]
+    wait(2h)
+    tab = team.ann.open_tab("/")
+    expect tab.texts(css(".run-card h2")) == ["FP3"]
+    expect tab.texts(css("td"))
+      == ["FP1", "Monza", "Mar 1, 2027", "Passed, not locked", "0", "1,000"]
+  })
+}
+
+test "an engineer can't plan, edit or delete a run" with test_tabs {
+  play(() => {
+    team = Team()
+    (id, details) = (team.plan("FP1"), monza("FP1"))
+    expect not team.ann.open_tab("/").is_visible("Plan a run")
+    tab = team.ann.open_tab("/runs/{id}")
+    expect not tab.is_visible("Edit run") and not tab.is_visible("Delete run")
+
+    expect team.ann.send(Server.runs.plan(details)) fails e and e.kind is :forbidden
+    expect team.ann.send(Server.runs.update(id, Edit.of(details, monza("FP2")))) fails e
+      and e.kind is :forbidden
+    expect team.ann.send(Server.runs.delete(id, Seen.of(details))) fails e and e.kind is :forbidden
+  })
+}
