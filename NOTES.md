@@ -25,11 +25,15 @@ The record:
 
 10. A locked run never changes, and has no request left waiting.
 11. No request is ever erased.
-12. Once a request names a sensor, that sensor's name and top rate stay as they are, so an old list keeps its meaning.
+12. While any request names a sensor, that sensor can't be renamed or made slower, so an old list keeps its meaning.
 13. The history is only ever added to.
 
 ## Other rules that a user would notice
 - No two sensors have the same name, whatever the capitals.
-- A sensor is retired, and never deleted.
+- A sensor is retired, and never deleted. It can't then be asked for, but the requests that already name it stand.
 - A run can't be planned for a day that has passed. The team travels, so a day has passed only once it's over in every time zone.
 - A run can be deleted only while it has no requests.
+- A run whose day has passed takes no new or revised requests. Those that it has can still be decided or withdrawn.
+- A request has 1 to 40 sensors, each once, and none faster than its top rate. One person can make 30 requests on a run.
+- A request that doesn't fit can still be sent, since telemetry may make room for it.
+- Revising a request puts it back in the queue, even if it was deferred, declined or withdrawn. An approved one has to be withdrawn first.

@@ -22,3 +22,5 @@ pub table Status | label: Str {
   declined       | "Declined"
   withdrawn      | "Withdrawn"
 }
+
+pub type RequestAction = approve | defer | decline | revise | withdraw

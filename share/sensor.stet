@@ -16,3 +16,8 @@ pub table System | label: Str {
 }
 
 pub data SensorDetails { name: SensorName, system: System, top_rate: Rate }
+
+// Whether each request for the earlier sensor still means the same, and can still be met.
+pub fn SensorDetails.can_stand_for(self, earlier: SensorDetails) -> Bool {
+  @name == earlier.name and @top_rate >= earlier.top_rate
+}

@@ -20,7 +20,14 @@ pub fn State.sensor_named(self, _staff: Staff, name: Str) -> Text? {
   @sensors.find(it => it.name, unicode.name_key(name))?.0
 }
 
-pub fn State.sensor_to_change(self, _staff: Staff, id: Str) -> Sensor {
+pub fn State.sensor(self, _user: User, id: Str) -> Sensor { @find_sensor(id) }
+pub fn State.sensor_to_change(self, _staff: Staff, id: Str) -> Sensor { @find_sensor(id) }
+
+pub fn State.is_asked_for(self, sensor_id: Str) -> Bool {
+  @runs.count_by(it => it.sensor, sensor_id) > 0
+}
+
+fn State.find_sensor(self, id: Str) -> Sensor {
   @sensors.get(id) else fail calls.not_found("There's no such sensor.")
 }
 
@@ -33,7 +40,61 @@ pub fn State.run(self, _user: User, id: Str) -> Run { @find_run(id) }
 pub fn may_manage(user: User) -> Bool { user.role >= Role.telemetry.rank() }
 
 pub fn State.run_to_manage(self, _staff: Staff, id: Str) -> Run { @find_run(id) }
+pub fn State.run_to_ask_of(self, _user: User, id: Str) -> Run { @find_run(id) }
 
 fn State.find_run(self, id: Str) -> Run {
   @runs.get(id) else fail calls.not_found("There's no such run. It may have been deleted.")
+}
+
+// ## Requests
+
+// The desk asks this, so that the page offers only what the server would allow.
+pub fn allowed_actions(user: User, request: Request, phase: Phase) -> List<RequestAction> {
+  RequestAction.all.filter(action => {
+    role_refusal(action, may_manage(user), request.author_id == user.id) is none
+      and status_refusal(action, request.status) is none
+      and (phase is :open or action is not :revise)
+  })
+}
+
+pub fn own_request(user: User, saved: Run, id: Str, action: RequestAction) -> Request {
+  permitted_request(saved, id, action, user.id, may_manage(user))
+}
+
+fn permitted_request(
+  saved: Run,
+  id: Str,
+  action: RequestAction,
+  user_id: Str,
+  is_telemetry: Bool,
+) -> Request {
+  request = saved.requests.get(id) else fail calls.not_found("There's no such request.")
+  if role_refusal(action, is_telemetry, request.author_id == user_id) is some(reason) {
+    fail calls.forbidden(reason)
+  }
+
+  if status_refusal(action, request.status) is some(reason) {
+    fail calls.invalid("“{request.ask.title}” {reason}")
+  }
+
+  request
+}
+
+table role_refusal(action: RequestAction, is_telemetry: Bool, is_author: Bool) -> Str? {
+  :approve or :defer or :decline | true  | _     => none
+  :approve or :defer or :decline | false | _     => "Only a telemetry engineer can decide that."
+  :revise or :withdraw           | _     | true  => none
+  :revise or :withdraw           | _     | false => "That isn't your request."
+}
+
+// Each reason follows the request's title. The first row that matches wins.
+table status_refusal(action: RequestAction, status: Status) -> Str? {
+  :revise  | :approved  => "has been approved. Withdraw it before you change it."
+  :revise  | _          => none
+  _        | :withdrawn => "has been withdrawn."
+  :approve | :approved  => "has already been approved."
+  :approve | _          => none
+  _        | :declined  => "has already been declined."
+  :defer   | :deferred  => "has already been deferred."
+  _        | _          => none
 }

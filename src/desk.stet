@@ -1,11 +1,39 @@
 // All that the screens about one run show. It's one query, so that its parts always agree.
 import server/backend { Now, User }
+import ../share/ask { Ask, RequestAction, Status }
+import ./run { Request }
 import ./runs { RunSummary }
 import ./state { State }
 
-pub data Desk { run: RunSummary, may_manage: Bool }
+// A request as someone saw it when they decided on it. If any of it has changed since, their
+// decision is refused.
+pub data Entry { key id: Text, ask: Ask, status: Status }
+
+pub fn Entry.new(id: Str, request: Request) -> Entry {
+  Entry { id, ask: request.ask, status: request.status }
+}
+
+pub data ListedRequest {
+  entry: Entry,
+  author: Text,
+  is_mine: Bool,
+  asked_at: Moment,
+  note: Text,
+  actions: List<RequestAction>,
+}
+
+pub data Desk { run: RunSummary, requests: List<ListedRequest>, may_manage: Bool }
 
 export query get(user: User, db: State, now: Now, id: Text) -> Desk {
   saved = db.run(user, id)
-  Desk { run: RunSummary(id, saved, now), may_manage: state.may_manage(user) }
+  requests = saved.requests.map((request_id, request) => ListedRequest {
+    entry: Entry(request_id, request),
+    author: db.name_of(user, request.author_id),
+    is_mine: request.author_id == user.id,
+    asked_at: request.asked_at,
+    note: request.note,
+    actions: state.allowed_actions(user, request, saved.phase(now)),
+  })
+
+  Desk { run: RunSummary(id, saved, now), requests, may_manage: state.may_manage(user) }
 }

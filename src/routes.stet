@@ -5,6 +5,7 @@ import ./account
 import ./account_mail
 import ./desk
 import ./people
+import ./requests
 import ./reset
 import ./runs
 import ./sensors
@@ -21,6 +22,7 @@ pub fn add(edit router: backend.Router) {
   account.add_routes(edit router)
   desk.add_routes(edit router)
   people.add_routes(edit router)
+  requests.add_routes(edit router)
   reset.add_routes(edit router)
   runs.add_routes(edit router)
   sensors.add_routes(edit router)

@@ -72,6 +72,26 @@ pub fn Run.load(self) -> Int {
 
 pub fn Run.fits(self) -> Bool { @load() <= @details.capacity }
 
+// ## Asking
+
+pub fn Run.add(edit self, id: Str, request: Request) {
+  require request.status is :waiting and not @requests.has(id)
+  claim @load() <= (old self).load()
+
+  spec before = self
+  @requests[id] = request
+  proof logger.fewer_needs_take_no_more_room(@approved_needs(), before.approved_needs())
+}
+
+pub fn Run.revise(edit self, id: Str, wanted: Ask) {
+  require @requests.has(id)
+  claim @load() <= (old self).load()
+
+  spec before = self
+  @requests[id] = Request { ..@requests[id], ask: wanted, status: :waiting, note: "" }
+  proof logger.fewer_needs_take_no_more_room(@approved_needs(), before.approved_needs())
+}
+
 // ## Decisions
 
 // Approves all of these requests, or none of them.

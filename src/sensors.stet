@@ -34,11 +34,15 @@ export mutation update(
   id: Text,
   change: Edit<SensorDetails>,
 ) -> SensorDetails {
-  var saved = db.sensor_to_change(staff, id)
-  saved.details = change.over(saved.details)
-  check_name_is_free(staff, db, id, saved.details.name)
-  db.put_sensor(id, saved)
-  saved.details
+  saved = db.sensor_to_change(staff, id)
+  details = change.over(saved.details)
+  check_name_is_free(staff, db, id, details.name)
+  if db.is_asked_for(id) and not details.can_stand_for(saved.details) {
+    fail calls.invalid("This sensor has been asked for, so it can't be renamed or made slower.")
+  }
+
+  db.put_sensor(id, Sensor { ..saved, details })
+  details
 }
 
 export mutation set_retired(staff: Staff, edit db: State, id: Text, is_retired: Bool) {

@@ -8,9 +8,11 @@ import server/backend { Staff, User }
 import server/members
 import server/saved_state
 import server/store
+import ../share/ask { RequestAction, Status }
+import ../share/run_details { Phase }
 import ../share/sensor { SensorDetails }
 import ./roles { Role }
-import ./run { Run }
+import ./run { Request, Run }
 
 // A form shows the message that follows each `where`.
 pub type UserName = Text
@@ -26,11 +28,22 @@ pub SensorIndexes is store.Indexes<Text, Sensor> {
   }
 }
 
+// Finds the runs whose requests name a sensor.
+pub data RunIndexes { sensor: store.Index<Text> }
+
+pub RunIndexes is store.Indexes<Text, Run> {
+  fn add_keys(edit self, _id: Text, saved: Run) {
+    for _, request in saved.requests {
+      for need in request.ask.needs { @sensor.add(need.sensor_id) }
+    }
+  }
+}
+
 pub type State {
   // By user id. Show these to others, and not email addresses.
   names: store.Table<Text, UserName> = store.Table(),
   sensors: store.Table<Text, Sensor, store.InMemory, SensorIndexes> = store.Table(),  // by id
-  runs: store.Table<Text, Run> = store.Table(),                                       // by id
+  runs: store.Table<Text, Run, store.InMemory, RunIndexes> = store.Table(),           // by id
 }
 
 pub State is store.Tables
@@ -69,10 +82,45 @@ pub State is saved_state.Stored {
     kept_sensors = tx.keeps_rule("only telemetry changes the sensors", is_telemetry or same_sensors)
     proved require kept_sensors
 
+    keeps_meaning = sensors.all_changes(before.sensors, (id, old_sensor, new_sensor) => {
+      was = old_sensor else return true
+      not after.is_asked_for(id)
+        or (new_sensor is some(now) and now.details.can_stand_for(was.details))
+    })
+
+    kept_meaning = tx.keeps_rule("a sensor that's asked for isn't renamed or slowed", keeps_meaning)
+    proved require kept_meaning
+
     same_plans =
       runs.all_changes(before.runs, (_, old_run, new_run) => old_run?.details == new_run?.details)
     kept_plans = tx.keeps_rule("only telemetry plans a run", is_telemetry or same_plans)
     proved require kept_plans
+
+    by_the_right_people = runs.all_changes(before.runs, (_, old_run, new_run) => {
+      changed = new_run else return true
+      changed.requests.all((id, request) => {
+        is_author = request.author_id == tx.user_id
+        if old_run is some(earlier) and earlier.requests.get(id) is some(was) {
+          may_change(was, request, is_author, is_telemetry)
+        } else {
+          is_author and request.status is :waiting
+        }
+      })
+    })
+
+    kept_requests = tx.keeps_rule(
+      "only its author words a request, and only telemetry decides it",
+      by_the_right_people,
+    )
+    proved require kept_requests
+
+    none_erased = runs.all_changes(before.runs, (_, old_run, new_run) => {
+      earlier = old_run else return true
+      earlier.requests.all((id, _) => new_run is some(changed) and changed.requests.has(id))
+    })
+
+    kept_none_erased = tx.keeps_rule("no request is erased", none_erased)
+    proved require kept_none_erased
   }
 
   // A release also tests this on the rows that it starts with, each of which then counts as new.
@@ -83,6 +131,18 @@ pub State is saved_state.Stored {
 
     kept_capacity = checks.keeps_rule("what's approved never exceeds the capacity", all_fit)
     proved require kept_capacity
+  }
+}
+
+// Only a waiting request can have new words, so what's approved is always what was asked for.
+fn may_change(was: Request, now: Request, is_author: Bool, is_telemetry: Bool) -> Bool {
+  if now == was { return true }
+  if now.author_id != was.author_id { return false }
+  match now.status {
+    :waiting => is_author and was.status is not :approved
+    :withdrawn => is_author and now.ask == was.ask
+    :approved | :deferred | :declined =>
+      is_telemetry and now.ask == was.ask and was.status is not :withdrawn
   }
 }
 

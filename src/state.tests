@@ -1,13 +1,35 @@
 // These tests break each rule in `State.rules` on purpose. The mutations never do, so nothing else
 // would notice if a rule were weakened or removed.
 
-// Returns whether the rules let `user_id` make this edit.
+import ./run { empty_run, request_for }
+
+const telemetry = Role.telemetry.rank()
+const pitot = Sensor { details: SensorDetails { name: "Pitot", system: :aero, top_rate: 500 } }
+
+// The run has room for 300 samples/s. Ann's request is approved, and Bo's is waiting.
+fn sample_state() -> State {
+  var sample = State {}, fp1 = empty_run(300)
+  fp1.requests["anns"] = request_for("ann", [("pitot", 100)], :approved)
+  fp1.requests["bos"] = request_for("bo", [("pitot", 300)])
+  sample.sensors.put("pitot", pitot)
+  sample.runs.put("fp1", fp1)
+  sample
+}
+
+// Returns whether the rules let `user_id` make this edit to the sample.
 fn is_allowed(user_id: Str, role: Int = 0, make_edit: fn(edit State)) -> Bool {
-  before = State {}
+  before = sample_state()
   var after = copy before, tx = saved_state.fake_tx(user_id, Moment.epoch(), role)
   make_edit(edit after)
   saved_state.run_rules(before, after, edit tx)
   tx.broken_rule is none  // It's an Error, whose text() is the rule's message, or else its name.
+}
+
+// The same for an edit to the run. Tea is the only telemetry engineer.
+fn may_edit_run(user_id: Str, make_edit: fn(edit Run)) -> Bool {
+  is_allowed(user_id, if user_id == "tea" { telemetry } else { 0 }, current => {
+    _ = current.runs.update("fp1", fp1 => make_edit(edit fp1))
+  })
 }
 
 test "only staff can set someone else's name" {
@@ -17,7 +39,72 @@ test "only staff can set someone else's name" {
 }
 
 test "only telemetry changes the sensors" {
-  pitot = Sensor { details: SensorDetails { name: "Pitot", system: :aero, top_rate: 500 } }
-  expect is_allowed("tea", Role.telemetry.rank(), current => current.sensors.put("pitot", pitot))
-  expect not is_allowed("ann", current => current.sensors.put("pitot", pitot))
+  retired = Sensor { ..pitot, is_retired: true }
+  expect is_allowed("tea", telemetry, current => current.sensors.put("pitot", retired))
+  expect not is_allowed("ann", current => current.sensors.put("pitot", retired))
+}
+
+test "a sensor that's asked for isn't renamed or slowed" {
+  details = each(
+    SensorDetails { ..pitot.details, name: "Yaw" },
+    SensorDetails { ..pitot.details, top_rate: 499 },
+  )
+  expect not is_allowed("tea", telemetry, current => current.sensors.put("pitot", Sensor {
+    details,
+  }))
+
+  expect not is_allowed("tea", telemetry, current => current.sensors.remove("pitot"))
+}
+
+test "only telemetry plans a run" {
+  expect may_edit_run("tea", fp1 => { fp1.details.capacity = 900 })
+  expect not may_edit_run("ann", fp1 => { fp1.details.capacity = 900 })
+  expect not is_allowed("ann", current => current.runs.put("fp2", empty_run(1)))
+}
+
+test "a new request is in its author's name, and is waiting" {
+  expect may_edit_run("ann", fp1 => { fp1.requests["new"] = request_for("ann", [("pitot", 1)]) })
+  expect not may_edit_run(each("bo", "tea"), fp1 => {
+    fp1.requests["new"] = request_for("ann", [("pitot", 1)])
+  })
+
+  expect not may_edit_run("ann", fp1 => {
+    fp1.requests["new"] = request_for("ann", [("pitot", 1)], :approved)
+  })
+}
+
+test "only its author words or withdraws a request" {
+  expect may_edit_run("bo", fp1 => { fp1.requests["bos"].ask.title = "Other" })
+  expect not may_edit_run(each("ann", "tea"), fp1 => { fp1.requests["bos"].ask.title = "Other" })
+  expect not may_edit_run(each("ann", "tea"), fp1 => { fp1.requests["bos"].status = :withdrawn })
+  expect not may_edit_run("ann", fp1 => { fp1.requests["bos"].author_id = "ann" })
+}
+
+test "only telemetry decides a request" {
+  status: Status = each(:approved, :deferred, :declined)
+  expect may_edit_run("tea", fp1 => { fp1.requests["bos"].status = status })
+  expect not may_edit_run("bo", fp1 => { fp1.requests["bos"].status = status })
+}
+
+test "what's approved is what was asked for" {
+  expect not may_edit_run("tea", fp1 => {
+    fp1.requests["bos"] = request_for("bo", [("pitot", 200)], :approved)
+  })
+
+  expect not may_edit_run("ann", fp1 => {
+    fp1.requests["anns"] = request_for("ann", [("pitot", 200)], :approved)
+  })
+}
+
+test "no request is erased" {
+  expect not may_edit_run(each("bo", "tea"), fp1 => { fp1.requests.swap_remove("bos") })
+  expect not is_allowed("tea", telemetry, current => current.runs.remove("fp1"))
+}
+
+test "what's approved never exceeds the capacity" {
+  expect not may_edit_run("tea", fp1 => { fp1.details.capacity = 99 })
+  expect not may_edit_run("tea", fp1 => {
+    fp1.details.capacity = 299
+    fp1.requests["bos"].status = :approved
+  })
 }

@@ -1,8 +1,12 @@
 // The people and the data that scenes start from.
 import time
 import server/scenarios { TestClient }
+import ../share/ask { Ask }
+import ../share/logger { Need }
 import ../share/run_details { RunDetails }
+import ./desk { Desk, Entry }
 import ./people { invited }
+import ./requests
 import ./runs
 import ./sensors { ListedSensor }
 
@@ -32,3 +36,20 @@ pub fn monza(name: Str, capacity: Int = 1_000, day: Str = "2027-03-05") -> RunDe
 
 // Returns the id of a new run, which has room for 1,000 samples/s.
 pub fn Team.plan(self, name: Str) -> Text { @tea.send(Server.runs.plan(monza(name))) }
+
+// Each need is a sensor's name and a rate.
+pub fn Team.ask(self, title: Str, needs: [(Str, Int)]) -> Ask {
+  Ask { title, needs: needs.map(((name, rate)) => Need { sensor_id: @sensor(name).id, rate }) }
+}
+
+// Returns the new request's id.
+pub fn Team.submit(self, author: TestClient, run_id: Str, title: Str, needs: [(Str, Int)]) -> Text {
+  author.send(Server.requests.submit(run_id, @ask(title, needs)))
+}
+
+pub fn Team.desk(self, run_id: Str) -> Desk { @tea.send(Server.desk.get(run_id)) }
+
+pub fn Team.entry(self, run_id: Str, id: Str) -> Entry {
+  board = @desk(run_id)
+  copy (board.requests.first_where(it => it.entry.id == id) else panic("no such request")).entry
+}

@@ -28,7 +28,7 @@ view DeskHeader(board: Desk) {
       <p>"{locale.date(@details.day)} · {board.run.phase.label}"</p>
     </hgroup>
     if board.may_manage {
-      <DeleteButton run={board.run}/>
+      if board.requests.is_empty() { <DeleteButton run={board.run}/> }
       <button class="ghost" on.click={@is_editing = true}>
         <Icon name={icons.pencil}/>"Edit run"
       </button>

@@ -1,0 +1,67 @@
+// What an engineer does with their own requests.
+import calls { Edit, Seen }
+import server/backend { Tx, User }
+import ../share/ask { Ask }
+import ./desk { Entry }
+import ./run { Request, Run }
+import ./state { State }
+
+// A run is saved as one row, so this keeps one person from making it slow for the rest.
+const most_per_person = 30
+
+export mutation submit(user: User, edit db: State, edit tx: Tx, run_id: Text, wanted: Ask) -> Text {
+  var saved = db.run_to_ask_of(user, run_id)
+  check_can_be_measured(user, db, saved, wanted, tx.now)
+  if saved.requests.count((_, request) => request.author_id == user.id) >= most_per_person {
+    fail calls.invalid(
+      "You already have {most_per_person} requests on this run. Revise one of those instead."
+    )
+  }
+
+  id = tx.new_id()
+  saved.add(id, Request { author_id: user.id, asked_at: tx.now, ask: wanted })
+  db.put_run(run_id, saved)
+  id
+}
+
+// Puts the request back in the queue, even if it had been deferred, declined or withdrawn.
+export mutation revise(
+  user: User,
+  edit db: State,
+  edit tx: Tx,
+  run_id: Text,
+  id: Text,
+  change: Edit<Ask>,
+) -> Ask {
+  var saved = db.run_to_ask_of(user, run_id)
+  request = state.own_request(user, saved, id, :revise)
+  wanted = change.over(request.ask)
+  check_can_be_measured(user, db, saved, wanted, tx.now)
+  saved.revise(id, wanted)
+  db.put_run(run_id, saved)
+  wanted
+}
+
+export mutation withdraw(user: User, edit db: State, run_id: Text, seen: Seen<Entry>) {
+  id = seen.value.id
+  var saved = db.run_to_ask_of(user, run_id)
+  seen.check_unchanged(Entry(id, state.own_request(user, saved, id, :withdraw)))
+  saved.leave_out(id, :withdrawn, "")
+  db.put_run(run_id, saved)
+}
+
+// A request that doesn't fit is still accepted, since telemetry may make room for it.
+fn check_can_be_measured(user: User, db: State, saved: Run, wanted: Ask, now: Moment) {
+  if saved.details.has_passed(now) {
+    fail calls.invalid("This run's day has passed, so it takes no more requests.")
+  }
+
+  for need in wanted.needs {
+    fitted = db.sensor(user, need.sensor_id)
+    (name, top_rate) = (fitted.details.name, fitted.details.top_rate)
+    if fitted.is_retired { fail calls.invalid("{name} is no longer on the car.") }
+    if need.rate > top_rate {
+      fail calls.invalid("{name} can't be sampled faster than {top_rate.with_commas()} Hz.")
+    }
+  }
+}
