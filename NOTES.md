@@ -37,3 +37,4 @@ The record:
 - A request has 1 to 40 sensors, each once, and none faster than its top rate. One person can make 30 requests on a run.
 - A request that doesn't fit can still be sent, since telemetry may make room for it.
 - Revising a request puts it back in the queue, even if it was deferred, declined or withdrawn. An approved one has to be withdrawn first.
+- Until a run is locked, telemetry can change a decision, but can't bring back a withdrawn request. Declining takes a reason.

@@ -61,6 +61,10 @@ pub fn own_request(user: User, saved: Run, id: Str, action: RequestAction) -> Re
   permitted_request(saved, id, action, user.id, may_manage(user))
 }
 
+pub fn request_to_decide(staff: Staff, saved: Run, id: Str, action: RequestAction) -> Request {
+  permitted_request(saved, id, action, staff.id, true)
+}
+
 fn permitted_request(
   saved: Run,
   id: Str,

@@ -1,9 +1,18 @@
+import calls { Edit, Seen }
 import server/access_test { Customer }
-import server/scenarios { anonymous }
+import server/scenarios { TestClient, anonymous }
 import server/two_worlds
+import ../share/ask { Ask }
+import ../share/logger { Need }
+import ../share/sensor { SensorDetails }
 import ./account { joined, signed_in }
+import ./desk { Entry }
 import ./main { play }
 import ./people { invited }
+import ./requests
+import ./runs
+import ./sensors
+import ./team { monza }
 
 // This fails if a user can see or change what's another's, or use what's only for staff. It finds
 // each export by itself. What the whole team is meant to share is listed here.
@@ -13,6 +22,8 @@ test "each route keeps users apart" with scenarios {
     :shared("/_calls/account/join"),
     :shared("/_calls/reset/*"),
     :shared("/_calls/desk/*"),
+    :shared("/_calls/requests/submit"),
+    :shared_input("POST /_calls/requests/revise", "sensor_id"),
     :shared("/_calls/runs/list"),
     :shared("/_calls/sensors/list"),
   ])
@@ -24,6 +35,7 @@ test "only staff can tell what a member's email address is" with scenarios {
   set_time_limit(5m)
   two_worlds.run(play, worlds => {
     (admin, (bo, _)) = (signed_in("admin"), invited("bo"))
+    ask_revise_and_withdraw(admin, bo, "bo")
     _ = worlds.secretly_either(
       owner: admin,
       outsiders: [bo, anonymous()],
@@ -46,15 +58,32 @@ fn set_up_users(name: Str) -> Customer {
   expect signed_out.post("/_calls/sign_out", "").status() == 204
   ((clerk, _), (leaver, leaver_id)) =
     (invited("clerk-{name}", :telemetry), invited("left-{name}", :telemetry))
+  ask_revise_and_withdraw(admin, user, name)
   Customer {
     people: [user],
     staff: [copy admin, copy clerk],  // They may see every user's data.
     staff_only: [
       "/_calls/people/*",
+      "/_calls/decisions/*",
       "/_calls/sensors/* except /_calls/sensors/list",
       "/_calls/runs/* except /_calls/runs/list",
     ],
     refused: [(signed_out, "/_calls/account/my_name"), (clerk, only_for_admins)],
     leavers: [(leaver, admin.new_call(Server.people.set_disabled(leaver_id, true)))],
   }
+}
+
+// These calls only work with ids that agree, which the tests above can't make up.
+fn ask_revise_and_withdraw(admin: TestClient, engineer: TestClient, name: Str) {
+  sensor_id = admin.send(Server.sensors.add(SensorDetails { name, system: :aero, top_rate: 500 }))
+  run_id = admin.send(Server.runs.plan(monza(name)))
+  wanted = Ask { title: name, needs: [Need { sensor_id, rate: 100 }] }
+  id = engineer.send(Server.requests.submit(run_id, wanted))
+  engineer.send(Server.requests.withdraw(run_id, Seen.of(Entry {
+    id,
+    ask: wanted,
+    status: :waiting,
+  })))
+
+  _ = engineer.send(Server.requests.revise(run_id, id, Edit.of(wanted, wanted)))
 }

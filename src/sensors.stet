@@ -15,7 +15,7 @@ export query list(user: User, db: State) -> List<ListedSensor> {
 export mutation add(staff: Staff, edit db: State, edit tx: Tx, details: SensorDetails) -> Text {
   id = tx.new_id()
   check_name_is_free(staff, db, id, details.name)
-  db.put_sensor(id, Sensor { details })
+  db.add_sensor(id, Sensor { details })
   id
 }
 
@@ -23,7 +23,7 @@ export mutation add(staff: Staff, edit db: State, edit tx: Tx, details: SensorDe
 export mutation add_usual(staff: Staff, edit db: State, edit tx: Tx) {
   for details in usual_sensors.all {
     if db.sensor_named(staff, details.name) is none {
-      db.put_sensor(tx.new_id(), Sensor { details })
+      db.add_sensor(tx.new_id(), Sensor { details })
     }
   }
 }

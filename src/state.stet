@@ -150,6 +150,7 @@ fn may_change(was: Request, now: Request, is_author: Bool, is_telemetry: Bool) -
 
 pub fn State.set_name(edit self, id: Str, name: UserName) { @names.put(id, name) }
 pub fn State.remove_name(edit self, id: Str) { @names.remove(id) }
+pub fn State.add_sensor(edit self, id: Str, take saved: Sensor) { @sensors.insert(id, saved) }
 pub fn State.put_sensor(edit self, id: Str, take saved: Sensor) { @sensors.put(id, saved) }
 pub fn State.add_run(edit self, id: Str, take saved: Run) { @runs.insert(id, saved) }
 pub fn State.put_run(edit self, id: Str, take saved: Run) { @runs.put(id, saved) }

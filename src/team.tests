@@ -1,9 +1,11 @@
 // The people and the data that scenes start from.
+import calls { ExportCall, Seen }
 import time
 import server/scenarios { TestClient }
 import ../share/ask { Ask }
 import ../share/logger { Need }
 import ../share/run_details { RunDetails }
+import ./decisions
 import ./desk { Desk, Entry }
 import ./people { invited }
 import ./requests
@@ -53,3 +55,10 @@ pub fn Team.entry(self, run_id: Str, id: Str) -> Entry {
   board = @desk(run_id)
   copy (board.requests.first_where(it => it.entry.id == id) else panic("no such request")).entry
 }
+
+// The call that approves these requests as they are now.
+pub fn Team.approval(self, run_id: Str, ids: [Text]) -> ExportCall<()> {
+  Server.decisions.approve(run_id, Seen.of(ids.map(id => @entry(run_id, id))))
+}
+
+pub fn Team.approve(self, run_id: Str, ids: [Text]) { @tea.send(@approval(run_id, ids)) }

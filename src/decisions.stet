@@ -1,0 +1,42 @@
+// What a telemetry engineer decides.
+import calls { Seen }
+import server/backend { Staff }
+import ../share/ask { Note }
+import ./desk { Entry }
+import ./state { State }
+
+// Approves all of these requests, or none. Their cost is worked out again here, since the one that
+// was on the screen may be out of date.
+export mutation approve(staff: Staff, edit db: State, run_id: Text, seen: Seen<List<Entry>>) {
+  var saved = db.run_to_manage(staff, run_id)
+  ids = seen.value.map(entry => entry.id)
+  if ids.is_empty() or Set.of(ids).size != ids.size {
+    fail calls.invalid("Choose at least one request, and each only once.")
+  }
+
+  seen.check_unchanged(
+    ids.map(id => Entry(id, state.request_to_decide(staff, saved, id, :approve)))
+  )
+  saved.approve(ids)
+  db.put_run(run_id, saved)
+}
+
+export mutation defer(staff: Staff, edit db: State, run_id: Text, seen: Seen<Entry>, note: Note) {
+  id = seen.value.id
+  var saved = db.run_to_manage(staff, run_id)
+  seen.check_unchanged(Entry(id, state.request_to_decide(staff, saved, id, :defer)))
+  saved.leave_out(id, :deferred, note)
+  db.put_run(run_id, saved)
+}
+
+export mutation decline(staff: Staff, edit db: State, run_id: Text, seen: Seen<Entry>, note: Note) {
+  id = seen.value.id
+  var saved = db.run_to_manage(staff, run_id)
+  seen.check_unchanged(Entry(id, state.request_to_decide(staff, saved, id, :decline)))
+  if note.is_blank() {
+    fail calls.invalid("Tell them why it's declined.", field: "note")
+  }
+
+  saved.leave_out(id, :declined, note)
+  db.put_run(run_id, saved)
+}

@@ -1,0 +1,126 @@
+import calls { Edit }
+import tasks
+import server/scenarios
+import ./main { play }
+import ./requests
+import ./runs
+import ./team { Team, monza }
+
+with scenarios
+
+test "a batch that doesn't fit is refused whole" {
+  play(() => {
+    team = Team()
+    fp1 = team.plan("FP1")
+    front = team.submit(team.ann, fp1, "Front", [("Front damper travel", 600)])
+    rear = team.submit(team.bo, fp1, "Rear", [("Rear damper travel", 401)])
+    expect team.approve(fp1, [front, rear]) fails e and e.message.contains("would add 1,001")
+    expect team.desk(fp1).run.waiting_count == 2 and team.desk(fp1).run.load == 0
+  })
+}
+
+test "of three approvals that race for room for two, exactly two succeed" {
+  play(() => {
+    team = Team()
+    fp1 = team.plan("FP1")
+    ids = ["Pitot airspeed", "Yaw rate", "Wheel speed"].map(
+      name => team.submit(team.ann, fp1, name, [(name, 400)])
+    )
+    approvals = ids.map(id => team.approval(fp1, [id]))
+    replies = simulate(only: [], () => tasks.map_index(3, i => team.tea.post_call(approvals[i])))
+    expect replies.count(reply => reply.status() == 200) == 2
+    expect team.desk(fp1).run.load == 800
+  })
+}
+
+test "if an approval races a cut in capacity, only one of them is saved" {
+  play(() => {
+    team = Team()
+    fp1 = team.plan("FP1")
+    approval = team.approval(fp1, [team.submit(team.ann, fp1, "Slip", [("Wheel speed", 800)])])
+    cut = Server.runs.update(fp1, Edit.of(monza("FP1"), monza("FP1", 500)))
+    replies = simulate(only: [], () => tasks.map_index(2, i => {
+      if i == 0 { team.tea.post_call(approval) } else { team.tea.post_call(cut) }
+    }))
+
+    expect replies.count(reply => reply.status() == 200) == 1
+    expect team.desk(fp1).run.load <= team.desk(fp1).run.details.capacity
+  })
+}
+
+test "a batch is saved whole or not at all, even if the server crashes" {
+  play(() => {
+    team = Team()
+    fp1 = team.plan("FP1")
+    ids = ["Pitot airspeed", "Yaw rate"].map(name => team.submit(team.ann, fp1, name, [
+      (name, 400),
+    ]))
+    (approval, same_call) = (team.approval(fp1, ids), team.tea.with_header("idempotency-key", "k1"))
+    _ = simulate(() => same_call.post_call(approval))
+    expect team.desk(fp1).run.load is 0 | 800
+    same_call.send(approval)
+    expect team.desk(fp1).run.load == 800
+  })
+}
+
+test "a request that has been revised or withdrawn isn't decided from an old screen" {
+  play(() => {
+    team = Team()
+    fp1 = team.plan("FP1")
+    seen = team.entry(fp1, team.submit(team.ann, fp1, "Slip", [("Wheel speed", 80)]))
+    faster = team.ask("Slip", [("Wheel speed", 800)])
+    _ = team.ann.send(Server.requests.revise(fp1, seen.id, Edit.of(seen.ask, faster)))
+    old_calls = [
+      Server.decisions.approve(fp1, Seen.of([seen])),
+      Server.decisions.defer(fp1, Seen.of(seen), ""),
+      Server.decisions.decline(fp1, Seen.of(seen), "No."),
+    ]
+    for call in old_calls {
+      expect team.tea.send(call) fails e and e.code == "changed_elsewhere"
+    }
+
+    team.ann.send(Server.requests.withdraw(fp1, Seen.of(team.entry(fp1, seen.id))))
+    for call in old_calls {
+      expect team.tea.send(call) fails e and e.message == "“Slip” has been withdrawn."
+    }
+  })
+}
+
+test "an approved request can't be revised, but telemetry can take its room back" {
+  play(() => {
+    team = Team()
+    fp1 = team.plan("FP1")
+    id = team.submit(team.ann, fp1, "Slip", [("Wheel speed", 800)])
+    team.approve(fp1, [id])
+    entry = team.entry(fp1, id)
+    expect team.ann.send(Server.requests.revise(fp1, id, Edit.of(entry.ask, entry.ask))) fails e
+      and e.message.contains("Withdraw it before")
+    expect team.tea.send(Server.decisions.decline(fp1, Seen.of(entry), " ")) fails e
+      and e.message == "Tell them why it's declined."
+
+    team.tea.send(
+      each(
+        Server.decisions.defer(fp1, Seen.of(entry), "Later."),
+        Server.decisions.decline(fp1, Seen.of(entry), "Later."),
+      )
+    )
+    expect team.desk(fp1).run.load == 0 and team.desk(fp1).requests[0].note == "Later."
+    team.approve(fp1, [id])
+    expect team.desk(fp1).run.load == 800 and team.desk(fp1).requests[0].note == ""
+  })
+}
+
+test "an engineer can't decide, even on their own request" {
+  play(() => {
+    team = Team()
+    fp1 = team.plan("FP1")
+    entry = team.entry(fp1, team.submit(team.ann, fp1, "Slip", [("Wheel speed", 80)]))
+    for call in [
+      team.approval(fp1, [entry.id]),
+      Server.decisions.defer(fp1, Seen.of(entry), ""),
+      Server.decisions.decline(fp1, Seen.of(entry), "No."),
+    ] {
+      expect team.ann.send(call) fails e and e.kind is :forbidden
+    }
+  })
+}
