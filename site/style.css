@@ -55,3 +55,35 @@ fieldset[name=code] { display: contents }
   .readouts { column-gap: 1.5rem }
   .readouts strong { display: block; font-size: 1.375rem }
 }
+
+/* Requests */
+.legend { display: flex; flex-wrap: wrap; gap: .25rem 1.25rem; color: var(--muted-foreground); font-size: .8125rem }
+.legend i { display: inline-block; width: 1.25rem; height: .5rem; margin-inline-end: .375rem; border-radius: 2px }
+.request-board { display: grid; grid-template-columns: repeat(2, minmax(0, 1fr)); grid-template-rows: auto 1fr; gap: 1.5rem; align-items: start }
+#approved { grid-row: span 2 }
+.request-group > h2 { margin: 0 0 .75rem }
+.request-group > ul { display: grid; gap: .75rem; margin: 0; padding: 0; list-style: none }
+.request { display: grid; gap: .75rem; margin: 0; padding: 1rem; container-type: inline-size; overflow-wrap: anywhere }
+.request :is(h3, p, li) { margin: 0 }
+.request > header { display: flex; justify-content: space-between; align-items: start; gap: 1rem }
+.request.is-approved { border-inline-start: 3px solid var(--recorded) }
+.request.is-waiting { border-inline-start: 3px solid var(--extra) }
+#left-out .request { background: var(--muted) }
+.request .byline { display: flex; align-items: center; gap: .375rem; margin-top: .25rem; color: var(--muted-foreground); font-size: .8125rem }
+.purpose { color: var(--muted-foreground); white-space: pre-line }
+.price { display: grid; flex: none; text-align: end }
+.price strong { font-size: 1.5rem; line-height: 1.15; font-variant-numeric: tabular-nums }
+.needs { display: grid; gap: .375rem; margin: 0; padding: 0; list-style: none }
+.needs > li { display: grid; grid-template-columns: 1fr auto 4.5rem 9.5rem; align-items: center; gap: .125rem .75rem }
+.needs .gauge { height: .5rem }
+.rate { font-variant-numeric: tabular-nums; font-weight: 500; text-align: end }
+.effect { color: var(--muted-foreground); text-align: end }
+
+@container (max-width: 28rem) {
+  .needs > li { grid-template-columns: 1fr 9.5rem }
+}
+
+@media (max-width: 56rem) {
+  .request-board { grid-template: none / minmax(0, 1fr) }
+  #approved { grid-row: auto }
+}

@@ -1,8 +1,10 @@
 // All that the screens about one run show. It's one query, so that its parts always agree.
 import server/backend { Now, User }
 import ../share/ask { Ask, RequestAction, Status }
+import ../share/logger { Need }
 import ./run { Request }
 import ./runs { RunSummary }
+import ./sensors { ListedSensor }
 import ./state { State }
 
 // A request as someone saw it when they decided on it. If any of it has changed since, their
@@ -19,10 +21,17 @@ pub data ListedRequest {
   is_mine: Bool,
   asked_at: Moment,
   note: Text,
+  margin: Int,  // what it would add, or if it's approved, what withdrawing it would free
   actions: List<RequestAction>,
 }
 
-pub data Desk { run: RunSummary, requests: List<ListedRequest>, may_manage: Bool }
+pub data Desk {
+  run: RunSummary,
+  requests: List<ListedRequest>,
+  channels: List<Need>,
+  sensors: List<ListedSensor>,
+  may_manage: Bool,
+}
 
 export query get(user: User, db: State, now: Now, id: Text) -> Desk {
   saved = db.run(user, id)
@@ -32,8 +41,15 @@ export query get(user: User, db: State, now: Now, id: Text) -> Desk {
     is_mine: request.author_id == user.id,
     asked_at: request.asked_at,
     note: request.note,
+    margin: saved.margin(request_id),
     actions: state.allowed_actions(user, request, saved.phase(now)),
   })
 
-  Desk { run: RunSummary(id, saved, now), requests, may_manage: state.may_manage(user) }
+  Desk {
+    run: RunSummary(id, saved, now),
+    requests,
+    channels: saved.channels().map((sensor_id, rate) => Need { sensor_id, rate }),
+    sensors: sensors.catalog(user, db),
+    may_manage: state.may_manage(user),
+  }
 }

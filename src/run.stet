@@ -72,6 +72,22 @@ pub fn Run.load(self) -> Int {
 
 pub fn Run.fits(self) -> Bool { @load() <= @details.capacity }
 
+// What withdrawing this request would free if it's approved, or else what approving it would add.
+pub fn Run.margin(self, id: Text) -> Int {
+  require @requests.has(id)
+  claim result >= 0
+
+  if @requests[id].status is :approved {
+    var without = copy self
+    without.leave_out(id, :withdrawn, "")
+    @load() - without.load()
+  } else {
+    proposed = @with_approved([id])
+    proof logger.fewer_needs_take_no_more_room(@approved_needs(), proposed.approved_needs())
+    proposed.load() - @load()
+  }
+}
+
 // ## Asking
 
 pub fn Run.add(edit self, id: Str, request: Request) {

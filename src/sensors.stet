@@ -7,7 +7,9 @@ import ./usual_sensors
 
 pub data ListedSensor { key id: Text, details: SensorDetails, is_retired: Bool }
 
-export query list(user: User, db: State) -> List<ListedSensor> {
+export query list(user: User, db: State) -> List<ListedSensor> { catalog(user, db) }
+
+pub fn catalog(user: User, db: State) -> List<ListedSensor> {
   db.all_sensors(user)
     .map((id, saved) => ListedSensor { id, details: saved.details, is_retired: saved.is_retired })
 }

@@ -8,6 +8,7 @@ import ../../src/desk { Desk }
 import ../../src/runs { RunSummary }
 import ./gauge { Gauge }
 import ./layout { Shell }
+import ./request_board { RequestBoard }
 import ./run_form { EditRunDialog }
 
 view DeskScreen(id: Text) at "/runs/{id}" in Shell {
@@ -16,6 +17,7 @@ view DeskScreen(id: Text) at "/runs/{id}" in Shell {
   <title>{@board.run.details.label()}</title>
   <DeskHeader board={@board}/>
   <LoggerPanel run={@board.run}/>
+  <RequestBoard board={@board}/>
 }
 
 view DeskHeader(board: Desk) {
