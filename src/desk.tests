@@ -1,7 +1,9 @@
 // Each figure here was worked out by hand from `Team.busy_run`.
+import calls { Edit }
 import test_tabs { BrowserTab, css }
-import server/scenarios
+import server/scenarios { becomes_true, wait }
 import ./main { play }
+import ./requests
 import ./team { Team }
 
 with scenarios
@@ -70,5 +72,105 @@ test "an empty run says so, and so does one that doesn't exist" with test_tabs {
       == ["Nothing is waiting for a decision.", "Nothing has been approved."]
     tab.visit("/runs/nothing")
     expect tab.is_visible("There's no such run. It may have been deleted.")
+  })
+}
+
+// ## Deciding and withdrawing
+
+test "an approval changes the costs on everyone's screen" with test_tabs {
+  play(() => {
+    team = Team()
+    address = "/runs/{team.busy_run()}"
+    (tea, bo) = (team.tea.open_tab(address), team.bo.open_tab(address))
+    expect tea.is_disabled("Approve Kerbs")
+    tea.set_network(each(:ok, :lost_reply(1)))
+    tea.click("Approve Stall")
+    wait(20s)
+    for tab in [tea, bo] {
+      expect readouts(tab) == ["1,000", "0", "1,000"]
+      expect tab.texts(css("#waiting .price strong")) == ["Free", "+250"]
+      expect tab.texts(css("#approved .price strong")) == ["0", "400", "300"]
+      expect not tab.has_text(css("body"), "already been approved")
+    }
+  })
+}
+
+test "a withdrawal frees what it said, and the others keep their rates" with test_tabs {
+  play(() => {
+    team = Team()
+    tab = team.bo.open_tab("/runs/{team.busy_run()}")
+    tab.click("Withdraw Bouncing")
+    expect tab.has_text(css("dialog"), "That frees 400 samples/s")
+    tab.click(css("dialog button", text: "Withdraw"))
+    expect readouts(tab) == ["300", "700", "1,000"]
+    expect tab.texts(css("#left-out .verdict")) == ["Withdrawn"]
+  })
+}
+
+test "ticked requests are priced together, and approved only if they fit together" with test_tabs {
+  play(() => {
+    team = Team()
+    tab = team.tea.open_tab("/runs/{team.busy_run()}")
+    tab.click("Try with others: Stall")
+    tab.click("Try with others: Kerbs")
+    expect tab.is_visible("2 requests would add 550 samples/s")
+    expect tab.texts(css(".batch-bar small"))
+      == ["That's 250 more than there's room for. They save 100 by sharing sensors."]
+    expect tab.attribute(css(".batch-bar .extra"), "style") == "width: 44%;"
+    expect tab.attribute(css(".batch-bar .limit"), "style") == "left: 80%;"
+    expect tab.is_disabled("Approve together")
+
+    tab.click("Try with others: Kerbs")
+    tab.click("Try with others: Drag")
+    expect tab.is_visible("That fits, and leaves 0 free.")
+    tab.click("Approve together")
+    expect tab.texts(css("#waiting h3")) == ["Kerbs"] and tab.count(css(".batch-bar")) == 0
+  })
+}
+
+test "a press is stopped once if the request has just been revised" with test_tabs {
+  play(() => {
+    team = Team()
+    fp1 = team.busy_run()
+    tab = team.tea.open_tab("/runs/{fp1}")
+    tab.click("Try with others: Drag")
+    drag = copy team.desk(fp1).requests[2].entry
+    faster = team.ask("Drag", [("Pitot airspeed", 450)])
+    _ = team.bo.send(Server.requests.revise(fp1, drag.id, Edit.of(drag.ask, faster)))
+    expect becomes_true(15s, () => tab.is_visible("450 Hz"))
+
+    button = each("Approve Drag", "Approve together")
+    tab.click(button)
+    expect tab.has_text(css("body"), "has changed since") and readouts(tab)[0] == "700"
+    tab.click(button)
+    expect readouts(tab)[0] == "950"
+  })
+}
+
+test "an author reads why their request was deferred or declined" with test_tabs {
+  play(() => {
+    team = Team()
+    address = "/runs/{team.busy_run()}"
+    tea = team.tea.open_tab(address)
+    tea.click("Defer Kerbs")
+    tea.type("Note for its author", "No room today.")
+    tea.click("Defer it")
+    tea.click("Decline Drag")
+    tea.type("Reason", "We have that from Imola.")
+    tea.click("Decline it")
+    expect team.bo.open_tab(address).texts(css("#left-out .verdict"))
+      == ["Declined We have that from Imola.", "Deferred No room today."]
+  })
+}
+
+test "an engineer only has buttons on their own requests" with test_tabs {
+  play(() => {
+    team = Team()
+    tab = team.ann.open_tab("/runs/{team.busy_run()}")
+    expect tab.texts(css(".request button")) == ["Withdraw", "Withdraw"]
+    expect tab.is_visible("Withdraw Stall") and tab.is_visible("Withdraw Aero map")
+    tab.click("Try with others: Drag")
+    expect tab.is_visible("1 request would add 0 samples/s")
+      and not tab.is_visible("Approve together")
   })
 }

@@ -41,7 +41,7 @@ pub view RequestCard(board: Desk, request: ListedRequest, children: view()) {
         " {request.note}"
       </p>
     }
-    children()
+    <footer class="row">children()</footer>
   </li>
 }
 

@@ -1,0 +1,107 @@
+// The buttons on a request. The server says which of them this person may use.
+import calls
+import widgets/dialog
+import ../../src/decisions
+import ../../src/desk { Desk, Entry, ListedRequest }
+import ../../src/requests
+import ./gauge
+import ./layout { FormButtons }
+import ./sharing
+
+pub view RequestButtons(board: Desk, request: ListedRequest) {
+  live title = request.entry.ask.title
+  live approval = calls.deciding_on(List.filled(1, request.entry))
+  var is_deferring = false
+  var is_declining = false
+
+  if request.actions.has(:withdraw) {
+    <WithdrawButton run_id={board.run.id} request={request}/>
+  }
+  if request.actions.has(:decline) {
+    <button class="ghost small" aria-label="Decline {@title}" on.click={@is_declining = true}>
+      "Decline"
+    </button>
+  }
+  if request.actions.has(:defer) {
+    <button class="ghost small" aria-label="Defer {@title}" on.click={@is_deferring = true}>
+      "Defer"
+    </button>
+  }
+  if request.actions.has(:approve) {
+    <button
+      class="small"
+      aria-label="Approve {@title}"
+      disabled={request.margin > sharing.free_room(board)}
+      on.click={await Server.decisions.approve(board.run.id, @approval.seen)}
+    >
+      "Approve"
+    </button>
+  }
+  if @is_deferring {
+    <DeferDialog board={board} entry={request.entry} on.close={@is_deferring = false}/>
+  }
+  if @is_declining {
+    <DeclineDialog run_id={board.run.id} entry={request.entry} on.close={@is_declining = false}/>
+  }
+}
+
+view WithdrawButton(run_id: Text, request: ListedRequest) {
+  live title = request.entry.ask.title
+  live decision = calls.deciding_on(request.entry)
+  live detail = if request.entry.status is :approved {
+    "That frees {gauge.samples(request.margin)}, and everyone else keeps the rates that they need. To get it back, you'd have to ask again."
+  } else {
+    "You can revise it later to ask again."
+  }
+
+  <button
+    class="ghost small"
+    aria-label="Withdraw {@title}"
+    on.click={
+      if await dialog.confirm(
+        "Withdraw “{@title}”?",
+        detail: @detail,
+        accept: "Withdraw",
+        is_destructive: true,
+      ) {
+        await Server.requests.withdraw(run_id, @decision.seen)
+      }
+    }
+  >
+    "Withdraw"
+  </button>
+}
+
+view DeferDialog(board: Desk, entry: Entry, on.close) {
+  live decision = calls.deciding_on(entry)
+
+  <dialog.Dialog aria-label="Defer a request" on.close={on.close()}>
+    <h2>"Defer “{entry.ask.title}”"</h2>
+    <form
+      on.submit={
+        await Server.decisions.defer(board.run.id, @decision.seen, form)
+        on.close()
+      }
+    >
+      <div><label>"Note for its author" <textarea name="note"></textarea></label></div>
+      <FormButtons accept="Defer it" on.cancel={on.close()}/>
+    </form>
+  </dialog.Dialog>
+}
+
+view DeclineDialog(run_id: Text, entry: Entry, on.close) {
+  live decision = calls.deciding_on(entry)
+
+  <dialog.Dialog aria-label="Decline a request" on.close={on.close()}>
+    <h2>"Decline “{entry.ask.title}”"</h2>
+    <form
+      on.submit={
+        await Server.decisions.decline(run_id, @decision.seen, form)
+        on.close()
+      }
+    >
+      <div><label>"Reason" <textarea name="note" required></textarea></label></div>
+      <FormButtons accept="Decline it" on.cancel={on.close()}/>
+    </form>
+  </dialog.Dialog>
+}
