@@ -101,3 +101,29 @@ fieldset[name=code] { display: contents }
 @media (max-width: 48rem) {
   .batch-bar { bottom: 4.5rem }
 }
+
+/* Writing a request */
+.ask { display: grid; grid-template-columns: minmax(0, 1fr) 22rem; gap: 1.5rem 2.5rem; align-items: start; max-width: none }
+.sensor-picker { display: grid; gap: .5rem }
+.sensor-picker h2 { margin: .5rem 0 0 }
+.sensor-picker input { width: 100% }
+.sensor-option { display: flex; flex: 1; justify-content: space-between; gap: 2rem }
+.need-fields { margin: 0; padding: 0; list-style: none }
+.need-fields > li { display: grid; grid-template-columns: 1fr 7.5rem 10rem auto; align-items: center; gap: .5rem 1rem; margin: 0; padding-block: .625rem; border-bottom: 1px solid var(--border) }
+.need-fields small { display: block }
+.need-fields input { min-width: 0; text-align: end }
+.need-cost { display: grid; gap: .25rem }
+.effect.danger { color: var(--destructive) }
+.quote { position: sticky; top: 5rem }
+.quote :is(dl, dd, p) { margin: 0 }
+.quote dl { display: grid; grid-template-columns: none; gap: .375rem }
+.quote dl > div { display: flex; justify-content: space-between; align-items: baseline; gap: 1rem; font-variant-numeric: tabular-nums }
+.quote .total { padding-top: .375rem; border-top: 1px solid var(--border) }
+.quote .total dd { font-size: 2rem; font-weight: 600 }
+
+@media (max-width: 56rem) {
+  .ask { grid-template-columns: minmax(0, 1fr) }
+  .quote { position: static }
+  .need-fields > li { grid-template-columns: 7.5rem 1fr auto }
+  .need-fields > li > :first-child { grid-column: 1 / -1 }
+}

@@ -1,3 +1,4 @@
+import test_tabs { BrowserTab, css }
 import server/scenarios { anonymous, kill, start, wait }
 import ../share/logger { Need }
 import ../share/sensor { SensorDetails }
@@ -106,5 +107,67 @@ test "a request is saved once, even if it's sent again after a restart" {
     start([])
     expect team.submit(same_call, fp1, "Balance", [("Yaw rate", 100)]) == id
     expect team.desk(fp1).requests.size == 1
+  })
+}
+
+// ## Through the page
+
+fn pick_sensor(tab: BrowserTab, search: Str) {
+  tab.type("Add a sensor", search)
+  tab.press_in("Add a sensor", "enter")
+}
+
+test "the form prices a request as it's typed, and sends it once" with test_tabs {
+  play(() => {
+    team = Team()
+    tab = team.ann.open_tab("/runs/{team.busy_run()}")
+    tab.click("New request")
+    tab.type("Title", "Cooling")
+    pick_sensor(tab, "pitot")
+    expect tab.value("Rate of Pitot airspeed") == "200"
+    expect tab.texts(css(".quote dd")) == ["200", "200", "0"]
+
+    pick_sensor(tab, "fuel")
+    pick_sensor(tab, "water")
+    tab.type("Rate of Pitot airspeed", "450")
+    expect tab.texts(css(".effect")) == ["+250, up from 200 Hz", "+100, new", "+10, new"]
+    expect tab.texts(css(".quote dd")) == ["560", "200", "360"]
+    expect tab.is_visible("That's 60 more than there's room for.")
+    tab.click("Remove Fuel flow")
+    expect tab.is_visible("That fits, and leaves 40 free.")
+
+    tab.set_network(:lost_reply(1))
+    tab.click("Send to the desk")
+    wait(20s)
+    expect tab.texts(css("#waiting .price strong")) == ["Free", "+300", "+350", "+260"]
+  })
+}
+
+test "the form explains a mistake, and keeps what was typed" with test_tabs {
+  play(() => {
+    team = Team()
+    tab = team.ann.open_tab("/runs/{team.plan("FP1")}/ask")
+    tab.type("Title", "Cooling")
+    tab.click("Send to the desk")
+    expect tab.has_text(css("form"), "Choose from 1 to 40 sensors, each once.")
+    pick_sensor(tab, "water")
+    tab.type("Rate of Water temperature", "11")
+    expect tab.is_visible("too fast for it")
+    tab.click("Send to the desk")
+    expect tab.is_visible("Water temperature can't be sampled faster than 10 Hz.")
+    expect tab.value("Title") == "Cooling"
+  })
+}
+
+test "an engineer slows a request down until it fits" with test_tabs {
+  play(() => {
+    team = Team()
+    tab = team.bo.open_tab("/runs/{team.busy_run()}")
+    expect not tab.is_visible("Revise Bouncing") and not tab.is_visible("Revise Stall")
+    tab.click("Revise Kerbs")
+    expect tab.texts(css(".quote dd")) == ["750", "400", "350"]
+    tab.type("Rate of Front ride height", "500")
+    tab.click("Send to the desk")
+    expect tab.texts(css("#waiting .price strong")) == ["Free", "+300", "+200"]
   })
 }

@@ -35,6 +35,11 @@ view DeskHeader(board: Desk) {
         <Icon name={icons.pencil}/>"Edit run"
       </button>
     }
+    if board.run.phase is :open {
+      <a class="button primary" href="/runs/{board.run.id}/ask">
+        <Icon name={icons.plus}/>"New request"
+      </a>
+    }
   </header>
   if @is_editing {
     <EditRunDialog run={board.run} on.close={@is_editing = false}/>

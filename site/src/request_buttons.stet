@@ -14,6 +14,15 @@ pub view RequestButtons(board: Desk, request: ListedRequest) {
   var is_deferring = false
   var is_declining = false
 
+  if request.actions.has(:revise) {
+    <a
+      class="button ghost small"
+      aria-label="Revise {@title}"
+      href="/runs/{board.run.id}/revise/{request.entry.id}"
+    >
+      "Revise"
+    </a>
+  }
   if request.actions.has(:withdraw) {
     <WithdrawButton run_id={board.run.id} request={request}/>
   }

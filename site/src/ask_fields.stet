@@ -1,0 +1,153 @@
+// A request's fields, beside what it would cost as it's typed.
+import editing { Draft }
+import icons { Icon }
+import text_search
+import widgets/combobox
+import ../../share/ask { Ask }
+import ../../share/logger { Need }
+import ../../share/sensor { Rate }
+import ../../src/desk { Desk }
+import ../../src/sensors { ListedSensor }
+import ./batch_bar { RoomLeft }
+import ./gauge { Gauge }
+import ./layout { Field }
+import ./request_card { ShareBar, if_approved }
+import ./sharing
+
+// `children` are the form's buttons.
+pub view AskFields(board: Desk, edit wanted: Draft<Ask>, children: view()) {
+  live chosen_ids = @wanted.needs.filter_map(need => need.sensor_id.value())
+
+  fn add(picked: ListedSensor) {
+    @wanted.needs.push(Draft.of(Need { sensor_id: picked.id, rate: suggested_rate(board, picked) }))
+  }
+
+  <div class="stack">
+    <Field
+      label="Title"
+      placeholder="Floor stall at high speed"
+      value={edit @wanted.title}
+      required
+    />
+    <div><label>"What it's for" <textarea value={edit @wanted.purpose}></textarea></label></div>
+    <SensorPicker board={board} chosen_ids={@chosen_ids} on.pick={add(value)}/>
+    <ul class="need-fields" form-part={edit @wanted.needs}>
+      for i, _ in @wanted.needs {
+        <NeedFields
+          board={board}
+          need={edit @wanted.needs[i]}
+          on.remove={_ = @wanted.needs.remove(i)}
+        />
+      }
+    </ul>
+  </div>
+  <Quote board={board} needs={@wanted.needs.filter_map(need => need.value())}/>
+  children()
+}
+
+// A sensor that's already recorded starts at that rate, which costs nothing.
+fn suggested_rate(board: Desk, picked: ListedSensor) -> Rate {
+  recorded_rate(board, picked.id) else min(100, picked.details.top_rate)
+}
+
+fn recorded_rate(board: Desk, sensor_id: Str) -> Rate? {
+  board.channels.first_where(it => it.sensor_id == sensor_id)?.rate
+}
+
+view SensorPicker(board: Desk, chosen_ids: List<Text>, on.pick: ListedSensor) {
+  var search = ""
+  live offered = board.sensors.filter(it => {
+    not it.is_retired
+      and not chosen_ids.has(it.id)
+      and text_search.contains("{it.details.name} {it.details.system.label}", @search)
+  })
+
+  <div class="sensor-picker">
+    <h2>"Sensors"</h2>
+    <combobox.Combobox
+      aria-label="Add a sensor"
+      placeholder="Add a sensor, by its name or its part of the car"
+      mode={:auto_highlight}
+      no_options="No sensor matches. Telemetry can add one."
+      text={@search}
+      options={@offered}
+      on.input={@search = value}
+      on.pick={
+        on.pick(value)
+        @search = ""
+      }
+    >
+      view row(option) {
+        <span class="sensor-option">
+          <span>{option.details.name}</span>
+          if recorded_rate(board, option.id) is some(rate) {
+            <small class="success">"free up to {rate.with_commas()} Hz"</small>
+          } else {
+            <small class="muted">{option.details.system.label}</small>
+          }
+        </span>
+      }
+    </combobox.Combobox>
+  </div>
+}
+
+view NeedFields(board: Desk, edit need: Draft<Need>, on.remove) {
+  live sensor_id = @need.sensor_id.text()
+  live share = sharing.share_of(board, "", @sensor_id, @need.rate.value() else 0)
+
+  details = board.sensors.first_where(it => it.id == @sensor_id)?.details else return
+
+  <li>
+    <div>
+      <strong>{details.name}</strong>
+      <small class="muted">"Up to {details.top_rate.with_commas()} Hz"</small>
+    </div>
+    <div>
+      <div class="input">
+        <input
+          aria-label="Rate of {details.name}"
+          inputmode="numeric"
+          value={edit @need.rate}
+          required
+        />
+        "Hz"
+      </div>
+    </div>
+    <div class="need-cost">
+      <ShareBar share={@share}/>
+      if @share.rate > details.top_rate {
+        <small class="effect danger">"too fast for it"</small>
+      } else if @share.rate > 0 {
+        <small class="effect">{if_approved(@share)}</small>
+      }
+    </div>
+    <button
+      type="button"
+      class="ghost icon"
+      aria-label="Remove {details.name}"
+      on.click={on.remove()}
+    >
+      <Icon name={icons.x}/>
+    </button>
+  </li>
+}
+
+view Quote(board: Desk, needs: List<Need>) {
+  live cost = sharing.cost_of(board, needs)
+  live asked = needs.sum(need => Int(need.rate))
+
+  <aside class="logger-panel quote dark" aria-label="What it would cost">
+    <dl>
+      <div><dt>"You're asking for"</dt><dd>{@asked.with_commas()}</dd></div>
+      <div><dt>"Recorded for others anyway"</dt><dd>{(@asked - @cost).with_commas()}</dd></div>
+      <div class="total"><dt>"It would add, in samples/s"</dt><dd>{@cost.with_commas()}</dd></div>
+    </dl>
+    <Gauge load={board.run.load} capacity={board.run.details.capacity} extra={@cost}/>
+    <p role="status">
+      <RoomLeft board={board} cost={@cost}/>
+      if @cost > sharing.free_room(board) {
+        " You can still send it, but a request is granted whole or not at all."
+      }
+    </p>
+  </aside>
+}
