@@ -127,3 +127,8 @@ fieldset[name=code] { display: contents }
   .need-fields > li { grid-template-columns: 7.5rem 1fr auto }
   .need-fields > li > :first-child { grid-column: 1 / -1 }
 }
+
+/* The desk's tabs */
+.desk-panel { display: grid; grid-template-columns: minmax(0, 1fr); gap: 1rem }
+.channel-share { display: flex; align-items: center; gap: .625rem; font-variant-numeric: tabular-nums }
+.channel-share .gauge { width: 6rem; height: .5rem }

@@ -54,6 +54,22 @@ test "an approved request shows what withdrawing it would free" with test_tabs {
   })
 }
 
+test "the logger list has each sensor once, on the screen and in the file" with test_tabs {
+  play(() => {
+    team = Team()
+    tab = team.ann.open_tab("/runs/{team.busy_run()}?tab=logger")
+    expect tab.texts(css("td")).chunks(5).map(row => row.join(" | ")) == [
+      "Front ride height | Aero | 400 | 40.0% | Bouncing (400 Hz) · Aero map (100 Hz)",
+      "Pitot airspeed | Aero | 200 | 20.0% | Aero map (200 Hz) · Bouncing (100 Hz)",
+      "Yaw rate | Chassis | 100 | 10.0% | Bouncing (100 Hz)",
+    ]
+
+    tab.click("Download CSV")
+    expect tab.downloads()[0].text().lines()[1..]
+      == ["Front ride height,Aero,400", "Pitot airspeed,Aero,200", "Yaw rate,Chassis,100"]
+  })
+}
+
 test "a run's card has its room and its counts" with test_tabs {
   play(() => {
     team = Team()
@@ -104,6 +120,9 @@ test "a withdrawal frees what it said, and the others keep their rates" with tes
     tab.click(css("dialog button", text: "Withdraw"))
     expect readouts(tab) == ["300", "700", "1,000"]
     expect tab.texts(css("#left-out .verdict")) == ["Withdrawn"]
+    tab.click("Logger list")
+    expect tab.texts(css("td:first-child")) == ["Pitot airspeed", "Front ride height"]
+    expect tab.texts(css("td strong")) == ["200", "100"]
   })
 }
 

@@ -4,20 +4,43 @@ import icons { Icon }
 import locale
 import router
 import widgets/dialog
+import widgets/tabs
 import ../../src/desk { Desk }
 import ../../src/runs { RunSummary }
 import ./gauge { Gauge }
 import ./layout { Shell }
+import ./logger_list { LoggerList }
 import ./request_board { RequestBoard }
 import ./run_form { EditRunDialog }
 
-view DeskScreen(id: Text) at "/runs/{id}" in Shell {
+table DeskTab | label: Str {
+  requests    | "Requests"
+  logger      | "Logger list"
+}
+
+view DeskScreen(id: Text, edit tab: DeskTab = :requests) at "/runs/{id}" in Shell {
   live board = await Server.desk.get(id)
 
   <title>{@board.run.details.label()}</title>
   <DeskHeader board={@board}/>
   <LoggerPanel run={@board.run}/>
-  <RequestBoard board={@board}/>
+  <div>
+    <tabs.Tabs
+      id="desk"
+      aria-label="This run"
+      items={DeskTab.all}
+      selected={@tab}
+      on.select={@tab = value}
+    >
+      view label(item) { {item.label} }
+    </tabs.Tabs>
+    <tabs.Panel id="desk" class="desk-panel">
+      match @tab {
+        :requests => <RequestBoard board={@board}/>
+        :logger => <LoggerList board={@board}/>
+      }
+    </tabs.Panel>
+  </div>
 }
 
 view DeskHeader(board: Desk) {

@@ -71,7 +71,7 @@ view NeedLine(board: Desk, entry: Entry, need: Need) {
 
   <li>
     <span class="sensor">
-      {sharing.sensor_name(board, need.sensor_id)}
+      {sharing.sensor_details(board, need.sensor_id).name}
       if board.sensors.any(it => it.id == need.sensor_id and it.is_retired) {
         <span class="warning">" (retired)"</span>
       }

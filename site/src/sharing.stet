@@ -1,5 +1,6 @@
 // How a request's sensors overlap with what's approved for others.
 import ../../share/logger { Need }
+import ../../share/sensor { SensorDetails }
 import ../../src/desk { Desk }
 
 // `shared_rate` is the rate at which the sensor is recorded anyway, for the request whose title is
@@ -8,18 +9,24 @@ pub data Share { rate: Int, shared_rate: Int = 0, shared_with: Text = "" }
 
 pub fn Share.extra(self) -> Int { max(0, @rate - @shared_rate) }
 
-pub fn share_of(board: Desk, request_id: Str, sensor_id: Str, rate: Int) -> Share {
-  var share = Share { rate }
-  for other in board.requests {
-    if other.entry.status is not :approved or other.entry.id == request_id { continue }
-    for need in other.entry.ask.needs {
-      if need.sensor_id == sensor_id and need.rate > share.shared_rate {
-        share = Share { rate, shared_rate: need.rate, shared_with: other.entry.ask.title }
-      }
-    }
-  }
+pub data ApprovedRate { request_id: Text, title: Text, rate: Int }
 
-  share
+// The approved requests that need this sensor, fastest first.
+pub fn approved_rates(board: Desk, sensor_id: Str) -> List<ApprovedRate> {
+  approved = board.requests.filter(request => request.entry.status is :approved)
+  rates = approved.filter_map(request => {
+    entry = request.entry
+    need = try entry.ask.needs.first_where(it => it.sensor_id == sensor_id)
+    some(ApprovedRate { request_id: entry.id, title: entry.ask.title, rate: need.rate })
+  })
+
+  rates.sorted_by(it => -it.rate)
+}
+
+pub fn share_of(board: Desk, request_id: Str, sensor_id: Str, rate: Int) -> Share {
+  rates = approved_rates(board, sensor_id)
+  fastest = rates.first_where(it => it.request_id != request_id) else return Share { rate }
+  Share { rate, shared_rate: fastest.rate, shared_with: fastest.title }
 }
 
 // What approving these needs together would add.
@@ -27,7 +34,6 @@ pub fn cost_of(board: Desk, wanted: [Need]) -> Int { logger.extra_cost(board.cha
 
 pub fn free_room(board: Desk) -> Int { board.run.details.capacity - board.run.load }
 
-pub fn sensor_name(board: Desk, sensor_id: Str) -> Text {
-  board.sensors.first_where(it => it.id == sensor_id)?.details.name
-    else panic("sensors aren't deleted")
+pub fn sensor_details(board: Desk, sensor_id: Str) -> SensorDetails {
+  board.sensors.first_where(it => it.id == sensor_id)?.details else panic("sensors aren't deleted")
 }
