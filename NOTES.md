@@ -2,9 +2,9 @@
 
 ## Open questions
 - **Can a locked run be unlocked?** The brief doesn't say. For now a lock is final, since the list may already be on the car.
-- **May a telemetry engineer approve their own request?** For now they may, since a team often has only one. The history names who decided.
+- **May a telemetry engineer approve their own request?** For now they may, since a team often has only one.
 - **Do all samples cost the same?** For now capacity is in samples per second, whatever the sensor. A logger that counts bytes would need a width for each sensor.
-- **What does deferring do?** For now it leaves a request out of this run, and can put it in the queue of another.
+- **What does deferring do?** For now it leaves a request out of this run, unless room turns up before the lock. Its author chooses whether to ask on another run.
 
 ## Rules that always hold
 Who may see and do what:
@@ -26,7 +26,6 @@ The record:
 10. A locked run never changes, and has no request left waiting.
 11. No request is ever erased.
 12. While any request names a sensor, that sensor can't be renamed or made slower, so an old list keeps its meaning.
-13. The history is only ever added to.
 
 ## Other rules that a user would notice
 - No two sensors have the same name, whatever the capitals.
@@ -38,3 +37,4 @@ The record:
 - A request that doesn't fit can still be sent, since telemetry may make room for it.
 - Revising a request puts it back in the queue, even if it was deferred, declined or withdrawn. An approved one has to be withdrawn first.
 - Until a run is locked, telemetry can change a decision, but can't bring back a withdrawn request. Declining takes a reason.
+- Locking defers whatever is still waiting. It's refused if a request has arrived or changed since the list was shown.

@@ -17,4 +17,5 @@ pub fn RunDetails.has_passed(self, now: Moment) -> Bool { @day < time.date(now -
 pub table Phase | label: Str {
   open          | "Open for requests"
   passed        | "Passed, not locked"
+  locked        | "Locked"
 }

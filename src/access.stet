@@ -39,8 +39,17 @@ pub fn State.run(self, _user: User, id: Str) -> Run { @find_run(id) }
 
 pub fn may_manage(user: User) -> Bool { user.role >= Role.telemetry.rank() }
 
-pub fn State.run_to_manage(self, _staff: Staff, id: Str) -> Run { @find_run(id) }
-pub fn State.run_to_ask_of(self, _user: User, id: Str) -> Run { @find_run(id) }
+pub fn State.run_to_manage(self, _staff: Staff, id: Str) -> Run { @unlocked_run(id) }
+pub fn State.run_to_ask_of(self, _user: User, id: Str) -> Run { @unlocked_run(id) }
+
+fn State.unlocked_run(self, id: Str) -> Run {
+  saved = @find_run(id)
+  if saved.lock is not none {
+    fail calls.invalid("This run's list is locked, so nothing on it can change.")
+  }
+
+  saved
+}
 
 fn State.find_run(self, id: Str) -> Run {
   @runs.get(id) else fail calls.not_found("There's no such run. It may have been deleted.")
@@ -50,6 +59,7 @@ fn State.find_run(self, id: Str) -> Run {
 
 // The desk asks this, so that the page offers only what the server would allow.
 pub fn allowed_actions(user: User, request: Request, phase: Phase) -> List<RequestAction> {
+  if phase is :locked { return [] }
   RequestAction.all.filter(action => {
     role_refusal(action, may_manage(user), request.author_id == user.id) is none
       and status_refusal(action, request.status) is none

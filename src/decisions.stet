@@ -1,8 +1,9 @@
 // What a telemetry engineer decides.
 import calls { Seen }
-import server/backend { Staff }
+import server/backend { Now, Staff }
 import ../share/ask { Note }
 import ./desk { Entry }
+import ./run { Lock }
 import ./state { State }
 
 // Approves all of these requests, or none. Their cost is worked out again here, since the one that
@@ -38,5 +39,19 @@ export mutation decline(staff: Staff, edit db: State, run_id: Text, seen: Seen<E
   }
 
   saved.leave_out(id, :declined, note)
+  db.put_run(run_id, saved)
+}
+
+// `seen` is all of the run's requests, so that one which has just arrived isn't deferred unread.
+export mutation lock(
+  staff: Staff,
+  edit db: State,
+  now: Now,
+  run_id: Text,
+  seen: Seen<List<Entry>>,
+) {
+  var saved = db.run_to_manage(staff, run_id)
+  seen.check_unchanged(saved.requests.map((id, request) => Entry(id, request)))
+  saved.lock_list(Lock { user_id: staff.id, at: now })
   db.put_run(run_id, saved)
 }

@@ -1,5 +1,6 @@
 import calls { Edit }
 import tasks
+import test_tabs { css }
 import server/scenarios
 import ./main { play }
 import ./requests
@@ -122,5 +123,60 @@ test "an engineer can't decide, even on their own request" {
     ] {
       expect team.ann.send(call) fails e and e.kind is :forbidden
     }
+  })
+}
+
+// ## Locking
+
+fn locking(team: Team, run_id: Str) -> calls.ExportCall<()> {
+  Server.decisions.lock(run_id, Seen.of(team.desk(run_id).requests.map(it => it.entry)))
+}
+
+test "locking defers what's waiting, and leaves no buttons" with test_tabs {
+  play(() => {
+    team = Team()
+    address = "/runs/{team.busy_run()}"
+    expect not team.ann.open_tab(address).is_visible("Lock the list")
+    tab = team.tea.open_tab(address)
+    tab.click("Lock the list")
+    expect tab.has_text(css("dialog"), "3 sensors, at 700 samples/s in all. 3 waiting requests")
+    tab.click("Lock it")
+    expect tab.has_text(css("main"), "Locked by tea")
+    expect tab.texts(css("#approved h3")) == ["Aero map", "Bouncing"]
+    expect tab.texts(css(".verdict .badge")) == ["Deferred", "Deferred", "Deferred"]
+    expect tab.count(css(".request button")) == 0
+    expect not tab.is_visible("Edit run") and not tab.is_visible("New request")
+  })
+}
+
+test "only telemetry locks, and only the list that they saw" {
+  play(() => {
+    team = Team()
+    fp1 = team.busy_run()
+    call = locking(team, fp1)
+    expect team.ann.send(call) fails e and e.kind is :forbidden
+    _ = team.submit(team.ann, fp1, "Just in", [("Fuel flow", 1)])
+    expect team.tea.send(call) fails e and e.code == "changed_elsewhere"
+  })
+}
+
+test "every change to a locked run is refused" {
+  play(() => {
+    team = Team()
+    fp1 = team.busy_run()
+    team.tea.send(locking(team, fp1))
+    (aero, stall) = (copy team.desk(fp1).requests[0].entry, copy team.desk(fp1).requests[3].entry)
+    replies = [
+      team.ann.post_call(Server.requests.submit(fp1, stall.ask)),
+      team.ann.post_call(Server.requests.revise(fp1, stall.id, Edit.of(stall.ask, stall.ask))),
+      team.ann.post_call(Server.requests.withdraw(fp1, Seen.of(aero))),
+      team.tea.post_call(team.approval(fp1, [stall.id])),
+      team.tea.post_call(Server.decisions.defer(fp1, Seen.of(aero), "")),
+      team.tea.post_call(Server.decisions.decline(fp1, Seen.of(aero), "No.")),
+      team.tea.post_call(Server.runs.update(fp1, Edit.of(monza("FP1"), monza("FP2")))),
+      team.tea.post_call(Server.runs.delete(fp1, Seen.of(monza("FP1")))),
+      team.tea.post_call(locking(team, fp1)),
+    ]
+    for reply in replies { expect reply.contains("list is locked") }
   })
 }

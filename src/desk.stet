@@ -25,11 +25,14 @@ pub data ListedRequest {
   actions: List<RequestAction>,
 }
 
+pub data LockedBy { name: Text, at: Moment }
+
 pub data Desk {
   run: RunSummary,
   requests: List<ListedRequest>,
   channels: List<Need>,
   sensors: List<ListedSensor>,
+  locked_by: LockedBy?,
   may_manage: Bool,
 }
 
@@ -50,6 +53,10 @@ export query get(user: User, db: State, now: Now, id: Text) -> Desk {
     requests,
     channels: saved.channels().map((sensor_id, rate) => Need { sensor_id, rate }),
     sensors: sensors.catalog(user, db),
+    locked_by: saved.lock.map(lock => LockedBy {
+      name: db.name_of(user, lock.user_id),
+      at: lock.at,
+    }),
     may_manage: state.may_manage(user),
   }
 }

@@ -14,9 +14,12 @@ pub data Request {
   note: Note = "",  // why it was deferred or declined
 }
 
-pub data Run { details: RunDetails, requests: Map<Text, Request> = Map() }
+pub data Lock { user_id: Text, at: Moment }
+
+pub data Run { details: RunDetails, requests: Map<Text, Request> = Map(), lock: Lock? = none }
 
 pub fn Run.phase(self, now: Moment) -> Phase {
+  if @lock is not none { return :locked }
   if @details.has_passed(now) { :passed } else { :open }
 }
 
@@ -147,6 +150,28 @@ pub fn Run.leave_out(edit self, id: Str, status: Status, note: Note) {
   @set_status(id, status, note)
   proof logger.fewer_needs_take_no_more_room(@approved_needs(), before.approved_needs())
 }
+
+// Whatever is still waiting is deferred, so that every author gets an answer.
+pub fn Run.lock_list(edit self, lock: Lock) {
+  claim not @has_waiting()
+  claim @load() <= (old self).load()
+  claim every _, request in old @requests {
+    if request.status is :approved { serves(@channels(), request) }
+  }
+
+  spec before = self
+  for _, edit request in @requests {
+    if request.status is :waiting {
+      request.status = :deferred
+      request.note = "It was still waiting when the list was locked."
+    }
+  }
+
+  @lock = lock
+  proof logger.fewer_needs_take_no_more_room(@approved_needs(), before.approved_needs())
+}
+
+pub fn Run.has_waiting(self) -> Bool { @requests.any((_, request) => request.status is :waiting) }
 
 fn Run.set_status(edit self, id: Str, status: Status, note: Note) {
   if edit @requests.get(id) is some(request) {

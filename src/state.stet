@@ -91,9 +91,12 @@ pub State is saved_state.Stored {
     kept_meaning = tx.keeps_rule("a sensor that's asked for isn't renamed or slowed", keeps_meaning)
     proved require kept_meaning
 
-    same_plans =
-      runs.all_changes(before.runs, (_, old_run, new_run) => old_run?.details == new_run?.details)
-    kept_plans = tx.keeps_rule("only telemetry plans a run", is_telemetry or same_plans)
+    same_plans = runs.all_changes(
+      before.runs,
+      (_, old_run, new_run) => old_run?.details == new_run?.details
+        and old_run?.lock == new_run?.lock,
+    )
+    kept_plans = tx.keeps_rule("only telemetry plans or locks a run", is_telemetry or same_plans)
     proved require kept_plans
 
     by_the_right_people = runs.all_changes(before.runs, (_, old_run, new_run) => {
@@ -121,6 +124,14 @@ pub State is saved_state.Stored {
 
     kept_none_erased = tx.keeps_rule("no request is erased", none_erased)
     proved require kept_none_erased
+
+    locks_are_final = runs.all_changes(before.runs, (_, old_run, new_run) => {
+      old_run?.lock is none and (new_run?.lock is none or new_run?.has_waiting() == false)
+    })
+
+    kept_locks =
+      tx.keeps_rule("a locked run never changes, and has nothing waiting", locks_are_final)
+    proved require kept_locks
   }
 
   // A release also tests this on the rows that it starts with, each of which then counts as new.

@@ -1,9 +1,10 @@
 // These tests break each rule in `State.rules` on purpose. The mutations never do, so nothing else
 // would notice if a rule were weakened or removed.
 
-import ./run { empty_run, request_for }
+import ./run { Lock, empty_run, request_for }
 
 const telemetry = Role.telemetry.rank()
+const teas_lock = Lock { user_id: "tea", at: Moment.epoch() }
 const pitot = Sensor { details: SensorDetails { name: "Pitot", system: :aero, top_rate: 500 } }
 
 // The run has room for 300 samples/s. Ann's request is approved, and Bo's is waiting.
@@ -56,7 +57,12 @@ test "a sensor that's asked for isn't renamed or slowed" {
   expect not is_allowed("tea", telemetry, current => current.sensors.remove("pitot"))
 }
 
-test "only telemetry plans a run" {
+test "only telemetry plans or locks a run" {
+  expect not may_edit_run("bo", fp1 => {
+    fp1.requests["bos"].status = :withdrawn
+    fp1.lock = teas_lock
+  })
+
   expect may_edit_run("tea", fp1 => { fp1.details.capacity = 900 })
   expect not may_edit_run("ann", fp1 => { fp1.details.capacity = 900 })
   expect not is_allowed("ann", current => current.runs.put("fp2", empty_run(1)))
@@ -107,4 +113,16 @@ test "what's approved never exceeds the capacity" {
     fp1.details.capacity = 299
     fp1.requests["bos"].status = :approved
   })
+}
+
+test "a locked run never changes, and has nothing waiting" {
+  expect may_edit_run("tea", fp1 => fp1.lock_list(teas_lock))
+  expect not may_edit_run("tea", fp1 => { fp1.lock = teas_lock })
+
+  var before = State {}
+  before.runs.put("fp1", Run { ..empty_run(300), lock: teas_lock })
+  var after = copy before, tx = saved_state.fake_tx("tea", Moment.epoch(), telemetry)
+  after.runs.put("fp1", each(empty_run(300), Run { ..empty_run(400), lock: teas_lock }))
+  saved_state.run_rules(before, after, edit tx)
+  expect tx.broken_rule is not none
 }

@@ -9,6 +9,7 @@ import ../../src/desk { Desk }
 import ../../src/runs { RunSummary }
 import ./gauge { Gauge }
 import ./layout { Shell }
+import ./lock_button { LockButton }
 import ./logger_list { LoggerList }
 import ./request_board { RequestBoard }
 import ./run_form { EditRunDialog }
@@ -52,16 +53,22 @@ view DeskHeader(board: Desk) {
       <h1>{@details.label()}</h1>
       <p>"{locale.date(@details.day)} · {board.run.phase.label}"</p>
     </hgroup>
-    if board.may_manage {
+    if board.may_manage and board.locked_by is none {
       if board.requests.is_empty() { <DeleteButton run={board.run}/> }
       <button class="ghost" on.click={@is_editing = true}>
         <Icon name={icons.pencil}/>"Edit run"
       </button>
+      <LockButton board={board}/>
     }
     if board.run.phase is :open {
       <a class="button primary" href="/runs/{board.run.id}/ask">
         <Icon name={icons.plus}/>"New request"
       </a>
+    }
+    if board.locked_by is some(lock) {
+      <p class="badge success">
+        <Icon name={icons.lock}/>"Locked by {lock.name}, {locale.date_time(lock.at)}"
+      </p>
     }
   </header>
   if @is_editing {
