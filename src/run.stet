@@ -154,6 +154,17 @@ pub fn Run.leave_out(edit self, id: Str, status: Status, note: Note) {
 // Whatever is still waiting is deferred, so that every author gets an answer.
 pub fn Run.lock_list(edit self, lock: Lock) {
   claim not @has_waiting()
+  claim every id, request in @requests {
+    (old @requests).get(id) is some(was)
+      and if was.status is :waiting {
+        request.status is :deferred
+          and request.ask == was.ask
+          and request.author_id == was.author_id
+      } else {
+        request == was
+      }
+  }
+
   claim @load() <= (old self).load()
   claim every _, request in old @requests {
     if request.status is :approved { serves(@channels(), request) }
