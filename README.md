@@ -30,7 +30,7 @@ For the functions that work out a run's list:
 - The limits on dates, rates and the number of requests.
 
 ## Parts of the page
-It uses Stet's look, data tables, dialogs, tabs, tooltips and combobox. A request's sensors are picked with a plain combobox and not `MultiSelect`, since each needs a row with its own rate and cost.
+It uses Stet's look, data tables, dialogs, tabs, menus, toasts, tooltips and combobox. A request's sensors are picked with a plain combobox and not `MultiSelect`, since each needs a row with its own rate and cost.
 
 ## Putting it online
 Stet's pages are experimental, and `stet doc KNOWN.pages` lists their known bugs.

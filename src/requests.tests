@@ -2,6 +2,7 @@ import test_tabs { BrowserTab, css }
 import server/scenarios { anonymous, kill, start, wait }
 import ../share/logger { Need }
 import ../share/sensor { SensorDetails }
+import ./decisions
 import ./main { play }
 import ./runs
 import ./sensors
@@ -169,5 +170,19 @@ test "an engineer slows a request down until it fits" with test_tabs {
     tab.type("Rate of Front ride height", "500")
     tab.click("Send to the desk")
     expect tab.texts(css("#waiting .price strong")) == ["Free", "+300", "+200"]
+  })
+}
+
+test "a request that a lock deferred is sent on to the next run, and priced afresh" with test_tabs {
+  play(() => {
+    team = Team()
+    (fp1, fp2) = (team.busy_run(), team.plan("FP2"))
+    team.tea.send(Server.decisions.lock(fp1, Seen.of(team.desk(fp1).requests.map(it => it.entry))))
+    tab = team.bo.open_tab("/runs/{fp1}")
+    expect not tab.is_visible("Ask again for Stall")
+    tab.click("Ask again for Kerbs")
+    tab.click("Monza · FP2")
+    expect tab.address() == "/runs/{fp2}"
+    expect tab.texts(css("#waiting .price strong")) == ["+750"]
   })
 }

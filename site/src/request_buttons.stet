@@ -1,9 +1,13 @@
 // The buttons on a request. The server says which of them this person may use.
 import calls
+import router
 import widgets/dialog
+import widgets/menus
+import widgets/toasts
 import ../../src/decisions
 import ../../src/desk { Desk, Entry, ListedRequest }
 import ../../src/requests
+import ../../src/runs { RunSummary }
 import ./gauge
 import ./layout { FormButtons }
 import ./sharing
@@ -14,6 +18,9 @@ pub view RequestButtons(board: Desk, request: ListedRequest) {
   var is_deferring = false
   var is_declining = false
 
+  if request.is_mine and (request.entry.status is not :waiting or board.run.phase is not :open) {
+    <AskAgainMenu run_id={board.run.id} entry={request.entry}/>
+  }
   if request.actions.has(:revise) {
     <a
       class="button ghost small"
@@ -51,6 +58,29 @@ pub view RequestButtons(board: Desk, request: ListedRequest) {
   }
   if @is_declining {
     <DeclineDialog run_id={board.run.id} entry={request.entry} on.close={@is_declining = false}/>
+  }
+}
+
+// Sends the same request to another run, where it has its own cost and gets its own decision.
+view AskAgainMenu(run_id: Text, entry: Entry) {
+  live all_runs = Server.runs.list()
+  live others = (@all_runs else []).filter(run => run.phase is :open and run.id != run_id)
+
+  action ask_on(run: RunSummary) {
+    skip if running
+
+    _ = await Server.requests.submit(run.id, entry.ask)
+    toasts.show("“{entry.ask.title}” is waiting on {run.details.label()}.", kind: :success)
+    router.push("/runs/{run.id}")
+  }
+
+  if not @others.is_empty() {
+    <menus.Menu class="ghost small" aria-label="Ask again for {entry.ask.title}">
+      view label() { "Ask again on…" }
+      for run in @others {
+        <menus.MenuItem on.click={ask_on(run)}>{run.details.label()}</menus.MenuItem>
+      }
+    </menus.Menu>
   }
 }
 
