@@ -1,6 +1,6 @@
 @import "stet/look";
 
-/* Racing red is the brand. Buttons are ink, so that on a run red only ever means "no room". */
+/* Racing red is the brand. Buttons are ink, so that a red figure stands out. */
 @palette { color: #d40000; gray: neutral; buttons: ink }
 
 .sign-in { width: 100%; max-width: 24rem; margin-inline: auto }
@@ -22,6 +22,7 @@ fieldset[name=code] { display: contents }
 .shell > header { border-bottom: 3px solid #d40000 }
 .brand svg { color: #ff3b30 }
 .me { --gap: .5rem; color: inherit; text-decoration: none }
+td dialog { text-align: start; white-space: normal }
 .eyebrow { color: var(--muted-foreground); font-size: .75rem; font-weight: 600; letter-spacing: .06em; text-transform: uppercase }
 
 /* Bars */
@@ -61,11 +62,13 @@ fieldset[name=code] { display: contents }
 .legend i { display: inline-block; width: 1.25rem; height: .5rem; margin-inline-end: .375rem; border-radius: 2px }
 .request-board { display: grid; grid-template-columns: repeat(2, minmax(0, 1fr)); grid-template-rows: auto 1fr; gap: 1.5rem; align-items: start }
 #approved { grid-row: span 2 }
+.request-group > .empty { border: 1px dashed var(--border); border-radius: .5rem }
 .request-group > h2 { margin: 0 0 .75rem }
 .request-group > ul { display: grid; gap: .75rem; margin: 0; padding: 0; list-style: none }
 .request { display: grid; gap: .75rem; margin: 0; padding: 1rem; container-type: inline-size; overflow-wrap: anywhere }
 .request :is(h3, p, li) { margin: 0 }
-.request > header { display: flex; justify-content: space-between; align-items: start; gap: 1rem }
+.request h3 { font-size: 1rem }
+.request > header { margin: 0; display: flex; justify-content: space-between; align-items: start; gap: 1rem }
 .request.is-approved { border-inline-start: 3px solid var(--recorded) }
 .request.is-waiting { border-inline-start: 3px solid var(--extra) }
 #left-out .request { background: var(--muted) }
@@ -81,6 +84,7 @@ fieldset[name=code] { display: contents }
 
 @container (max-width: 28rem) {
   .needs > li { grid-template-columns: 1fr 9.5rem }
+  .request > footer > label { flex-basis: 100% }
 }
 
 @media (max-width: 56rem) {
@@ -89,7 +93,7 @@ fieldset[name=code] { display: contents }
 }
 
 /* Deciding */
-.request > footer { --gap: .25rem; justify-content: end }
+.request > footer { --gap: .25rem; margin: 0; justify-content: end }
 .request > footer:empty { display: none }
 .request > footer > label { margin-inline-end: auto; color: var(--muted-foreground); font-size: .8125rem; font-weight: 400 }
 .request:has(> footer > label :checked) { outline: 2px solid var(--extra); outline-offset: -1px }
@@ -110,6 +114,7 @@ fieldset[name=code] { display: contents }
 .sensor-option { display: flex; flex: 1; justify-content: space-between; gap: 2rem }
 .need-fields { margin: 0; padding: 0; list-style: none }
 .need-fields > li { display: grid; grid-template-columns: 1fr 7.5rem 10rem auto; align-items: center; gap: .5rem 1rem; margin: 0; padding-block: .625rem; border-bottom: 1px solid var(--border) }
+.need-fields > li:last-child { border-bottom: 0 }
 .need-fields small { display: block }
 .need-fields input { min-width: 0; text-align: end }
 .need-cost { display: grid; gap: .25rem }
@@ -129,6 +134,11 @@ fieldset[name=code] { display: contents }
 }
 
 /* The desk's tabs */
-.desk-panel { display: grid; grid-template-columns: minmax(0, 1fr); gap: 1rem }
+.desk-panel { display: grid; grid-template-columns: minmax(0, 1fr); gap: 1rem; padding-top: 1rem }
 .channel-share { display: flex; align-items: center; gap: .625rem; font-variant-numeric: tabular-nums }
 .channel-share .gauge { width: 6rem; height: .5rem }
+
+/* The screen before signing in */
+.welcome { display: grid; grid-template-columns: repeat(auto-fit, minmax(min(20rem, 100%), 26rem)); place-content: center; align-items: center; gap: 2rem 4rem; min-height: 100dvh; padding: 1.5rem; border-top: 4px solid #d40000; background: var(--sidebar) }
+.welcome .pitch h1 { font-size: 2.75rem; line-height: 1.05 }
+.welcome .gauge { height: 1.25rem }

@@ -2,6 +2,7 @@
 // import that file here.
 import calls { CallError }
 import site
+import ./gauge { Gauge }
 import ./layout { Layout }
 import ./account_screen
 import ./ask_screens
@@ -18,13 +19,24 @@ const config = site.Config {}
 // This takes a screen's place if there's no such address, or if a query that the screen awaits is
 // refused.
 view ErrorPage(error: CallError) at else in Layout {
-  <main class="flow narrow">
-    // If a session has just ended, the layout is already offering a sign-in.
-    if error.kind is :signed_out and not Server.session_ended {
-      <SignInForm/>
-    } else {
-      <h1>{error.message}</h1>
-      <a href="/">"Back to the runs"</a>
-    }
+  // If a session has just ended, the layout is already offering a sign-in.
+  if error.kind is :signed_out and not Server.session_ended {
+    <Welcome/>
+  } else {
+    <main class="flow narrow"><h1>{error.message}</h1><a href="/">"Back to the runs"</a></main>
+  }
+}
+
+view Welcome() {
+  <main class="welcome dark">
+    <div class="stack pitch">
+      <p class="eyebrow">"The telemetry desk"</p>
+      <h1>"Room on the Data Logger"</h1>
+      <Gauge load={60} capacity={100} extra={20}/>
+      <p class="muted">
+        "Ask for the sensors that you need, and see what they'd really add. If you're new, a telemetry engineer can invite you."
+      </p>
+    </div>
+    <SignInForm/>
   </main>
 }

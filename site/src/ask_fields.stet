@@ -110,7 +110,7 @@ view NeedFields(board: Desk, edit need: Draft<Need>, on.remove) {
           value={edit @need.rate}
           required
         />
-        "Hz"
+        <span>"Hz"</span>
       </div>
     </div>
     <div class="need-cost">

@@ -15,7 +15,8 @@ ChannelRow is fields.Fields
 
 fn ChannelRow.new(board: Desk, channel: Need) -> ChannelRow {
   details = sharing.sensor_details(board, channel.sensor_id)
-  served = sharing.approved_rates(board, channel.sensor_id).map(it => "{it.title} ({it.rate} Hz)")
+  served = sharing.approved_rates(board, channel.sensor_id)
+    .map(it => "{it.title} ({it.rate.with_commas()} Hz)")
   ChannelRow {
     sensor: details.name,
     system: details.system.label,

@@ -50,6 +50,7 @@ view RequestGroup(group: Group, board: Desk, edit ticked_ids: List<Text>) {
     if is_ticked { @ticked_ids.push(id) }
   }
 
+  if group is :waiting and board.run.phase is :locked { return }
   if group is :left_out and @requests.is_empty() { return }
   <div id={group.id} class="request-group" role="group" aria-label={group.heading}>
     <h2>"{group.heading} " <span class="badge">"{@requests.size}"</span></h2>
@@ -57,7 +58,7 @@ view RequestGroup(group: Group, board: Desk, edit ticked_ids: List<Text>) {
     <ul>
       for request in @requests key request.entry.id {
         <RequestCard board={board} request={request}>
-          if can_be_ticked(request) {
+          if can_be_ticked(request) and board.run.phase is not :locked {
             <label>
               <input
                 type="checkbox"
