@@ -20,7 +20,7 @@ For every change that the server can save:
 For the functions that work out a run's list:
 - It has every sensor of every approved request, at the highest rate that one of them needs, and nothing else.
 - After one request is left out, every other approved one still gets its rates, and the load is no higher.
-- Approvals are refused for lack of room exactly when the run wouldn't fit with them.
+- Approvals are refused for lack of room exactly when the run wouldn't fit with them. Marking the chosen ones for that check is only tested.
 
 ## What's only tested
 - The page and the CSV file, including each cost and saving that they show.
