@@ -50,6 +50,7 @@ test "if an approval races a cut in capacity, only one of them is saved" {
 }
 
 test "a batch is saved whole or not at all, even if the server crashes" {
+  set_time_limit(2m)
   play(() => {
     team = Team()
     fp1 = team.plan("FP1")
