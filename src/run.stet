@@ -93,9 +93,17 @@ pub fn Run.margin(self, id: Text) -> Int {
 
 // ## Asking
 
+// Whether the run and all its other requests are as they were.
+pub spec fn Run.differs_only_in(self, before: Run, id: Str) -> Bool {
+  @details == before.details and @lock == before.lock and every other: Text {
+    other == id or @requests.get(other) == before.requests.get(other)
+  }
+}
+
 pub fn Run.add(edit self, id: Str, request: Request) {
   require request.status is :waiting and not @requests.has(id)
   claim @load() <= (old self).load()
+  claim @requests.get(id) == request and @differs_only_in(old self, id)
 
   spec before = self
   @requests[id] = request
@@ -105,6 +113,9 @@ pub fn Run.add(edit self, id: Str, request: Request) {
 pub fn Run.revise(edit self, id: Str, wanted: Ask) {
   require @requests.has(id)
   claim @load() <= (old self).load()
+  claim @requests.get(id)
+    == Request { ..old @requests[id], ask: wanted, status: :waiting, note: "" }
+  claim @differs_only_in(old self, id)
 
   spec before = self
   @requests[id] = Request { ..@requests[id], ask: wanted, status: :waiting, note: "" }
@@ -117,6 +128,7 @@ pub fn Run.revise(edit self, id: Str, wanted: Ask) {
 pub fn Run.approve(edit self, ids: [Text]) {
   claim succeeds == (old self).with_approved(ids).fits()
   claim if succeeds { @fits() } else { identical(self, old self) }
+  claim if succeeds { @is_after_approving(old self, ids) }
 
   proposed = @with_approved(ids)
   if not proposed.fits() {
@@ -129,15 +141,35 @@ pub fn Run.approve(edit self, ids: [Text]) {
   self = proposed
 }
 
+// Whether just these requests have been approved, as they were asked for, and nothing else differs.
+pub spec fn Run.is_after_approving(self, before: Run, ids: [Text]) -> Bool {
+  @details == before.details and @lock == before.lock and every id: Text {
+    if ids.has(id) and before.requests.get(id) is some(was) {
+      @requests.get(id) == Request { ..was, status: :approved, note: "" }
+    } else {
+      @requests.get(id) == before.requests.get(id)
+    }
+  }
+}
+
 fn Run.with_approved(self, ids: [Text]) -> Run {
+  claim result.is_after_approving(self, ids)
+
   var proposed = copy self
-  for id in ids { proposed.set_status(id, :approved, "") }
+  for at, id in ids {
+    invariant proposed.is_after_approving(self, ids[..at])
+
+    proposed.set_status(id, :approved, "")
+  }
+
   proposed
 }
 
 // Defers, declines or withdraws a request.
 pub fn Run.leave_out(edit self, id: Str, status: Status, note: Note) {
-  require status is not :approved
+  require status is not :approved and @requests.has(id)
+  claim @requests.get(id) == Request { ..old @requests[id], status, note }
+  claim @differs_only_in(old self, id)
 
   // Everyone else who was approved still gets each of their sensors, fast enough.
   claim every other_id, other in old @requests {
@@ -153,7 +185,9 @@ pub fn Run.leave_out(edit self, id: Str, status: Status, note: Note) {
 
 // Whatever is still waiting is deferred, so that every author gets an answer.
 pub fn Run.lock_list(edit self, lock: Lock) {
+  claim @lock == lock and @details == old @details
   claim not @has_waiting()
+  claim every id: Text { @requests.has(id) == (old @requests).has(id) }
   claim every id, request in @requests {
     (old @requests).get(id) is some(was)
       and if was.status is :waiting {
@@ -182,7 +216,11 @@ pub fn Run.lock_list(edit self, lock: Lock) {
   proof logger.fewer_needs_take_no_more_room(@approved_needs(), before.approved_needs())
 }
 
-pub fn Run.has_waiting(self) -> Bool { @requests.any((_, request) => request.status is :waiting) }
+pub fn Run.has_waiting(self) -> Bool {
+  claim result == any _, request in @requests { request.status is :waiting }
+
+  @requests.any((_, request) => request.status is :waiting)
+}
 
 fn Run.set_status(edit self, id: Str, status: Status, note: Note) {
   if edit @requests.get(id) is some(request) {
@@ -193,6 +231,7 @@ fn Run.set_status(edit self, id: Str, status: Status, note: Note) {
 
 pub fn Run.set_details(edit self, details: RunDetails) {
   claim succeeds == ((old self).load() <= details.capacity)
+  claim identical(self, if succeeds { Run { ..old self, details } } else { old self })
 
   if @load() > details.capacity {
     fail calls.invalid(
