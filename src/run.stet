@@ -2,7 +2,7 @@
 // the approved requests, so there's no second copy that could disagree with them.
 import calls
 import ../share/ask { Ask, Note, Status }
-import ../share/logger { Need }
+import ../share/logger { Need, plain_load }
 import ../share/run_details { Phase, RunDetails }
 import ../share/sensor { Rate }
 
@@ -24,6 +24,28 @@ pub fn Run.phase(self, now: Moment) -> Phase {
 }
 
 // ## What the logger records
+
+// All that the approved requests ask for. Claims use this and `is_overfull`, and the code doesn't,
+// so a slip in `approved_needs`, `load` or `fits` can't change what the claims mean.
+pub spec fn Run.granted(self) -> [Need] {
+  claim every _, request in @requests {
+    if request.status is :approved {
+      every need in request.ask.needs { result.has(need) }
+    }
+  }
+
+  claim every need in result {
+    any _, request in @requests { request.status is :approved and request.ask.needs.has(need) }
+  }
+
+  @requests.values()
+    .filter(request => request.status is :approved)
+    .flat_map(request => request.ask.needs[..])
+}
+
+pub spec fn Run.granted_load(self) -> Int { plain_load(@granted()) }
+
+pub spec fn Run.is_overfull(self) -> Bool { @granted_load() > @details.capacity }
 
 pub fn Run.approved_needs(self) -> List<Need> {
   claim every _, request in @requests {
@@ -69,11 +91,22 @@ spec fn serves(channels: Map<Text, Rate>, request: Request) -> Bool {
 
 pub fn Run.load(self) -> Int {
   claim result == @channels().values().sum(rate => Int(rate))
+  claim result == @granted_load()
 
+  proof logger.same_rates_take_the_same_room(@approved_needs(), @granted())
   logger.load(@approved_needs())
 }
 
-pub fn Run.fits(self) -> Bool { @load() <= @details.capacity }
+pub fn Run.fits(self) -> Bool {
+  claim result == not @is_overfull()
+
+  // The harm: the list that goes on the car asks more of the logger than it can give.
+  claim if result {
+    @channels().values().sum(rate => Int(rate)) <= @details.capacity
+  }
+
+  @load() <= @details.capacity
+}
 
 // What withdrawing this request would free if it's approved, or else what approving it would add.
 pub fn Run.margin(self, id: Text) -> Int {
@@ -102,24 +135,24 @@ pub spec fn Run.differs_only_in(self, before: Run, id: Str) -> Bool {
 
 pub fn Run.add(edit self, id: Str, request: Request) {
   require request.status is :waiting and not @requests.has(id)
-  claim @load() <= (old self).load()
+  claim @granted_load() <= (old self).granted_load()
   claim @requests.get(id) == request and @differs_only_in(old self, id)
 
   spec before = self
   @requests[id] = request
-  proof logger.fewer_needs_take_no_more_room(@approved_needs(), before.approved_needs())
+  proof logger.fewer_needs_take_no_more_room(@granted(), before.granted())
 }
 
 pub fn Run.revise(edit self, id: Str, wanted: Ask) {
   require @requests.has(id)
-  claim @load() <= (old self).load()
+  claim @granted_load() <= (old self).granted_load()
   claim @requests.get(id)
     == Request { ..old @requests[id], ask: wanted, status: :waiting, note: "" }
   claim @differs_only_in(old self, id)
 
   spec before = self
   @requests[id] = Request { ..@requests[id], ask: wanted, status: :waiting, note: "" }
-  proof logger.fewer_needs_take_no_more_room(@approved_needs(), before.approved_needs())
+  proof logger.fewer_needs_take_no_more_room(@granted(), before.granted())
 }
 
 // ## Decisions
@@ -176,11 +209,11 @@ pub fn Run.leave_out(edit self, id: Str, status: Status, note: Note) {
     if other_id != id and other.status is :approved { serves(@channels(), other) }
   }
 
-  claim @load() <= (old self).load()
+  claim @granted_load() <= (old self).granted_load()
 
   spec before = self
   @set_status(id, status, note)
-  proof logger.fewer_needs_take_no_more_room(@approved_needs(), before.approved_needs())
+  proof logger.fewer_needs_take_no_more_room(@granted(), before.granted())
 }
 
 // Whatever is still waiting is deferred, so that every author gets an answer.
@@ -199,7 +232,7 @@ pub fn Run.lock_list(edit self, lock: Lock) {
       }
   }
 
-  claim @load() <= (old self).load()
+  claim @granted_load() <= (old self).granted_load()
   claim every _, request in old @requests {
     if request.status is :approved { serves(@channels(), request) }
   }
@@ -213,7 +246,7 @@ pub fn Run.lock_list(edit self, lock: Lock) {
   }
 
   @lock = lock
-  proof logger.fewer_needs_take_no_more_room(@approved_needs(), before.approved_needs())
+  proof logger.fewer_needs_take_no_more_room(@granted(), before.granted())
 }
 
 pub fn Run.has_waiting(self) -> Bool {

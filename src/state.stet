@@ -142,8 +142,35 @@ pub State is saved_state.Stored {
 
     kept_capacity = checks.keeps_rule("what's approved never exceeds the capacity", all_fit)
     proved require kept_capacity
+
+    // The rule above trusts `fits`, and lets a run stay overfull. This says that none ever is.
+    starts_well = before.runs.size() > 0 or after.all_runs_fit()
+    checks.guard_rule("the runs that a release starts with all fit", starts_well)
+    prove if checks.have_passed() { starts_well }
+    prove if starts_well and before.runs.size() == 0 { after.has_no_overfull_run() }
+    proved require if before.has_no_overfull_run() and checks.have_passed() {
+      after.has_no_overfull_run()
+    }
   }
 }
+
+spec fn State.has_no_overfull_run(self) -> Bool {
+  every id: Text {
+    if @runs.row(id) is some(saved) { not saved.is_overfull() }
+  }
+}
+
+fn State.all_runs_fit(self) -> Bool {
+  claim if result { @has_no_overfull_run() }
+
+  for saved in @runs.all().values() {
+    if not saved.fits() { return false }
+  }
+
+  true
+}
+
+pub proof fn a_new_server_has_no_overfull_run() { claim State {}.has_no_overfull_run() }
 
 // Only a waiting request can have new words, so what's approved is always what was asked for.
 fn may_change(was: Request, now: Request, is_author: Bool, is_telemetry: Bool) -> Bool {
