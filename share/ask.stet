@@ -10,6 +10,8 @@ pub type Needs = List<Need>
   where 1 <= it.size <= 40 and has_no_repeats(it), "Choose from 1 to 40 sensors, each once."
 
 pub fn has_no_repeats(needs: [Need]) -> Bool {
+  claim result == logger.names_each_once(needs)
+
   needs.all(need => needs.count(other => other.sensor_id == need.sensor_id) == 1)
 }
 

@@ -1,8 +1,10 @@
 // A practice run and its requests. They're one row, and the logger's list is always worked out from
 // the approved requests, so there's no second copy that could disagree with them.
+part proofs/run
+
 import calls
 import ../share/ask { Ask, Note, Status }
-import ../share/logger { Need, plain_load }
+import ../share/logger { Need, plain_load, shortfall }
 import ../share/run_details { Phase, RunDetails }
 import ../share/sensor { Rate }
 
@@ -24,28 +26,6 @@ pub fn Run.phase(self, now: Moment) -> Phase {
 }
 
 // ## What the logger records
-
-// All that the approved requests ask for. Claims use this and `is_overfull`, and the code doesn't,
-// so a slip in `approved_needs`, `load` or `fits` can't change what the claims mean.
-pub spec fn Run.granted(self) -> [Need] {
-  claim every _, request in @requests {
-    if request.status is :approved {
-      every need in request.ask.needs { result.has(need) }
-    }
-  }
-
-  claim every need in result {
-    any _, request in @requests { request.status is :approved and request.ask.needs.has(need) }
-  }
-
-  @requests.values()
-    .filter(request => request.status is :approved)
-    .flat_map(request => request.ask.needs[..])
-}
-
-pub spec fn Run.granted_load(self) -> Int { plain_load(@granted()) }
-
-pub spec fn Run.is_overfull(self) -> Bool { @granted_load() > @details.capacity }
 
 pub fn Run.approved_needs(self) -> List<Need> {
   claim every _, request in @requests {
@@ -83,12 +63,6 @@ pub fn Run.channels(self) -> Map<Text, Rate> {
   logger.channels(@approved_needs())
 }
 
-spec fn serves(channels: Map<Text, Rate>, request: Request) -> Bool {
-  every need in request.ask.needs {
-    channels.get(need.sensor_id) is some(rate) and rate >= need.rate
-  }
-}
-
 pub fn Run.load(self) -> Int {
   claim result == @channels().values().sum(rate => Int(rate))
   claim result == @granted_load()
@@ -112,6 +86,7 @@ pub fn Run.fits(self) -> Bool {
 pub fn Run.margin(self, id: Text) -> Int {
   require @requests.has(id)
   claim result >= 0
+  claim result == @plain_margin(id)
 
   if @requests[id].status is :approved {
     var without = copy self
@@ -119,19 +94,12 @@ pub fn Run.margin(self, id: Text) -> Int {
     @load() - without.load()
   } else {
     proposed = @with_approved([id])
-    proof logger.fewer_needs_take_no_more_room(@approved_needs(), proposed.approved_needs())
+    proof approving_one_adds_its_margin(self, proposed, id)
     proposed.load() - @load()
   }
 }
 
 // ## Asking
-
-// Whether the run and all its other requests are as they were.
-pub spec fn Run.differs_only_in(self, before: Run, id: Str) -> Bool {
-  @details == before.details and @lock == before.lock and every other: Text {
-    other == id or @requests.get(other) == before.requests.get(other)
-  }
-}
 
 pub fn Run.add(edit self, id: Str, request: Request) {
   require request.status is :waiting and not @requests.has(id)
@@ -159,11 +127,20 @@ pub fn Run.revise(edit self, id: Str, wanted: Ask) {
 
 // Approves all of these requests, or none of them.
 pub fn Run.approve(edit self, ids: [Text]) {
-  claim succeeds == (old self).with_approved(ids).fits()
+  spec load_with_them = plain_load((old self).granted() + (old self).asked_by(ids))
+  claim succeeds == (load_with_them <= old @details.capacity)
+  claim if succeeds { @granted_load() == load_with_them }
   claim if succeeds { @fits() } else { identical(self, old self) }
   claim if succeeds { @is_after_approving(old self, ids) }
 
+  // One request adds just the cost that was shown for it.
+  claim if succeeds and ids.size == 1 and (old @requests).get(ids[0])?.status != :approved {
+    @granted_load() == (old self).granted_load() + (old self).plain_margin(ids[0])
+  }
+
   proposed = @with_approved(ids)
+  proof approving_adds_their_needs(self, proposed, ids)
+  proof if ids.size == 1 { approving_one_adds_its_margin(self, proposed, ids[0]) }
   if not proposed.fits() {
     (cost, free) = (proposed.load() - @load(), @details.capacity - @load())
     fail calls.invalid(
@@ -172,17 +149,6 @@ pub fn Run.approve(edit self, ids: [Text]) {
   }
 
   self = proposed
-}
-
-// Whether just these requests have been approved, as they were asked for, and nothing else differs.
-pub spec fn Run.is_after_approving(self, before: Run, ids: [Text]) -> Bool {
-  @details == before.details and @lock == before.lock and every id: Text {
-    if ids.has(id) and before.requests.get(id) is some(was) {
-      @requests.get(id) == Request { ..was, status: :approved, note: "" }
-    } else {
-      @requests.get(id) == before.requests.get(id)
-    }
-  }
 }
 
 fn Run.with_approved(self, ids: [Text]) -> Run {
@@ -211,9 +177,14 @@ pub fn Run.leave_out(edit self, id: Str, status: Status, note: Note) {
 
   claim @granted_load() <= (old self).granted_load()
 
+  // It frees just the saving that was shown, or nothing if it wasn't approved.
+  claim (old self).granted_load() - @granted_load()
+    == if old @requests[id].status is :approved { (old self).plain_margin(id) } else { 0 }
+
   spec before = self
   @set_status(id, status, note)
-  proof logger.fewer_needs_take_no_more_room(@granted(), before.granted())
+  proof load_is_the_others_plus_the_margin(before, id)
+  proof the_others_are_what_is_left(before, self, id)
 }
 
 // Whatever is still waiting is deferred, so that every author gets an answer.
@@ -274,4 +245,97 @@ pub fn Run.set_details(edit self, details: RunDetails) {
   }
 
   @details = details
+}
+
+// ## What the claims mean
+// These call none of the code above, so a slip in `approved_needs`, `load` or `fits` can't change
+// the claims that judge it.
+
+// All that the approved requests ask for.
+pub spec fn Run.granted(self) -> [Need] {
+  claim every _, request in @requests {
+    if request.status is :approved {
+      every need in request.ask.needs { result.has(need) }
+    }
+  }
+
+  claim every need in result {
+    any _, request in @requests { request.status is :approved and request.ask.needs.has(need) }
+  }
+
+  @requests.values()
+    .filter(request => request.status is :approved)
+    .flat_map(request => request.ask.needs[..])
+}
+
+pub spec fn Run.granted_load(self) -> Int { plain_load(@granted()) }
+
+pub spec fn Run.is_overfull(self) -> Bool { @granted_load() > @details.capacity }
+
+// What the approved requests ask for, apart from this one.
+pub spec fn Run.granted_to_others(self, id: Text) -> [Need] {
+  claim every other_id, other in @requests {
+    if other_id != id and other.status is :approved {
+      every need in other.ask.needs { result.has(need) }
+    }
+  }
+
+  claim every need in result {
+    any other_id, other in @requests {
+      other_id != id and other.status is :approved and other.ask.needs.has(need)
+    }
+  }
+
+  @requests.entry_list()
+    .filter(it => it.key != id and it.value.status is :approved)
+    .flat_map(it => it.value.ask.needs[..])
+}
+
+// All that these requests ask for, whatever their status.
+pub spec fn Run.asked_by(self, ids: [Text]) -> [Need] {
+  claim every id in ids {
+    if @requests.get(id) is some(request) {
+      every need in request.ask.needs { result.has(need) }
+    }
+  }
+
+  claim every need in result {
+    any id in ids {
+      @requests.get(id) is some(request) and request.ask.needs.has(need)
+    }
+  }
+
+  ids.flat_map(id => if @requests.get(id) is some(request) { request.ask.needs[..] } else { [] })
+}
+
+// How much faster this request wants its sensors than the others have them recorded.
+pub spec fn Run.plain_margin(self, id: Text) -> Int {
+  claim result >= 0
+
+  request = @requests.get(id) else return 0
+  request.ask.needs.sum(need => shortfall(@granted_to_others(id), need))
+}
+
+spec fn serves(channels: Map<Text, Rate>, request: Request) -> Bool {
+  every need in request.ask.needs {
+    channels.get(need.sensor_id) is some(rate) and rate >= need.rate
+  }
+}
+
+// Whether the run and all its other requests are as they were.
+pub spec fn Run.differs_only_in(self, before: Run, id: Str) -> Bool {
+  @details == before.details and @lock == before.lock and every other: Text {
+    other == id or @requests.get(other) == before.requests.get(other)
+  }
+}
+
+// Whether just these requests have been approved, as they were asked for, and nothing else differs.
+pub spec fn Run.is_after_approving(self, before: Run, ids: [Text]) -> Bool {
+  @details == before.details and @lock == before.lock and every id: Text {
+    if ids.has(id) and before.requests.get(id) is some(was) {
+      @requests.get(id) == Request { ..was, status: :approved, note: "" }
+    } else {
+      @requests.get(id) == before.requests.get(id)
+    }
+  }
 }
