@@ -37,6 +37,9 @@ pub fn State.all_runs(self, _user: User) -> Map<Text, Run> { @runs.all().to_map(
 
 pub fn State.run(self, _user: User, id: Str) -> Run { @find_run(id) }
 
+// This is for claims, so it can't show a row to anyone.
+pub spec fn State.saved_run(self, id: Str) -> Run? { @runs.row(id) }
+
 pub fn may_manage(user: User) -> Bool { user.role >= Role.telemetry.rank() }
 
 pub fn State.run_to_manage(self, _staff: Staff, id: Str) -> Run { @unlocked_run(id) }

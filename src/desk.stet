@@ -1,8 +1,8 @@
 // All that the screens about one run show. It's one query, so that its parts always agree.
 import server/backend { Now, User }
 import ../share/ask { Ask, RequestAction, Status }
-import ../share/logger { Need }
-import ./run { Request }
+import ../share/logger { Need, covers, plain_load }
+import ./run { Request, Run }
 import ./runs { RunSummary }
 import ./sensors { ListedSensor }
 import ./state { State }
@@ -37,8 +37,27 @@ pub data Desk {
 }
 
 export query get(user: User, db: State, now: Now, id: Text) -> Desk {
+  claim succeeds == (db.saved_run(id) is not none)
+  claim if succeeds { db.saved_run(id) is some(stored) and result.shows(stored) }
+
   saved = db.run(user, id)
-  requests = saved.requests.map((request_id, request) => ListedRequest {
+  Desk {
+    run: RunSummary(id, saved, now),
+    requests: listed_requests(user, db, saved, now),
+    channels: logger_list(saved),
+    sensors: sensors.catalog(user, db),
+    locked_by: saved.lock.map(lock => LockedBy {
+      name: db.name_of(user, lock.user_id),
+      at: lock.at,
+    }),
+    may_manage: state.may_manage(user),
+  }
+}
+
+fn listed_requests(user: User, db: State, saved: Run, now: Moment) -> List<ListedRequest> {
+  claim lists_the_requests(result, saved)
+
+  saved.requests.map((request_id, request) => ListedRequest {
     entry: Entry(request_id, request),
     author: db.name_of(user, request.author_id),
     is_mine: request.author_id == user.id,
@@ -47,16 +66,55 @@ export query get(user: User, db: State, now: Now, id: Text) -> Desk {
     margin: saved.margin(request_id),
     actions: state.allowed_actions(user, request, saved.phase(now)),
   })
+}
 
-  Desk {
-    run: RunSummary(id, saved, now),
-    requests,
-    channels: saved.channels().map((sensor_id, rate) => Need { sensor_id, rate }),
-    sensors: sensors.catalog(user, db),
-    locked_by: saved.lock.map(lock => LockedBy {
-      name: db.name_of(user, lock.user_id),
-      at: lock.at,
-    }),
-    may_manage: state.may_manage(user),
+fn logger_list(saved: Run) -> List<Need> {
+  claim lists_the_channels(result, saved)
+
+  rates = saved.channels()
+  list = rates.map((sensor_id, rate) => Need { sensor_id, rate })
+  prove every sensor_id, rate in rates { list.has(Need { sensor_id, rate }) }
+  prove every need in saved.granted() {
+    rates.get(need.sensor_id) is some(rate) and rate >= need.rate
   }
+
+  list
+}
+
+// ## What the claims mean
+
+spec fn Desk.shows(self, saved: Run) -> Bool {
+  @run.details == saved.details
+    and @run.load == saved.granted_load()
+    and lists_the_requests(@requests, saved)
+    and lists_the_channels(@channels, saved)
+}
+
+// Each request is there once, as it's saved, and with the right cost or saving.
+spec fn lists_the_requests(list: [ListedRequest], saved: Run) -> Bool {
+  entries = saved.requests.entry_list()
+  list.size == entries.size and every i, listed in list {
+    listed.entry.id == entries[i].key
+      and listed.entry.ask == entries[i].value.ask
+      and listed.entry.status == entries[i].value.status
+      and listed.margin == saved.plain_margin(entries[i].key)
+  }
+}
+
+// Each sensor that an approved request needs is there once, at the highest rate, and no other is.
+spec fn lists_the_channels(list: [Need], saved: Run) -> Bool {
+  logger.names_each_once(list)
+    and covers(list, saved.granted())
+    and every channel in list { saved.granted().has(channel) }
+}
+
+// The page prices a form or a batch against the desk's `channels`, and the server approves against
+// the requests themselves. They come to the same.
+pub proof fn a_quote_is_what_approving_would_add(board: Desk, saved: Run, wanted: [Need]) {
+  require board.shows(saved)
+  claim plain_load(board.channels + wanted) - plain_load(board.channels)
+    == plain_load(saved.granted() + wanted) - saved.granted_load()
+
+  logger.same_rates_take_the_same_room(board.channels, saved.granted())
+  logger.same_rates_take_the_same_room(board.channels + wanted, saved.granted() + wanted)
 }

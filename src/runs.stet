@@ -15,6 +15,8 @@ pub data RunSummary {
 }
 
 pub fn RunSummary.new(id: Str, saved: Run, now: Moment) -> RunSummary {
+  claim result.details == saved.details and result.load == saved.granted_load()
+
   RunSummary {
     id,
     details: saved.details,

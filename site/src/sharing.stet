@@ -1,7 +1,7 @@
 // How a request's sensors overlap with what's approved for others.
-import ../../share/logger { Need }
+import ../../share/logger { Need, highest_rate, plain_load }
 import ../../share/sensor { SensorDetails }
-import ../../src/desk { Desk }
+import ../../src/desk { Desk, ListedRequest }
 
 // `shared_rate` is the rate at which the sensor is recorded anyway, for the request whose title is
 // `shared_with`. It's 0 if no other approved request needs the sensor.
@@ -24,13 +24,35 @@ pub fn approved_rates(board: Desk, sensor_id: Str) -> List<ApprovedRate> {
 }
 
 pub fn share_of(board: Desk, request_id: Str, sensor_id: Str, rate: Int) -> Share {
+  claim result.rate == rate
+
+  // It's the highest rate at which another approved request needs the sensor.
+  claim every other in board.requests {
+    rate_for_others(other, request_id, sensor_id) <= result.shared_rate
+  }
+
+  claim result.shared_rate == 0 or any other in board.requests {
+    rate_for_others(other, request_id, sensor_id) == result.shared_rate
+      and other.entry.ask.title == result.shared_with
+  }
+
   rates = approved_rates(board, sensor_id)
   fastest = rates.first_where(it => it.request_id != request_id) else return Share { rate }
   Share { rate, shared_rate: fastest.rate, shared_with: fastest.title }
 }
 
+// The rate at which `other` has the sensor recorded, or 0 if it's the request itself.
+spec fn rate_for_others(other: ListedRequest, request_id: Str, sensor_id: Str) -> Int {
+  if other.entry.id == request_id or other.entry.status is not :approved { return 0 }
+  highest_rate(other.entry.ask.needs, sensor_id)
+}
+
 // What approving these needs together would add.
-pub fn cost_of(board: Desk, wanted: [Need]) -> Int { logger.extra_cost(board.channels, wanted) }
+pub fn cost_of(board: Desk, wanted: [Need]) -> Int {
+  claim result == plain_load(board.channels + wanted) - plain_load(board.channels)
+
+  logger.extra_cost(board.channels, wanted)
+}
 
 pub fn free_room(board: Desk) -> Int { board.run.details.capacity - board.run.load }
 
