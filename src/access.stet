@@ -37,9 +37,6 @@ pub fn State.all_runs(self, _user: User) -> Map<Text, Run> { @runs.all().to_map(
 
 pub fn State.run(self, _user: User, id: Str) -> Run { @find_run(id) }
 
-// This is for claims, so it can't show a row to anyone.
-pub spec fn State.saved_run(self, id: Str) -> Run? { @runs.row(id) }
-
 pub fn may_manage(user: User) -> Bool { user.role >= Role.telemetry.rank() }
 
 pub fn State.run_to_manage(self, _staff: Staff, id: Str) -> Run { @unlocked_run(id) }
@@ -114,4 +111,25 @@ table status_refusal(action: RequestAction, status: Status) -> Str? {
   _        | :declined  => "has already been declined."
   :defer   | :deferred  => "has already been deferred."
   _        | _          => none
+}
+
+// ## For claims
+// These never run, so they can't show a row to anyone.
+
+pub spec fn State.saved_run(self, id: Str) -> Run? { @runs.row(id) }
+
+pub spec fn State.saved_request(self, run_id: Str, id: Str) -> Request? {
+  saved = try @runs.row(run_id)
+  try saved.requests.get(id)
+}
+
+pub spec fn State.differs_only_in_run(self, before: State, id: Str) -> Bool {
+  @runs.differs_only_at(before.runs, id) and identical(@sensors, before.sensors)
+}
+
+pub spec fn State.differs_only_in_request(self, before: State, run_id: Str, id: Str) -> Bool {
+  @differs_only_in_run(before, run_id)
+    and @runs.row(run_id) is some(now)
+    and before.runs.row(run_id) is some(was)
+    and now.differs_only_in(was, id)
 }

@@ -9,6 +9,17 @@ import ./state { State }
 // Approves all of these requests, or none. Their cost is worked out again here, since the one that
 // was on the screen may be out of date.
 export mutation approve(staff: Staff, edit db: State, run_id: Text, seen: Seen<List<Entry>>) {
+  claim if succeeds {
+    every entry in seen.value { entry.is_current(old db, run_id) }
+  }
+
+  claim if succeeds {
+    db.differs_only_in_run(old db, run_id)
+      and (old db).saved_run(run_id) is some(before)
+      and db.saved_run(run_id) is some(after)
+      and after.is_after_approving(before, seen.value.map(entry => entry.id))
+  }
+
   var saved = db.run_to_manage(staff, run_id)
   ids = seen.value.map(entry => entry.id)
   if ids.is_empty() or Set.of(ids).size != ids.size {
@@ -23,6 +34,8 @@ export mutation approve(staff: Staff, edit db: State, run_id: Text, seen: Seen<L
 }
 
 export mutation defer(staff: Staff, edit db: State, run_id: Text, seen: Seen<Entry>, note: Note) {
+  claim if succeeds { seen.value.was_left_out(old db, db, run_id, :deferred, note) }
+
   id = seen.value.id
   var saved = db.run_to_manage(staff, run_id)
   seen.check_unchanged(Entry(id, state.request_to_decide(staff, saved, id, :defer)))
@@ -31,6 +44,8 @@ export mutation defer(staff: Staff, edit db: State, run_id: Text, seen: Seen<Ent
 }
 
 export mutation decline(staff: Staff, edit db: State, run_id: Text, seen: Seen<Entry>, note: Note) {
+  claim if succeeds { seen.value.was_left_out(old db, db, run_id, :declined, note) }
+
   id = seen.value.id
   var saved = db.run_to_manage(staff, run_id)
   seen.check_unchanged(Entry(id, state.request_to_decide(staff, saved, id, :decline)))
@@ -50,6 +65,20 @@ export mutation lock(
   run_id: Text,
   seen: Seen<List<Entry>>,
 ) {
+  claim if succeeds {
+    db.differs_only_in_run(old db, run_id)
+      and (old db).saved_run(run_id) is some(before)
+      and db.saved_run(run_id) is some(after)
+      and after.is_after_locking(before, Lock { user_id: staff.id, at: now })
+  }
+
+  // No request is deferred unread.
+  claim if succeeds and (old db).saved_run(run_id) is some(before) {
+    every id, request in before.requests {
+      seen.value.has(Entry { id, ask: request.ask, status: request.status })
+    }
+  }
+
   var saved = db.run_to_manage(staff, run_id)
   seen.check_unchanged(saved.requests.map((id, request) => Entry(id, request)))
   saved.lock_list(Lock { user_id: staff.id, at: now })

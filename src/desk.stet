@@ -1,6 +1,6 @@
 // All that the screens about one run show. It's one query, so that its parts always agree.
 import server/backend { Now, User }
-import ../share/ask { Ask, RequestAction, Status }
+import ../share/ask { Ask, Note, RequestAction, Status }
 import ../share/logger { Need, covers, plain_load }
 import ./run { Request, Run }
 import ./runs { RunSummary }
@@ -82,6 +82,28 @@ fn logger_list(saved: Run) -> List<Need> {
 }
 
 // ## What the claims mean
+
+// Whether the request is still as it was seen.
+pub spec fn Entry.is_current(self, db: State, run_id: Str) -> Bool {
+  db.saved_request(run_id, @id) is some(request)
+    and request.ask == @ask
+    and request.status == @status
+}
+
+// Whether the request was as it had been seen, and all that has changed is its status and its note.
+pub spec fn Entry.was_left_out(
+  self,
+  before: State,
+  after: State,
+  run_id: Str,
+  status: Status,
+  note: Note,
+) -> Bool {
+  @is_current(before, run_id)
+    and after.differs_only_in_request(before, run_id, @id)
+    and before.saved_request(run_id, @id) is some(was)
+    and after.saved_request(run_id, @id) == Request { ..was, status, note }
+}
 
 spec fn Desk.shows(self, saved: Run) -> Bool {
   @run.details == saved.details

@@ -10,6 +10,13 @@ import ./state { State }
 const most_per_person = 30
 
 export mutation submit(user: User, edit db: State, edit tx: Tx, run_id: Text, wanted: Ask) -> Text {
+  claim if succeeds {
+    db.differs_only_in_request(old db, run_id, result)
+      and (old db).saved_request(run_id, result) is none
+      and db.saved_request(run_id, result)
+        == Request { author_id: user.id, asked_at: tx.now, ask: wanted }
+  }
+
   var saved = db.run_to_ask_of(user, run_id)
   check_can_be_measured(user, db, saved, wanted, tx.now)
   if saved.requests.count((_, request) => request.author_id == user.id) >= most_per_person {
@@ -33,6 +40,12 @@ export mutation revise(
   id: Text,
   change: Edit<Ask>,
 ) -> Ask {
+  claim if succeeds {
+    db.differs_only_in_request(old db, run_id, id)
+      and (old db).saved_request(run_id, id) is some(was)
+      and db.saved_request(run_id, id) == Request { ..was, ask: result, status: :waiting, note: "" }
+  }
+
   var saved = db.run_to_ask_of(user, run_id)
   request = state.own_request(user, saved, id, :revise)
   wanted = change.over(request.ask)
@@ -43,6 +56,8 @@ export mutation revise(
 }
 
 export mutation withdraw(user: User, edit db: State, run_id: Text, seen: Seen<Entry>) {
+  claim if succeeds { seen.value.was_left_out(old db, db, run_id, :withdrawn, "") }
+
   id = seen.value.id
   var saved = db.run_to_ask_of(user, run_id)
   seen.check_unchanged(Entry(id, state.own_request(user, saved, id, :withdraw)))

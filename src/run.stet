@@ -189,20 +189,7 @@ pub fn Run.leave_out(edit self, id: Str, status: Status, note: Note) {
 
 // Whatever is still waiting is deferred, so that every author gets an answer.
 pub fn Run.lock_list(edit self, lock: Lock) {
-  claim @lock == lock and @details == old @details
-  claim not @has_waiting()
-  claim every id: Text { @requests.has(id) == (old @requests).has(id) }
-  claim every id, request in @requests {
-    (old @requests).get(id) is some(was)
-      and if was.status is :waiting {
-        request.status is :deferred
-          and request.ask == was.ask
-          and request.author_id == was.author_id
-      } else {
-        request == was
-      }
-  }
-
+  claim @is_after_locking(old self, lock) and not @has_waiting()
   claim @granted_load() <= (old self).granted_load()
   claim every _, request in old @requests {
     if request.status is :approved { serves(@channels(), request) }
@@ -338,4 +325,19 @@ pub spec fn Run.is_after_approving(self, before: Run, ids: [Text]) -> Bool {
       @requests.get(id) == before.requests.get(id)
     }
   }
+}
+
+// Whether the run has this lock, what was waiting is deferred, and nothing else differs.
+pub spec fn Run.is_after_locking(self, before: Run, lock: Lock) -> Bool {
+  @lock == lock
+    and @details == before.details
+    and (every id: Text { @requests.has(id) == before.requests.has(id) })
+    and every id, request in @requests {
+      before.requests.get(id) is some(was)
+        and if was.status is :waiting {
+          request == Request { ..was, status: :deferred, note: request.note }
+        } else {
+          request == was
+        }
+    }
 }
