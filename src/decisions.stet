@@ -2,6 +2,7 @@
 import calls { Seen }
 import server/backend { Now, Staff }
 import ../share/ask { Note }
+import ../share/logger
 import ./desk { Entry }
 import ./run { Lock }
 import ./state { State }
@@ -9,6 +10,7 @@ import ./state { State }
 // Approves all of these requests, or none. Their cost is worked out again here, since the one that
 // was on the screen may be out of date.
 export mutation approve(staff: Staff, edit db: State, run_id: Text, seen: Seen<List<Entry>>) {
+  claim if can_be_approved(old db, run_id, seen.value) { succeeds }
   claim if succeeds {
     every entry in seen.value { entry.is_current(old db, run_id) }
   }
@@ -31,6 +33,20 @@ export mutation approve(staff: Staff, edit db: State, run_id: Text, seen: Seen<L
   )
   saved.approve(ids)
   db.put_run(run_id, saved)
+}
+
+spec fn can_be_approved(db: State, run_id: Str, entries: [Entry]) -> Bool {
+  saved = db.saved_run(run_id) else return false
+  ids = entries.map(entry => entry.id)
+  saved.lock is none
+    and ids.size > 0
+    and (every i in 0..ids.size {
+      every j in 0..i { ids[i] != ids[j] }
+    })
+    and (every entry in entries {
+      entry.is_current(db, run_id) and entry.status is :waiting | :deferred | :declined
+    })
+    and logger.plain_load(saved.granted() + saved.asked_by(ids)) <= saved.details.capacity
 }
 
 export mutation defer(staff: Staff, edit db: State, run_id: Text, seen: Seen<Entry>, note: Note) {

@@ -56,6 +56,13 @@ export mutation revise(
 }
 
 export mutation withdraw(user: User, edit db: State, run_id: Text, seen: Seen<Entry>) {
+  // Until the lock, its author can always give a request's room back.
+  claim succeeds
+    == ((old db).saved_run(run_id) is some(before)
+      and before.lock is none
+      and before.requests.get(seen.value.id)?.author_id == user.id
+      and seen.value.is_current(old db, run_id)
+      and seen.value.status is :waiting | :approved | :deferred)
   claim if succeeds { seen.value.was_left_out(old db, db, run_id, :withdrawn, "") }
 
   id = seen.value.id
