@@ -24,6 +24,8 @@ pub fn State.sensor(self, _user: User, id: Str) -> Sensor { @find_sensor(id) }
 pub fn State.sensor_to_change(self, _staff: Staff, id: Str) -> Sensor { @find_sensor(id) }
 
 pub fn State.is_asked_for(self, sensor_id: Str) -> Bool {
+  claim result == @has_request_for(sensor_id)
+
   @runs.count_by(it => it.sensor, sensor_id) > 0
 }
 
@@ -121,6 +123,10 @@ pub spec fn State.saved_run(self, id: Str) -> Run? { @runs.row(id) }
 pub spec fn State.saved_request(self, run_id: Str, id: Str) -> Request? {
   saved = try @runs.row(run_id)
   try saved.requests.get(id)
+}
+
+pub spec fn State.has_request_for(self, sensor_id: Str) -> Bool {
+  any run_id: Text { @runs.row(run_id) is some(saved) and saved.names(sensor_id) }
 }
 
 pub spec fn State.differs_only_in_run(self, before: State, id: Str) -> Bool {

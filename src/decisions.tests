@@ -129,10 +129,6 @@ test "an engineer can't decide, even on their own request" {
 
 // ## Locking
 
-fn locking(team: Team, run_id: Str) -> calls.ExportCall<()> {
-  Server.decisions.lock(run_id, Seen.of(team.desk(run_id).requests.map(it => it.entry)))
-}
-
 test "locking defers what's waiting, and leaves no buttons" with test_tabs {
   play(() => {
     team = Team()
@@ -154,7 +150,7 @@ test "only telemetry locks, and only the list that they saw" {
   play(() => {
     team = Team()
     fp1 = team.busy_run()
-    call = locking(team, fp1)
+    call = team.locking(fp1)
     expect team.ann.send(call) fails e and e.kind is :forbidden
     _ = team.submit(team.ann, fp1, "Just in", [("Fuel flow", 1)])
     expect team.tea.send(call) fails e and e.code == "changed_elsewhere"
@@ -165,7 +161,7 @@ test "every change to a locked run is refused" {
   play(() => {
     team = Team()
     fp1 = team.busy_run()
-    team.tea.send(locking(team, fp1))
+    team.tea.send(team.locking(fp1))
     (aero, stall) = (copy team.desk(fp1).requests[0].entry, copy team.desk(fp1).requests[3].entry)
     replies = [
       team.ann.post_call(Server.requests.submit(fp1, stall.ask)),
@@ -176,7 +172,7 @@ test "every change to a locked run is refused" {
       team.tea.post_call(Server.decisions.decline(fp1, Seen.of(aero), "No.")),
       team.tea.post_call(Server.runs.update(fp1, Edit.of(monza("FP1"), monza("FP2")))),
       team.tea.post_call(Server.runs.delete(fp1, Seen.of(monza("FP1")))),
-      team.tea.post_call(locking(team, fp1)),
+      team.tea.post_call(team.locking(fp1)),
     ]
     for reply in replies { expect reply.contains("list is locked") }
   })

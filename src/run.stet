@@ -303,6 +303,15 @@ pub spec fn Run.plain_margin(self, id: Text) -> Int {
   request.ask.needs.sum(need => shortfall(@granted_to_others(id), need))
 }
 
+pub spec fn Request.names(self, sensor_id: Str) -> Bool {
+  any need in @ask.needs { need.sensor_id == sensor_id }
+}
+
+// Whether any request names the sensor, whatever its status.
+pub spec fn Run.names(self, sensor_id: Str) -> Bool {
+  any _, request in @requests { request.names(sensor_id) }
+}
+
 spec fn serves(channels: Map<Text, Rate>, request: Request) -> Bool {
   every need in request.ask.needs {
     channels.get(need.sensor_id) is some(rate) and rate >= need.rate

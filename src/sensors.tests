@@ -1,6 +1,8 @@
+import calls { Seen }
 import test_tabs { css, open_tab }
-import server/scenarios { anonymous }
+import server/scenarios { anonymous, kill, power_loss, start }
 import ./account { join_by_form, signed_in }
+import ./decisions
 import ./main { play }
 import ./team { Team }
 
@@ -60,5 +62,89 @@ test "an engineer sees the sensors, and can't change them" with scenarios, test_
     expect team.ann.send(Server.sensors.add_usual()) fails e and e.kind is :forbidden
     expect team.ann.send(Server.sensors.update(yaw.id, change)) fails e and e.kind is :forbidden
     expect team.ann.send(Server.sensors.set_retired(yaw.id, true)) fails e and e.kind is :forbidden
+  })
+}
+
+// ## A sensor that's asked for
+
+// Whether telemetry is kept from renaming the sensor and from slowing it. If not, it's put back.
+fn is_held(team: Team, name: Str) -> Bool {
+  ListedSensor { id, details, .. } = team.sensor(name)
+  changes = [
+    SensorDetails { ..details, name: "Another" },
+    SensorDetails { ..details, top_rate: details.top_rate - 1 },
+  ]
+  var refusals = 0
+  for changed in changes {
+    reply = team.tea.post_call(Server.sensors.update(id, Edit.of(details, changed)))
+    if reply.status() == 200 {
+      _ = team.tea.send(Server.sensors.update(id, Edit.of(changed, details)))
+    } else {
+      expect reply.contains("has been asked for")
+      refusals += 1
+    }
+  }
+
+  expect refusals is 0 | 2 and team.sensor(name).details == details
+  refusals == 2
+}
+
+type Restart = no_restart | after_kill | after_power_loss
+
+fn restart(how: Restart) {
+  match how {
+    :no_restart => return
+    :after_kill => kill()
+    :after_power_loss => power_loss()
+  }
+
+  start([])
+}
+
+test "a revision frees the sensor that it drops, and holds the one that it adds" with scenarios {
+  play(() => {
+    team = Team()
+    fp1 = team.plan("FP1")
+    id = team.submit(team.ann, fp1, "Balance", [("Yaw rate", 100), ("Wheel speed", 100)])
+    expect is_held(team, "Yaw rate") and not is_held(team, "Fuel flow")
+    _ = team.ann.send(team.revision(fp1, id, [("Wheel speed", 100), ("Fuel flow", 1)]))
+    restart(each(Restart.all))
+    expect not is_held(team, "Yaw rate")
+    expect is_held(team, "Wheel speed") and is_held(team, "Fuel flow")
+  })
+}
+
+test "a sensor is held until the last request on any run has dropped it" with scenarios {
+  play(() => {
+    team = Team()
+    (fp1, fp2, how) = (team.plan("FP1"), team.plan("FP2"), each(Restart.all))
+    requests = [fp1, fp1, fp2].map(run_id => {
+      (copy run_id, team.submit(team.ann, run_id, "Balance", [("Yaw rate", 100)]))
+    })
+
+    for (run_id, id) in requests {
+      expect is_held(team, "Yaw rate")
+      _ = team.ann.send(team.revision(run_id, id, [("Fuel flow", 1)]))
+      restart(how)
+    }
+
+    expect not is_held(team, "Yaw rate")
+  })
+}
+
+test "a request holds its sensor whatever has become of it, on a locked run too" with scenarios {
+  play(() => {
+    team = Team()
+    fp1 = team.plan("FP1")
+    names = ["Yaw rate", "Wheel speed", "Fuel flow", "Oil pressure", "Engine speed"]
+    ids = names.map(name => team.submit(team.ann, fp1, name, [(name, 100)]))
+    team.approve(fp1, [ids[0]])
+    team.ann.send(team.withdrawal(fp1, ids[1]))
+    team.tea.send(Server.decisions.defer(fp1, Seen.of(team.entry(fp1, ids[2])), ""))
+    team.tea.send(Server.decisions.decline(fp1, Seen.of(team.entry(fp1, ids[3])), "No."))
+    if each(false, true) { team.tea.send(team.locking(fp1)) }
+    restart(each(Restart.all))
+    for name in names { expect is_held(team, name) }
+    expect not is_held(team, "Brake pressure")
   })
 }

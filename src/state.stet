@@ -33,8 +33,26 @@ pub data RunIndexes { sensor: store.Index<Text> }
 
 pub RunIndexes is store.Indexes<Text, Run> {
   fn add_keys(edit self, _id: Text, saved: Run) {
+    claim every id: Text {
+      @sensor.has(id) == ((old @sensor).has(id) or saved.names(id))
+    }
+
     for _, request in saved.requests {
-      for need in request.ask.needs { @sensor.add(need.sensor_id) }
+      invariant every id: Text {
+        @sensor.has(id)
+          == ((old @sensor).has(id)
+            or any done, other in saved.requests { not _rest.has(done) and other.names(id) })
+      }
+
+      spec earlier = @sensor
+      for at, need in request.ask.needs {
+        invariant every id: Text {
+          @sensor.has(id)
+            == (earlier.has(id) or any done in request.ask.needs[..at] { done.sensor_id == id })
+        }
+
+        @sensor.add(need.sensor_id)
+      }
     }
   }
 }
@@ -90,6 +108,11 @@ pub State is saved_state.Stored {
 
     kept_meaning = tx.keeps_rule("a sensor that's asked for isn't renamed or slowed", keeps_meaning)
     proved require kept_meaning
+
+    // The same, without trusting the index or `can_stand_for`.
+    if not tx.skips_proof {
+      proved require after.keeps_named_sensors(before)
+    }
 
     same_plans = runs.all_changes(
       before.runs,
@@ -150,6 +173,16 @@ pub State is saved_state.Stored {
     prove if starts_well and before.runs.size() == 0 { after.has_no_overfull_run() }
     proved require if before.has_no_overfull_run() and checks.have_passed() {
       after.has_no_overfull_run()
+    }
+  }
+}
+
+spec fn State.keeps_named_sensors(self, before: State) -> Bool {
+  every id: Text {
+    if @has_request_for(id) and before.sensors.row(id) is some(was) {
+      @sensors.row(id) is some(now)
+        and now.details.name == was.details.name
+        and now.details.top_rate >= was.details.top_rate
     }
   }
 }

@@ -1,5 +1,5 @@
 // The people and the data that scenes start from.
-import calls { ExportCall, Seen }
+import calls { Edit, ExportCall, Seen }
 import time
 import server/scenarios { TestClient }
 import ../share/ask { Ask }
@@ -62,6 +62,19 @@ pub fn Team.approval(self, run_id: Str, ids: [Text]) -> ExportCall<()> {
 }
 
 pub fn Team.approve(self, run_id: Str, ids: [Text]) { @tea.send(@approval(run_id, ids)) }
+
+pub fn Team.withdrawal(self, run_id: Str, id: Str) -> ExportCall<()> {
+  Server.requests.withdraw(run_id, Seen.of(@entry(run_id, id)))
+}
+
+pub fn Team.revision(self, run_id: Str, id: Str, needs: [(Str, Int)]) -> ExportCall<Ask> {
+  was = @entry(run_id, id).ask
+  Server.requests.revise(run_id, id, Edit.of(was, @ask(was.title, needs)))
+}
+
+pub fn Team.locking(self, run_id: Str) -> ExportCall<()> {
+  Server.decisions.lock(run_id, Seen.of(@desk(run_id).requests.map(it => it.entry)))
+}
 
 // Returns the id of a run that records 700 of 1,000 samples/s: pitot at 200, ride height at 400 and
 // yaw at 100. Three more requests are waiting.
