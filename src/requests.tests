@@ -111,6 +111,80 @@ test "a request is saved once, even if it's sent again after a restart" {
   })
 }
 
+// ## A sensor that's retired after it was asked for
+
+fn set_retired(team: Team, name: Str, is_retired: Bool) {
+  team.tea.send(Server.sensors.set_retired(team.sensor(name).id, is_retired))
+}
+
+test "the requests for a retired sensor keep their costs, and can be decided and withdrawn" {
+  play(() => {
+    team = Team()
+    fp1 = team.busy_run()
+    before = team.desk(fp1)
+    set_retired(team, "Pitot airspeed", true)
+    expect team.desk(fp1).requests == before.requests and team.desk(fp1).channels == before.channels
+
+    (aero, stall) = (before.requests[0].entry.id, before.requests[3].entry.id)
+    team.approve(fp1, [stall])
+    team.ann.send(team.withdrawal(fp1, aero))
+    team.tea.send(team.locking(fp1))
+    expect team.desk(fp1).run.load == 1_000
+    expect team.desk(fp1).channels
+      .has(Need { sensor_id: team.sensor("Pitot airspeed").id, rate: 400 })
+  })
+}
+
+test "a revision has to drop a retired sensor, unless it has been put back" {
+  play(() => {
+    team = Team()
+    fp1 = team.plan("FP1")
+    both = [("Yaw rate", 100), ("Fuel flow", 10)]
+    id = team.submit(team.ann, fp1, "Balance", both)
+    team.ann.send(team.withdrawal(fp1, id))
+    set_retired(team, "Yaw rate", true)
+    expect team.ann.send(team.revision(fp1, id, both)) fails e
+      and e.message == "Yaw rate is no longer on the car."
+    expect team.entry(fp1, id).status is :withdrawn
+
+    _ = team.ann.send(team.revision(fp1, id, [("Fuel flow", 10)]))
+    expect team.desk(fp1).requests[0].margin == 10
+    set_retired(team, "Yaw rate", false)
+    _ = team.ann.send(team.revision(fp1, id, both))
+    expect team.desk(fp1).requests[0].margin == 110
+  })
+}
+
+test "a retired sensor is marked on its requests, stays on the list, and isn't offered"
+    with test_tabs {
+  play(() => {
+    team = Team()
+    fp1 = team.busy_run()
+    set_retired(team, "Yaw rate", true)
+    tab = team.bo.open_tab("/runs/{fp1}")
+    expect tab.texts(css(".sensor")).filter(it => it.contains("retired")) == ["Yaw rate (retired)"]
+    tab.click("Logger list")
+    tab.click("Download CSV")
+    expect tab.downloads()[0].text().lines().has("Yaw rate,Chassis,100")
+    tab.click("New request")
+    tab.type("Add a sensor", "yaw")
+    expect tab.is_visible("No sensor matches. Telemetry can add one.")
+  })
+}
+
+test "a request for a retired sensor isn't sent on to another run" with test_tabs {
+  play(() => {
+    team = Team()
+    (fp1, fp2) = (team.busy_run(), team.plan("FP2"))
+    set_retired(team, "Yaw rate", true)
+    tab = team.bo.open_tab("/runs/{fp1}")
+    tab.click("Ask again for Bouncing")
+    tab.click("Monza · FP2")
+    expect tab.has_text(css("body"), "Yaw rate is no longer on the car.")
+    expect team.desk(fp2).requests.is_empty()
+  })
+}
+
 // ## Through the page
 
 fn pick_sensor(tab: BrowserTab, search: Str) {

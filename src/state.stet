@@ -140,6 +140,22 @@ pub State is saved_state.Stored {
     )
     proved require kept_requests
 
+    // A request that has been made stands, even if one of its sensors is retired later.
+    asks_are_possible = runs.all_changes(before.runs, (_, old_run, new_run) => {
+      changed = new_run else return true
+      changed.requests.all((id, request) => {
+        (old_run is some(earlier) and earlier.requests.get(id)?.ask == request.ask)
+          or request.ask.needs.all(need => {
+            sensors.get(need.sensor_id) is some(fitted)
+              and not fitted.is_retired
+              and need.rate <= fitted.details.top_rate
+          })
+      })
+    })
+
+    kept_asks = tx.keeps_rule("nobody asks for what the car can't measure", asks_are_possible)
+    proved require kept_asks
+
     none_erased = runs.all_changes(before.runs, (_, old_run, new_run) => {
       earlier = old_run else return true
       earlier.requests.all((id, _) => new_run is some(changed) and changed.requests.has(id))

@@ -79,6 +79,21 @@ test "a new request is in its author's name, and is waiting" {
   })
 }
 
+test "nobody asks for what the car can't measure" {
+  id = each("new", "bos")
+  expect may_edit_run("bo", fp1 => { fp1.requests[id] = request_for("bo", [("pitot", 500)]) })
+  for needs in [[("pitot", 501)], [("yaw", 1)]] {
+    expect not may_edit_run("bo", fp1 => { fp1.requests[id] = request_for("bo", needs) })
+  }
+
+  expect not is_allowed("tea", telemetry, current => {
+    current.sensors.put("pitot", Sensor { ..pitot, is_retired: true })
+    _ = current.runs.update("fp1", fp1 => {
+      fp1.requests["new"] = request_for("tea", [("pitot", 1)])
+    })
+  })
+}
+
 test "only its author words or withdraws a request" {
   expect may_edit_run("bo", fp1 => { fp1.requests["bos"].ask.title = "Other" })
   expect not may_edit_run(each("ann", "tea"), fp1 => { fp1.requests["bos"].ask.title = "Other" })
