@@ -110,8 +110,9 @@ table status_refusal(action: RequestAction, status: Status) -> Str? {
   _        | :withdrawn => "has been withdrawn."
   :approve | :approved  => "has already been approved."
   :approve | _          => none
-  _        | :declined  => "has already been declined."
   :defer   | :deferred  => "has already been deferred."
+  :defer   | _          => none
+  _        | :declined  => "has already been declined."
   _        | _          => none
 }
 

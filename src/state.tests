@@ -117,6 +117,48 @@ test "what's approved is what was asked for" {
   })
 }
 
+// Each row is a change that someone may make to a request of Bo's.
+const lawful_changes: List<(Status, Status, Str)> = [
+  (:waiting, :approved, "tea"),
+  (:waiting, :deferred, "tea"),
+  (:waiting, :declined, "tea"),
+  (:waiting, :withdrawn, "bo"),
+  (:approved, :deferred, "tea"),
+  (:approved, :declined, "tea"),
+  (:approved, :withdrawn, "bo"),
+  (:deferred, :waiting, "bo"),
+  (:deferred, :approved, "tea"),
+  (:deferred, :declined, "tea"),
+  (:deferred, :withdrawn, "bo"),
+  (:declined, :waiting, "bo"),
+  (:declined, :approved, "tea"),
+  (:declined, :deferred, "tea"),
+  (:declined, :withdrawn, "bo"),  // No mutation does this, but it would be harmless.
+  (:withdrawn, :waiting, "bo"),
+]
+
+test "the rules allow just the lawful changes of status, and new words only in the queue" {
+  (was, now, user_id) = (each(Status.all), each(Status.all), each("ann", "bo", "tea"))
+  is_reworded = each(false, true)
+  var before = sample_state()
+  _ = before.runs.update("fp1", fp1 => { fp1.requests["bos"].status = was })
+  var after = copy before
+  _ = after.runs.update("fp1", fp1 => {
+    fp1.requests["bos"] = request_for("bo", [("pitot", if is_reworded { 200 } else { 300 })], now)
+  })
+
+  var tx =
+    saved_state.fake_tx(user_id, Moment.epoch(), if user_id == "tea" { telemetry } else { 0 })
+  saved_state.run_rules(before, after, edit tx)
+  is_lawful = if is_reworded {
+    user_id == "bo" and now is :waiting and was is not :approved
+  } else {
+    now == was or lawful_changes.has((was, now, user_id))
+  }
+
+  expect (tx.broken_rule is none) == is_lawful
+}
+
 test "no request is erased" {
   expect not may_edit_run(each("bo", "tea"), fp1 => { fp1.requests.swap_remove("bos") })
   expect not is_allowed("tea", telemetry, current => current.runs.remove("fp1"))
