@@ -1,0 +1,115 @@
+// Makes the model's calls on the real server, and reads its desk back in the model's terms.
+import calls { Edit, Seen }
+import random
+import server/scenarios { Reply, TestClient, kill, power_loss, start }
+import ../share/ask { Ask }
+import ../share/logger { Need }
+import ./account { signed_in }
+import ./decisions
+import ./desk { Desk, Entry }
+import ./main { play }
+import ./model { Call, Card, Model, Person, Probe, draw_calls }
+import ./requests
+import ./runs
+import ./sensors
+import ./team { Team, monza }
+
+// `clients` has one for each Person, and `sensor_ids` for each Probe.
+pub data Bench {
+  clients: List<TestClient>,
+  sensor_ids: List<Text>,
+  run_id: Text,
+  request_ids: Map<Text, Text> = Map(),  // by title
+}
+
+pub fn Bench.new() -> Bench {
+  team = Team()
+  Bench {
+    clients: [team.ann, team.bo, team.tea, signed_in("admin")],
+    sensor_ids: Probe.all.map(probe => team.sensor(probe.sensor_name).id),
+    run_id: team.plan("FP1"),
+  }
+}
+
+fn Bench.needs(self, rates: [Int]) -> List<Need> {
+  Probe.all
+    .filter(probe => rates[Int(probe)] > 0)
+    .map(probe => Need { sensor_id: @sensor_ids[Int(probe)], rate: rates[Int(probe)] })
+}
+
+fn Bench.ask(self, title: Str, rates: [Int]) -> Ask { Ask { title, needs: @needs(rates) } }
+
+fn Bench.entry(self, card: Card) -> Entry {
+  Entry { id: @request_ids[card.title], ask: @ask(card.title, card.rates), status: card.status }
+}
+
+// Returns whether the call was accepted. It has to be that or refused, and never a server's error.
+pub fn Bench.send(self, call: Call) -> Bool {
+  (client, run_id) = (@clients[Int(call.by_whom)], @run_id)
+  reply = match call.action {
+    :submit(title, rates) => client.post_call(Server.requests.submit(run_id, @ask(title, rates)))
+    :revise(seen, rates) => {
+      Entry { id, ask, .. } = @entry(seen)
+      client.post_call(Server.requests.revise(run_id, id, Edit.of(ask, @ask(seen.title, rates))))
+    }
+    :withdraw(seen) => client.post_call(Server.requests.withdraw(run_id, Seen.of(@entry(seen))))
+    :approve(seen) =>
+      client.post_call(Server.decisions.approve(run_id, Seen.of(seen.map(it => @entry(it)))))
+    :defer(seen) => client.post_call(Server.decisions.defer(run_id, Seen.of(@entry(seen)), ""))
+    :decline(seen) =>
+      client.post_call(Server.decisions.decline(run_id, Seen.of(@entry(seen)), "No."))
+    :lock(seen) =>
+      client.post_call(Server.decisions.lock(run_id, Seen.of(seen.map(it => @entry(it)))))
+    :set_capacity(was, now) =>
+      client.post_call(Server.runs.update(run_id, Edit.of(monza("FP1", was), monza("FP1", now))))
+    :set_retired(probe, is_retired) =>
+      client.post_call(Server.sensors.set_retired(@sensor_ids[Int(probe)], is_retired))
+  }
+
+  expect reply.status() is 200 | 400 | 403
+  reply.status() == 200
+}
+
+// Makes the call on both the server and the model, and compares them.
+pub fn Bench.step(edit self, edit model: Model, call: Call) {
+  expect (call, @send(call)) == (call, model.apply(call))
+  board = @check_desk(model, call.by_whom)
+  for listed in board.requests { @request_ids[listed.entry.ask.title] = listed.entry.id }
+}
+
+pub fn Bench.desk(self, viewer: Person) -> Desk {
+  @clients[Int(viewer)].send(Server.desk.get(@run_id))
+}
+
+// Compares all that this person's desk says with the model.
+pub fn Bench.check_desk(self, model: Model, viewer: Person) -> Desk {
+  board = @desk(viewer)
+  expect board.requests.map(it => (it.entry.ask, it.entry.status, it.margin))
+    == model.cards.map(card => (@ask(card.title, card.rates), card.status, model.margin(card)))
+  expect board.requests.map(it => (it.author.lower_ascii(), it.is_mine))
+    == model.cards.map(card => (Text(card.author.name), card.author == viewer))
+  expect board.channels.sorted_by(it => it.sensor_id[..])
+    == @needs(Probe.all.map(probe => model.rate(probe))).sorted_by(it => it.sensor_id[..])
+  expect (board.run.load, board.run.details.capacity) == (model.load(), model.capacity)
+  expect board.run.waiting_count == model.cards.count(card => card.status is :waiting)
+  expect board.run.approved_count == model.cards.count(card => card.status is :approved)
+  expect (board.run.phase is :locked) == model.is_locked
+  board
+}
+
+test "the desk agrees with the model through a hundred calls by four people" (seed: u32)
+    with scenarios {
+  set_time_limit(2m)
+  play(() => {
+    var bench = Bench(), model = Model {}, rng = random.new(seed)
+    for call in draw_calls(edit rng) {
+      bench.step(edit model, call)
+      if rng.below(40) == 0 {
+        if rng.below(2) == 0 { kill() } else { power_loss() }
+        start([])
+      }
+    }
+
+    _ = bench.check_desk(model, :bo)
+  })
+}

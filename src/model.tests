@@ -1,0 +1,211 @@
+// A plain model of one run, written from SPEC.md and NOTES.md. It calls none of the app's code.
+// With three sensors and round rates, requests often overlap, tie, or fill the logger exactly.
+import random { Rng }
+import ../share/ask { Status }
+
+pub table Person | is_telemetry: Bool {
+  ann            | false
+  bo             | false
+  tea            | true
+  admin          | true
+}
+
+pub table Probe | sensor_name: Str | top_rate: Int {
+  pitot         | "Pitot airspeed" | 500
+  yaw           | "Yaw rate"       | 500
+  fuel          | "Fuel flow"      | 200
+}
+
+// `rates` has one for each Probe, which is 0 if it isn't needed. No two have the same title.
+pub data Card { title: Text, author: Person, rates: List<Int>, status: Status = :waiting }
+
+// Each Card here is as the caller saw it, which may be out of date.
+pub type Action =
+  | submit(title: Text, rates: List<Int>)
+  | revise(Card, rates: List<Int>)
+  | withdraw(Card)
+  | approve(List<Card>)
+  | defer(Card)
+  | decline(Card)
+  | lock(List<Card>)
+  | set_capacity(was: Int, now: Int)
+  | set_retired(Probe, Bool)
+
+pub data Call { by_whom: Person, action: Action }
+
+pub data Model {
+  capacity: Int = 1_000,
+  cards: List<Card> = [],
+  is_retired: List<Bool> = [false, false, false],
+  is_locked: Bool = false,
+}
+
+// ## The logger
+
+pub fn Model.rate(self, probe: Probe) -> Int {
+  @cards.filter(card => card.status is :approved).map(card => card.rates[Int(probe)]).max() else 0
+}
+
+pub fn Model.load(self) -> Int { Probe.all.sum(probe => @rate(probe)) }
+
+pub fn Model.with_status(self, chosen: [Card], status: Status) -> Model {
+  var changed = copy self
+  for edit card in changed.cards {
+    if chosen.any(it => it.title == card.title) { card.status = status }
+  }
+
+  changed
+}
+
+// What approving it would add, or withdrawing it would free, found by trying that.
+pub fn Model.margin(self, card: Card) -> Int {
+  @with_status([card], :approved).load() - @with_status([card], :withdrawn).load()
+}
+
+// ## The calls
+
+// Returns whether the call is accepted.
+pub fn Model.apply(edit self, call: Call) -> Bool {
+  next = @after(call.by_whom, call.action) else return false
+  if next.load() > next.capacity { return false }
+  self = next
+  true
+}
+
+fn Model.after(self, person: Person, action: Action) -> Model? {
+  if @is_locked and action is not :set_retired(_, _) { return none }
+  is_a_request = action is :submit(_, _) | :revise(_, _) | :withdraw(_)
+  if not is_a_request and not person.is_telemetry { return none }
+
+  var next = copy self
+  match action {
+    :submit(title, rates) => {
+      if not @can_measure(rates) or @cards.count(it => it.author == person) >= 30 { return none }
+      next.cards.push(Card { title, author: person, rates })
+    }
+    :revise(seen, rates) => {
+      at = try @cards.find_where(it => it.title == seen.title and it.rates == seen.rates)
+      card = @cards[at]
+      if card.author != person or card.status is :approved or not @can_measure(rates) {
+        return none
+      }
+
+      next.cards[at] = Card { ..card, rates, status: :waiting }
+    }
+    :withdraw(seen) => {
+      if seen.author != person or seen.status is :declined { return none }
+      next = try @moved([seen], :withdrawn)
+    }
+    :approve(seen) => next = try @moved(seen, :approved)
+    :defer(seen) => next = try @moved([seen], :deferred)
+    :decline(seen) => next = try @moved([seen], :declined)
+    :lock(seen) => {
+      if seen != @cards { return none }
+      next = @with_status(@cards.filter(it => it.status is :waiting), :deferred)
+      next.is_locked = true
+    }
+    :set_capacity(was, now) => {
+      if was != @capacity { return none }
+      next.capacity = now
+    }
+    :set_retired(probe, is_retired) => next.is_retired[Int(probe)] = is_retired
+  }
+
+  next
+}
+
+fn Model.moved(self, seen: [Card], status: Status) -> Model? {
+  if seen.is_empty() { return none }
+  for card in seen {
+    if not @cards.has(card) or seen.count(it => it.title == card.title) > 1 { return none }
+    if card.status is :withdrawn or card.status == status { return none }
+  }
+
+  @with_status(seen, status)
+}
+
+fn Model.can_measure(self, rates: [Int]) -> Bool {
+  Probe.all.all(probe => {
+    rate = rates[Int(probe)]
+    rate == 0 or (rate <= probe.top_rate and not @is_retired[Int(probe)])
+  })
+}
+
+// ## Drawing calls
+
+fn pick<T: Copy>(edit rng: Rng, choices: [T]) -> T { copy choices[rng.below(choices.size)] }
+
+// A few are a sample over a round number, and a few are too fast for their sensor.
+pub fn draw_rates(edit rng: Rng) -> List<Int> {
+  var rates: List<Int> = [
+    pick(edit rng, [0, 0, 0, 100, 200, 201, 400, 500]),
+    pick(edit rng, [0, 0, 0, 100, 200, 300, 500]),
+    pick(edit rng, [0, 0, 0, 0, 1, 100, 200, 200, 201]),
+  ]
+  if rates.sum() == 0 { rates[rng.below(3)] = 100 }
+  rates
+}
+
+// A call that someone who is looking at this model might make. Most are by the right person.
+fn Model.draw_call(self, edit rng: Rng, title: Str, may_lock: Bool) -> Call {
+  (anyone, decider) = (pick(edit rng, Person.all), pick(edit rng, [Person.tea, :admin]))
+  kind = rng.below(if may_lock { 24 } else { 20 })
+  if kind < 3 or @cards.size < 2 {
+    return Call { by_whom: anyone, action: :submit(title, draw_rates(edit rng)) }
+  }
+
+  card = pick(edit rng, @cards)
+  call = match kind {
+    3..=5 => Call { by_whom: card.author, action: :revise(card, draw_rates(edit rng)) }
+    6 | 7 => Call { by_whom: card.author, action: :withdraw(card) }
+    8..=11 => Call { by_whom: decider, action: :approve([card]) }
+    12..=14 => Call { by_whom: decider, action: :approve([card, pick(edit rng, @cards)]) }
+    15 => Call { by_whom: decider, action: :defer(card) }
+    16 => Call { by_whom: decider, action: :decline(card) }
+    17 | 18 => {
+      capacity = pick(edit rng, [max(1, @load() - 1), max(1, @load()), 600, 800, 1_000, 1_200])
+      Call { by_whom: decider, action: :set_capacity(@capacity, capacity) }
+    }
+    19 => Call {
+      by_whom: decider,
+      action: :set_retired(pick(edit rng, Probe.all), rng.below(3) == 0),
+    }
+    else => Call { by_whom: decider, action: :lock(@cards) }
+  }
+
+  if rng.below(8) == 0 { Call { ..call, by_whom: anyone } } else { call }
+}
+
+// A hundred calls, of which one in five is made from a screen that's a few calls out of date.
+pub fn draw_calls(edit rng: Rng) -> List<Call> {
+  var model = Model {}, history: List<Model> = [], drawn: List<Call> = []
+  for at in 0..100 {
+    history.push(model)
+    age = if rng.below(5) == 0 { min(at, rng.below(6)) } else { 0 }
+    call = history[at - age].draw_call(edit rng, "Request {at}", may_lock: at >= 85)
+    _ = model.apply(call)
+    drawn.push(call)
+  }
+
+  drawn
+}
+
+// If the drawn calls were nearly all refused, a comparison with the server would show nothing.
+test "drawn calls are often accepted, often lack room, fill the logger and get to the lock" {
+  var accepted = 0, without_room = 0, exactly_full = 0, locked = 0
+  for seed in 0..10 {
+    var model = Model {}, rng = random.new(seed)
+    for call in draw_calls(edit rng) {
+      is_lawful = model.after(call.by_whom, call.action) is not none
+      is_accepted = model.apply(call)
+      if is_accepted { accepted += 1 }
+      if call.action is not :approve(_) { continue }
+      if is_lawful and not is_accepted { without_room += 1 }
+      if is_accepted and model.load() == model.capacity { exactly_full += 1 }
+    }
+
+    if model.is_locked { locked += 1 }
+  }
+
+  expect accepted >= 300 and without_room >= 20 and exactly_full >= 3 and locked >= 8
+}
