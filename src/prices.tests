@@ -1,0 +1,162 @@
+// The page works costs out in its own ways. These compare each of them with the model, on drawn
+// desks, and then with what approving or withdrawing really does.
+import random { Rng }
+import test_tabs { BrowserTab, css }
+import server/scenarios
+import ./bench { Bench }
+import ./desk { readouts }
+import ./main { play }
+import ./model { Call, Card, Model, Person, Probe, draw_rates }
+
+with scenarios, test_tabs
+
+// Ann has six requests, in any status. The first is waiting.
+fn draw_desk(edit rng: Rng, most_approved: Int = 5) -> (Bench, Model) {
+  var bench = Bench(), model = Model {}
+  while model.cards.size < 6 {
+    title = "Request {model.cards.size}"
+    bench.step(edit model, Call { by_whom: :ann, action: :submit(title, draw_rates(edit rng)) })
+  }
+
+  for card in copy model.cards[1..] {
+    may_approve = model.cards.count(it => it.status is :approved) < most_approved
+    bench.step(edit model, match rng.below(if may_approve { 8 } else { 3 }) {
+      0 => Call { by_whom: :ann, action: :withdraw(card) }
+      1 => Call { by_whom: :tea, action: :defer(card) }
+      2 => Call { by_whom: :tea, action: :decline(card) }
+      else => Call { by_whom: :tea, action: :approve([card]) }
+    })
+  }
+
+  capacity = max(1, model.load() + 100 * rng.below(6))
+  bench.step(edit model, Call { by_whom: :tea, action: :set_capacity(model.capacity, capacity) })
+  (bench, model)
+}
+
+fn open_desk(bench: Bench, person: Person) -> BrowserTab {
+  bench.clients[Int(person)].open_tab("/runs/{bench.run_id}")
+}
+
+// The line for each of the card's sensors, from what the logger records without it and with it.
+fn effects(model: Model, card: Card) -> List<Text> {
+  (without, with_it) = (model.with_status([card], :withdrawn), model.with_status([card], :approved))
+  Probe.all.filter(probe => card.rates[Int(probe)] > 0).map(probe => {
+    (low, high) = (without.rate(probe), with_it.rate(probe))
+    match (card.status is :approved, low == 0, low == high) {
+      (true, true, _) => "would stop"
+      (true, false, true) => "would stay at {low} Hz"
+      (true, false, false) => "would drop to {low} Hz"
+      (false, true, _) => "+{high}, new"
+      (false, false, true) => "already at {low} Hz"
+      (false, false, false) => "+{high - low}, up from {low} Hz"
+    }
+  })
+}
+
+fn price(model: Model, card: Card) -> List<Text> {
+  (margin, free) = (model.margin(card), model.capacity - model.load())
+  if card.status is :approved { return [margin.with_commas(), "freed if withdrawn"] }
+  if margin == 0 { return ["Free", "already recorded"] }
+  if margin > free {
+    return ["+{margin.with_commas()}", "{(margin - free).with_commas()} too many"]
+  }
+
+  ["+{margin.with_commas()}", "of {card.rates.sum().with_commas()} asked for"]
+}
+
+fn room_left(model: Model, cost: Int) -> Text {
+  left = model.capacity - model.load() - cost
+  if left >= 0 { return "That fits, and leaves {left.with_commas()} free." }
+  "That's {(-left).with_commas()} more than there's room for."
+}
+
+fn check_board(tab: BrowserTab, model: Model) {
+  cards = model.cards.sorted_by(card => match card.status {
+    :waiting => 0
+    :approved => 1
+    else => 2
+  })
+
+  expect tab.texts(css(".request h3")) == cards.map(card => card.title)
+  expect tab.texts(css(".price > *")) == cards.flat_map(card => price(model, card))
+  expect tab.texts(css(".request .effect")) == cards.flat_map(card => effects(model, card))
+  expect readouts(tab)
+    == [model.load(), model.capacity - model.load(), model.capacity].map(it => it.with_commas())
+}
+
+test "each card shows the model's figures, and a withdrawal frees what it said" (seed: u32) {
+  set_time_limit(2m)
+  play(() => {
+    var rng = random.new(seed)
+    var (bench, model) = draw_desk(edit rng)
+    tab = open_desk(bench, :ann)
+    check_board(tab, model)
+    for card in model.cards.filter(it => it.status is :approved) {
+      tab.click("Withdraw {card.title}")
+      expect tab.has_text(css("dialog"), "That frees {model.margin(card).with_commas()} samples/s")
+      tab.click(css("dialog button", text: "Withdraw"))
+      model = model.with_status([card], :withdrawn)
+      check_board(tab, model)
+    }
+  })
+}
+
+test "a batch adds what its bar said, and can be approved just when it fits" (seed: u32) {
+  set_time_limit(2m)
+  play(() => {
+    var rng = random.new(seed)
+    var (bench, model) = draw_desk(edit rng, most_approved: 2)
+    tab = open_desk(bench, :tea)
+    var batch: List<Card> = []
+    for card in model.cards.filter(it => it.status is :waiting | :deferred | :declined) {
+      tab.click("Try with others: {card.title}")
+      expect tab.is_disabled("Approve {card.title}")
+        == (model.load() + model.margin(card) > model.capacity)
+      batch.push(card)
+      cost = model.with_status(batch, :approved).load() - model.load()
+      saving = batch.sum(it => model.margin(it)) - cost
+      sharing = if saving > 0 {
+        " They save {saving.with_commas()} by sharing sensors."
+      } else {
+        ""
+      }
+
+      expect tab.has_text(css(".batch-bar strong"), "would add {cost.with_commas()} samples/s")
+      expect tab.texts(css(".batch-bar small")) == [room_left(model, cost) + sharing]
+
+      fits = model.load() + cost <= model.capacity
+      expect tab.is_disabled("Approve together") == not fits
+      if not fits {
+        tab.click("Try with others: {card.title}")
+        _ = batch.pop()
+      }
+    }
+
+    if not batch.is_empty() { tab.click("Approve together") }
+    check_board(tab, model.with_status(batch, :approved))
+  })
+}
+
+test "the form quotes what the request costs once it's sent" (seed: u32) {
+  set_time_limit(2m)
+  play(() => {
+    var rng = random.new(seed)
+    var (bench, model) = draw_desk(edit rng)
+    tab = open_desk(bench, :ann)
+    tab.click("Revise Request 0")
+    for probe in Probe.all.filter(it => model.cards[0].rates[Int(it)] > 0) {
+      // It's one either side of what's recorded, or else any rate that the sensor can give.
+      rate = if rng.below(2) == 0 { model.rate(probe) + rng.below(3) - 1 } else { rng.below(500) }
+      model.cards[0].rates[Int(probe)] = rate.clamp(1, probe.top_rate)
+      tab.type("Rate of {probe.sensor_name}", "{model.cards[0].rates[Int(probe)]}")
+
+      (asked, cost) = (model.cards[0].rates.sum(), model.margin(model.cards[0]))
+      expect tab.texts(css(".quote dd")) == [asked, asked - cost, cost].map(it => it.with_commas())
+      expect tab.texts(css(".quote [role=status] span")) == [room_left(model, cost)]
+      expect tab.texts(css(".effect")) == effects(model, model.cards[0])
+    }
+
+    tab.click("Send to the desk")
+    check_board(tab, model)
+  })
+}
