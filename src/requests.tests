@@ -247,6 +247,26 @@ test "an engineer slows a request down until it fits" with test_tabs {
   })
 }
 
+// Its own recording would count as someone else's, so a revision would look free.
+test "the form quotes nothing for a request that has been approved meanwhile" with test_tabs {
+  play(() => {
+    team = Team()
+    fp1 = team.busy_run()
+    tab = team.ann.open_tab("/runs/{fp1}")
+    tab.click("Revise Stall")
+    expect tab.texts(css(".quote dd")) == ["500", "200", "300"]
+    stall = copy team.desk(fp1).requests[3].entry.id
+    team.approve(fp1, [stall])
+    wait(15s)
+    expect tab.texts(css(".quote dd")) == []
+    expect tab.is_visible("“Stall” has been approved. Withdraw it before you change it.")
+
+    team.ann.send(team.withdrawal(fp1, stall))
+    wait(15s)
+    expect tab.texts(css(".quote dd")) == ["500", "200", "300"]
+  })
+}
+
 test "a request that a lock deferred is sent on to the next run, and priced afresh" with test_tabs {
   play(() => {
     team = Team()

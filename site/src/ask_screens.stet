@@ -32,7 +32,14 @@ view ReviseScreen(id: Text, request_id: Text) at "/runs/{id}/revise/{request_id}
 
   <Heading text="Revise your request" board={@board}/>
   if @board.requests.first_where(it => it.entry.id == request_id and it.is_mine) is some(request) {
-    <ReviseForm board={@board} entry={request.entry}/>
+    // The form would quote an approved request against its own recording, and so call it free.
+    if request.entry.status is :approved {
+      <p class="alert warning">
+        "“{request.entry.ask.title}” has been approved. Withdraw it before you change it."
+      </p>
+    } else {
+      <ReviseForm board={@board} entry={request.entry}/>
+    }
   } else {
     <p class="empty">"You have no such request on this run."</p>
   }
