@@ -146,6 +146,17 @@ test "locking defers what's waiting, and leaves no buttons" with test_tabs {
   })
 }
 
+test "a lock takes away the offer to approve what was ticked" with test_tabs {
+  play(() => {
+    team = Team()
+    tab = team.tea.open_tab("/runs/{team.busy_run()}")
+    tab.click("Try with others: Drag")
+    tab.click("Lock the list")
+    tab.click("Lock it")
+    expect tab.has_text(css("main"), "Locked by tea") and tab.count(css(".batch-bar")) == 0
+  })
+}
+
 test "only telemetry locks, and only the list that they saw" {
   play(() => {
     team = Team()

@@ -17,13 +17,14 @@ table group_of(status: Status) -> Group {
   :deferred or :declined or :withdrawn => :left_out
 }
 
-fn can_be_ticked(request: ListedRequest) -> Bool {
-  request.entry.status is :waiting | :deferred | :declined
+fn can_be_ticked(board: Desk, request: ListedRequest) -> Bool {
+  board.run.phase is not :locked and request.entry.status is :waiting | :deferred | :declined
 }
 
 pub view RequestBoard(board: Desk) {
   var ticked_ids: List<Text> = []
-  live batch = board.requests.filter(it => @ticked_ids.has(it.entry.id) and can_be_ticked(it))
+  live batch =
+    board.requests.filter(it => @ticked_ids.has(it.entry.id) and can_be_ticked(board, it))
 
   <p class="legend">
     <span><i class="recorded"></i>"Recorded for others anyway"</span>
@@ -58,7 +59,7 @@ view RequestGroup(group: Group, board: Desk, edit ticked_ids: List<Text>) {
     <ul>
       for request in @requests key request.entry.id {
         <RequestCard board={board} request={request}>
-          if can_be_ticked(request) and board.run.phase is not :locked {
+          if can_be_ticked(board, request) {
             <label>
               <input
                 type="checkbox"
