@@ -1,0 +1,129 @@
+// Several people act at once on a run that's nearly full. Whatever the server answers, the model
+// has to give the same answers in some order of the calls, and end with the same desk.
+import tasks
+import server/scenarios
+import ../share/ask { Status }
+import ./bench { Bench }
+import ./main { play }
+import ./model { Action, Call, Card, Model, Person }
+
+with scenarios
+
+// Aero and Ride are approved, and take 700 of 1,000 samples/s. Stall would add 300, Kerbs 200 and
+// Wake nothing. Stall and Kerbs fit together only once Ride has gone.
+const aero = Card { title: "Aero", author: :ann, rates: [200, 100, 0], status: :approved }
+const ride = Card { title: "Ride", author: :bo, rates: [100, 500, 0], status: :approved }
+const stall = Card { title: "Stall", author: :ann, rates: [500, 0, 0] }
+const kerbs = Card { title: "Kerbs", author: :bo, rates: [0, 0, 200] }
+const wake = Card { title: "Wake", author: :ann, rates: [0, 500, 0] }
+const cards: List<Card> = [aero, ride, stall, kerbs, wake]
+
+fn call(by_whom: Person, action: Action) -> Call { Call { by_whom, action } }
+
+// Returns which of the calls were accepted, and the model as they left it.
+fn race(calls: [Call]) -> (List<Bool>, Model) {
+  var bench = Bench(), model = Model {}
+  for card in cards {
+    bench.step(edit model, call(card.author, :submit(card.title, card.rates)))
+  }
+
+  bench.step(edit model, call(:tea, :approve(model.cards[..2])))
+  expect model.cards == cards
+
+  accepted = simulate(only: [], () => tasks.map_index(calls.size, i => bench.send(calls[i])))
+  statuses = bench.desk(:tea).requests.map(it => it.entry.status)
+  ending = endings(model, calls, accepted)
+      .first_where(it => it.cards.map(card => card.status) == statuses)
+    else panic("no order of the calls explains {accepted}")
+  _ = bench.check_desk(ending, :tea)
+  (accepted, copy ending)
+}
+
+// Where the model ends, in each order of the calls that gives these answers.
+fn endings(model: Model, calls: [Call], accepted: [Bool]) -> List<Model> {
+  if calls.is_empty() { return [model] }
+  var found: List<Model> = []
+  for first in 0..calls.size {
+    var next = copy model
+    if next.apply(calls[first]) != accepted[first] { continue }
+    found += endings(
+      next,
+      calls[..first] + calls[first + 1..],
+      accepted[..first] + accepted[first + 1..],
+    )
+  }
+
+  found
+}
+
+fn status_of(model: Model, card: Card) -> Status {
+  model.cards.first_where(it => it.title == card.title)?.status else panic("no request is erased")
+}
+
+test "if an approval races that request's withdrawal, only one of them is saved" {
+  play(() => {
+    (accepted, end) = race([call(:tea, :approve([stall])), call(:ann, :withdraw(stall))])
+    expect (accepted, end.load()) is ([true, false], 1_000) | ([false, true], 700)
+  })
+}
+
+test "a batch that races a withdrawal only gets its room once that's free" {
+  play(() => {
+    (accepted, end) = race([call(:tea, :approve([stall, kerbs])), call(:bo, :withdraw(ride))])
+    expect (accepted, end.load()) is ([true, true], 800) | ([false, true], 300)
+  })
+}
+
+test "a free request keeps its rate if the one that it shared with is withdrawn at that moment" {
+  play(() => {
+    (accepted, end) = race([call(:tea, :approve([wake])), call(:bo, :withdraw(ride))])
+    expect accepted == [true, true] and end.rate(:yaw) == 500
+  })
+}
+
+test "a free request isn't let in if its room has just been given to others" {
+  play(() => {
+    (accepted, end) = race([
+      call(:tea, :approve([wake])),
+      call(:bo, :withdraw(ride)),
+      call(:admin, :approve([stall, kerbs])),
+    ])
+    expect (accepted, end.load()) is ([true, true, false], 700) | ([false, true, true], 800)
+  })
+}
+
+test "if an approval races a revision, what's approved is what was seen" {
+  play(() => {
+    (accepted, end) =
+      race([call(:tea, :approve([kerbs])), call(:bo, :revise(kerbs, [500, 0, 200]))])
+    expect (accepted, end.load()) is ([true, false], 900) | ([false, true], 700)
+  })
+}
+
+test "if a lock races a change to a request, only one of them is saved" {
+  rival = each(
+    call(:admin, :approve([stall])),
+    call(:bo, :withdraw(ride)),
+    call(:bo, :revise(kerbs, [0, 0, 100])),
+    call(:bo, :submit("Late", [0, 0, 1])),
+    call(:admin, :lock(cards)),
+  )
+  play(() => {
+    (accepted, end) = race([call(:tea, :lock(cards)), rival])
+    expect accepted is [true, false] | [false, true]
+    if accepted[0] {
+      expect end.load() == 700 and status_of(end, stall) is :deferred
+    }
+  })
+}
+
+test "four people who all act at once leave a desk that the model explains" {
+  play(() => {
+    _ = race([
+      call(:tea, :approve([stall])),
+      call(:admin, each(:approve([kerbs]), :set_capacity(1_000, 700), :lock(cards))),
+      call(:ann, :revise(stall, [400, 0, 0])),
+      call(:bo, :withdraw(ride)),
+    ])
+  })
+}
