@@ -1,4 +1,5 @@
 import calls { Edit, Seen }
+import test_tabs { css }
 import server/access_test { Customer }
 import server/scenarios { TestClient, anonymous }
 import server/two_worlds
@@ -7,12 +8,13 @@ import ../share/logger { Need }
 import ../share/sensor { SensorDetails }
 import ./account { joined, signed_in }
 import ./desk { Entry }
+import ./decisions
 import ./main { play }
 import ./people { invited }
 import ./requests
 import ./runs
 import ./sensors
-import ./team { monza }
+import ./team { Team, monza }
 
 // This fails if a user can see or change what's another's, or use what's only for staff. It finds
 // each export by itself. What the whole team is meant to share is listed here.
@@ -42,6 +44,28 @@ test "only staff can tell what a member's email address is" with scenarios {
       () => admin.post_call(Server.people.invite("Ann", "ann@example.com", :engineer)),
       () => admin.post_call(Server.people.invite("Ann", "amy@example.com", :engineer)),
     )
+  })
+}
+
+// The secret above belongs to someone who has done nothing yet, and so is on no desk.
+test "an engineer isn't sent the address of a request's author, or of who locked a run"
+    with scenarios, test_tabs {
+  play(() => {
+    team = Team()
+    fp1 = team.busy_run()
+    anns = team.desk(fp1).requests[0].entry.id
+    refusal = team.bo.post_call(team.withdrawal(fp1, anns))
+    expect refusal.status() == 403 and not refusal.contains("@example.com")
+    team.tea.send(team.locking(fp1))
+    refusal_after_lock = team.bo.post_call(team.withdrawal(fp1, anns))
+    expect refusal_after_lock.status() == 400 and not refusal_after_lock.contains("@example.com")
+
+    for (client, may_see) in [(team.bo, false), (team.tea, true)] {
+      tab = client.open_tab("/runs/{fp1}")
+      expect tab.has_text(css("main"), "Locked by tea")
+      for path in ["/", "/sensors", "/account", "/people"] { tab.visit(path) }
+      expect tab.received_text().contains("@example.com") == may_see
+    }
   })
 }
 

@@ -1,5 +1,5 @@
 import test_tabs { open_tab }
-import server/scenarios { TestClient, anonymous, checkpoint }
+import server/scenarios { TestClient, anonymous, checkpoint, wait }
 import ./account { mailed_code, signed_in }
 import ./main { play }
 import ./people
@@ -36,6 +36,34 @@ test "an admin invites a telemetry engineer, demotes them, and disables them"
     expect ann.send(Server.people.list()) fails e and e.kind is :forbidden
     office.click("Disable ann@example.com")
     expect ann.send(Server.people.list()) fails e and e.kind is :signed_out
+  })
+}
+
+// The starter's tests follow `anyone_may_join`, so they'd all pass if it were turned on.
+test "a stranger can't join, or get a link by saying that they forgot their password"
+    with scenarios {
+  play(() => {
+    since = checkpoint()
+    joining = Server.account.join("eve", "eve@example.com", "a-password", none)
+    expect anonymous().send(joining) fails e and e.message == "You need an invitation to join."
+    anonymous().send(Server.reset.send_link("eve@example.com"))
+    _ = invited("ann")  // This shows that mail is being sent.
+    wait(1m)
+    expect since.outgoing_calls("MAIL eve@example.com").is_empty()
+    expect signed_in("admin").send(Server.people.list()).map(it => it.name).sorted()
+      == ["Admin", "ann"]
+  })
+}
+
+test "an invitation that's withdrawn lets nobody in" with scenarios {
+  play(() => {
+    (admin, since) = (signed_in("admin"), checkpoint())
+    admin.send(Server.people.invite("eve", "eve@example.com", :engineer))
+    code = mailed_code("eve", since)
+    admin.send(Server.people.withdraw(id_of(admin, "eve")))
+    expect anonymous().send(Server.reset.set_password(code, "a-password")) fails e
+      and e.kind is :invalid
+    expect admin.send(Server.people.list()).map(it => it.name) == ["Admin"]
   })
 }
 

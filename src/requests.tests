@@ -65,7 +65,12 @@ test "a request is refused if the car can't measure it" {
   })
 }
 
+fn different_needs(count: Int) -> List<Need> {
+  List.filled_by(count, i => Need { sensor_id: "{i}", rate: 1 })
+}
+
 expect ask.Needs.of([]) is none
+expect ask.Needs.of(different_needs(40)) is not none and ask.Needs.of(different_needs(41)) is none
 expect ask.Needs.of([Need { sensor_id: "a", rate: 1 }, Need { sensor_id: "a", rate: 2 }]) is none
 
 test "one person's limit doesn't stop anyone else" {
