@@ -8,7 +8,6 @@ import ../share/logger { Need }
 import ../share/sensor { SensorDetails }
 import ./account { joined, signed_in }
 import ./desk { Entry }
-import ./decisions
 import ./main { play }
 import ./people { invited }
 import ./requests

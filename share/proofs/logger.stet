@@ -13,10 +13,7 @@ pub proof fn each_sensor_counts_once(needs: [Need], sensor_id: Str) {
   if needs.last() is some(last) {
     earlier = needs[..needs.size - 1]
     each_sensor_counts_once(earlier, sensor_id)
-    if last.sensor_id == sensor_id {
-      prove without(needs, sensor_id) == without(earlier, sensor_id)
-    } else {
-      prove without(needs, sensor_id) == without(earlier, sensor_id) + [last]
+    if last.sensor_id != sensor_id {
       prove highest_rate(without(earlier, sensor_id), last.sensor_id)
         == highest_rate(earlier, last.sensor_id)
     }
@@ -31,7 +28,7 @@ pub proof fn fewer_needs_take_no_more_room(fewer: [Need], more: [Need]) {
 
   if fewer.last() is some(last) {
     each_sensor_counts_once(fewer, last.sensor_id)
-    each_sensor_counts_once(more, last.sensor_id)
+    each_sensor_counts_once(more, last.sensor_id)  // One sensor is taken out of both sides.
     fewer_needs_take_no_more_room(without(fewer, last.sensor_id), without(more, last.sensor_id))
   }
 }
@@ -42,7 +39,7 @@ pub proof fn same_rates_take_the_same_room(some_needs: [Need], others: [Need]) {
   claim plain_load(some_needs) == plain_load(others)
 
   fewer_needs_take_no_more_room(some_needs, others)
-  fewer_needs_take_no_more_room(others, some_needs)
+  fewer_needs_take_no_more_room(others, some_needs)  // Neither takes more than the other.
 }
 
 // One request's cost is the sum of what each of its sensors has to be speeded up by.
@@ -55,8 +52,6 @@ pub proof fn costs_add_up(recorded: [Need], wanted: [Need]) {
   if wanted.last() is some(last) {
     earlier = wanted[..wanted.size - 1]
     costs_add_up(recorded, earlier)
-    prove (recorded + wanted)[..recorded.size + earlier.size] == recorded + earlier
-    prove highest_rate(recorded + earlier, last.sensor_id) == highest_rate(recorded, last.sensor_id)
   }
 }
 
@@ -70,9 +65,5 @@ proof fn bounds_of_a_cost(recorded: [Need], wanted: [Need]) {
   if wanted.last() is some(last) {
     earlier = wanted[..wanted.size - 1]
     bounds_of_a_cost(recorded, earlier)
-    prove (recorded + wanted)[..recorded.size + earlier.size] == recorded + earlier
-    prove if covers(recorded, earlier) {
-      highest_rate(recorded + earlier, last.sensor_id) == highest_rate(recorded, last.sensor_id)
-    }
   }
 }

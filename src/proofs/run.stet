@@ -34,8 +34,6 @@ proof fn approving_adds_their_needs(before: Run, after: Run, ids: [Text]) {
   require after.is_after_approving(before, ids)
   claim after.granted_load() == plain_load(before.granted() + before.asked_by(ids))
 
-  prove every need in before.granted() { after.granted().has(need) }
-  prove every need in before.asked_by(ids) { after.granted().has(need) }
   prove every need in after.granted() {
     before.granted().has(need) or before.asked_by(ids).has(need)
   }
@@ -51,7 +49,6 @@ proof fn approving_one_adds_its_margin(before: Run, after: Run, id: Text) {
 
   approving_adds_their_needs(before, after, [id])
   if before.requests.get(id) is some(request) and request.status is not :approved {
-    prove before.asked_by([id]) == request.ask.needs
     same_needs_take_the_same_room(before.granted(), before.granted_to_others(id))
     same_needs_take_the_same_room(
       before.granted() + request.ask.needs,
