@@ -5,6 +5,7 @@
 - **May a telemetry engineer approve their own request?** For now they may, since a team often has only one.
 - **Do all samples cost the same?** For now capacity is in samples per second, whatever the sensor. A logger that counts bytes would need a width for each sensor.
 - **What does deferring do?** For now it leaves a request out of this run, unless room turns up before the lock. Its author chooses whether to ask on another run.
+- **Should a request for a retired sensor still be approved?** For now it can be, and the sensor takes its room on the list, since it may be put back before the run. Its card says "(retired)", but the logger's list and the CSV file don't.
 
 ## Rules that always hold
 Who may see and do what:
@@ -29,12 +30,14 @@ The record:
 
 ## Other rules that a user would notice
 - No two sensors have the same name, whatever the capitals.
-- A sensor is retired, and never deleted. It can't then be asked for, but the requests that already name it stand.
+- A sensor is retired, and never deleted. It can't then be asked for, but the requests that already name it stand. To revise one, its author has to drop that sensor.
+- A sensor's part of the car can always be changed, and even a locked run's list then shows the new one.
 - A run can't be planned for a day that has passed. The team travels, so a day has passed only once it's over in every time zone.
 - A run can be deleted only while it has no requests.
 - A run whose day has passed takes no new or revised requests. Those that it has can still be decided or withdrawn.
 - A request has 1 to 40 sensors, each once, and none faster than its top rate. One person can make 30 requests on a run.
 - A request that doesn't fit can still be sent, since telemetry may make room for it.
+- A cost is for the run as it stood when it was shown. If someone else's withdrawal or decision has changed it since, an approval still goes through, as long as it fits.
 - Revising a request puts it back in the queue, even if it was deferred, declined or withdrawn. An approved one has to be withdrawn first.
 - Until a run is locked, telemetry can change a decision, but can't bring back a withdrawn request. Declining takes a reason.
 - A declined request can be revised, but not withdrawn, since it's already left out.

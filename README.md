@@ -10,24 +10,40 @@ Both need Node 22.15 or later. Sign in, add the car's sensors (there's a usual s
 Start reading at share/logger.stet, which has the arithmetic, and then src/run.stet, src/state.stet and src/access.stet. The page is in site/. NOTES.md has the rules and the open questions.
 
 ## What's proved
-For every change that the server can save:
-- What's approved on a run never comes to more than its capacity.
+Loads and costs are proved against a plain version of the arithmetic, which shares no code with the real one. It's at the ends of share/logger.stet and src/run.stet, and the lemmas are in share/proofs/ and src/proofs/.
+
+For every change that the server can save, whichever mutation makes it:
+- On every run, the approved requests' sensors, each at its highest rate, add up to no more than the capacity.
 - Only its author makes, rewords or withdraws a request. Only telemetry or an admin decides one, plans or locks a run, or changes a sensor.
 - Approving a request doesn't change what it asks for, and neither can anything while it's approved.
 - A locked run never changes, and has nothing waiting. No request is erased.
-- A sensor that's found to be asked for isn't renamed or slowed. Finding that is only tested.
+- A new or reworded request names only sensors that are on the car, at rates that they can give.
+- While any request on any run names a sensor, that sensor isn't renamed, slowed or removed.
 
-For the functions that work out a run's list:
-- It has every sensor of every approved request, at the highest rate that one of them needs, and nothing else.
-- After one request is left out, every other approved one still gets its rates, and the load is no higher.
-- Approvals are refused for lack of room exactly when the run wouldn't fit with them. Marking the chosen ones for that check is only tested.
+For today's mutations:
+- Approving, deferring, declining or withdrawing changes just the requests that were named, and only if they're as they were seen. Submitting or revising changes just the one request. Locking defers just what was waiting, and only if every request had been seen. None of them changes another run or a sensor.
+- An approval is accepted whenever its requests are as they were seen, can be approved, and fit on an unlocked run. Until the lock, an author can withdraw any request that's waiting, approved or deferred, unless it has changed since they saw it.
+
+For the figures:
+- The logger's list that the server sends has every sensor of every approved request, once, at the highest rate that one of them needs, and nothing else.
+- The cost that the server sends for a request is exactly what approving it would then add, and the saving is exactly what withdrawing it would free.
+- After one request is left out, every other approved one still gets its rates.
+- The function that prices a form or a batch on the page gives what approving those needs would add. The one behind each sensor's line finds the highest rate that another approved request needs.
+
+The proofs stop at the exports and at those two functions, so they don't cover sign-in, sending a reply, or what a view passes in and draws. They take Stet's store on trust, and say nothing of a call that panics or runs out of memory. The rules about who may change what don't cover rows that another release saved.
+
+## What's checked as it runs
+- The rules about every change are also checked before each one is saved, and a release doesn't start if a saved run is overfull.
+- Only staff can set someone else's name, and no two sensors have the same name.
+- The limits on a rate, a capacity, a text and a request's sensors, which are on their types.
 
 ## What's only tested
-- The page and the CSV file, including each cost and saving that they show.
-- That a mutation changes the request that it was given, and that one from an out-of-date screen is refused.
-- Races, lost replies, crashes and restarts.
-- That visitors see nothing, and engineers see no email addresses. No rows are `Private`, since the whole team may read them all. The tables can only be read through src/access.stet.
-- The limits on dates, rates and the number of requests.
+- What the page draws, and the CSV file. On drawn desks, each card, each sensor's line, the form's quote and the batch bar are compared with a plain model (src/prices.tests).
+- That a valid request, revision, deferral, decline or lock is accepted, and that a revision saves what was typed. Every action is tried from every status (src/actions.tests), and long runs of four people's calls, with old screens and restarts, are compared with the model (src/bench.tests).
+- That editing a run or a sensor saves what was typed.
+- Races between approvals, withdrawals, revisions, a cut in capacity and the lock, in some of their orders (src/races.tests). Lost replies, crashes and restarts.
+- That strangers can't join, visitors see nothing, and engineers see no email addresses. No rows are `Private`, since the whole team may read them all. The tables can only be read through src/access.stet.
+- The limits on dates and on the number of requests.
 
 ## Parts of the page
 It uses Stet's look, data tables, dialogs, tabs, menus, toasts, tooltips and combobox. A request's sensors are picked with a plain combobox and not `MultiSelect`, since each needs a row with its own rate and cost.
