@@ -1,7 +1,10 @@
 // What "Approve together" approves, when the ticked requests don't stand still.
-import test_tabs { css }
-import server/scenarios
+import random { Rng }
+import test_tabs { BrowserTab, css }
+import server/scenarios { wait }
+import ./bench { Bench }
 import ./main { play }
+import ./model { Call, Card, Model, Person, draw_rates }
 import ./team { Team }
 
 with scenarios, test_tabs
@@ -18,5 +21,67 @@ test "a request that was ticked and then declined isn't approved with the rest" 
     tab.click("Approve together")
     expect tab.texts(css("#approved h3")) == ["Aero map", "Bouncing", "Stall"]
     expect tab.texts(css(".verdict")) == ["Declined We have that from Imola."]
+  })
+}
+
+fn can_be_approved(card: Card) -> Bool { card.status is :waiting | :deferred | :declined }
+
+// Tea decides on the page that has the ticks, or else someone acts elsewhere.
+fn change_card(edit rng: Rng, edit bench: Bench, edit model: Model, tab: BrowserTab, card: Card) {
+  kind = rng.below(7)
+  call = match kind {
+    0 => Call { by_whom: :tea, action: :approve([card]) }
+    1 => Call { by_whom: :tea, action: :defer(card) }
+    2 => Call { by_whom: :admin, action: :approve([card]) }
+    3 => Call { by_whom: :admin, action: :defer(card) }
+    4 => Call { by_whom: :admin, action: :decline(card) }
+    5 => Call { by_whom: :ann, action: :withdraw(card) }
+    else => Call { by_whom: :ann, action: :revise(card, draw_rates(edit rng)) }
+  }
+
+  if call.by_whom is not :tea {
+    bench.step(edit model, call)
+  } else if model.apply(call) {
+    if kind == 1 { tab.click("Defer {card.title}") }
+    press_until_saved(tab, if kind == 0 { "Approve {card.title}" } else { "Defer it" })
+  }
+
+  wait(15s)
+}
+
+// A first press may be stopped, to point out someone else's change.
+fn press_until_saved(tab: BrowserTab, button: Str) {
+  tab.click(button)
+  if tab.is_visible(button) { tab.click(button) }
+}
+
+test "a batch approves just the requests that were ticked, and haven't changed since" (seed: u32) {
+  set_time_limit(2m)
+  play(() => {
+    var rng = random.new(seed), bench = Bench(), model = Model {}
+    bench.step(edit model, Call { by_whom: :tea, action: :set_capacity(1_000, 1_200) })
+    for title in ["Drag", "Stall", "Kerbs"] {
+      bench.step(edit model, Call { by_whom: :ann, action: :submit(title, [100, 0, 0]) })
+    }
+
+    tab = bench.clients[Int(Person.tea)].open_tab("/runs/{bench.run_id}")
+    var ticked: List<Card> = []
+    for _ in 0..15 {
+      card = copy model.cards[rng.below(3)]
+      if can_be_approved(card) and not ticked.has(card) {
+        tab.click("Try with others: {card.title}")
+        ticked.push(card)
+      } else {
+        change_card(edit rng, edit bench, edit model, tab, card)
+        ticked.retain(it => model.cards.has(it))
+      }
+
+      expect model.cards.filter(it => {
+        can_be_approved(it) and tab.is_checked("Try with others: {it.title}")
+      }) == model.cards.filter(it => ticked.has(it))
+    }
+
+    if not ticked.is_empty() { press_until_saved(tab, "Approve together") }
+    _ = bench.check_desk(model.with_status(ticked, :approved), :tea)
   })
 }
