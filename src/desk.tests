@@ -153,16 +153,18 @@ test "a press is stopped once if the request has just been revised" with test_ta
     fp1 = team.busy_run()
     tab = team.tea.open_tab("/runs/{fp1}")
     tab.click("Try with others: Drag")
+    tab.click("Try with others: Stall")
     drag = copy team.desk(fp1).requests[2].entry
     faster = team.ask("Drag", [("Pitot airspeed", 450)])
     _ = team.bo.send(Server.requests.revise(fp1, drag.id, Edit.of(drag.ask, faster)))
     expect becomes_true(15s, () => tab.is_visible("450 Hz"))
 
-    button = each("Approve Drag", "Approve together")
+    // The revision has unticked Drag, which leaves Stall in the batch.
+    (button, load) = each(("Approve Drag", "950"), ("Approve together", "1,000"))
     tab.click(button)
     expect tab.has_text(css("body"), "has changed since") and readouts(tab)[0] == "700"
     tab.click(button)
-    expect readouts(tab)[0] == "950"
+    expect readouts(tab)[0] == load
   })
 }
 

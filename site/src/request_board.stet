@@ -1,6 +1,6 @@
 // A run's requests, grouped by where they stand.
 import ../../share/ask { Status }
-import ../../src/desk { Desk, ListedRequest }
+import ../../src/desk { Desk, Entry, ListedRequest }
 import ./batch_bar { BatchBar }
 import ./request_buttons { RequestButtons }
 import ./request_card { RequestCard }
@@ -22,9 +22,23 @@ fn can_be_ticked(board: Desk, request: ListedRequest) -> Bool {
 }
 
 pub view RequestBoard(board: Desk) {
-  var ticked_ids: List<Text> = []
-  live batch =
-    board.requests.filter(it => @ticked_ids.has(it.entry.id) and can_be_ticked(board, it))
+  // A tick is for a request as it stood, so a batch can't undo a later decision on it.
+  var ticked: List<Entry> = []
+  var presses = 0
+  live entries = board.requests.map(it => it.entry)
+  live batch = board.requests.filter(it => @ticked.has(it.entry) and can_be_ticked(board, it))
+
+  // Otherwise a tick would come back if its request were changed and then changed back.
+  task drop_old_ticks {
+    restart on @entries
+
+    @ticked.retain(entry => @entries.has(entry))
+  }
+
+  fn toggle(entry: Entry) {
+    if @ticked.has(entry) { @ticked.retain(other => other != entry) } else { @ticked.push(entry) }
+    @presses += 1
+  }
 
   <p class="legend">
     <span><i class="recorded"></i>"Recorded for others anyway"</span>
@@ -33,23 +47,18 @@ pub view RequestBoard(board: Desk) {
   </p>
   <div class="request-board">
     for group in Group.all {
-      <RequestGroup group={group} board={board} ticked_ids={edit @ticked_ids}/>
+      <RequestGroup group={group} board={board} ticked={@ticked} on.toggle={toggle(value)}/>
     }
   </div>
 
   // It starts over at each tick, so that only other people's changes stop an approval.
   if not @batch.is_empty() {
-    <BatchBar key={@ticked_ids.join(" ")} board={board} batch={@batch} on.clear={@ticked_ids = []}/>
+    <BatchBar key={@presses} board={board} batch={@batch} on.clear={@ticked = []}/>
   }
 }
 
-view RequestGroup(group: Group, board: Desk, edit ticked_ids: List<Text>) {
+view RequestGroup(group: Group, board: Desk, ticked: List<Entry>, on.toggle: Entry) {
   live requests = board.requests.filter(it => group_of(it.entry.status) == group)
-
-  fn set_ticked(id: Text, is_ticked: Bool) {
-    @ticked_ids.retain(other => other != id)
-    if is_ticked { @ticked_ids.push(id) }
-  }
 
   if group is :waiting and board.run.phase is :locked { return }
   if group is :left_out and @requests.is_empty() { return }
@@ -64,8 +73,8 @@ view RequestGroup(group: Group, board: Desk, edit ticked_ids: List<Text>) {
               <input
                 type="checkbox"
                 aria-label="Try with others: {request.entry.ask.title}"
-                checked={@ticked_ids.has(request.entry.id)}
-                on.change={set_ticked(request.entry.id, checked)}
+                checked={ticked.has(request.entry)}
+                on.change={on.toggle(request.entry)}
               />
               "Try with others"
             </label>
