@@ -1,7 +1,8 @@
 // Nothing is decided on the strength of something that has changed since it was read.
 import calls { Edit }
-import test_tabs { css }
+import test_tabs { BrowserTab, css }
 import server/scenarios { wait }
+import ../share/run_details { RunDetails }
 import ./account { signed_in }
 import ./main { play }
 import ./runs
@@ -34,5 +35,75 @@ test "a lock doesn't defer what's waiting just after room has been made for it" 
     tab.click("Lock it")
     expect team.desk(fp1).run.waiting_count == 3
     expect tab.has_text(css("body"), "has changed since")
+  })
+}
+
+// ## Every decision, and every moment
+
+table Decision | button: Str     | confirmation: Str {
+  approve      | "Approve Drag"  | ""
+  defer        | "Defer Drag"    | "Defer it"
+  decline      | "Decline Drag"  | "Decline it"
+  withdraw     | "Withdraw Drag" | "Withdraw"
+  lock         | "Lock the list" | "Lock it"
+  delete_run   | "Delete run"    | "Delete"
+}
+
+type Change = revision | edit_of_run(RunDetails)
+
+const cases: List<(Decision, Change)> = [
+  (:approve, :revision),
+  (:defer, :revision),
+  (:decline, :revision),
+  (:withdraw, :revision),
+  (:lock, :revision),
+  (:lock, :edit_of_run(monza("FP2"))),
+  (:lock, :edit_of_run(monza("FP1", capacity: 5_000))),
+  (:lock, :edit_of_run(monza("FP1", day: "2027-03-06"))),
+  (:delete_run, :edit_of_run(monza("FP2"))),
+]
+
+fn open_dialog(tab: BrowserTab, decision: Decision) {
+  if decision is :approve or tab.count(css("dialog")) > 0 { return }
+  tab.click(decision.button)
+  if decision is :decline { tab.type("Reason", "No.") }
+}
+
+fn decide(tab: BrowserTab, decision: Decision) {
+  if decision is :approve { return tab.click(decision.button) }
+  open_dialog(tab, decision)
+  tab.click(css("dialog button", text: decision.confirmation))
+}
+
+test "each decision is stopped once by a change to what it's about, whenever that comes" {
+  set_time_limit(2m)
+  ((decision, change), is_dialog_open) = (each(cases), each(false, true))
+  has_reached_page = each(false, true)
+  play(() => {
+    team = Team()
+    fp1 = team.plan("FP1")
+    if decision is not :delete_run { _ = team.submit(team.tea, fp1, "Drag", [("Yaw rate", 100)]) }
+    tab = team.tea.open_tab("/runs/{fp1}")
+    if is_dialog_open { open_dialog(tab, decision) }
+    match change {
+      :revision => {
+        _ = team.tea.send(team.revision(fp1, team.desk(fp1).requests[0].entry.id, [
+          ("Yaw rate", 200),
+        ]))
+      }
+      :edit_of_run(details) => {
+        _ = team.tea.send(Server.runs.update(fp1, Edit.of(monza("FP1"), details)))
+      }
+    }
+
+    if has_reached_page { wait(15s) }
+    before = team.tea.send(Server.runs.list())
+    decide(tab, decision)
+    expect team.tea.send(Server.runs.list()) == before
+    expect tab.has_text(css("body"), "has changed since")
+
+    wait(15s)
+    decide(tab, decision)
+    expect team.tea.send(Server.runs.list()) != before
   })
 }
