@@ -42,4 +42,4 @@ The record:
 - Until a run is locked, telemetry can change a decision, but can't bring back a withdrawn request. Declining takes a reason.
 - A declined request can be revised, but not withdrawn, since it's already left out.
 - A request that's ticked for a batch loses its tick once it's revised, decided or withdrawn.
-- Locking defers whatever is still waiting. It's refused if a request has arrived or changed since the list was shown.
+- Locking defers whatever is still waiting. It's refused if the run has been edited, or a request has arrived or changed, since the list was shown.

@@ -21,7 +21,7 @@ For every change that the server can save, whichever mutation makes it:
 - While any request on any run names a sensor, that sensor isn't renamed, slowed or removed.
 
 For today's mutations:
-- Approving, deferring, declining or withdrawing changes just the requests that were named, and only if they're as they were seen. Submitting or revising changes just the one request. Locking defers just what was waiting, and only if every request had been seen. None of them changes another run or a sensor.
+- Approving, deferring, declining or withdrawing changes just the requests that were named, and only if they're as they were seen. Submitting or revising changes just the one request. Locking defers just what was waiting, and only if the run and every request are as they were seen. None of them changes another run or a sensor.
 - An approval is accepted whenever its requests are as they were seen, can be approved, and fit on an unlocked run. Until the lock, an author can withdraw any request that's waiting, approved or deferred, unless it has changed since they saw it.
 
 For the figures:

@@ -5,7 +5,7 @@ import server/scenarios { Reply, TestClient, kill, power_loss, start }
 import ../share/ask { Ask }
 import ../share/logger { Need }
 import ./account { signed_in }
-import ./decisions
+import ./decisions { WholeRun }
 import ./desk { Desk, Entry }
 import ./main { play }
 import ./model { Call, Card, Model, Person, Probe, draw_calls }
@@ -58,8 +58,10 @@ pub fn Bench.send(self, call: Call) -> Bool {
     :defer(seen) => client.post_call(Server.decisions.defer(run_id, Seen.of(@entry(seen)), ""))
     :decline(seen) =>
       client.post_call(Server.decisions.decline(run_id, Seen.of(@entry(seen)), "No."))
-    :lock(seen) =>
-      client.post_call(Server.decisions.lock(run_id, Seen.of(seen.map(it => @entry(it)))))
+    :lock(capacity, seen) => {
+      whole = WholeRun { details: monza("FP1", capacity), entries: seen.map(it => @entry(it)) }
+      client.post_call(Server.decisions.lock(run_id, Seen.of(whole)))
+    }
     :set_capacity(was, now) =>
       client.post_call(Server.runs.update(run_id, Edit.of(monza("FP1", was), monza("FP1", now))))
     :set_retired(probe, is_retired) =>

@@ -3,6 +3,7 @@ import calls { Seen }
 import server/backend { Now, Staff }
 import ../share/ask { Note }
 import ../share/logger
+import ../share/run_details { RunDetails }
 import ./desk { Entry }
 import ./run { Lock }
 import ./state { State }
@@ -73,14 +74,11 @@ export mutation decline(staff: Staff, edit db: State, run_id: Text, seen: Seen<E
   db.put_run(run_id, saved)
 }
 
-// `seen` is all of the run's requests, so that one which has just arrived isn't deferred unread.
-export mutation lock(
-  staff: Staff,
-  edit db: State,
-  now: Now,
-  run_id: Text,
-  seen: Seen<List<Entry>>,
-) {
+// All that a lock makes final. A request that has just arrived mustn't be deferred unread, and nor
+// must one that a larger capacity has just made room for.
+pub data WholeRun { details: RunDetails, entries: List<Entry> }
+
+export mutation lock(staff: Staff, edit db: State, now: Now, run_id: Text, seen: Seen<WholeRun>) {
   claim if succeeds {
     db.differs_only_in_run(old db, run_id)
       and (old db).saved_run(run_id) is some(before)
@@ -88,15 +86,16 @@ export mutation lock(
       and after.is_after_locking(before, Lock { user_id: staff.id, at: now })
   }
 
-  // No request is deferred unread.
+  // Nothing is made final unread.
   claim if succeeds and (old db).saved_run(run_id) is some(before) {
-    every id, request in before.requests {
-      seen.value.has(Entry { id, ask: request.ask, status: request.status })
+    seen.value.details == before.details and every id, request in before.requests {
+      seen.value.entries.has(Entry { id, ask: request.ask, status: request.status })
     }
   }
 
   var saved = db.run_to_manage(staff, run_id)
-  seen.check_unchanged(saved.requests.map((id, request) => Entry(id, request)))
+  entries = saved.requests.map((id, request) => Entry(id, request))
+  seen.check_unchanged(WholeRun { details: saved.details, entries })
   saved.lock_list(Lock { user_id: staff.id, at: now })
   db.put_run(run_id, saved)
 }

@@ -27,7 +27,7 @@ pub type Action =
   | approve(List<Card>)
   | defer(Card)
   | decline(Card)
-  | lock(List<Card>)
+  | lock(capacity: Int, List<Card>)
   | set_capacity(was: Int, now: Int)
   | set_retired(Probe, Bool)
 
@@ -99,8 +99,8 @@ fn Model.after(self, person: Person, action: Action) -> Model? {
     :approve(seen) => next = try @moved(seen, :approved)
     :defer(seen) => next = try @moved([seen], :deferred)
     :decline(seen) => next = try @moved([seen], :declined)
-    :lock(seen) => {
-      if seen != @cards { return none }
+    :lock(capacity, seen) => {
+      if capacity != @capacity or seen != @cards { return none }
       next = @with_status(@cards.filter(it => it.status is :waiting), :deferred)
       next.is_locked = true
     }
@@ -170,7 +170,7 @@ fn Model.draw_call(self, edit rng: Rng, title: Str, may_lock: Bool) -> Call {
       by_whom: decider,
       action: :set_retired(pick(edit rng, Probe.all), rng.below(3) == 0),
     }
-    else => Call { by_whom: decider, action: :lock(@cards) }
+    else => Call { by_whom: decider, action: :lock(@capacity, @cards) }
   }
 
   if rng.below(8) == 0 { Call { ..call, by_whom: anyone } } else { call }

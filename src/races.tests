@@ -106,10 +106,10 @@ test "if a lock races a change to a request, only one of them is saved" {
     call(:bo, :withdraw(ride)),
     call(:bo, :revise(kerbs, [0, 0, 100])),
     call(:bo, :submit("Late", [0, 0, 1])),
-    call(:admin, :lock(cards)),
+    call(:admin, :lock(1_000, cards)),
   )
   play(() => {
-    (accepted, end) = race([call(:tea, :lock(cards)), rival])
+    (accepted, end) = race([call(:tea, :lock(1_000, cards)), rival])
     expect accepted is [true, false] | [false, true]
     if accepted[0] {
       expect end.load() == 700 and status_of(end, stall) is :deferred
@@ -121,7 +121,7 @@ test "four people who all act at once leave a desk that the model explains" {
   play(() => {
     _ = race([
       call(:tea, :approve([stall])),
-      call(:admin, each(:approve([kerbs]), :set_capacity(1_000, 700), :lock(cards))),
+      call(:admin, each(:approve([kerbs]), :set_capacity(1_000, 700), :lock(1_000, cards))),
       call(:ann, :revise(stall, [400, 0, 0])),
       call(:bo, :withdraw(ride)),
     ])

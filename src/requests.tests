@@ -2,7 +2,6 @@ import test_tabs { BrowserTab, css }
 import server/scenarios { anonymous, kill, start, wait }
 import ../share/logger { Need }
 import ../share/sensor { SensorDetails }
-import ./decisions
 import ./main { play }
 import ./runs
 import ./sensors
@@ -276,7 +275,7 @@ test "a request that a lock deferred is sent on to the next run, and priced afre
   play(() => {
     team = Team()
     (fp1, fp2) = (team.busy_run(), team.plan("FP2"))
-    team.tea.send(Server.decisions.lock(fp1, Seen.of(team.desk(fp1).requests.map(it => it.entry))))
+    team.tea.send(team.locking(fp1))
     tab = team.bo.open_tab("/runs/{fp1}")
     expect not tab.is_visible("Ask again for Stall")
     tab.click("Ask again for Kerbs")

@@ -5,7 +5,7 @@ import server/scenarios { TestClient }
 import ../share/ask { Ask }
 import ../share/logger { Need }
 import ../share/run_details { RunDetails }
-import ./decisions
+import ./decisions { WholeRun }
 import ./desk { Desk, Entry }
 import ./people { invited }
 import ./requests
@@ -73,7 +73,9 @@ pub fn Team.revision(self, run_id: Str, id: Str, needs: [(Str, Int)]) -> ExportC
 }
 
 pub fn Team.locking(self, run_id: Str) -> ExportCall<()> {
-  Server.decisions.lock(run_id, Seen.of(@desk(run_id).requests.map(it => it.entry)))
+  board = @desk(run_id)
+  entries = board.requests.map(it => it.entry)
+  Server.decisions.lock(run_id, Seen.of(WholeRun { details: board.run.details, entries }))
 }
 
 // Returns the id of a run that records 700 of 1,000 samples/s: pitot at 200, ride height at 400 and

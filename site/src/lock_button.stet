@@ -2,12 +2,13 @@
 import calls
 import icons { Icon }
 import widgets/dialog
-import ../../src/decisions
+import ../../src/decisions { WholeRun }
 import ../../src/desk { Desk }
 import ./gauge { samples }
 
 pub view LockButton(board: Desk) {
-  live decision = calls.deciding_on(board.requests.map(request => request.entry))
+  live entries = board.requests.map(request => request.entry)
+  live decision = calls.deciding_on(WholeRun { details: board.run.details, entries: @entries })
 
   <button
     on.click={

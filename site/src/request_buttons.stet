@@ -1,5 +1,5 @@
 // The buttons on a request. The server says which of them this person may use.
-import calls
+import calls { Seen }
 import router
 import widgets/dialog
 import widgets/menus
@@ -15,6 +15,7 @@ import ./sharing
 pub view RequestButtons(board: Desk, request: ListedRequest) {
   live title = request.entry.ask.title
   live approval = calls.deciding_on(List.filled(1, request.entry))
+  live decision = calls.deciding_on(request.entry)  // A dialog's own would miss an earlier change.
   var is_deferring = false
   var is_declining = false
 
@@ -54,10 +55,10 @@ pub view RequestButtons(board: Desk, request: ListedRequest) {
     </button>
   }
   if @is_deferring {
-    <DeferDialog board={board} entry={request.entry} on.close={@is_deferring = false}/>
+    <DeferDialog run_id={board.run.id} seen={@decision.seen} on.close={@is_deferring = false}/>
   }
   if @is_declining {
-    <DeclineDialog run_id={board.run.id} entry={request.entry} on.close={@is_declining = false}/>
+    <DeclineDialog run_id={board.run.id} seen={@decision.seen} on.close={@is_declining = false}/>
   }
 }
 
@@ -111,14 +112,12 @@ view WithdrawButton(run_id: Text, request: ListedRequest) {
   </button>
 }
 
-view DeferDialog(board: Desk, entry: Entry, on.close) {
-  live decision = calls.deciding_on(entry)
-
+view DeferDialog(run_id: Text, seen: Seen<Entry>, on.close) {
   <dialog.Dialog aria-label="Defer a request" on.close={on.close()}>
-    <h2>"Defer “{entry.ask.title}”"</h2>
+    <h2>"Defer “{seen.value.ask.title}”"</h2>
     <form
       on.submit={
-        await Server.decisions.defer(board.run.id, @decision.seen, form)
+        await Server.decisions.defer(run_id, seen, form)
         on.close()
       }
     >
@@ -128,14 +127,12 @@ view DeferDialog(board: Desk, entry: Entry, on.close) {
   </dialog.Dialog>
 }
 
-view DeclineDialog(run_id: Text, entry: Entry, on.close) {
-  live decision = calls.deciding_on(entry)
-
+view DeclineDialog(run_id: Text, seen: Seen<Entry>, on.close) {
   <dialog.Dialog aria-label="Decline a request" on.close={on.close()}>
-    <h2>"Decline “{entry.ask.title}”"</h2>
+    <h2>"Decline “{seen.value.ask.title}”"</h2>
     <form
       on.submit={
-        await Server.decisions.decline(run_id, @decision.seen, form)
+        await Server.decisions.decline(run_id, seen, form)
         on.close()
       }
     >
