@@ -191,7 +191,7 @@ test "a request for a retired sensor isn't sent on to another run" with test_tab
 
 // ## Through the page
 
-fn pick_sensor(tab: BrowserTab, search: Str) {
+pub fn pick_sensor(tab: BrowserTab, search: Str) {
   tab.type("Add a sensor", search)
   tab.press_in("Add a sensor", "enter")
 }
