@@ -3,6 +3,7 @@ import test_tabs { BrowserTab, css }
 import server/scenarios
 import ./main { play }
 import ./requests { pick_sensor }
+import ./sensors
 import ./team { Team }
 
 with scenarios, test_tabs
@@ -17,5 +18,40 @@ test "Enter after a misspelled sensor doesn't send the request without it" {
     pick_sensor(tab, "break disc")
     expect team.desk(fp1).requests.is_empty()
     expect tab.value("Add a sensor") == "break disc"
+  })
+}
+
+type Sending = by_button | by_enter_in_title | by_enter_in_search
+
+fn send(tab: BrowserTab, how: Sending) {
+  match how {
+    :by_button => tab.click("Send to the desk")
+    :by_enter_in_title => tab.press_in("Title", "enter")
+    :by_enter_in_search => tab.press_in("Add a sensor", "enter")
+  }
+}
+
+test "a request isn't sent while a sensor has been typed but not picked" {
+  // These are unknown, retired, picked already, and on offer.
+  (search, how) = (each("break disc", "yaw", "pitot", "fuel"), each(Sending.all))
+  is_revision = each(false, true)
+  play(() => {
+    team = Team()
+    fp1 = team.busy_run()
+    team.tea.send(Server.sensors.set_retired(team.sensor("Yaw rate").id, true))
+    (tab, before) = (team.bo.open_tab("/runs/{fp1}"), team.desk(fp1).requests)
+    tab.click(if is_revision { "Revise Drag" } else { "New request" })
+    if not is_revision { pick_sensor(tab, "pitot") }
+    tab.type("Title", "Cooling")
+    tab.type("Add a sensor", search)
+    tab.press_in("Add a sensor", "escape")
+    expect tab.value("Add a sensor") == search
+    send(tab, how)
+    expect team.desk(fp1).requests == before
+    expect tab.is_visible("Choose a sensor from the list, or clear this.")
+
+    tab.type("Add a sensor", "")
+    send(tab, how)
+    expect tab.texts(css("#waiting h3")).has("Cooling")
   })
 }
