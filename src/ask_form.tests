@@ -31,10 +31,16 @@ fn send(tab: BrowserTab, how: Sending) {
   }
 }
 
+// This closes the list, where Enter would pick an option.
+fn leave_in_search(tab: BrowserTab, search: Str) {
+  tab.type("Add a sensor", search)
+  tab.press_in("Add a sensor", "escape")
+  expect tab.value("Add a sensor") == search
+}
+
 test "a request isn't sent while a sensor has been typed but not picked" {
-  // These are unknown, retired, picked already, and on offer.
-  (search, how) = (each("break disc", "yaw", "pitot", "fuel"), each(Sending.all))
-  is_revision = each(false, true)
+  set_time_limit(2m)
+  (how, is_revision) = (each(Sending.all), each(false, true))
   play(() => {
     team = Team()
     fp1 = team.busy_run()
@@ -43,14 +49,16 @@ test "a request isn't sent while a sensor has been typed but not picked" {
     tab.click(if is_revision { "Revise Drag" } else { "New request" })
     if not is_revision { pick_sensor(tab, "pitot") }
     tab.type("Title", "Cooling")
-    tab.type("Add a sensor", search)
-    tab.press_in("Add a sensor", "escape")
-    expect tab.value("Add a sensor") == search
-    send(tab, how)
-    expect team.desk(fp1).requests == before
-    expect tab.is_visible("Choose a sensor from the list, or clear this.")
 
-    tab.type("Add a sensor", "")
+    // These are unknown, retired, picked already, and on offer.
+    for search in ["break disc", "yaw", "pitot", "fuel"] {
+      leave_in_search(tab, search)
+      send(tab, how)
+      expect team.desk(fp1).requests == before
+      expect tab.is_visible("Choose a sensor from the list, or clear this.")
+    }
+
+    leave_in_search(tab, "")
     send(tab, how)
     expect tab.texts(css("#waiting h3")).has("Cooling")
   })

@@ -3,7 +3,7 @@ import editing { Draft }
 import icons { Icon }
 import text_search
 import widgets/combobox
-import ../../share/ask { Ask }
+import ../../share/ask { Ask, Needs }
 import ../../share/logger { Need }
 import ../../share/sensor { Rate }
 import ../../src/desk { Desk }
@@ -16,12 +16,6 @@ import ./sharing
 
 // `children` are the form's buttons.
 pub view AskFields(board: Desk, edit wanted: Draft<Ask>, children: view()) {
-  live chosen_ids = @wanted.needs.filter_map(need => need.sensor_id.value())
-
-  fn add(picked: ListedSensor) {
-    @wanted.needs.push(Draft.of(Need { sensor_id: picked.id, rate: suggested_rate(board, picked) }))
-  }
-
   <div class="stack">
     <Field
       label="Title"
@@ -30,8 +24,8 @@ pub view AskFields(board: Desk, edit wanted: Draft<Ask>, children: view()) {
       required
     />
     <div><label>"What it's for" <textarea value={edit @wanted.purpose}></textarea></label></div>
-    <SensorPicker board={board} chosen_ids={@chosen_ids} on.pick={add(value)}/>
-    <ul class="need-fields" form-part={edit @wanted.needs}>
+    <SensorPicker board={board} needs={edit @wanted.needs}/>
+    <ul class="need-fields">
       for i, _ in @wanted.needs {
         <NeedFields
           board={board}
@@ -54,13 +48,19 @@ fn recorded_rate(board: Desk, sensor_id: Str) -> Rate? {
   board.channels.first_where(it => it.sensor_id == sensor_id)?.rate
 }
 
-view SensorPicker(board: Desk, chosen_ids: List<Text>, on.pick: ListedSensor) {
+view SensorPicker(board: Desk, edit needs: Draft<Needs>) {
   var search = ""
+  live chosen_ids = @needs.filter_map(need => need.sensor_id.value())
   live offered = board.sensors.filter(it => {
     not it.is_retired
-      and not chosen_ids.has(it.id)
+      and not @chosen_ids.has(it.id)
       and text_search.contains("{it.details.name} {it.details.system.label}", @search)
   })
+
+  fn add(picked: ListedSensor) {
+    @needs.push(Draft.of(Need { sensor_id: picked.id, rate: suggested_rate(board, picked) }))
+    @search = ""
+  }
 
   <div class="sensor-picker">
     <h2>"Sensors"</h2>
@@ -69,13 +69,13 @@ view SensorPicker(board: Desk, chosen_ids: List<Text>, on.pick: ListedSensor) {
       placeholder="Add a sensor, by its name or its part of the car"
       mode={:auto_highlight}
       no_options="No sensor matches. Telemetry can add one."
+      // Otherwise Enter on a search with no match would send the request, without that sensor.
+      form-part={edit @needs}
+      form-problem={if not @search.is_blank() { "Choose a sensor from the list, or clear this." }}
       text={@search}
       options={@offered}
       on.input={@search = value}
-      on.pick={
-        on.pick(value)
-        @search = ""
-      }
+      on.pick={add(value)}
     >
       view row(option) {
         <span class="sensor-option">
