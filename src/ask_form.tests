@@ -63,3 +63,19 @@ test "a request isn't sent while a sensor has been typed but not picked" {
     expect tab.texts(css("#waiting h3")).has("Cooling")
   })
 }
+
+// ## Unsent work
+
+test "a half-written request is still there after a look at the sensors" {
+  play(() => {
+    team = Team()
+    tab = team.ann.open_tab("/runs/{team.plan("FP1")}/ask")
+    tab.type("Title", "Cooling")
+    pick_sensor(tab, "water")
+    pick_sensor(tab, "fuel")
+    tab.click(css("nav a", text: "Sensors"))
+    tab.back()
+    expect tab.texts(css(".need-fields strong")) == ["Water temperature", "Fuel flow"]
+    expect tab.value("Title") == "Cooling"
+  })
+}
