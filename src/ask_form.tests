@@ -1,10 +1,13 @@
 // What's sent from the request form is what was written there, and nothing written there is lost.
+import calls { Edit }
 import test_tabs { BrowserTab, css }
-import server/scenarios
+import server/scenarios { wait }
+import ../share/ask { Ask }
 import ./main { play }
 import ./requests { pick_sensor }
+import ./runs
 import ./sensors
-import ./team { Team }
+import ./team { Team, monza }
 
 with scenarios, test_tabs
 
@@ -77,5 +80,68 @@ test "a half-written request is still there after a look at the sensors" {
     tab.back()
     expect tab.texts(css(".need-fields strong")) == ["Water temperature", "Fuel flow"]
     expect tab.value("Title") == "Cooling"
+  })
+}
+
+// Returns Bo's tab, in which he has changed every part of a new request or of Kerbs.
+fn start_writing(team: Team, run_id: Str, is_revision: Bool) -> BrowserTab {
+  tab = team.bo.open_tab("/runs/{run_id}")
+  open_form(tab, is_revision)
+  tab.type("Title", "Cooling")
+  tab.type("What it's for", "It ran hot at Imola.")
+  if is_revision { tab.click("Remove Floor pressure") }
+  pick_sensor(tab, "fuel")
+  tab.type("Rate of Fuel flow", "33")
+  tab
+}
+
+fn open_form(tab: BrowserTab, is_revision: Bool) {
+  tab.click(if is_revision { "Revise Kerbs" } else { "New request" })
+}
+
+fn form_contents(tab: BrowserTab) -> List<Text> {
+  sensors = tab.texts(css(".need-fields strong"))
+  [tab.value("Title"), tab.value("What it's for")]
+    + sensors.map(name => "{name} at {tab.value("Rate of {name}")}")
+}
+
+type Interruption = reload | link_and_back | look_at_desk | approval
+
+test "whatever interrupts a form, all of it comes back, and is what's sent" {
+  set_time_limit(2m)
+  (interruption, is_revision) = (each(Interruption.all), each(false, true))
+  play(() => {
+    team = Team()
+    fp1 = team.busy_run()
+    _ = team.tea.send(Server.runs.update(fp1, Edit.of(monza("FP1"), monza("FP1", 2_000))))
+    tab = start_writing(team, fp1, is_revision)
+    written = form_contents(tab)
+    match interruption {
+      :reload => tab.reload()
+      :link_and_back => {
+        tab.click(css("nav a", text: "Sensors"))
+        tab.back()
+      }
+      :look_at_desk => {
+        tab.click("Monza · FP1")
+        open_form(tab, is_revision)
+      }
+      :approval => {
+        team.approve(fp1, [team.desk(fp1).requests[4].entry.id])
+        wait(15s)
+        tab.click("Monza · FP1")
+        tab.click("Withdraw Kerbs")
+        tab.click(css("dialog button", text: "Withdraw"))
+        open_form(tab, is_revision)
+      }
+    }
+
+    expect form_contents(tab) == written
+    tab.click("Send to the desk")
+    kept: List<(Str, Int)> = if is_revision { [("Front ride height", 650)] } else { [] }
+    wanted = team.ask("Cooling", kept + [("Fuel flow", 33)])
+    expect team.desk(fp1).requests.count(it => {
+      it.entry.ask == Ask { ..wanted, purpose: "It ran hot at Imola." }
+    }) == 1
   })
 }
