@@ -36,6 +36,7 @@ The record:
 - A run can be deleted only while it has no requests.
 - A run whose day has passed takes no new or revised requests. Those that it has can still be decided or withdrawn.
 - A request has 1 to 40 sensors, each once, and none faster than its top rate. One person can make 30 requests on a run.
+- A half-written request or revision stays on its author's device until they send it, cancel it or sign out.
 - A request that doesn't fit can still be sent, since telemetry may make room for it.
 - A cost is for the run as it stood when it was shown. If someone else's withdrawal or decision has changed it since, an approval still goes through, as long as it fits.
 - Revising a request puts it back in the queue, even if it was deferred, declined or withdrawn. An approved one has to be withdrawn first.

@@ -1,6 +1,6 @@
 // What's sent from the request form is what was written there, and nothing written there is lost.
 import calls { Edit }
-import test_tabs { BrowserTab, css }
+import test_tabs { BrowserTab, TabStorageArea, css }
 import server/scenarios { wait }
 import ../share/ask { Ask }
 import ./main { play }
@@ -143,5 +143,25 @@ test "whatever interrupts a form, all of it comes back, and is what's sent" {
     expect team.desk(fp1).requests.count(it => {
       it.entry.ask == Ask { ..wanted, purpose: "It ran hot at Imola." }
     }) == 1
+  })
+}
+
+test "nothing of a form stays on the device once it's sent or canceled, or after a sign-out" {
+  set_time_limit(2m)
+  (button, is_revision) = (each("Send to the desk", "Cancel", "Sign out"), each(false, true))
+  play(() => {
+    team = Team()
+    tab = start_writing(team, team.busy_run(), is_revision)
+    wait(5s)
+    expect is_on_device(tab, "Imola")
+    tab.click(button)
+    wait(5s)
+    expect not is_on_device(tab, "Imola")
+  })
+}
+
+fn is_on_device(tab: BrowserTab, text: Str) -> Bool {
+  TabStorageArea.all.any(area => {
+    tab.stored_keys(area).any(key => (tab.stored(area, key) else "").contains(text))
   })
 }

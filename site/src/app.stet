@@ -13,8 +13,8 @@ import ./runs_screen
 import ./sensors_screen
 import ./sign_in { SignInForm }
 
-// The page's settings, which an ordinary app leaves as they are.
-const config = site.Config {}
+// A garage's laptops are shared, and a half-written request says what the team is working on.
+const config = site.Config { erase_unsent_at_sign_out: true }
 
 // This takes a screen's place if there's no such address, or if a query that the screen awaits is
 // refused.

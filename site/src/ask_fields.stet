@@ -1,6 +1,7 @@
 // A request's fields, beside what it would cost as it's typed.
 import editing { Draft }
 import icons { Icon }
+import router
 import text_search
 import widgets/combobox
 import ../../share/ask { Ask, Needs }
@@ -14,8 +15,7 @@ import ./layout { Field }
 import ./request_card { ShareBar, if_approved }
 import ./sharing
 
-// `children` are the form's buttons.
-pub view AskFields(board: Desk, edit wanted: Draft<Ask>, children: view()) {
+pub view AskFields(board: Desk, edit wanted: Draft<Ask>) {
   <div class="stack">
     <Field
       label="Title"
@@ -36,7 +36,18 @@ pub view AskFields(board: Desk, edit wanted: Draft<Ask>, children: view()) {
     </ul>
   </div>
   <Quote board={board} needs={@wanted.needs.filter_map(need => need.value())}/>
-  children()
+  <footer>
+    <button
+      type="button"
+      on.click={
+        form.reset()  // Otherwise the draft would be back next time.
+        router.push("/runs/{board.run.id}")
+      }
+    >
+      "Cancel"
+    </button>
+    <button class="primary">"Send to the desk"</button>
+  </footer>
 }
 
 // A sensor that's already recorded starts at that rate, which costs nothing.

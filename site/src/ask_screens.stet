@@ -1,11 +1,12 @@
 // The screens where an engineer writes a request, or revises one.
+import drafts
 import editing { Draft }
 import router
 import ../../share/ask { Ask }
 import ../../src/desk { Desk, Entry }
 import ../../src/requests
 import ./ask_fields { AskFields }
-import ./layout { FormButtons, Shell }
+import ./layout { Shell }
 
 view NewRequestScreen(id: Text) at "/runs/{id}/ask" in Shell {
   live board = await Server.desk.get(id)
@@ -21,9 +22,8 @@ view NewRequestScreen(id: Text) at "/runs/{id}/ask" in Shell {
       router.push("/runs/{id}")
     }
   >
-    <AskFields board={@board} wanted={edit @draft}>
-      <FormButtons accept="Send to the desk" on.cancel={router.push("/runs/{id}")}/>
-    </AskFields>
+    <AskFields board={@board} wanted={edit @draft}/>
+    <drafts.Autosave name="request"/>
   </form>
 }
 
@@ -58,9 +58,8 @@ view ReviseForm(board: Desk, entry: Entry) {
       router.push("/runs/{@id}")
     }
   >
-    <AskFields board={board} wanted={edit @draft}>
-      <FormButtons accept="Send to the desk" on.cancel={router.push("/runs/{@id}")}/>
-    </AskFields>
+    <AskFields board={board} wanted={edit @draft}/>
+    <drafts.Autosave name="revision"/>
   </form>
 }
 
