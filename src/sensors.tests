@@ -50,6 +50,14 @@ test "a sensor can't be listed twice, however it's capitalized" with scenarios {
   })
 }
 
+test "a doubled space doesn't make a second sensor" with scenarios {
+  play(() => {
+    twin = SensorDetails { name: "Yaw  rate", system: :chassis, top_rate: 500 }
+    expect Team().tea.send(Server.sensors.add(twin)) fails e
+      and e.message.contains("already a sensor")
+  })
+}
+
 test "an engineer sees the sensors, and can't change them" with scenarios, test_tabs {
   play(() => {
     team = Team()
