@@ -1,6 +1,7 @@
 // These tests break each rule in `State.rules` on purpose. The mutations never do, so nothing else
 // would notice if a rule were weakened or removed.
 
+import random { Rng }
 import ./run { Lock, empty_run, request_for }
 
 const telemetry = Role.telemetry.rank()
@@ -43,6 +44,43 @@ test "only telemetry changes the sensors" {
   retired = Sensor { ..pitot, is_retired: true }
   expect is_allowed("tea", telemetry, current => current.sensors.put("pitot", retired))
   expect not is_allowed("ann", current => current.sensors.put("pitot", retired))
+}
+
+// The name as it might be typed or pasted: in other capitals, with other spaces, and with marks
+// that aren't drawn.
+fn disguise(edit rng: Rng, name: Str) -> Text {
+  spaces = [" ", "  ", "\t", "\n", "\u{a0}", "\u{202f} "]
+  marks = ["", "", "", "", "\u{ad}", "\u{200b}", "\u{200e}", "\u{feff}"]
+  var text = ""
+  for letter in "{name} ".chars {
+    if letter == ' ' {
+      text += spaces[rng.below(spaces.size)]
+    } else {
+      text.push_char(if rng.below(2) == 0 { unicode.upper_char(letter) } else { letter })
+    }
+
+    text += marks[rng.below(marks.size)]
+  }
+
+  text
+}
+
+fn sensor_called(name: sensor.SensorName) -> Sensor {
+  Sensor { details: SensorDetails { ..pitot.details, name } }
+}
+
+test "no change gives a sensor a name that reads the same as another's" (seed: u32) {
+  var rng = random.new(seed), before = State {}
+  before.sensors.put("speed", sensor_called(disguise(edit rng, "Velocità ruota 1")))
+  before.sensors.put("yaw", sensor_called("Yaw rate"))
+  for (name, is_free) in [("Velocità ruota 1", false), ("Velocità ruota 2", true)] {
+    for id in ["new", "yaw"] {
+      var after = copy before, tx = saved_state.fake_tx("tea", Moment.epoch(), telemetry)
+      after.sensors.put(id, sensor_called(disguise(edit rng, name)))
+      saved_state.run_rules(before, after, edit tx)
+      expect (tx.broken_rule is none) == is_free
+    }
+  }
 }
 
 test "a sensor that's asked for isn't renamed or slowed" {
