@@ -29,7 +29,7 @@ The record:
 12. While any request names a sensor, that sensor can't be renamed or made slower, so an old list keeps its meaning.
 
 ## Other rules that a user would notice
-- No two sensors have the same name, whatever the capitals.
+- A sensor can't be given another's name, whatever the capitals, the spacing or any invisible marks.
 - A sensor is retired, and never deleted. It can't then be asked for, but the requests that already name it stand. To revise one, its author has to drop that sensor.
 - A sensor's part of the car can always be changed, and even a locked run's list then shows the new one.
 - A run can't be planned for a day that has passed. The team travels, so a day has passed only once it's over in every time zone.

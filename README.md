@@ -34,7 +34,7 @@ The proofs stop at the exports and at those two functions, so they don't cover s
 
 ## What's checked as it runs
 - The rules about every change are also checked before each one is saved, and a release doesn't start if a saved run is overfull.
-- Only staff can set someone else's name, and no two sensors have the same name.
+- Only staff can set someone else's name, and no sensor is given a name that reads the same as another's.
 - The limits on a rate, a capacity, a text and a request's sensors, which are on their types.
 
 ## What's only tested

@@ -15,9 +15,9 @@ pub fn State.name_for_staff(self, _staff: Staff, id: Str) -> Text { @names.get(i
 
 pub fn State.all_sensors(self, _user: User) -> Map<Text, Sensor> { @sensors.all().to_map() }
 
-// Returns its id.
-pub fn State.sensor_named(self, _staff: Staff, name: Str) -> Text? {
-  @sensors.find(it => it.name, unicode.name_key(name))?.0
+// Returns their ids.
+pub fn State.sensors_named(self, _staff: Staff, name: Str) -> List<Text> {
+  @sensors.all_with_key(it => it.name, name_as_read(name)).keys()
 }
 
 pub fn State.sensor(self, _user: User, id: Str) -> Sensor { @find_sensor(id) }

@@ -24,7 +24,7 @@ export mutation add(staff: Staff, edit db: State, edit tx: Tx, details: SensorDe
 // Skips those whose names are taken, so a second press adds nothing.
 export mutation add_usual(staff: Staff, edit db: State, edit tx: Tx) {
   for details in usual_sensors.all {
-    if db.sensor_named(staff, details.name) is none {
+    if db.sensors_named(staff, details.name).is_empty() {
       db.add_sensor(tx.new_id(), Sensor { details })
     }
   }
@@ -38,7 +38,7 @@ export mutation update(
 ) -> SensorDetails {
   saved = db.sensor_to_change(staff, id)
   details = change.over(saved.details)
-  check_name_is_free(staff, db, id, details.name)
+  if details.name != saved.details.name { check_name_is_free(staff, db, id, details.name) }
   if db.is_asked_for(id) and not details.can_stand_for(saved.details) {
     fail calls.invalid("This sensor has been asked for, so it can't be renamed or made slower.")
   }
@@ -53,7 +53,7 @@ export mutation set_retired(staff: Staff, edit db: State, id: Text, is_retired: 
 
 // If one sensor were listed twice, its recording would be paid for twice.
 fn check_name_is_free(staff: Staff, db: State, id: Str, name: Str) {
-  if db.sensor_named(staff, name) is some(other_id) and other_id != id {
+  if db.sensors_named(staff, name).any(other_id => other_id != id) {
     fail calls.invalid("There's already a sensor with that name.", field: "name")
   }
 }

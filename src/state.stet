@@ -24,8 +24,15 @@ pub data SensorIndexes { name: store.Index<Text> }
 
 pub SensorIndexes is store.Indexes<Text, Sensor> {
   fn add_keys(edit self, _id: Text, saved: Sensor) {
-    @name.add_unique(unicode.name_key(saved.details.name))
+    // A rule keeps new names apart. A unique index would stop the server if two saved ones matched.
+    @name.add(name_as_read(saved.details.name))
   }
+}
+
+// Names that a reader can't tell apart give the same text, whatever their capitals.
+fn name_as_read(name: Str) -> Text {
+  drawn = unicode.split_where(name, unicode.is_default_ignorable).join("")
+  unicode.name_key(unicode.words(drawn).join(" "))
 }
 
 // Finds the runs whose requests name a sensor.
@@ -99,6 +106,13 @@ pub State is saved_state.Stored {
     same_sensors = sensors.all_changes(before.sensors, (_, _, _) => false)
     kept_sensors = tx.keeps_rule("only telemetry changes the sensors", is_telemetry or same_sensors)
     proved require kept_sensors
+
+    names_differ = sensors.all_new_values(
+      before.sensors,
+      saved => saved.details.name,
+      name => sensors.count_by(it => it.name, name_as_read(name)) == 1,
+    )
+    tx.guard_rule("no sensor is given a name that reads the same as another's", names_differ)
 
     keeps_meaning = sensors.all_changes(before.sensors, (id, old_sensor, new_sensor) => {
       was = old_sensor else return true
