@@ -67,6 +67,18 @@ test "a request isn't sent while a sensor has been typed but not picked" {
   })
 }
 
+// ## The quote
+
+test "a thousand written the Italian way isn't quoted as fitting" {
+  play(() => {
+    team = Team()
+    tab = team.ann.open_tab("/runs/{team.busy_run()}/ask")
+    pick_sensor(tab, "wheel")
+    tab.type("Rate of Wheel speed", "1.000")
+    expect not tab.has_text(css(".quote"), "That fits")
+  })
+}
+
 // ## Unsent work
 
 test "a half-written request is still there after a look at the sensors" {
