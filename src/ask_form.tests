@@ -79,6 +79,22 @@ test "a thousand written the Italian way isn't quoted as fitting" {
   })
 }
 
+test "a quote is for every sensor on the form, or else there's none" {
+  play(() => {
+    team = Team()
+    tab = team.bo.open_tab("/runs/{team.busy_run()}")
+    tab.click("Revise Kerbs")
+    for (name, rate) in [("Front ride height", "650"), ("Floor pressure", "100")] {
+      for unreadable in ["", "0", "-5", "0,5", "1.000", "1 000", "1k", "1000001"] {
+        tab.type("Rate of {name}", unreadable)
+        expect tab.texts(css(".quote")) == ["Give each sensor a whole rate to see the cost."]
+        tab.type("Rate of {name}", rate)
+        expect tab.texts(css(".quote dd")) == ["750", "400", "350"]
+      }
+    }
+  })
+}
+
 // ## Unsent work
 
 test "a half-written request is still there after a look at the sensors" {
