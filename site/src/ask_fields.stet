@@ -16,6 +16,8 @@ import ./request_card { ShareBar, if_approved }
 import ./sharing
 
 pub view AskFields(board: Desk, edit wanted: Draft<Ask>) {
+  live needs = @wanted.needs.filter_map(need => need.value())
+
   <div class="stack">
     <Field
       label="Title"
@@ -35,7 +37,13 @@ pub view AskFields(board: Desk, edit wanted: Draft<Ask>) {
       }
     </ul>
   </div>
-  <Quote board={board} needs={@wanted.needs.filter_map(need => need.value())}/>
+  <aside class="logger-panel quote dark" aria-label="What it would cost">
+    if @needs.size == @wanted.needs.size {
+      <Quote board={board} needs={@needs}/>
+    } else {
+      <p>"Give each sensor a whole rate to see the cost."</p>
+    }
+  </aside>
   <footer>
     <button
       type="button"
@@ -147,18 +155,16 @@ view Quote(board: Desk, needs: List<Need>) {
   live cost = sharing.cost_of(board, needs)
   live asked = needs.sum(need => Int(need.rate))
 
-  <aside class="logger-panel quote dark" aria-label="What it would cost">
-    <dl>
-      <div><dt>"You're asking for"</dt><dd>{@asked.with_commas()}</dd></div>
-      <div><dt>"Recorded for others anyway"</dt><dd>{(@asked - @cost).with_commas()}</dd></div>
-      <div class="total"><dt>"It would add, in samples/s"</dt><dd>{@cost.with_commas()}</dd></div>
-    </dl>
-    <Gauge load={board.run.load} capacity={board.run.details.capacity} extra={@cost}/>
-    <p role="status">
-      <RoomLeft board={board} cost={@cost}/>
-      if @cost > sharing.free_room(board) {
-        " You can still send it, but a request is granted whole or not at all."
-      }
-    </p>
-  </aside>
+  <dl>
+    <div><dt>"You're asking for"</dt><dd>{@asked.with_commas()}</dd></div>
+    <div><dt>"Recorded for others anyway"</dt><dd>{(@asked - @cost).with_commas()}</dd></div>
+    <div class="total"><dt>"It would add, in samples/s"</dt><dd>{@cost.with_commas()}</dd></div>
+  </dl>
+  <Gauge load={board.run.load} capacity={board.run.details.capacity} extra={@cost}/>
+  <p role="status">
+    <RoomLeft board={board} cost={@cost}/>
+    if @cost > sharing.free_room(board) {
+      " You can still send it, but a request is granted whole or not at all."
+    }
+  </p>
 }
