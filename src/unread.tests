@@ -1,9 +1,10 @@
 // Nothing is decided on the strength of something that has changed since it was read.
-import calls { Edit }
+import calls { Edit, Seen }
 import test_tabs { BrowserTab, css }
 import server/scenarios { wait }
 import ../share/run_details { RunDetails }
 import ./account { signed_in }
+import ./decisions
 import ./main { play }
 import ./runs
 import ./team { Team, monza }
@@ -35,6 +36,18 @@ test "a lock doesn't defer what's waiting just after room has been made for it" 
     tab.click("Lock it")
     expect team.desk(fp1).run.waiting_count == 3
     expect tab.has_text(css("body"), "has changed since")
+  })
+}
+
+test "an author who is revising a request is told that it has been declined, and why" {
+  play(() => {
+    team = Team()
+    fp1 = team.busy_run()
+    (tab, drag) = (team.bo.open_tab("/runs/{fp1}"), copy team.desk(fp1).requests[2].entry)
+    tab.click("Revise Drag")
+    team.tea.send(Server.decisions.decline(fp1, Seen.of(drag), "The pitot is cracked."))
+    wait(15s)
+    expect tab.has_text(css("main"), "The pitot is cracked.")
   })
 }
 
