@@ -51,6 +51,27 @@ test "an author who is revising a request is told that it has been declined, and
   })
 }
 
+test "the revision form shows whatever a revision would undo, as the desk does" {
+  (outcome, is_form_open) =
+    (each("Deferred Later.", "Declined No.", "Withdrawn"), each(false, true))
+  play(() => {
+    team = Team()
+    fp1 = team.busy_run()
+    (tab, drag) = (team.bo.open_tab("/runs/{fp1}"), copy team.desk(fp1).requests[2].entry)
+    if is_form_open { tab.click("Revise Drag") }
+    expect tab.texts(css(".verdict")) == []
+    match outcome {
+      "Deferred Later." => team.tea.send(Server.decisions.defer(fp1, Seen.of(drag), "Later."))
+      "Declined No." => team.tea.send(Server.decisions.decline(fp1, Seen.of(drag), "No."))
+      else => team.bo.send(team.withdrawal(fp1, drag.id))
+    }
+
+    wait(15s)
+    if not is_form_open { tab.click("Revise Drag") }
+    expect tab.texts(css(".verdict")) == [outcome]
+  })
+}
+
 // ## Every decision, and every moment
 
 table Decision | button: Str     | confirmation: Str {
