@@ -7,6 +7,7 @@ import ../../src/desk { Desk, Entry }
 import ../../src/requests
 import ./ask_fields { AskFields }
 import ./layout { Shell }
+import ./request_card { Verdict }
 
 view NewRequestScreen(id: Text) at "/runs/{id}/ask" in Shell {
   live board = await Server.desk.get(id)
@@ -38,6 +39,7 @@ view ReviseScreen(id: Text, request_id: Text) at "/runs/{id}/revise/{request_id}
         "“{request.entry.ask.title}” has been approved. Withdraw it before you change it."
       </p>
     } else {
+      <Verdict request={request}/>
       <ReviseForm board={@board} entry={request.entry}/>
     }
   } else {

@@ -29,20 +29,23 @@ pub view RequestCard(board: Desk, request: ListedRequest, children: view()) {
     <ul class="needs">
       for need in @entry.ask.needs { <NeedLine board={board} entry={@entry} need={need}/> }
     </ul>
-    if @entry.status is :deferred | :declined | :withdrawn {
-      <p class="verdict">
-        <span
-          class="badge"
-          class.warning={@entry.status is :deferred}
-          class.danger={@entry.status is :declined}
-        >
-          {@entry.status.label}
-        </span>
-        " {request.note}"
-      </p>
-    }
+    <Verdict request={request}/>
     <footer class="row">children()</footer>
   </li>
+}
+
+// Why a request is left out, if it is.
+pub view Verdict(request: ListedRequest) {
+  live status = request.entry.status
+
+  if @status is :deferred | :declined | :withdrawn {
+    <p class="verdict">
+      <span class="badge" class.warning={@status is :deferred} class.danger={@status is :declined}>
+        {@status.label}
+      </span>
+      " {request.note}"
+    </p>
+  }
 }
 
 view Price(request: ListedRequest, free: Int) {
