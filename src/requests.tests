@@ -284,3 +284,17 @@ test "a request that a lock deferred is sent on to the next run, and priced afre
     expect tab.texts(css("#waiting .price strong")) == ["+750"]
   })
 }
+
+test "two days' runs with one name can be told apart when asking again" with test_tabs {
+  play(() => {
+    team = Team()
+    fp1 = team.busy_run()
+    for day in ["2027-03-06", "2027-03-07"] {
+      _ = team.tea.send(Server.runs.plan(monza("Run 1", day: day)))
+    }
+
+    tab = team.bo.open_tab("/runs/{fp1}")
+    tab.click("Ask again for Bouncing")
+    expect Set.of(tab.texts(css("[role=menuitem]"))).size == 2
+  })
+}
