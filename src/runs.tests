@@ -61,3 +61,22 @@ test "an engineer can't plan, edit or delete a run" with test_tabs {
     expect team.ann.send(Server.runs.delete(id, Seen.of(details))) fails e and e.kind is :forbidden
   })
 }
+
+test "wherever a run is chosen, its circuit, name and day lead to just that run" with test_tabs {
+  details = [
+    monza("Run 1", day: "2027-03-06"),
+    monza("Run 1", day: "2027-03-07"),
+    monza("Run 2", day: "2027-03-06"),
+    RunDetails { ..monza("Run 1", day: "2027-03-06"), circuit: "Imola" },
+  ]
+  (chosen, is_asking_again) = (each(0..4), each(false, true))
+  play(() => {
+    team = Team()
+    (fp1, ids) = (team.busy_run(), details.map(it => team.tea.send(Server.runs.plan(it))))
+    tab = team.bo.open_tab(if is_asking_again { "/runs/{fp1}" } else { "/" })
+    if is_asking_again { tab.click("Ask again for Bouncing") }
+    RunDetails { circuit, name, day, .. } = details[chosen]
+    tab.click("{circuit} · {name} · Mar {day.day}, 2027")
+    expect tab.address() == "/runs/{ids[chosen]}"
+  })
+}
