@@ -183,7 +183,7 @@ test "a request for a retired sensor isn't sent on to another run" with test_tab
     set_retired(team, "Yaw rate", true)
     tab = team.bo.open_tab("/runs/{fp1}")
     tab.click("Ask again for Bouncing")
-    tab.click("Monza · FP2")
+    tab.click("Monza · FP2 · Mar 5, 2027")
     expect tab.has_text(css("body"), "Yaw rate is no longer on the car.")
     expect team.desk(fp2).requests.is_empty()
   })
@@ -279,7 +279,7 @@ test "a request that a lock deferred is sent on to the next run, and priced afre
     tab = team.bo.open_tab("/runs/{fp1}")
     expect not tab.is_visible("Ask again for Stall")
     tab.click("Ask again for Kerbs")
-    tab.click("Monza · FP2")
+    tab.click("Monza · FP2 · Mar 5, 2027")
     expect tab.address() == "/runs/{fp2}"
     expect tab.texts(css("#waiting .price strong")) == ["+750"]
   })

@@ -10,6 +10,7 @@ import ../../src/requests
 import ../../src/runs { RunSummary }
 import ./gauge
 import ./layout { FormButtons }
+import ./runs_screen { dated_label }
 import ./sharing
 
 pub view RequestButtons(board: Desk, request: ListedRequest) {
@@ -79,7 +80,7 @@ view AskAgainMenu(run_id: Text, entry: Entry) {
     <menus.Menu class="ghost small" aria-label="Ask again for {entry.ask.title}">
       view label() { "Ask again on…" }
       for run in @others {
-        <menus.MenuItem on.click={ask_on(run)}>{run.details.label()}</menus.MenuItem>
+        <menus.MenuItem on.click={ask_on(run)}>{dated_label(run.details)}</menus.MenuItem>
       }
     </menus.Menu>
   }

@@ -4,6 +4,7 @@ import icons { Icon }
 import locale
 import time
 import extra/data_table { DataTable }
+import ../../share/run_details { RunDetails }
 import ../../src/account
 import ../../src/runs { RunSummary }
 import ./gauge { Gauge }
@@ -41,11 +42,14 @@ view RunsScreen() at "/" in Shell {
   }
 }
 
+// For choosing between runs, since each day of a test may have its own "Run 1".
+pub fn dated_label(details: RunDetails) -> Text { "{details.label()} · {locale.date(details.day)}" }
+
 view RunCard(run: RunSummary) {
   live details = run.details
 
   <li>
-    <a class="card run-card" href="/runs/{run.id}" aria-label={@details.label()}>
+    <a class="card run-card" href="/runs/{run.id}" aria-label={dated_label(@details)}>
       <p class="eyebrow">"{@details.circuit} · {locale.date(@details.day)}"</p>
       <h2>{@details.name}</h2>
       <p class="room">
