@@ -298,3 +298,14 @@ test "two days' runs with one name can be told apart when asking again" with tes
     expect Set.of(tab.texts(css("[role=menuitem]"))).size == 2
   })
 }
+
+test "a withdrawal doesn't promise a revision once the run's day has passed" with test_tabs {
+  play(() => {
+    team = Team()
+    fp1 = team.busy_run()
+    wait(144h)
+    tab = team.bo.open_tab("/runs/{fp1}")
+    tab.click("Withdraw Drag")
+    expect not tab.has_text(css("dialog"), "You can revise it later")
+  })
+}
