@@ -309,3 +309,18 @@ test "a withdrawal doesn't promise a revision once the run's day has passed" wit
     expect not tab.has_text(css("dialog"), "You can revise it later")
   })
 }
+
+test "a withdrawal is said to be final just when it is" with test_tabs {
+  (title, delay) = (each("Drag", "Bouncing"), each(0h, 144h))
+  play(() => {
+    team = Team()
+    fp1 = team.busy_run()
+    wait(delay)
+    tab = team.bo.open_tab("/runs/{fp1}")
+    tab.click("Withdraw {title}")
+    is_called_final = tab.has_text(css("dialog"), "you can't ask for it again on this run")
+    expect tab.has_text(css("dialog"), "ask again") == not is_called_final
+    tab.click(css("dialog button", text: "Withdraw"))
+    expect tab.is_visible("Revise {title}") == not is_called_final
+  })
+}
