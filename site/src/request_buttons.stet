@@ -33,7 +33,7 @@ pub view RequestButtons(board: Desk, request: ListedRequest) {
     </a>
   }
   if request.actions.has(:withdraw) {
-    <WithdrawButton run_id={board.run.id} request={request}/>
+    <WithdrawButton run={board.run} request={request}/>
   }
   if request.actions.has(:decline) {
     <button class="ghost small" aria-label="Decline {@title}" on.click={@is_declining = true}>
@@ -86,14 +86,9 @@ view AskAgainMenu(run_id: Text, entry: Entry) {
   }
 }
 
-view WithdrawButton(run_id: Text, request: ListedRequest) {
+view WithdrawButton(run: RunSummary, request: ListedRequest) {
   live title = request.entry.ask.title
   live decision = calls.deciding_on(request.entry)
-  live detail = if request.entry.status is :approved {
-    "That frees {gauge.samples(request.margin)}, and everyone else keeps the rates that they need. To get it back, you'd have to ask again."
-  } else {
-    "You can revise it later to ask again."
-  }
 
   <button
     class="ghost small"
@@ -101,16 +96,27 @@ view WithdrawButton(run_id: Text, request: ListedRequest) {
     on.click={
       if await dialog.confirm(
         "Withdraw “{@title}”?",
-        detail: @detail,
+        detail: consequences(run, request),
         accept: "Withdraw",
         is_destructive: true,
       ) {
-        await Server.requests.withdraw(run_id, @decision.seen)
+        await Server.requests.withdraw(run.id, @decision.seen)
       }
     }
   >
     "Withdraw"
   </button>
+}
+
+fn consequences(run: RunSummary, request: ListedRequest) -> Text {
+  way_back = if run.phase is :open {
+    "You can revise it later to ask again."
+  } else {
+    "The day has passed, so you can't ask for it again on this run."
+  }
+
+  if request.entry.status is not :approved { return way_back }
+  "That frees {gauge.samples(request.margin)}, and everyone else keeps the rates that they need. {way_back}"
 }
 
 view DeferDialog(run_id: Text, seen: Seen<Entry>, on.close) {
