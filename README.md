@@ -16,8 +16,8 @@ For every change that the server can save, whichever mutation makes it:
 - On every run, the approved requests' sensors, each at its highest rate, add up to no more than the capacity.
 - Only its author makes, rewords or withdraws a request. Only telemetry or an admin decides one, plans or locks a run, or changes a sensor.
 - Approving a request doesn't change what it asks for, and neither can anything while it's approved.
-- A locked run never changes, and has nothing waiting. No request is erased.
-- A new or reworded request names only sensors that are on the car, at rates that they can give.
+- A locked run's details and requests never change, and none is waiting. No request is erased.
+- A new or reworded request names only sensors that are on the car, at rates that they can give. One of them may still be retired before it's approved.
 - While any request on any run names a sensor, that sensor isn't renamed, slowed or removed.
 
 For today's mutations:
@@ -30,7 +30,7 @@ For the figures:
 - After one request is left out, every other approved one still gets its rates.
 - The function that prices a form or a batch on the page gives what approving those needs would add. The one behind each sensor's line finds the highest rate that another approved request needs.
 
-The proofs stop at the exports and at those two functions, so they don't cover sign-in, sending a reply, or what a view passes in and draws. They take Stet's store on trust, and say nothing of a call that panics or runs out of memory. The rules about who may change what don't cover rows that another release saved.
+The proofs stop at the exports and at those two functions, so they don't cover sign-in, the limit on a call's size, sending a reply, or what a view passes in and draws. "As they were seen" means as the page says that they were. They take Stet's store on trust, and say nothing of a call that panics or runs out of memory. The rules about who may change what don't cover rows that another release saved.
 
 ## What's checked as it runs
 - The rules about every change are also checked before each one is saved, and a release doesn't start if a saved run is overfull.
@@ -39,6 +39,8 @@ The proofs stop at the exports and at those two functions, so they don't cover s
 
 ## What's only tested
 - What the page draws, and the CSV file. On drawn desks, each card, each sensor's line, the form's quote and the batch bar are compared with a plain model (src/prices.tests).
+- That a batch is just what was ticked (src/ticks.tests), and that a decision is stopped by a change that wasn't read (src/unread.tests).
+- That a half-written request comes back after a reload or a link, and isn't sent without a sensor that was typed (src/ask_form.tests).
 - That a valid request, revision, deferral, decline or lock is accepted, and that a revision saves what was typed. Every action is tried from every status (src/actions.tests), and long runs of four people's calls, with old screens and restarts, are compared with the model (src/bench.tests).
 - That editing a run or a sensor saves what was typed.
 - Races between approvals, withdrawals, revisions, a cut in capacity and the lock, in some of their orders (src/races.tests). Lost replies, crashes and restarts.
