@@ -1,17 +1,10 @@
 # Notes
 
 ## Open questions
-- **Can a locked run be unlocked?** The brief doesn't say. For now a lock is final, since the list may already be on the car.
-- **May a telemetry engineer approve their own request?** For now they may, since a team often has only one.
-- **Do all samples cost the same?** For now capacity is in samples per second, whatever the sensor. A logger that counts bytes would need a width for each sensor.
-- **What does deferring do?** For now it leaves a request out of this run, unless room turns up before the lock. Its author chooses whether to ask on another run.
 - **Should a request for a retired sensor still be approved?** For now it can be, and the sensor takes its room on the list, since it may be put back before the run. Its card says "(retired)", but the logger's list, the CSV file and the lock's confirmation don't, so a list can be locked with a sensor that isn't on the car. The alternative is to warn at the lock, or to refuse it.
-- **Should an approval be stopped if its cost has risen since it was shown?** For now it goes through as long as it fits, so one that was shown as "Free" can take room if someone has just withdrawn. Stopping it would sometimes take a second press.
 - **Should a sensor's top rate be correctable?** For now, rule 12 keeps it from ever being lowered once any request has named the sensor, even a withdrawn one at a low rate, and a retired sensor keeps its name. So if it was entered too high, people can go on asking for rates that the car can't give. The alternative is to allow any top rate that still covers the requests on unlocked runs.
 - **Should disabling someone cancel the invitations that they sent?** For now those work for their full week, so an admin who is leaving could invite a second address of their own, and come back as an admin. The People screen lists each one, but not who sent it.
-- **Should a locked list keep each sensor's part of the car?** For now that can always be changed, and a locked run's list and CSV file then show the new one. Its sensors and rates stay.
 - **Should the CSV file say whether the list is locked?** For now one that's downloaded early looks just like the final one, and has the same name.
-- **Should a request keep its history?** For now a revision or a new decision erases the last reason, and nothing records who decided.
 - **How many requests can a run have?** For now only each person's are limited. But a lock sends them all back, in a call of at most 2 MB, so a run can't be locked once it has about 660 of the largest requests, or 2,400 with ten sensors each. The alternative is a limit for the run.
 
 ## Rules that always hold
@@ -31,13 +24,14 @@ The logger:
 
 The record:
 
-10. A locked run never changes, and has no request left waiting.
+10. A lock is final. A locked run never changes, and has no request left waiting.
 11. No request is ever erased.
 12. While any request names a sensor, that sensor can't be renamed or made slower, so an old list keeps its meaning.
 
 ## Other rules that a user would notice
 - A sensor can't be given another's name, whatever the capitals, the spacing or any invisible marks.
 - A sensor is retired, and never deleted. It can't then be asked for, but the requests that already name it stand. To revise one, its author has to drop that sensor.
+- All samples cost the same, whatever the sensor.
 - A run can't be planned for a day that has passed. The team travels, so a day has passed only once it's over in every time zone.
 - A run can be deleted only while it has no requests.
 - A run whose day has passed takes no new or revised requests. Those that it has can still be decided or withdrawn.
@@ -45,7 +39,12 @@ The record:
 - A half-written request or revision stays on its author's device until they send it, cancel it or sign out.
 - A request that doesn't fit can still be sent, since telemetry may make room for it.
 - Revising a request puts it back in the queue, even if it was deferred, declined or withdrawn. An approved one has to be withdrawn first.
+- A telemetry engineer may approve their own request.
+- An approval that fits goes through, even if its cost has risen since it was shown.
+- A deferred request stays on its run, where it can still be approved until the lock. Its author chooses whether to ask on another run.
+- A request keeps no history. A revision or a new decision erases the last reason, and nothing records who decided.
 - Until a run is locked, telemetry can change a decision, but can't bring back a withdrawn request. Declining takes a reason.
 - A declined request can be revised, but not withdrawn, since it's already left out.
 - A request that's ticked for a batch loses its tick once it's revised, decided or withdrawn.
 - Locking defers whatever is still waiting. It's refused if the run has been edited, or a request has arrived or changed, since the list was shown.
+- A locked list and its CSV file show each sensor's present part of the car.
