@@ -1,8 +1,10 @@
 // What becomes of an invitation when its sender leaves, or is given another role.
+import random { Rng }
+import tasks
 import server/scenarios { TestClient, anonymous, checkpoint, wait }
 import ./account { mailed_code, signed_in }
 import ./main { play }
-import ./people { invited }
+import ./people { id_of, invited }
 import ./reset
 import ./roles { Role }
 
@@ -67,5 +69,124 @@ test "a demotion ends the invitations that the new role couldn't send, unless th
     expect not accept("yara", yaras)
     expect names_listed(admin) == ["Admin", "ugo", "tea", "walt"]
     expect accept("walt", walts)
+  })
+}
+
+// ## Every order of inviting, joining and leaving
+// The model is written from NOTES.md, and calls none of the app's code.
+
+// `code` is the newest that they've been mailed, and `sender` is none once they've accepted.
+data Account { role: Role, is_disabled: Bool = false, sender: Text? = none, code: Text = "" }
+
+table roles_invited_by(role: Role) -> List<Role> {
+  :engineer  => []
+  :telemetry => [:engineer]
+  :admin     => [:engineer, :telemetry, :admin]
+}
+
+fn pick<T: Copy>(edit rng: Rng, choices: [T]) -> T { copy choices[rng.below(choices.size)] }
+
+const invitees: List<Text> = ["xeno", "yara", "walt"]
+
+// Someone who may do so sends an invitation, for the first time or again.
+fn draw_invitation(edit rng: Rng, edit model: Map<Text, Account>) {
+  (sender, name) = (pick(edit rng, model.keys()), pick(edit rng, invitees))
+  (from, role) = (copy model[sender], pick(edit rng, Role.all))
+  allowed = roles_invited_by(from.role)
+  if from.is_disabled or from.sender is not none or not allowed.has(role) { return }
+  if model.get(name) is some(was)
+      and (was.sender is none or was.is_disabled or not allowed.has(was.role)) {
+    return
+  }
+
+  model[name] = Account { role, sender, code: invite(signed_in(sender), name, role) }
+}
+
+// The first admin gives someone a role, or disables or enables them. They may not have accepted.
+fn draw_change(edit rng: Rng, edit model: Map<Text, Account>, admin: TestClient) {
+  name = pick(edit rng, model.keys() + ["ugo", "tea"])
+  var kept: List<Role> = Role.all
+  if rng.below(3) > 0 {
+    role = pick(edit rng, Role.all)
+    if role == model[name].role { return }
+    admin.send(Server.people.set_role(id_of(admin, name), role))
+    model[name].role = role
+    kept = roles_invited_by(role)
+  } else {
+    is_disabled = not model[name].is_disabled
+    admin.send(Server.people.set_disabled(id_of(admin, name), is_disabled))
+    model[name].is_disabled = is_disabled
+    if is_disabled {
+      model[name].code = ""  // Disabling an invitee ends their link.
+      kept = []
+    }
+  }
+
+  for other, account in copy model {
+    if account.sender == name and not kept.has(account.role) {
+      expect not accept(other, account.code)
+      _ = model.swap_remove(other)
+    }
+  }
+}
+
+fn accept_if_invited(edit model: Map<Text, Account>, name: Str) {
+  if edit model.get(name) is some(account) and account.sender is not none and account.code != "" {
+    expect accept(name, account.code)
+    account.sender = none
+  }
+}
+
+test "an invitation works until its last sender loses the right to send it" (seed: u32) {
+  set_time_limit(2m)
+  play(() => {
+    var rng = random.new(seed), model = Map<Text, Account>()
+    admin = signed_in("admin")
+    for name in ["ugo", "tea"] {
+      _ = invited(name, :admin)
+      model[name] = Account { role: :admin }
+    }
+
+    for _ in 0..40 {
+      match rng.below(12) {
+        0 => accept_if_invited(edit model, pick(edit rng, invitees))
+        1..=4 => draw_change(edit rng, edit model, admin)
+        else => draw_invitation(edit rng, edit model)
+      }
+
+      listed = admin.send(Server.people.list())[1..].sorted_by(it => it.name[..])
+      expect listed.map(it => (it.name, it.role, it.is_invited))
+        == model.keys().sorted().map(it => (copy it, model[it].role, model[it].sender is not none))
+    }
+
+    for name in invitees { accept_if_invited(edit model, name) }
+  })
+}
+
+test "an invitation that's sent just as its sender leaves lets nobody in" {
+  play(() => {
+    (admin, (ugo, ugo_id)) = (signed_in("admin"), invited("ugo", :admin))
+    inviting = Server.people.invite("xeno", "xeno@example.com", :admin)
+    leaving =
+      each(Server.people.set_disabled(ugo_id, true), Server.people.set_role(ugo_id, :telemetry))
+    replies = simulate(only: [], () => tasks.map_index(2, i => {
+      if i == 0 { ugo.post_call(inviting) } else { admin.post_call(leaving) }
+    }))
+
+    expect replies[1].status() == 200 and names_listed(admin) == ["Admin", "ugo"]
+  })
+}
+
+test "someone who accepts just as their sender is disabled either stays or is gone" {
+  play(() => {
+    (admin, (ugo, ugo_id)) = (signed_in("admin"), invited("ugo", :admin))
+    accepting = Server.reset.set_password(invite(ugo, "xeno", :admin), "a-password")
+    replies = simulate(only: [], () => tasks.map_index(2, i => {
+      if i == 0 { return anonymous().post_call(accepting) }
+      admin.post_call(Server.people.set_disabled(ugo_id, true))
+    }))
+
+    expect replies[1].status() == 200
+    expect names_listed(admin).has("xeno") == (replies[0].status() == 200)
   })
 }
