@@ -1,15 +1,15 @@
 # Notes
 
 ## Open questions
+- **Should an admin who promotes someone else's invitee become the sender?** For now the sender is still whoever last sent the mail, and the invitation stands, even if it's now for a role that they couldn't have invited to. It ends if that sender is later disabled or given such a role, but not if the admin is.
 - **Should a request for a retired sensor still be approved?** For now it can be, and the sensor takes its room on the list, since it may be put back before the run. Its card says "(retired)", but the logger's list, the CSV file and the lock's confirmation don't, so a list can be locked with a sensor that isn't on the car. The alternative is to warn at the lock, or to refuse it.
 - **Should a sensor's top rate be correctable?** For now, rule 12 keeps it from ever being lowered once any request has named the sensor, even a withdrawn one at a low rate, and a retired sensor keeps its name. So if it was entered too high, people can go on asking for rates that the car can't give. The alternative is to allow any top rate that still covers the requests on unlocked runs.
-- **Should disabling someone cancel the invitations that they sent?** For now those work for their full week, so an admin who is leaving could invite a second address of their own, and come back as an admin. The People screen lists each one, but not who sent it.
 - **Should the CSV file say whether the list is locked?** For now one that's downloaded early looks just like the final one, and has the same name.
 - **How many requests can a run have?** For now only each person's are limited. But a lock sends them all back, in a call of at most 2 MB, so a run can't be locked once it has about 660 of the largest requests, or 2,400 with ten sensors each. The alternative is a limit for the run.
 
 ## Rules that always hold
 Who may see and do what:
-1. Only people who were invited can sign in, and a visitor sees nothing of the team's work.
+1. Only people who were invited can sign in, and a visitor sees nothing of the team's work. Nobody joins by an invitation whose known sender has since lost the right to send it.
 2. Everyone on the team sees every run, request and sensor, since what one asks for changes what another's costs. Only telemetry engineers and admins see email addresses.
 3. An engineer asks in their own name. Nobody else can reword or withdraw their request.
 4. Only a telemetry engineer approves, defers or declines, plans or locks a run, or changes the sensors. An admin may do all that too, and gives out roles.
@@ -29,6 +29,8 @@ The record:
 12. While any request names a sensor, that sensor can't be renamed or made slower, so an old list keeps its meaning.
 
 ## Other rules that a user would notice
+- An admin can invite someone to any role, and a telemetry engineer can only invite engineers.
+- An invitation's sender is whoever last sent it, and the People screen names them until it's accepted. It ends, as if withdrawn, once they're disabled or given a role that couldn't invite someone to the invitee's present role. Enabling or promoting them again doesn't bring it back, and people who have accepted stay.
 - A sensor can't be given another's name, whatever the capitals, the spacing or any invisible marks.
 - A sensor is retired, and never deleted. It can't then be asked for, but the requests that already name it stand. To revise one, its author has to drop that sensor.
 - All samples cost the same, whatever the sensor.

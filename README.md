@@ -5,7 +5,7 @@ A racing team's desk for measurement requests. Engineers ask for sensors at so m
     ADMIN_EMAIL=you@example.com ADMIN_PASSWORD=… stet run --watch    # serves http://127.0.0.1:8081
     stet prove --thorough && stet test --thorough --scripts          # checks it
 
-Both need Node 22.15 or later. Sign in, add the car's sensors (there's a usual set to start from), plan a run, and invite the team on the People screen. Nobody can join uninvited. With no mail settings, the server prints each invitation. Any admin can demote or disable another.
+Both need Node 22.15 or later. Sign in, add the car's sensors (there's a usual set to start from), plan a run, and invite the team on the People screen. Nobody can join uninvited. With no mail settings, the server prints each invitation. Any admin can demote or disable another, which also ends the open invitations that they could no longer send. Invitations from before the app saved senders have no known sender, so they stand whoever leaves. The People screen shows those as "invited", with no name, and you can delete them or send them again.
 
 Start reading at share/logger.stet, which has the arithmetic, and then src/run.stet, src/state.stet and src/access.stet. The page is in site/. NOTES.md has the rules and the open questions.
 
@@ -35,6 +35,7 @@ The proofs stop at the exports and at those two functions, so they don't cover s
 ## What's checked as it runs
 - The rules about every change are also checked before each one is saved, and a release doesn't start if a saved run is overfull.
 - Only staff can set someone else's name, and no sensor is given a name that reads the same as another's.
+- No invitation stays open once its known sender is disabled, or given a role that couldn't send it.
 - The limits on a rate, a capacity, a text and a request's sensors, which are on their types.
 
 ## What's only tested
@@ -44,6 +45,7 @@ The proofs stop at the exports and at those two functions, so they don't cover s
 - That a valid request, revision, deferral, decline or lock is accepted, and that a revision saves what was typed. Every action is tried from every status (src/actions.tests), and long runs of four people's calls, with old screens and restarts, are compared with the model (src/bench.tests).
 - That editing a run or a sensor saves what was typed.
 - Races between approvals, withdrawals, revisions, a cut in capacity and the lock, in some of their orders (src/races.tests). Lost replies, crashes and restarts.
+- That just the right invitations end, and that their links then fail. Drawn runs of inviting, joining and leaving are compared with a plain model (src/invitations.tests).
 - That strangers can't join, visitors see nothing, and engineers see no email addresses. No rows are `Private`, since the whole team may read them all. The tables can only be read through src/access.stet.
 - The limits on dates and on the number of requests.
 

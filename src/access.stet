@@ -11,6 +11,13 @@ part of state
 pub fn State.name_of(self, _user: User, id: Str) -> Text { @names.get(id) else "" }
 pub fn State.name_for_staff(self, _staff: Staff, id: Str) -> Text { @names.get(id) else "" }
 
+pub fn State.sender_of(self, _staff: Staff, invitee_id: Str) -> Text? { @senders.get(invitee_id) }
+
+// Returns the ids of those whom they were the last to invite, and who haven't accepted.
+pub fn State.invitees_of(self, _staff: Staff, sender_id: Str) -> List<Text> {
+  @senders.all().to_map().filter((_, id) => id == sender_id).keys()
+}
+
 // ## Sensors
 
 pub fn State.all_sensors(self, _user: User) -> Map<Text, Sensor> { @sensors.all().to_map() }

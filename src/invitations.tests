@@ -1,6 +1,7 @@
 // What becomes of an invitation when its sender leaves, or is given another role.
 import random { Rng }
 import tasks
+import test_tabs { css }
 import server/scenarios { TestClient, anonymous, checkpoint, wait }
 import ./account { mailed_code, signed_in }
 import ./main { play }
@@ -69,6 +70,22 @@ test "a demotion ends the invitations that the new role couldn't send, unless th
     expect not accept("yara", yaras)
     expect names_listed(admin) == ["Admin", "ugo", "tea", "walt"]
     expect accept("walt", walts)
+  })
+}
+
+test "the People screen names whoever last sent an invitation, until it's accepted" with test_tabs {
+  play(() => {
+    (admin, (tea, _)) = (signed_in("admin"), invited("tea", :telemetry))
+    _ = invite(admin, "zoe", :engineer)
+    tab = admin.open_tab("/people")
+    expect tab.texts(css(".list small"))
+      == ["admin@example.com", "tea@example.com", "zoe@example.com · invited by Admin"]
+    zoes = invite(tea, "zoe", :engineer)
+    tab.reload()
+    expect tab.is_visible("zoe@example.com · invited by tea")
+    expect accept("zoe", zoes)
+    tab.reload()
+    expect tab.is_visible("zoe@example.com")
   })
 }
 
@@ -155,8 +172,9 @@ test "an invitation works until its last sender loses the right to send it" (see
       }
 
       listed = admin.send(Server.people.list())[1..].sorted_by(it => it.name[..])
-      expect listed.map(it => (it.name, it.role, it.is_invited))
-        == model.keys().sorted().map(it => (copy it, model[it].role, model[it].sender is not none))
+      expect listed.all(it => it.is_invited == (it.invited_by is not none))
+      expect listed.map(it => (it.name, it.role, it.invited_by))
+        == model.keys().sorted().map(it => (copy it, model[it].role, model[it].sender))
     }
 
     for name in invitees { accept_if_invited(edit model, name) }

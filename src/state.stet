@@ -69,6 +69,10 @@ pub type State {
   names: store.Table<Text, UserName> = store.Table(),
   sensors: store.Table<Text, Sensor, store.InMemory, SensorIndexes> = store.Table(),  // by id
   runs: store.Table<Text, Run, store.InMemory, RunIndexes> = store.Table(),           // by id
+
+  // By the id of each invitee who hasn't accepted, the id of whoever last sent their invitation.
+  // One that was sent before senders were saved has no row.
+  senders: store.Table<Text, Text> = store.Table(),
 }
 
 pub State is store.Tables
@@ -94,13 +98,28 @@ pub State is saved_state.Stored {
   // This runs after every change, whichever mutation, job or sign-up made it. If a rule is broken,
   // nothing is saved.
   fn rules(before: State, after: State, edit tx: saved_state.Tx) {
-    State { names, sensors, runs } = after
+    State { names, sensors, runs, senders } = after
 
     only_own_name = names.all_changes(before.names, (member_id, _, _) => member_id == tx.user_id)
     tx.guard_rule(
       "only staff can set someone else's name",
       only_own_name or tx.role >= Role.telemetry.rank(),
     )
+
+    // Members aren't in `before`, so this looks at every open invitation. Roles are compared when
+    // it's sent and when its sender's role is set, since an admin may promote anyone's invitee.
+    senders_may_send = senders.all().to_map().all((invitee_id, sender_id) => {
+      must_compare = before.senders.get(invitee_id) != sender_id
+        or tx.members.new_roles().any(given => given.id == sender_id)
+      tx.members.get(invitee_id) is some(invitee)
+        and invitee.invited
+        and tx.members.get(sender_id) is some(sender)
+        and not sender.disabled
+        and (not must_compare
+          or roles.with_rank(sender.role).may_invite(roles.with_rank(invitee.role)))
+    })
+
+    tx.guard_rule("an invitation ends when its sender loses the right to send it", senders_may_send)
 
     is_telemetry = tx.role >= Role.telemetry.rank()
     same_sensors = sensors.all_changes(before.sensors, (_, _, _) => false)
@@ -251,6 +270,8 @@ fn may_change(was: Request, now: Request, is_author: Bool, is_telemetry: Bool) -
 
 pub fn State.set_name(edit self, id: Str, name: UserName) { @names.put(id, name) }
 pub fn State.remove_name(edit self, id: Str) { @names.remove(id) }
+pub fn State.set_sender(edit self, id: Str, sender_id: Str) { @senders.put(id, sender_id) }
+pub fn State.remove_sender(edit self, id: Str) { @senders.remove(id) }
 pub fn State.add_sensor(edit self, id: Str, take saved: Sensor) { @sensors.insert(id, saved) }
 pub fn State.put_sensor(edit self, id: Str, take saved: Sensor) { @sensors.put(id, saved) }
 pub fn State.add_run(edit self, id: Str, take saved: Run) { @runs.insert(id, saved) }

@@ -40,6 +40,31 @@ test "only staff can set someone else's name" {
   expect is_allowed("bo", Role.telemetry.rank(), current => current.names.put("ann", "Ann"))
 }
 
+// Adds a member who hasn't a password yet, and returns their id.
+fn add_member(edit tx: saved_state.Tx, name: Str, role: Role) -> Text {
+  member = members.add_account(edit tx, "{name}@example.com", members.no_password(), database)
+  members.set_role(edit tx, member.id, role.rank(), members.allowed_by_app(), database)
+  copy member.id
+}
+
+test "an invitation ends when its sender loses the right to send it" {
+  (sender_role, invitee_role, is_disabled) = (each(Role.all), each(Role.all), each(false, true))
+  var before = State {}, tx = saved_state.fake_tx("admin", Moment.epoch(), Role.admin.rank())
+  (ugo, xeno) = (add_member(edit tx, "ugo", sender_role), add_member(edit tx, "xeno", invitee_role))
+  if is_disabled {
+    members.disable(edit tx, ugo, members.allowed_by_app(), database)
+  }
+
+  // One with no known sender stands, whatever becomes of the others.
+  saved_state.run_rules(before, before, edit tx)
+  expect tx.broken_rule is none
+
+  before.senders.put(xeno, ugo)
+  saved_state.run_rules(before, before, edit tx)
+  may_send = sender_role is :admin or (sender_role, invitee_role) is (:telemetry, :engineer)
+  expect (tx.broken_rule is none) == (may_send and not is_disabled)
+}
+
 test "only telemetry changes the sensors" {
   retired = Sensor { ..pitot, is_retired: true }
   expect is_allowed("tea", telemetry, current => current.sensors.put("pitot", retired))

@@ -61,6 +61,7 @@ view PersonRow(person: Person, is_admin: Bool) {
       <small>
         {person.email}
         if person.is_invited { " · invited" }
+        if person.invited_by is some(sender) { " by {sender}" }
         if person.is_disabled { " · disabled" }
       </small>
     </div>
