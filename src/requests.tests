@@ -117,16 +117,12 @@ test "a request is saved once, even if it's sent again after a restart" {
 
 // ## A sensor that's retired after it was asked for
 
-fn set_retired(team: Team, name: Str, is_retired: Bool) {
-  team.tea.send(Server.sensors.set_retired(team.sensor(name).id, is_retired))
-}
-
 test "the requests for a retired sensor keep their costs, and can be decided and withdrawn" {
   play(() => {
     team = Team()
     fp1 = team.busy_run()
     before = team.desk(fp1)
-    set_retired(team, "Pitot airspeed", true)
+    team.set_retired("Pitot airspeed", true)
     expect team.desk(fp1).requests == before.requests and team.desk(fp1).channels == before.channels
 
     (aero, stall) = (before.requests[0].entry.id, before.requests[3].entry.id)
@@ -146,14 +142,14 @@ test "a revision has to drop a retired sensor, unless it has been put back" {
     both = [("Yaw rate", 100), ("Fuel flow", 10)]
     id = team.submit(team.ann, fp1, "Balance", both)
     team.ann.send(team.withdrawal(fp1, id))
-    set_retired(team, "Yaw rate", true)
+    team.set_retired("Yaw rate", true)
     expect team.ann.send(team.revision(fp1, id, both)) fails e
       and e.message == "Yaw rate is no longer on the car."
     expect team.entry(fp1, id).status is :withdrawn
 
     _ = team.ann.send(team.revision(fp1, id, [("Fuel flow", 10)]))
     expect team.desk(fp1).requests[0].margin == 10
-    set_retired(team, "Yaw rate", false)
+    team.set_retired("Yaw rate", false)
     _ = team.ann.send(team.revision(fp1, id, both))
     expect team.desk(fp1).requests[0].margin == 110
   })
@@ -164,7 +160,7 @@ test "a retired sensor is marked on its requests, stays on the list, and isn't o
   play(() => {
     team = Team()
     fp1 = team.busy_run()
-    set_retired(team, "Yaw rate", true)
+    team.set_retired("Yaw rate", true)
     tab = team.bo.open_tab("/runs/{fp1}")
     expect tab.texts(css(".sensor")).filter(it => it.contains("retired")) == ["Yaw rate (retired)"]
     tab.click("Logger list")
@@ -180,7 +176,7 @@ test "a request for a retired sensor isn't sent on to another run" with test_tab
   play(() => {
     team = Team()
     (fp1, fp2) = (team.busy_run(), team.plan("FP2"))
-    set_retired(team, "Yaw rate", true)
+    team.set_retired("Yaw rate", true)
     tab = team.bo.open_tab("/runs/{fp1}")
     tab.click("Ask again for Bouncing")
     tab.click("Monza · FP2 · Mar 5, 2027")

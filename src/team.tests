@@ -26,6 +26,10 @@ pub fn Team.sensor(self, name: Str) -> ListedSensor {
   copy (catalog.first_where(it => it.details.name == name) else panic("no such sensor"))
 }
 
+pub fn Team.set_retired(self, name: Str, is_retired: Bool) {
+  @tea.send(Server.sensors.set_retired(@sensor(name).id, is_retired))
+}
+
 // A scene starts on 1 March.
 pub fn monza(name: Str, capacity: Int = 1_000, day: Str = "2027-03-05") -> RunDetails {
   RunDetails {

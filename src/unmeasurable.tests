@@ -1,0 +1,73 @@
+// Requests that the car could measure when they were made, and now can't.
+import calls { Seen }
+import test_tabs { BrowserTab, css }
+import server/scenarios
+import ../share/logger { Need }
+import ./decisions
+import ./main { play }
+import ./team { Team }
+
+with scenarios, test_tabs
+
+// Returns the ids of the run, Ann's request and Bo's.
+fn two_requests(team: Team) -> (Text, Text, Text) {
+  fp1 = team.plan("FP1")
+  anns = team.submit(team.ann, fp1, "Aero map", [("Pitot airspeed", 200), ("Yaw rate", 100)])
+  bos = team.submit(team.bo, fp1, "Balance", [("Yaw rate", 250)])
+  (fp1, anns, bos)
+}
+
+fn listed_sensors(tab: BrowserTab) -> List<Text> { tab.texts(css("td:first-child")) }
+
+test "a request for a retired sensor isn't approved, alone or in a batch, until that's put back" {
+  play(() => {
+    team = Team()
+    (fp1, anns, bos) = two_requests(team)
+    team.set_retired("Pitot airspeed", true)
+    batches: List<List<Text>> = [[anns], [anns, bos], [bos, anns]]
+    for ids in batches {
+      expect team.approve(fp1, ids) fails e
+        and e.message
+          == "That can't be approved. In “Aero map”, Pitot airspeed is no longer on the car."
+      expect team.desk(fp1).run.load == 0
+    }
+
+    team.approve(fp1, [bos])
+    expect team.desk(fp1).run.load == 250
+    team.set_retired("Pitot airspeed", false)
+    team.approve(fp1, [anns])
+    expect team.desk(fp1).run.load == 450
+  })
+}
+
+test "an approved request for a retired sensor keeps its room, and holds up the lock" {
+  play(() => {
+    team = Team()
+    (fp1, anns, bos) = two_requests(team)
+    team.approve(fp1, [anns, bos])
+    team.set_retired("Pitot airspeed", true)
+    expect team.desk(fp1).run.approved_count == 2 and team.desk(fp1).run.load == 450
+
+    tab = team.tea.open_tab("/runs/{fp1}?tab=logger")
+    tab.click("Lock the list")
+    tab.click("Lock it")
+    expect team.desk(fp1).locked_by is none
+    expect tab.has_text(css("body"), "In “Aero map”, Pitot airspeed is no longer on the car.")
+    expect listed_sensors(tab) == ["Yaw rate", "Pitot airspeed (retired)"]
+
+    team.tea.send(Server.decisions.defer(fp1, Seen.of(team.entry(fp1, anns)), ""))
+    team.tea.send(team.locking(fp1))
+    expect team.desk(fp1).channels == [Need { sensor_id: team.sensor("Yaw rate").id, rate: 250 }]
+  })
+}
+
+test "a waiting request for a retired sensor is deferred by the lock" {
+  play(() => {
+    team = Team()
+    fp1 = team.plan("FP1")
+    id = team.submit(team.ann, fp1, "Aero map", [("Pitot airspeed", 200)])
+    team.set_retired("Pitot airspeed", true)
+    team.tea.send(team.locking(fp1))
+    expect team.desk(fp1).channels.is_empty() and team.entry(fp1, id).status is :deferred
+  })
+}
