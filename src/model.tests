@@ -96,11 +96,15 @@ fn Model.after(self, person: Person, action: Action) -> Model? {
       if seen.author != person or seen.status is :declined { return none }
       next = try @moved([seen], :withdrawn)
     }
-    :approve(seen) => next = try @moved(seen, :approved)
+    :approve(seen) => {
+      if seen.any(card => not @can_measure(card.rates)) { return none }
+      next = try @moved(seen, :approved)
+    }
     :defer(seen) => next = try @moved([seen], :deferred)
     :decline(seen) => next = try @moved([seen], :declined)
     :lock(capacity, seen) => {
       if capacity != @capacity or seen != @cards { return none }
+      if not @holding_up_the_lock().is_empty() { return none }
       next = @with_status(@cards.filter(it => it.status is :waiting), :deferred)
       next.is_locked = true
     }
@@ -131,6 +135,10 @@ fn Model.can_measure(self, rates: [Int]) -> Bool {
   })
 }
 
+fn Model.holding_up_the_lock(self) -> List<Card> {
+  @cards.filter(card => card.status is :approved and not @can_measure(card.rates))
+}
+
 // ## Drawing calls
 
 fn pick<T: Copy>(edit rng: Rng, choices: [T]) -> T { copy choices[rng.below(choices.size)] }
@@ -149,7 +157,11 @@ pub fn draw_rates(edit rng: Rng) -> List<Int> {
 // A call that someone who is looking at this model might make. Most are by the right person.
 fn Model.draw_call(self, edit rng: Rng, title: Str, may_lock: Bool) -> Call {
   (anyone, decider) = (pick(edit rng, Person.all), pick(edit rng, [Person.tea, :admin]))
-  kind = rng.below(if may_lock { 24 } else { 20 })
+  if may_lock and @holding_up_the_lock().first() is some(first) and rng.below(2) == 0 {
+    return Call { by_whom: decider, action: :defer(first) }
+  }
+
+  kind = rng.below(if may_lock { 28 } else { 20 })
   if kind < 3 or @cards.size < 2 {
     return Call { by_whom: anyone, action: :submit(title, draw_rates(edit rng)) }
   }

@@ -127,3 +127,10 @@ test "four people who all act at once leave a desk that the model explains" {
     ])
   })
 }
+
+test "if a lock races a sensor's retirement, it only goes through if it came first" {
+  play(() => {
+    (accepted, _) = race([call(:tea, :lock(1_000, cards)), call(:admin, :set_retired(:yaw, true))])
+    expect accepted[1]
+  })
+}

@@ -9,6 +9,7 @@ import server/members
 import server/saved_state
 import server/store
 import ../share/ask { RequestAction, Status }
+import ../share/logger { Need }
 import ../share/run_details { Phase }
 import ../share/sensor { SensorDetails }
 import ./roles { Role }
@@ -178,16 +179,36 @@ pub State is saved_state.Stored {
       changed = new_run else return true
       changed.requests.all((id, request) => {
         (old_run is some(earlier) and earlier.requests.get(id)?.ask == request.ask)
-          or request.ask.needs.all(need => {
-            sensors.get(need.sensor_id) is some(fitted)
-              and not fitted.is_retired
-              and need.rate <= fitted.details.top_rate
-          })
+          or after.can_measure(request.ask.needs)
       })
     })
 
     kept_asks = tx.keeps_rule("nobody asks for what the car can't measure", asks_are_possible)
     proved require kept_asks
+
+    // An approval stands too, but then it holds up the lock.
+    approvals_are_possible = runs.all_changes(before.runs, (_, old_run, new_run) => {
+      changed = new_run else return true
+      changed.requests.all((id, request) => {
+        request.status is not :approved
+          or (old_run is some(earlier) and earlier.requests.get(id)?.status == :approved)
+          or after.can_measure(request.ask.needs)
+      })
+    })
+
+    kept_approvals =
+      tx.keeps_rule("nothing is approved that the car can't measure", approvals_are_possible)
+    proved require kept_approvals
+
+    lists_are_possible = runs.all_changes(before.runs, (_, _, new_run) => {
+      changed = new_run else return true
+      changed.lock is none or changed.requests.all((_, request) => {
+        request.status is not :approved or after.can_measure(request.ask.needs)
+      })
+    })
+
+    kept_lists = tx.keeps_rule("a list is locked only if the car can record it", lists_are_possible)
+    proved require kept_lists
 
     none_erased = runs.all_changes(before.runs, (_, old_run, new_run) => {
       earlier = old_run else return true
@@ -224,6 +245,15 @@ pub State is saved_state.Stored {
       after.has_no_overfull_run()
     }
   }
+}
+
+// Only the rules use this, so that a slip in a mutation's own check can't change them too.
+fn State.can_measure(self, needs: [Need]) -> Bool {
+  needs.all(need => {
+    @sensors.get(need.sensor_id) is some(fitted)
+      and not fitted.is_retired
+      and need.rate <= fitted.details.top_rate
+  })
 }
 
 spec fn State.keeps_named_sensors(self, before: State) -> Bool {

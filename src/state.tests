@@ -157,6 +157,26 @@ test "nobody asks for what the car can't measure" {
   })
 }
 
+test "nothing is approved, or locked onto a list, that the car can't measure" {
+  (top_rate, is_retired) = (each(99, 100, 299, 300), each(false, true))
+  is_lock = each(false, true)
+  var before = sample_state()
+  before.sensors.put("pitot", Sensor {
+    details: SensorDetails { ..pitot.details, top_rate },
+    is_retired,
+  })
+
+  var after = copy before, tx = saved_state.fake_tx("tea", Moment.epoch(), telemetry)
+  _ = after.runs.update("fp1", fp1 => {
+    if is_lock { fp1.lock_list(teas_lock) } else { fp1.requests["bos"].status = :approved }
+  })
+
+  // A lock leaves Bo's 300 out, and keeps Ann's 100.
+  saved_state.run_rules(before, after, edit tx)
+  expect (tx.broken_rule is none)
+    == (not is_retired and top_rate >= if is_lock { 100 } else { 300 })
+}
+
 test "only its author words or withdraws a request" {
   expect may_edit_run("bo", fp1 => { fp1.requests["bos"].ask.title = "Other" })
   expect not may_edit_run(each("ann", "tea"), fp1 => { fp1.requests["bos"].ask.title = "Other" })
