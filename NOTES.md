@@ -2,8 +2,7 @@
 
 ## Open questions
 - **Should an admin who promotes someone else's invitee become the sender?** For now the sender is still whoever last sent the mail, and the invitation stands, even if it's now for a role that they couldn't have invited to. It ends if that sender is later disabled or given such a role, but not if the admin is.
-- **Should a request for a retired sensor still be approved?** For now it can be, and the sensor takes its room on the list, since it may be put back before the run. Its card says "(retired)", but the logger's list, the CSV file and the lock's confirmation don't, so a list can be locked with a sensor that isn't on the car. The alternative is to warn at the lock, or to refuse it.
-- **Should a sensor's top rate be correctable?** For now, rule 12 keeps it from ever being lowered once any request has named the sensor, even a withdrawn one at a low rate, and a retired sensor keeps its name. So if it was entered too high, people can go on asking for rates that the car can't give. The alternative is to allow any top rate that still covers the requests on unlocked runs.
+- **Should a sensor's top rate be correctable?** For now, rule 13 keeps it from ever being lowered once any request has named the sensor, even a withdrawn one at a low rate, and a retired sensor keeps its name. So if it was entered too high, people can go on asking for rates that the car can't give. The alternative is to allow any top rate that still covers the requests on unlocked runs.
 - **Should the CSV file say whether the list is locked?** For now one that's downloaded early looks just like the final one, and has the same name.
 - **How many requests can a run have?** For now only each person's are limited. But a lock sends them all back, in a call of at most 2 MB, so a run can't be locked once it has about 660 of the largest requests, or 2,400 with ten sensors each. The alternative is a limit for the run.
 
@@ -21,18 +20,23 @@ The logger:
 7. What's approved never exceeds the run's capacity, whether requests are approved one by one, in a batch or by two people at once, or the capacity is lowered.
 8. Withdrawing a request never lowers a rate that another approved request still needs.
 9. The cost shown for a request is what approving it would add, and the saving shown is what withdrawing it would free, on the run as it then stands.
+10. When a list is locked, every sensor on it is on the car and can give its rate, even if someone is changing that sensor at the same moment.
 
 The record:
 
-10. A lock is final. A locked run never changes, and has no request left waiting.
-11. No request is ever erased.
-12. While any request names a sensor, that sensor can't be renamed or made slower, so an old list keeps its meaning.
+11. A lock is final. A locked run never changes, and has no request left waiting.
+12. No request is ever erased.
+13. While any request names a sensor, that sensor can't be renamed or made slower, so an old list keeps its meaning.
 
 ## Other rules that a user would notice
 - An admin can invite someone to any role, and a telemetry engineer can only invite engineers.
 - An invitation's sender is whoever last sent it, and the People screen names them until it's accepted. It ends, as if withdrawn, once they're disabled or given a role that couldn't invite someone to the invitee's present role. Enabling or promoting them again doesn't bring it back, and people who have accepted stay.
 - A sensor can't be given another's name, whatever the capitals, the spacing or any invisible marks.
 - A sensor is retired, and never deleted. It can't then be asked for, but the requests that already name it stand. To revise one, its author has to drop that sensor.
+- A request is unmeasurable while it names a retired sensor, or a rate above its sensor's top rate. It can't then be approved, and a batch that holds one is refused whole.
+- Changing a sensor changes no request. An approved one that becomes unmeasurable keeps its room until it's deferred, declined or withdrawn, and holds up the lock. One that's only waiting doesn't. Once the sensor is restored, it's an ordinary request again.
+- A refused approval or lock names each unmeasurable request with its sensor. After five of those, it counts the rest.
+- Until a run is locked, an unmeasurable request's card says what's wrong, and the logger's list marks the sensor. A locked run has no such marks, on its list or its cards, and a CSV file never does.
 - All samples cost the same, whatever the sensor.
 - A run can't be planned for a day that has passed. The team travels, so a day has passed only once it's over in every time zone.
 - A run can be deleted only while it has no requests.

@@ -17,12 +17,12 @@ For every change that the server can save, whichever mutation makes it:
 - Only its author makes, rewords or withdraws a request. Only telemetry or an admin decides one, plans or locks a run, or changes a sensor.
 - Approving a request doesn't change what it asks for, and neither can anything while it's approved.
 - A locked run's details and requests never change, and none is waiting. No request is erased.
-- A new or reworded request names only sensors that are on the car, at rates that they can give. One of them may still be retired before it's approved.
+- A new or reworded request names only sensors that are on the car, at rates that they can give. So does a request at the moment that it's approved, and so does every approved request on a run at the moment that it's locked.
 - While any request on any run names a sensor, that sensor isn't renamed, slowed or removed.
 
 For today's mutations:
 - Approving, deferring, declining or withdrawing changes just the requests that were named, and only if they're as they were seen. Submitting or revising changes just the one request. Locking defers just what was waiting, and only if the run and every request are as they were seen. None of them changes another run or a sensor.
-- An approval is accepted whenever its requests are as they were seen, can be approved, and fit on an unlocked run. Until the lock, an author can withdraw any request that's waiting, approved or deferred, unless it has changed since they saw it.
+- An approval is accepted whenever its requests are as they were seen, are waiting, deferred or declined, can be measured, and fit on an unlocked run. Until the lock, an author can withdraw any request that's waiting, approved or deferred, unless it has changed since they saw it.
 
 For the figures:
 - The logger's list that the server sends has every sensor of every approved request, once, at the highest rate that one of them needs, and nothing else.
@@ -40,11 +40,12 @@ The proofs stop at the exports and at those two functions, so they don't cover s
 
 ## What's only tested
 - What the page draws, and the CSV file. On drawn desks, each card, each sensor's line, the form's quote and the batch bar are compared with a plain model (src/prices.tests).
+- The marks on what the car can't measure, and the words of those refusals (src/unmeasurable.tests).
 - That a batch is just what was ticked (src/ticks.tests), and that a decision is stopped by a change that wasn't read (src/unread.tests).
 - That a half-written request comes back after a reload or a link, and isn't sent without a sensor that was typed (src/ask_form.tests).
 - That a valid request, revision, deferral, decline or lock is accepted, and that a revision saves what was typed. Every action is tried from every status (src/actions.tests), and long runs of four people's calls, with old screens and restarts, are compared with the model (src/bench.tests).
 - That editing a run or a sensor saves what was typed.
-- Races between approvals, withdrawals, revisions, a cut in capacity and the lock, in some of their orders (src/races.tests). Lost replies, crashes and restarts.
+- Races between approvals, withdrawals, revisions, a cut in capacity, a change to a sensor and the lock, in some of their orders (src/races.tests). Lost replies, crashes and restarts.
 - That just the right invitations end, and that their links then fail. Drawn runs of inviting, joining and leaving are compared with a plain model (src/invitations.tests).
 - That strangers can't join, visitors see nothing, and engineers see no email addresses. No rows are `Private`, since the whole team may read them all. The tables can only be read through src/access.stet.
 - The limits on dates and on the number of requests.

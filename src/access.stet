@@ -28,7 +28,7 @@ pub fn State.sensors_named(self, _staff: Staff, name: Str) -> List<Text> {
 }
 
 pub fn State.sensor(self, _user: User, id: Str) -> Sensor { @find_sensor(id) }
-pub fn State.sensor_to_change(self, _staff: Staff, id: Str) -> Sensor { @find_sensor(id) }
+pub fn State.sensor_for_staff(self, _staff: Staff, id: Str) -> Sensor { @find_sensor(id) }
 
 pub fn State.is_asked_for(self, sensor_id: Str) -> Bool {
   claim result == @has_request_for(sensor_id)
@@ -131,6 +131,12 @@ pub spec fn State.saved_run(self, id: Str) -> Run? { @runs.row(id) }
 pub spec fn State.saved_request(self, run_id: Str, id: Str) -> Request? {
   saved = try @runs.row(run_id)
   try saved.requests.get(id)
+}
+
+pub spec fn State.can_record(self, need: Need) -> Bool {
+  @sensors.row(need.sensor_id) is some(fitted)
+    and not fitted.is_retired
+    and need.rate <= fitted.details.top_rate
 }
 
 pub spec fn State.has_request_for(self, sensor_id: Str) -> Bool {

@@ -2,7 +2,7 @@
 import calls { Seen }
 import server/backend { Now, Staff }
 import ../share/ask { Note }
-import ../share/logger
+import ../share/logger { Need }
 import ../share/run_details { RunDetails }
 import ./desk { Entry }
 import ./run { Lock }
@@ -29,9 +29,9 @@ export mutation approve(staff: Staff, edit db: State, run_id: Text, seen: Seen<L
     fail calls.invalid("Choose at least one request, and each only once.")
   }
 
-  seen.check_unchanged(
-    ids.map(id => Entry(id, state.request_to_decide(staff, saved, id, :approve)))
-  )
+  entries = ids.map(id => Entry(id, state.request_to_decide(staff, saved, id, :approve)))
+  seen.check_unchanged(entries)
+  check_measurable(staff, db, entries, "That can't be approved.")
   saved.approve(ids)
   db.put_run(run_id, saved)
 }
@@ -47,7 +47,41 @@ spec fn can_be_approved(db: State, run_id: Str, entries: [Entry]) -> Bool {
     and (every entry in entries {
       entry.is_current(db, run_id) and entry.status is :waiting | :deferred | :declined
     })
+    and are_measurable(db, entries)
     and logger.plain_load(saved.granted() + saved.asked_by(ids)) <= saved.details.capacity
+}
+
+spec fn are_measurable(db: State, entries: [Entry]) -> Bool {
+  every entry in entries {
+    every need in entry.ask.needs { db.can_record(need) }
+  }
+}
+
+// A refusal that named thousands couldn't be read.
+const most_reasons_given = 5
+
+// A sensor may have been retired or slowed since these requests were made.
+fn check_measurable(staff: Staff, db: State, entries: [Entry], refusal: Str) {
+  claim succeeds == are_measurable(db, entries)
+
+  var reasons = List<Text>()
+  for entry in entries {
+    for need in entry.ask.needs {
+      fitted = db.sensor_for_staff(staff, need.sensor_id)
+      if fitted.details.obstacle(fitted.is_retired, need.rate) is some(obstacle) {
+        reasons.push("In “{entry.ask.title}”, {obstacle.reason}")
+      }
+    }
+  }
+
+  if reasons.is_empty() { return }
+  if reasons.size > most_reasons_given {
+    rest = reasons.size - most_reasons_given
+    reasons.truncate(most_reasons_given)
+    reasons.push("The cards show {rest.with_commas()} more.")
+  }
+
+  fail calls.invalid("{refusal} {reasons.join(" ")}")
 }
 
 export mutation defer(staff: Staff, edit db: State, run_id: Text, seen: Seen<Entry>, note: Note) {
@@ -93,9 +127,16 @@ export mutation lock(staff: Staff, edit db: State, now: Now, run_id: Text, seen:
     }
   }
 
+  // The harm: the list that goes on the car has a sensor that isn't there, or can't keep up.
+  claim if succeeds and db.saved_run(run_id) is some(after) {
+    every sensor_id, rate in after.channels() { db.can_record(Need { sensor_id, rate }) }
+  }
+
   var saved = db.run_to_manage(staff, run_id)
   entries = saved.requests.map((id, request) => Entry(id, request))
   seen.check_unchanged(WholeRun { details: saved.details, entries })
+  approved = entries.filter(entry => entry.status is :approved)
+  check_measurable(staff, db, approved, "The car can't record this list, so it can't be locked.")
   saved.lock_list(Lock { user_id: staff.id, at: now })
   db.put_run(run_id, saved)
 }

@@ -80,10 +80,8 @@ fn check_can_be_measured(user: User, db: State, saved: Run, wanted: Ask, now: Mo
 
   for need in wanted.needs {
     fitted = db.sensor(user, need.sensor_id)
-    (name, top_rate) = (fitted.details.name, fitted.details.top_rate)
-    if fitted.is_retired { fail calls.invalid("{name} is no longer on the car.") }
-    if need.rate > top_rate {
-      fail calls.invalid("{name} can't be sampled faster than {top_rate.with_commas()} Hz.")
+    if fitted.details.obstacle(fitted.is_retired, need.rate) is some(obstacle) {
+      fail calls.invalid(obstacle.reason)
     }
   }
 }

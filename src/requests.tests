@@ -2,6 +2,7 @@ import test_tabs { BrowserTab, css }
 import server/scenarios { anonymous, kill, start, wait }
 import ../share/logger { Need }
 import ../share/sensor { SensorDetails }
+import ./decisions
 import ./main { play }
 import ./runs
 import ./sensors
@@ -117,7 +118,7 @@ test "a request is saved once, even if it's sent again after a restart" {
 
 // ## A sensor that's retired after it was asked for
 
-test "the requests for a retired sensor keep their costs, and can be decided and withdrawn" {
+test "the requests for a retired sensor keep their costs, and can be deferred and withdrawn" {
   play(() => {
     team = Team()
     fp1 = team.busy_run()
@@ -125,13 +126,13 @@ test "the requests for a retired sensor keep their costs, and can be decided and
     team.set_retired("Pitot airspeed", true)
     expect team.desk(fp1).requests == before.requests and team.desk(fp1).channels == before.channels
 
-    (aero, stall) = (before.requests[0].entry.id, before.requests[3].entry.id)
-    team.approve(fp1, [stall])
-    team.ann.send(team.withdrawal(fp1, aero))
-    team.tea.send(team.locking(fp1))
-    expect team.desk(fp1).run.load == 1_000
+    (aero, bouncing) = (before.requests[0].entry, before.requests[1].entry)
+    team.ann.send(team.withdrawal(fp1, aero.id))
+    expect team.desk(fp1).run.load == 600
     expect team.desk(fp1).channels
-      .has(Need { sensor_id: team.sensor("Pitot airspeed").id, rate: 400 })
+      .has(Need { sensor_id: team.sensor("Pitot airspeed").id, rate: 100 })
+    team.tea.send(Server.decisions.defer(fp1, Seen.of(bouncing), ""))
+    expect team.desk(fp1).run.load == 0
   })
 }
 

@@ -36,7 +36,7 @@ export mutation update(
   id: Text,
   change: Edit<SensorDetails>,
 ) -> SensorDetails {
-  saved = db.sensor_to_change(staff, id)
+  saved = db.sensor_for_staff(staff, id)
   details = change.over(saved.details)
   if details.name != saved.details.name { check_name_is_free(staff, db, id, details.name) }
   if db.is_asked_for(id) and not details.can_stand_for(saved.details) {
@@ -48,7 +48,7 @@ export mutation update(
 }
 
 export mutation set_retired(staff: Staff, edit db: State, id: Text, is_retired: Bool) {
-  db.put_sensor(id, Sensor { ..db.sensor_to_change(staff, id), is_retired })
+  db.put_sensor(id, Sensor { ..db.sensor_for_staff(staff, id), is_retired })
 }
 
 // If one sensor were listed twice, its recording would be paid for twice.

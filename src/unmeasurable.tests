@@ -1,7 +1,7 @@
 // Requests that the car could measure when they were made, and now can't.
 import calls { Seen }
 import test_tabs { BrowserTab, css }
-import server/scenarios
+import server/scenarios { wait }
 import ../share/logger { Need }
 import ./decisions
 import ./main { play }
@@ -69,5 +69,64 @@ test "a waiting request for a retired sensor is deferred by the lock" {
     team.set_retired("Pitot airspeed", true)
     team.tea.send(team.locking(fp1))
     expect team.desk(fp1).channels.is_empty() and team.entry(fp1, id).status is :deferred
+  })
+}
+
+test "a refusal names the first five obstacles, and counts the rest" {
+  play(() => {
+    team = Team()
+    fp1 = team.plan("FP1")
+    needs = [("Yaw rate", 1), ("Wheel speed", 1), ("Fuel flow", 1)]
+    ids = ["A", "B", "C"].map(title => team.submit(team.ann, fp1, title, needs))
+    for name in ["Yaw rate", "Fuel flow"] { team.set_retired(name, true) }
+    expect team.approve(fp1, ids) fails e
+      and e.message.replace(" is no longer on the car", "")
+        == "That can't be approved. In “A”, Yaw rate. In “A”, Fuel flow. In “B”, Yaw rate. In “B”, Fuel flow. In “C”, Yaw rate. The cards show 1 more."
+  })
+}
+
+// ## What the desk shows
+
+test "the desk says what's wrong before anything is pressed, until the sensor is put back" {
+  play(() => {
+    team = Team()
+    fp1 = team.busy_run()
+    tab = team.tea.open_tab("/runs/{fp1}")
+    tab.click("Try with others: Drag")
+    tab.click("Try with others: Stall")
+    team.set_retired("Floor pressure", true)
+    team.set_retired("Yaw rate", true)
+    wait(15s)
+    expect tab.texts(css(".sensor")).filter(it => it.contains("("))
+      == ["Floor pressure (retired)", "Floor pressure (retired)", "Yaw rate (retired)"]
+    expect tab.texts(css(".request > .warning")) == [
+      "The car can't measure this, so it can't be approved.",
+      "The car can't measure this, so it can't be approved.",
+      "The car can't measure this, so the list can't be locked while it's approved.",
+    ]
+    expect tab.is_disabled("Approve Stall") and not tab.is_disabled("Approve Drag")
+    expect tab.is_disabled("Approve together") and tab.is_visible("The car can't measure “Stall”.")
+
+    team.set_retired("Floor pressure", false)
+    team.set_retired("Yaw rate", false)
+    wait(15s)
+    expect tab.count(css(".request .warning")) == 0 and not tab.is_disabled("Approve Stall")
+    tab.click("Approve together")
+    expect team.desk(fp1).run.load == 1_000
+  })
+}
+
+test "a run is marked until it's locked, even once its day has passed" {
+  (is_locked, delay) = (each(false, true), each(0h, 144h))
+  play(() => {
+    team = Team()
+    fp1 = team.busy_run()
+    if is_locked { team.tea.send(team.locking(fp1)) }
+    team.set_retired("Yaw rate", true)
+    wait(delay)
+    tab = team.bo.open_tab("/runs/{fp1}")
+    expect tab.count(css(".sensor .warning, .request > .warning")) == if is_locked { 0 } else { 2 }
+    tab.click("Logger list")
+    expect listed_sensors(tab)[2] == if is_locked { "Yaw rate" } else { "Yaw rate (retired)" }
   })
 }

@@ -9,6 +9,7 @@ pub view BatchBar(board: Desk, batch: List<ListedRequest>, on.clear) {
   live decision = calls.deciding_on(batch.map(request => request.entry))
   live cost = sharing.cost_of(board, batch.flat_map(request => request.entry.ask.needs))
   live saving = batch.sum(request => request.margin) - @cost
+  live unmeasurable = batch.first_where(request => sharing.is_unmeasurable(board, request.entry))
 
   <div class="batch-bar dark" role="region" aria-label="Ticked requests">
     <div role="status">
@@ -17,6 +18,9 @@ pub view BatchBar(board: Desk, batch: List<ListedRequest>, on.clear) {
         <RoomLeft board={board} cost={@cost}/>
         if @saving > 0 { " They save {@saving.with_commas()} by sharing sensors." }
       </small>
+      if @unmeasurable is some(request) {
+        <p class="danger">"The car can't measure “{request.entry.ask.title}”."</p>
+      }
     </div>
     <Gauge load={board.run.load} capacity={board.run.details.capacity} extra={@cost}/>
     <div class="row">
@@ -24,7 +28,7 @@ pub view BatchBar(board: Desk, batch: List<ListedRequest>, on.clear) {
       if board.may_manage {
         <button
           class="primary"
-          disabled={@cost > sharing.free_room(board)}
+          disabled={@cost > sharing.free_room(board) or @unmeasurable is not none}
           on.click={
             await Server.decisions.approve(board.run.id, @decision.seen)
             await on.clear()

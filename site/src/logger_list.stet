@@ -9,7 +9,7 @@ import ../../src/desk { Desk }
 import ./gauge { Gauge, percent }
 import ./sharing
 
-data ChannelRow { sensor: Text, system: Text, rate: Int, serves: Text }
+data ChannelRow { sensor: Text, mark: Text?, system: Text, rate: Int, serves: Text }
 
 ChannelRow is fields.Fields
 
@@ -19,6 +19,7 @@ fn ChannelRow.new(board: Desk, channel: Need) -> ChannelRow {
     .map(it => "{it.title} ({it.rate.with_commas()} Hz)")
   ChannelRow {
     sensor: details.name,
+    mark: sharing.obstacle(board, channel)?.mark,
     system: details.system.label,
     rate: channel.rate,
     serves: served.join(" · "),
@@ -47,6 +48,10 @@ pub view LoggerList(board: Desk) {
     }
     view cell(row, field) {
       match field {
+        "sensor" => {
+          {row.sensor}
+          if row.mark is some(mark) { <span class="warning">" ({mark})"</span> }
+        }
         "rate" => <strong>{row.rate.with_commas()}</strong>
         "share" => <div class="channel-share">
           <Gauge load={row.rate} capacity={@capacity}/>"{percent(row.rate, @capacity).to_fixed(1)}%"

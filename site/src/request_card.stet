@@ -29,6 +29,15 @@ pub view RequestCard(board: Desk, request: ListedRequest, children: view()) {
     <ul class="needs">
       for need in @entry.ask.needs { <NeedLine board={board} entry={@entry} need={need}/> }
     </ul>
+    if sharing.is_unmeasurable(board, @entry) {
+      <p class="warning">
+        if @entry.status is :approved {
+          "The car can't measure this, so the list can't be locked while it's approved."
+        } else {
+          "The car can't measure this, so it can't be approved."
+        }
+      </p>
+    }
     <Verdict request={request}/>
     <footer class="row">children()</footer>
   </li>
@@ -75,8 +84,8 @@ view NeedLine(board: Desk, entry: Entry, need: Need) {
   <li>
     <span class="sensor">
       {sharing.sensor_details(board, need.sensor_id).name}
-      if board.sensors.any(it => it.id == need.sensor_id and it.is_retired) {
-        <span class="warning">" (retired)"</span>
+      if sharing.obstacle(board, need) is some(obstacle) {
+        <span class="warning">" ({obstacle.mark})"</span>
       }
     </span>
     <span class="rate">"{need.rate.with_commas()} Hz"</span>

@@ -1,7 +1,7 @@
 // How a request's sensors overlap with what's approved for others.
 import ../../share/logger { Need, highest_rate, plain_load }
-import ../../share/sensor { SensorDetails }
-import ../../src/desk { Desk, ListedRequest }
+import ../../share/sensor { Obstacle, SensorDetails }
+import ../../src/desk { Desk, Entry, ListedRequest }
 
 // `shared_rate` is the rate at which the sensor is recorded anyway, for the request whose title is
 // `shared_with`. It's 0 if no other approved request needs the sensor.
@@ -58,4 +58,16 @@ pub fn free_room(board: Desk) -> Int { board.run.details.capacity - board.run.lo
 
 pub fn sensor_details(board: Desk, sensor_id: Str) -> SensorDetails {
   board.sensors.first_where(it => it.id == sensor_id)?.details else panic("sensors aren't deleted")
+}
+
+// A locked list is a record of what the car had then, so later changes to its sensors don't show.
+pub fn obstacle(board: Desk, need: Need) -> Obstacle? {
+  if board.locked_by is not none { return none }
+  fitted = board.sensors.first_where(it => it.id == need.sensor_id)
+    else panic("sensors aren't deleted")
+  fitted.details.obstacle(fitted.is_retired, need.rate)
+}
+
+pub fn is_unmeasurable(board: Desk, entry: Entry) -> Bool {
+  entry.ask.needs.any(need => obstacle(board, need) is not none)
 }
