@@ -5,6 +5,7 @@ import server/scenarios { TestClient }
 import ../share/ask { Ask }
 import ../share/logger { Need }
 import ../share/run_details { RunDetails }
+import ../share/sensor { SensorDetails }
 import ./decisions { WholeRun }
 import ./desk { Desk, Entry }
 import ./people { invited }
@@ -28,6 +29,11 @@ pub fn Team.sensor(self, name: Str) -> ListedSensor {
 
 pub fn Team.set_retired(self, name: Str, is_retired: Bool) {
   @tea.send(Server.sensors.set_retired(@sensor(name).id, is_retired))
+}
+
+pub fn Team.set_top_rate(self, name: Str, top_rate: Int) {
+  ListedSensor { id, details, .. } = @sensor(name)
+  _ = @tea.send(Server.sensors.update(id, Edit.of(details, SensorDetails { ..details, top_rate })))
 }
 
 // A scene starts on 1 March.

@@ -1,10 +1,12 @@
 // Requests that the car could measure when they were made, and now can't.
-import calls { Seen }
+import calls { Edit, Seen }
 import test_tabs { BrowserTab, css }
 import server/scenarios { wait }
 import ../share/logger { Need }
+import ../share/sensor { SensorDetails }
 import ./decisions
 import ./main { play }
+import ./sensors
 import ./team { Team }
 
 with scenarios, test_tabs
@@ -69,6 +71,44 @@ test "a waiting request for a retired sensor is deferred by the lock" {
     team.set_retired("Pitot airspeed", true)
     team.tea.send(team.locking(fp1))
     expect team.desk(fp1).channels.is_empty() and team.entry(fp1, id).status is :deferred
+  })
+}
+
+test "a lower top rate leaves a locked list alone, and holds up one that's still open" {
+  play(() => {
+    team = Team()
+    ((fp1, _, bos_first), fp2) = (two_requests(team), team.plan("FP2"))
+    team.approve(fp1, [bos_first])
+    team.tea.send(team.locking(fp1))
+    anns = team.submit(team.ann, fp2, "Turn-in", [("Yaw rate", 250)])
+    bos = team.submit(team.bo, fp2, "Balance", [("Yaw rate", 200)])
+    team.approve(fp2, [anns])
+    team.set_top_rate("Yaw rate", 200)
+
+    tab = team.tea.open_tab("/runs/{fp1}?tab=logger")
+    expect tab.texts(css("td"))[..3] == ["Yaw rate", "Chassis", "250"]
+    tab.click("Download CSV")
+    expect tab.downloads()[0].text().lines()[1..] == ["Yaw rate,Chassis,250"]
+
+    tab.visit("/runs/{fp2}")
+    expect tab.texts(css(".sensor")) == ["Yaw rate", "Yaw rate (top rate is 200 Hz)"]
+    expect tab.texts(css("#waiting .price strong")) == ["Free"]
+    tab.click("Approve Balance")
+    expect team.entry(fp2, bos).status is :approved and team.desk(fp2).run.load == 250
+    tab.click("Logger list")
+    expect listed_sensors(tab) == ["Yaw rate (top rate is 200 Hz)"]
+    expect team.tea.send(team.locking(fp2)) fails e
+      and e.message
+        == "The car can't record this list, so it can't be locked. In “Turn-in”, Yaw rate can't be sampled faster than 200 Hz."
+
+    team.ann.send(team.withdrawal(fp2, anns))
+    expect team.desk(fp2).run.load == 200
+    team.tea.send(team.locking(fp2))
+
+    yaw = team.sensor("Yaw rate")
+    renaming = Edit.of(yaw.details, SensorDetails { ..yaw.details, name: "Roll rate" })
+    expect team.tea.send(Server.sensors.update(yaw.id, renaming)) fails e
+      and e.message.contains("can't be renamed")
   })
 }
 
