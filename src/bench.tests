@@ -4,6 +4,7 @@ import random
 import server/scenarios { Reply, TestClient, kill, power_loss, start }
 import ../share/ask { Ask }
 import ../share/logger { Need }
+import ../share/sensor { SensorDetails }
 import ./account { signed_in }
 import ./decisions { WholeRun }
 import ./desk { Desk, Entry }
@@ -13,6 +14,7 @@ import ./requests
 import ./runs
 import ./sensors
 import ./team { Team, monza }
+import ./usual_sensors
 
 // `clients` has one for each Person, and `sensor_ids` for each Probe.
 pub data Bench {
@@ -43,6 +45,11 @@ fn Bench.entry(self, card: Card) -> Entry {
   Entry { id: @request_ids[card.title], ask: @ask(card.title, card.rates), status: card.status }
 }
 
+fn sensor_details(probe: Probe, top_rate: Int) -> SensorDetails {
+  usual = usual_sensors.all.first_where(it => it.name == probe.sensor_name) else panic("not usual")
+  SensorDetails { ..usual, top_rate }
+}
+
 // Returns whether the call was accepted. It has to be that or refused, and never a server's error.
 pub fn Bench.send(self, call: Call) -> Bool {
   (client, run_id) = (@clients[Int(call.by_whom)], @run_id)
@@ -66,6 +73,10 @@ pub fn Bench.send(self, call: Call) -> Bool {
       client.post_call(Server.runs.update(run_id, Edit.of(monza("FP1", was), monza("FP1", now))))
     :set_retired(probe, is_retired) =>
       client.post_call(Server.sensors.set_retired(@sensor_ids[Int(probe)], is_retired))
+    :set_top_rate(probe, was, now) => {
+      change = Edit.of(sensor_details(probe, was), sensor_details(probe, now))
+      client.post_call(Server.sensors.update(@sensor_ids[Int(probe)], change))
+    }
   }
 
   expect reply.status() is 200 | 400 | 403

@@ -10,7 +10,7 @@ pub table Person | is_telemetry: Bool {
   admin          | true
 }
 
-pub table Probe | sensor_name: Str | top_rate: Int {
+pub table Probe | sensor_name: Str | usual_top_rate: Int {
   pitot         | "Pitot airspeed" | 500
   yaw           | "Yaw rate"       | 500
   fuel          | "Fuel flow"      | 200
@@ -30,6 +30,7 @@ pub type Action =
   | lock(capacity: Int, List<Card>)
   | set_capacity(was: Int, now: Int)
   | set_retired(Probe, Bool)
+  | set_top_rate(Probe, was: Int, now: Int)
 
 pub data Call { by_whom: Person, action: Action }
 
@@ -37,6 +38,7 @@ pub data Model {
   capacity: Int = 1_000,
   cards: List<Card> = [],
   is_retired: List<Bool> = [false, false, false],
+  top_rates: List<Int> = Probe.all.map(probe => probe.usual_top_rate),
   is_locked: Bool = false,
 }
 
@@ -73,7 +75,7 @@ pub fn Model.apply(edit self, call: Call) -> Bool {
 }
 
 fn Model.after(self, person: Person, action: Action) -> Model? {
-  if @is_locked and action is not :set_retired(_, _) { return none }
+  if @is_locked and action is not :set_retired(_, _) | :set_top_rate(_, _, _) { return none }
   is_a_request = action is :submit(_, _) | :revise(_, _) | :withdraw(_)
   if not is_a_request and not person.is_telemetry { return none }
 
@@ -113,6 +115,10 @@ fn Model.after(self, person: Person, action: Action) -> Model? {
       next.capacity = now
     }
     :set_retired(probe, is_retired) => next.is_retired[Int(probe)] = is_retired
+    :set_top_rate(probe, was, now) => {
+      if was != @top_rates[Int(probe)] { return none }
+      next.top_rates[Int(probe)] = now
+    }
   }
 
   next
@@ -131,7 +137,7 @@ fn Model.moved(self, seen: [Card], status: Status) -> Model? {
 fn Model.can_measure(self, rates: [Int]) -> Bool {
   Probe.all.all(probe => {
     rate = rates[Int(probe)]
-    rate == 0 or (rate <= probe.top_rate and not @is_retired[Int(probe)])
+    rate == 0 or (rate <= @top_rates[Int(probe)] and not @is_retired[Int(probe)])
   })
 }
 
@@ -161,7 +167,7 @@ fn Model.draw_call(self, edit rng: Rng, title: Str, may_lock: Bool) -> Call {
     return Call { by_whom: decider, action: :defer(first) }
   }
 
-  kind = rng.below(if may_lock { 28 } else { 20 })
+  kind = rng.below(if may_lock { 29 } else { 21 })
   if kind < 3 or @cards.size < 2 {
     return Call { by_whom: anyone, action: :submit(title, draw_rates(edit rng)) }
   }
@@ -181,6 +187,11 @@ fn Model.draw_call(self, edit rng: Rng, title: Str, may_lock: Bool) -> Call {
     19 => Call {
       by_whom: decider,
       action: :set_retired(pick(edit rng, Probe.all), rng.below(3) == 0),
+    }
+    20 => {
+      probe = pick(edit rng, Probe.all)
+      top_rate = pick(edit rng, [199, 200, 400, 500, 500])
+      Call { by_whom: decider, action: :set_top_rate(probe, @top_rates[Int(probe)], top_rate) }
     }
     else => Call { by_whom: decider, action: :lock(@capacity, @cards) }
   }

@@ -147,7 +147,7 @@ test "the form quotes what the request costs once it's sent" (seed: u32) {
     for probe in Probe.all.filter(it => model.cards[0].rates[Int(it)] > 0) {
       // It's one either side of what's recorded, or else any rate that the sensor can give.
       rate = if rng.below(2) == 0 { model.rate(probe) + rng.below(3) - 1 } else { rng.below(500) }
-      model.cards[0].rates[Int(probe)] = rate.clamp(1, probe.top_rate)
+      model.cards[0].rates[Int(probe)] = rate.clamp(1, probe.usual_top_rate)
       tab.type("Rate of {probe.sensor_name}", "{model.cards[0].rates[Int(probe)]}")
 
       (asked, cost) = (model.cards[0].rates.sum(), model.margin(model.cards[0]))

@@ -128,9 +128,10 @@ test "four people who all act at once leave a desk that the model explains" {
   })
 }
 
-test "if a lock races a sensor's retirement, it only goes through if it came first" {
+test "if a lock races a change to a sensor, it only goes through if it came first" {
+  change: Action = each(:set_retired(:yaw, true), :set_top_rate(:yaw, 500, 499))
   play(() => {
-    (accepted, _) = race([call(:tea, :lock(1_000, cards)), call(:admin, :set_retired(:yaw, true))])
+    (accepted, _) = race([call(:tea, :lock(1_000, cards)), call(:admin, change)])
     expect accepted[1]
   })
 }
