@@ -2,7 +2,6 @@
 
 ## Open questions
 - **Should an admin who promotes someone else's invitee become the sender?** For now the sender is still whoever last sent the mail, and the invitation stands, even if it's now for a role that they couldn't have invited to. It ends if that sender is later disabled or given such a role, but not if the admin is.
-- **Should a sensor's top rate be correctable?** For now, rule 13 keeps it from ever being lowered once any request has named the sensor, even a withdrawn one at a low rate, and a retired sensor keeps its name. So if it was entered too high, people can go on asking for rates that the car can't give. The alternative is to allow any top rate that still covers the requests on unlocked runs.
 - **Should the CSV file say whether the list is locked?** For now one that's downloaded early looks just like the final one, and has the same name.
 - **How many requests can a run have?** For now only each person's are limited. But a lock sends them all back, in a call of at most 2 MB, so a run can't be locked once it has about 660 of the largest requests, or 2,400 with ten sensors each. The alternative is a limit for the run.
 
@@ -26,13 +25,14 @@ The record:
 
 11. A lock is final. A locked run never changes, and has no request left waiting.
 12. No request is ever erased.
-13. While any request names a sensor, that sensor can't be renamed or made slower, so an old list keeps its meaning.
+13. While any request names a sensor, that sensor can't be renamed, so an old list keeps its meaning.
 
 ## Other rules that a user would notice
 - An admin can invite someone to any role, and a telemetry engineer can only invite engineers.
 - An invitation's sender is whoever last sent it, and the People screen names them until it's accepted. It ends, as if withdrawn, once they're disabled or given a role that couldn't invite someone to the invitee's present role. Enabling or promoting them again doesn't bring it back, and people who have accepted stay.
 - A sensor can't be given another's name, whatever the capitals, the spacing or any invisible marks.
 - A sensor is retired, and never deleted. It can't then be asked for, but the requests that already name it stand. To revise one, its author has to drop that sensor.
+- Telemetry may raise or lower a top rate at any time. Locked lists keep their rates.
 - A request is unmeasurable while it names a retired sensor, or a rate above its sensor's top rate. It can't then be approved, and a batch that holds one is refused whole.
 - Changing a sensor changes no request. An approved one that becomes unmeasurable keeps its room until it's deferred, declined or withdrawn, and holds up the lock. One that's only waiting doesn't. Once the sensor is restored, it's an ordinary request again.
 - A refused approval or lock names each unmeasurable request with its sensor. After five of those, it counts the rest.

@@ -18,7 +18,7 @@ For every change that the server can save, whichever mutation makes it:
 - Approving a request doesn't change what it asks for, and neither can anything while it's approved.
 - A locked run's details and requests never change, and none is waiting. No request is erased.
 - A new or reworded request names only sensors that are on the car, at rates that they can give. So does a request at the moment that it's approved, and so does every approved request on a run at the moment that it's locked.
-- While any request on any run names a sensor, that sensor isn't renamed, slowed or removed.
+- While any request on any run names a sensor, that sensor isn't renamed or removed.
 
 For today's mutations:
 - Approving, deferring, declining or withdrawing changes just the requests that were named, and only if they're as they were seen. Submitting or revising changes just the one request. Locking defers just what was waiting, and only if the run and every request are as they were seen. None of them changes another run or a sensor.

@@ -17,11 +17,6 @@ pub table System | label: Str {
 
 pub data SensorDetails { name: SensorName, system: System, top_rate: Rate }
 
-// Whether each request for the earlier sensor still means the same, and can still be met.
-pub fn SensorDetails.can_stand_for(self, earlier: SensorDetails) -> Bool {
-  @name == earlier.name and @top_rate >= earlier.top_rate
-}
-
 // What keeps the car from recording a sensor. `mark` goes beside its name, and `reason` in a refusal.
 pub data Obstacle { mark: Text, reason: Text }
 

@@ -83,7 +83,7 @@ test "one person's limit doesn't stop anyone else" {
   })
 }
 
-test "a request keeps its run from being deleted, and its sensor from being renamed or slowed" {
+test "a request keeps its run from being deleted, and its sensor from being renamed" {
   play(() => {
     team = Team()
     (fp1, yaw) = (team.plan("FP1"), team.sensor("Yaw rate"))
@@ -92,14 +92,14 @@ test "a request keeps its run from being deleted, and its sensor from being rena
       and e.message.contains("has requests")
     for changed in [
       SensorDetails { ..yaw.details, name: "Roll rate" },
-      SensorDetails { ..yaw.details, top_rate: 499 },
+      SensorDetails { ..yaw.details, name: "Roll rate", top_rate: 400 },
     ] {
       expect team.tea.send(Server.sensors.update(yaw.id, Edit.of(yaw.details, changed))) fails e
         and e.message.contains("has been asked for")
     }
 
-    faster = SensorDetails { ..yaw.details, top_rate: 501 }
-    expect team.tea.send(Server.sensors.update(yaw.id, Edit.of(yaw.details, faster))) == faster
+    mended = SensorDetails { ..yaw.details, top_rate: each(99, 400, 501) }
+    expect team.tea.send(Server.sensors.update(yaw.id, Edit.of(yaw.details, mended))) == mended
   })
 }
 
@@ -216,6 +216,19 @@ test "the form prices a request as it's typed, and sends it once" with test_tabs
     tab.click("Send to the desk")
     wait(20s)
     expect tab.texts(css("#waiting .price strong")) == ["Free", "+300", "+350", "+260"]
+  })
+}
+
+test "the form doesn't offer a recorded rate that its sensor can no longer give" with test_tabs {
+  play(() => {
+    team = Team()
+    fp1 = team.busy_run()
+    team.set_top_rate("Front ride height", 300)
+    tab = team.ann.open_tab("/runs/{fp1}/ask")
+    tab.type("Add a sensor", "front ride")
+    expect tab.is_visible("free up to 300 Hz")
+    tab.press_in("Add a sensor", "enter")
+    expect tab.value("Rate of Front ride height") == "300"
   })
 }
 

@@ -39,8 +39,8 @@ export mutation update(
   saved = db.sensor_for_staff(staff, id)
   details = change.over(saved.details)
   if details.name != saved.details.name { check_name_is_free(staff, db, id, details.name) }
-  if db.is_asked_for(id) and not details.can_stand_for(saved.details) {
-    fail calls.invalid("This sensor has been asked for, so it can't be renamed or made slower.")
+  if db.is_asked_for(id) and details.name != saved.details.name {
+    fail calls.invalid("This sensor has been asked for, so it can't be renamed.")
   }
 
   db.put_sensor(id, Sensor { ..saved, details })

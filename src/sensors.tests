@@ -75,26 +75,19 @@ test "an engineer sees the sensors, and can't change them" with scenarios, test_
 
 // ## A sensor that's asked for
 
-// Whether telemetry is kept from renaming the sensor and from slowing it. If not, it's put back.
+// Whether telemetry is kept from renaming the sensor. If not, it's put back.
 fn is_held(team: Team, name: Str) -> Bool {
   ListedSensor { id, details, .. } = team.sensor(name)
-  changes = [
-    SensorDetails { ..details, name: "Another" },
-    SensorDetails { ..details, top_rate: details.top_rate - 1 },
-  ]
-  var refusals = 0
-  for changed in changes {
-    reply = team.tea.post_call(Server.sensors.update(id, Edit.of(details, changed)))
-    if reply.status() == 200 {
-      _ = team.tea.send(Server.sensors.update(id, Edit.of(changed, details)))
-    } else {
-      expect reply.contains("has been asked for")
-      refusals += 1
-    }
+  renamed = SensorDetails { ..details, name: "Another" }
+  reply = team.tea.post_call(Server.sensors.update(id, Edit.of(details, renamed)))
+  if reply.status() == 200 {
+    _ = team.tea.send(Server.sensors.update(id, Edit.of(renamed, details)))
+  } else {
+    expect reply.contains("has been asked for")
   }
 
-  expect refusals is 0 | 2 and team.sensor(name).details == details
-  refusals == 2
+  expect team.sensor(name).details == details
+  reply.status() != 200
 }
 
 type Restart = no_restart | after_kill | after_power_loss

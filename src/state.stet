@@ -136,14 +136,13 @@ pub State is saved_state.Stored {
 
     keeps_meaning = sensors.all_changes(before.sensors, (id, old_sensor, new_sensor) => {
       was = old_sensor else return true
-      not after.is_asked_for(id)
-        or (new_sensor is some(now) and now.details.can_stand_for(was.details))
+      not after.is_asked_for(id) or new_sensor?.details.name == was.details.name
     })
 
-    kept_meaning = tx.keeps_rule("a sensor that's asked for isn't renamed or slowed", keeps_meaning)
+    kept_meaning = tx.keeps_rule("a sensor that's asked for keeps its name", keeps_meaning)
     proved require kept_meaning
 
-    // The same, without trusting the index or `can_stand_for`.
+    // The same, without trusting the index.
     if not tx.skips_proof {
       proved require after.keeps_named_sensors(before)
     }
@@ -174,7 +173,7 @@ pub State is saved_state.Stored {
     )
     proved require kept_requests
 
-    // A request that has been made stands, even if one of its sensors is retired later.
+    // A request that has been made stands, even if one of its sensors is retired or slowed later.
     asks_are_possible = runs.all_changes(before.runs, (_, old_run, new_run) => {
       changed = new_run else return true
       changed.requests.all((id, request) => {
@@ -259,9 +258,7 @@ fn State.can_measure(self, needs: [Need]) -> Bool {
 spec fn State.keeps_named_sensors(self, before: State) -> Bool {
   every id: Text {
     if @has_request_for(id) and before.sensors.row(id) is some(was) {
-      @sensors.row(id) is some(now)
-        and now.details.name == was.details.name
-        and now.details.top_rate >= was.details.top_rate
+      @sensors.row(id) is some(now) and now.details.name == was.details.name
     }
   }
 }

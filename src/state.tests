@@ -108,15 +108,11 @@ test "no change gives a sensor a name that reads the same as another's" (seed: u
   }
 }
 
-test "a sensor that's asked for isn't renamed or slowed" {
-  details = each(
-    SensorDetails { ..pitot.details, name: "Yaw" },
-    SensorDetails { ..pitot.details, top_rate: 499 },
-  )
-  expect not is_allowed("tea", telemetry, current => current.sensors.put("pitot", Sensor {
-    details,
-  }))
-
+test "a sensor that's asked for keeps its name, and may be slowed" {
+  slower = Sensor { details: SensorDetails { ..pitot.details, top_rate: 99 } }
+  expect is_allowed("tea", telemetry, current => current.sensors.put("pitot", slower))
+  renamed = sensor_called("Yaw")
+  expect not is_allowed("tea", telemetry, current => current.sensors.put("pitot", renamed))
   expect not is_allowed("tea", telemetry, current => current.sensors.remove("pitot"))
 }
 

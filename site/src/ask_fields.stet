@@ -60,11 +60,13 @@ pub view AskFields(board: Desk, edit wanted: Draft<Ask>) {
 
 // A sensor that's already recorded starts at that rate, which costs nothing.
 fn suggested_rate(board: Desk, picked: ListedSensor) -> Rate {
-  recorded_rate(board, picked.id) else min(100, picked.details.top_rate)
+  free_rate(board, picked) else min(100, picked.details.top_rate)
 }
 
-fn recorded_rate(board: Desk, sensor_id: Str) -> Rate? {
-  board.channels.first_where(it => it.sensor_id == sensor_id)?.rate
+// The list may be faster than a top rate that has since been lowered.
+fn free_rate(board: Desk, listed: ListedSensor) -> Rate? {
+  channel = try board.channels.first_where(it => it.sensor_id == listed.id)
+  min(channel.rate, listed.details.top_rate)
 }
 
 view SensorPicker(board: Desk, edit needs: Draft<Needs>) {
@@ -99,7 +101,7 @@ view SensorPicker(board: Desk, edit needs: Draft<Needs>) {
       view row(option) {
         <span class="sensor-option">
           <span>{option.details.name}</span>
-          if recorded_rate(board, option.id) is some(rate) {
+          if free_rate(board, option) is some(rate) {
             <small class="success">"free up to {rate.with_commas()} Hz"</small>
           } else {
             <small class="muted">{option.details.system.label}</small>
