@@ -4,7 +4,8 @@ import test_tabs { BrowserTab, css }
 import server/scenarios { becomes_true, wait }
 import ./main { play }
 import ./requests
-import ./team { Team }
+import ./runs
+import ./team { Team, monza }
 
 with scenarios
 
@@ -67,6 +68,20 @@ test "the logger list has each sensor once, on the screen and in the file" with 
     tab.click("Download CSV")
     expect tab.downloads()[0].text().lines()[1..]
       == ["Front ride height,Aero,400", "Pitot airspeed,Aero,200", "Yaw rate,Chassis,100"]
+  })
+}
+
+test "the file's name says that it's a draft until the run is locked" with test_tabs {
+  play(() => {
+    team = Team()
+    fp1 = team.tea.send(Server.runs.plan(monza("FP1", day: "2027-09-03")))
+    tab = team.tea.open_tab("/runs/{fp1}?tab=logger")
+    tab.click("Download CSV")
+    tab.click("Lock the list")
+    tab.click("Lock it")
+    tab.click("Download CSV")
+    expect tab.downloads().map(file => file.name)
+      == ["2027-09-03 Monza FP1 (draft).csv", "2027-09-03 Monza FP1.csv"]
   })
 }
 
