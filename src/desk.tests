@@ -85,6 +85,26 @@ test "the file's name says that it's a draft until the run is locked" with test_
   })
 }
 
+test "only a list that can't change has the final name, and a draft has the same rows"
+    with test_tabs {
+  (is_locked, delay) = (each(false, true), each(0h, 144h))
+  play(() => {
+    team = Team()
+    fp1 = team.busy_run()
+    wait(delay)
+    if is_locked { team.tea.send(team.locking(fp1)) }
+    tab = each(team.ann, team.tea).open_tab("/runs/{fp1}?tab=logger")
+    tab.click("Download CSV")
+    file = copy tab.downloads()[0]
+    expect file.text().lines()[1..]
+      == ["Front ride height,Aero,400", "Pitot airspeed,Aero,200", "Yaw rate,Chassis,100"]
+
+    withdrawal = team.withdrawal(fp1, team.desk(fp1).requests[0].entry.id)
+    can_change = team.ann.post_call(withdrawal).status() == 200
+    expect file.name == "2027-03-05 Monza FP1{if can_change { " (draft)" } else { "" }}.csv"
+  })
+}
+
 test "a run's card has its room and its counts" with test_tabs {
   play(() => {
     team = Team()
