@@ -2,7 +2,6 @@
 
 ## Open questions
 - **Should an admin who promotes someone else's invitee become the sender?** For now the sender is still whoever last sent the mail, and the invitation stands, even if it's now for a role that they couldn't have invited to. It ends if that sender is later disabled or given such a role, but not if the admin is.
-- **Should the CSV file say whether the list is locked?** For now one that's downloaded early looks just like the final one, and has the same name.
 - **How many requests can a run have?** For now only each person's are limited. But a lock sends them all back, in a call of at most 2 MB, so a run can't be locked once it has about 660 of the largest requests, or 2,400 with ten sensors each. The alternative is a limit for the run.
 
 ## Rules that always hold
@@ -54,3 +53,4 @@ The record:
 - A request that's ticked for a batch loses its tick once it's revised, decided or withdrawn.
 - Locking defers whatever is still waiting. It's refused if the run has been edited, or a request has arrived or changed, since the list was shown.
 - A locked list and its CSV file show each sensor's present part of the car.
+- Until a run is locked, its CSV file's name ends in " (draft).csv", even if its day has passed.

@@ -71,7 +71,7 @@ fn download(board: Desk, rows: [ChannelRow]) {
   }
 
   details = board.run.details
-  Files.download(
-    File(["\u{feff}", sheet.take_text()], "{details.day} {details.circuit} {details.name}.csv")
-  )
+  draft = if board.locked_by is none { " (draft)" } else { "" }
+  name = "{details.day} {details.circuit} {details.name}{draft}.csv"
+  Files.download(File(["\u{feff}", sheet.take_text()], name))
 }
