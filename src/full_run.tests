@@ -1,0 +1,63 @@
+// A run that has as many requests as it takes.
+import calls { Edit }
+import test_tabs { css }
+import server/scenarios { TestClient }
+import ../share/ask { Ask }
+import ../share/logger { Need }
+import ../share/sensor { SensorDetails }
+import ./main { play }
+import ./people { invited }
+import ./requests
+import ./sensors
+import ./team { Team }
+
+const refusal = "This run already has 300 requests, which is as many as it can take."
+
+// Every part is as long as is allowed.
+fn largest_ask(letter: Str, sensor_ids: [Text]) -> Ask {
+  needs = sensor_ids.map(sensor_id => Need { sensor_id, rate: 1_000_000 })
+  Ask { title: letter.repeat(80), purpose: letter.repeat(500), needs }
+}
+
+fn add_forty_sensors(team: Team) -> List<Text> {
+  List.filled_by(40, i => {
+    details = SensorDetails { name: "Knock {i}", system: :powertrain, top_rate: 1_000_000 }
+    team.tea.send(Server.sensors.add(details))
+  })
+}
+
+// Ten people each ask thirty times. Returns the last of them, and the id of their last request.
+fn fill(run_id: Str, wanted: Ask) -> (TestClient, Text) {
+  authors = List.filled_by(10, i => invited("engineer{i}").0)
+  ids = List.filled_by(300, i => authors[i / 30].send(Server.requests.submit(run_id, wanted)))
+  (copy authors[9], copy ids[299])
+}
+
+test "a run takes 300 of the largest requests and no more, and can be locked"
+    with scenarios, test_tabs {
+  set_time_limit(5m)
+  play(() => {
+    team = Team()
+    (fp1, fp2) = (team.plan("FP1"), team.plan("FP2"))
+    (author, id) = fill(fp1, largest_ask("🏎", add_forty_sensors(team)))
+    author.send(team.withdrawal(fp1, id))
+
+    expect team.submit(team.ann, fp1, "Late", [("Yaw rate", 1)]) fails e and e.message == refusal
+    team.approve(fp2, [team.submit(team.ann, fp2, "Balance", [("Yaw rate", 1)])])
+    tab = team.ann.open_tab("/runs/{fp2}")
+    tab.click("Ask again for Balance")
+    tab.click("Monza · FP1 · Mar 5, 2027")
+    expect tab.has_text(css("body"), refusal)
+
+    was = team.entry(fp1, id).ask
+    _ = author.send(Server.requests.revise(fp1, id, Edit.of(was, Ask {
+      ..was,
+      title: "🏁".repeat(80),
+    })))
+
+    expect team.desk(fp1).run.waiting_count == 300
+    team.tea.send(team.locking(fp1))
+    board = team.desk(fp1)
+    expect board.run.phase is :locked and board.requests.size == 300
+  })
+}
