@@ -1,15 +1,19 @@
 // A run that has as many requests as it takes.
-import calls { Edit }
+import calls { Edit, Seen }
 import test_tabs { css }
 import server/scenarios { TestClient }
 import ../share/ask { Ask }
 import ../share/logger { Need }
+import ../share/run_details { RunDetails }
 import ../share/sensor { SensorDetails }
+import ./decisions { WholeRun }
+import ./desk { Entry }
 import ./main { play }
 import ./people { invited }
 import ./requests
+import ./run { most_requests }
 import ./sensors
-import ./team { Team }
+import ./team { Team, monza }
 
 const refusal = "This run already has 300 requests, which is as many as it can take."
 
@@ -59,5 +63,26 @@ test "a run takes 300 of the largest requests and no more, and can be locked"
     team.tea.send(team.locking(fp1))
     board = team.desk(fp1)
     expect board.run.phase is :locked and board.requests.size == 300
+  })
+}
+
+// JSON takes from one byte to six for a letter. These calls name no run, so one that's small enough
+// to be read is told so.
+test "the largest lock and the largest batch fit in a call, whatever they're written in"
+    with scenarios {
+  set_time_limit(2m)
+  letter = each("a", "\"", "<", "è", "\u{1}", "\u{7f}", "€", "🏎", "\u{10ffff}")
+  play(() => {
+    team = Team()
+    sensor_ids = add_forty_sensors(team)
+    (id, ask) = (copy sensor_ids[0], largest_ask(letter, sensor_ids))  // All ids are as long.
+    entries = List.filled(most_requests, Entry { id, ask, status: :withdrawn })
+    details = RunDetails { ..monza(letter.repeat(60), 100_000_000), circuit: letter.repeat(60) }
+    for call in [
+      Server.decisions.lock(id, Seen.of(WholeRun { details, entries })),
+      Server.decisions.approve(id, Seen.of(entries)),
+    ] {
+      expect team.tea.send(call) fails e and e.message.contains("no such run")
+    }
   })
 }

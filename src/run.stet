@@ -16,6 +16,9 @@ pub data Request {
   note: Note = "",  // why it was deferred or declined
 }
 
+// A lock sends every request back in one call, and this many of the largest fit in its 2 MB.
+pub const most_requests = 300
+
 pub data Lock { user_id: Text, at: Moment }
 
 pub data Run { details: RunDetails, requests: Map<Text, Request> = Map(), lock: Lock? = none }

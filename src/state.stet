@@ -13,7 +13,7 @@ import ../share/logger { Need }
 import ../share/run_details { Phase }
 import ../share/sensor { SensorDetails }
 import ./roles { Role }
-import ./run { Request, Run }
+import ./run { Request, Run, most_requests }
 
 // A form shows the message that follows each `where`.
 pub type UserName = Text
@@ -216,6 +216,15 @@ pub State is saved_state.Stored {
 
     kept_none_erased = tx.keeps_rule("no request is erased", none_erased)
     proved require kept_none_erased
+
+    // This isn't an invariant, since an earlier release may have saved a run with more.
+    none_too_long = runs.all_changes(before.runs, (_, old_run, new_run) => {
+      changed = new_run else return true
+      changed.requests.size <= max(most_requests, old_run?.requests.size else 0)
+    })
+
+    kept_length = tx.keeps_rule("a run takes no more requests than can be locked", none_too_long)
+    proved require kept_length
 
     locks_are_final = runs.all_changes(before.runs, (_, old_run, new_run) => {
       old_run?.lock is none and (new_run?.lock is none or new_run?.has_waiting() == false)

@@ -243,6 +243,24 @@ test "no request is erased" {
   expect not is_allowed("tea", telemetry, current => current.runs.remove("fp1"))
 }
 
+test "a run takes no request past its 300th, and one that already has more can still change" {
+  (count, is_adding) = (each(299, 300, 720), each(false, true))
+  var before = sample_state()
+  _ = before.runs.update("fp1", fp1 => {
+    for i in 2..count {
+      fp1.requests["{i}"] = request_for("bo", [("pitot", 1)], :withdrawn)
+    }
+  })
+
+  var after = copy before, tx = saved_state.fake_tx("bo", Moment.epoch())
+  _ = after.runs.update("fp1", fp1 => {
+    fp1.requests[if is_adding { "new" } else { "2" }] = request_for("bo", [("pitot", 1)])
+  })
+
+  saved_state.run_rules(before, after, edit tx)
+  expect (tx.broken_rule is none) == (count == 299 or not is_adding)
+}
+
 test "what's approved never exceeds the capacity" {
   expect not may_edit_run("tea", fp1 => { fp1.details.capacity = 99 })
   expect not may_edit_run("tea", fp1 => {
