@@ -2,7 +2,7 @@
 
 ## Open questions
 - **Should an admin who promotes someone else's invitee become the sender?** For now the sender is still whoever last sent the mail, and the invitation stands, even if it's now for a role that they couldn't have invited to. It ends if that sender is later disabled or given such a role, but not if the admin is.
-- **How many requests can a run have?** For now only each person's are limited. But a lock sends them all back, in a call of at most 2 MB, so a run can't be locked once it has about 660 of the largest requests, or 2,400 with ten sensors each. The alternative is a limit for the run.
+- **Does a run that was saved with over 300 requests have to be lockable?** For now it opens and takes no new ones, but its lock still has to fit in a call of 2 MB, so one with 720 requests of 40 sensors still can't be locked. The alternative is a larger limit on that one call.
 
 ## Rules that always hold
 Who may see and do what:
@@ -41,6 +41,7 @@ The record:
 - A run can be deleted only while it has no requests.
 - A run whose day has passed takes no new or revised requests. Those that it has can still be decided or withdrawn.
 - A request has 1 to 40 sensors, each once, and none faster than its top rate. One person can make 30 requests on a run.
+- A run takes at most 300 requests, whatever their status. Those that it has can still be revised, and it can be locked however large they are.
 - A half-written request or revision stays on its author's device until they send it, cancel it or sign out.
 - A request that doesn't fit can still be sent, since telemetry may make room for it.
 - Revising a request puts it back in the queue, even if it was deferred, declined or withdrawn. An approved one has to be withdrawn first.

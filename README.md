@@ -17,6 +17,7 @@ For every change that the server can save, whichever mutation makes it:
 - Only its author makes, rewords or withdraws a request. Only telemetry or an admin decides one, plans or locks a run, or changes a sensor.
 - Approving a request doesn't change what it asks for, and neither can anything while it's approved.
 - A locked run's details and requests never change, and none is waiting. No request is erased.
+- No request is added to a run that has 300 or more.
 - A new or reworded request names only sensors that are on the car, at rates that they can give. So does a request at the moment that it's approved, and so does every approved request on a run at the moment that it's locked.
 - While any request on any run names a sensor, that sensor isn't renamed or removed.
 
@@ -48,7 +49,7 @@ The proofs stop at the exports and at those two functions, so they don't cover s
 - Races between approvals, withdrawals, revisions, a cut in capacity, a change to a sensor and the lock, in some of their orders (src/races.tests). Lost replies, crashes and restarts.
 - That just the right invitations end, and that their links then fail. Drawn runs of inviting, joining and leaving are compared with a plain model (src/invitations.tests).
 - That strangers can't join, visitors see nothing, and engineers see no email addresses. No rows are `Private`, since the whole team may read them all. The tables can only be read through src/access.stet.
-- The limits on dates and on the number of requests.
+- The limits on dates and on each person's requests, and that a run with 300 of the largest requests can be locked (src/full_run.tests).
 
 ## Parts of the page
 It uses Stet's look, data tables, dialogs, tabs, menus, toasts, tooltips and combobox. A request's sensors are picked with a plain combobox and not `MultiSelect`, since each needs a row with its own rate and cost.

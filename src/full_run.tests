@@ -15,7 +15,7 @@ import ./run { most_requests }
 import ./sensors
 import ./team { Team, monza }
 
-const refusal = "This run already has 300 requests, which is as many as it can take."
+const refusal = "This run is full. It takes at most 300 requests."
 
 // Every part is as long as is allowed.
 fn largest_ask(letter: Str, sensor_ids: [Text]) -> Ask {

@@ -106,8 +106,14 @@ pub fn Run.margin(self, id: Text) -> Int {
 
 pub fn Run.add(edit self, id: Str, request: Request) {
   require request.status is :waiting and not @requests.has(id)
+  claim succeeds == (old @requests.size < most_requests)
   claim @granted_load() <= (old self).granted_load()
-  claim @requests.get(id) == request and @differs_only_in(old self, id)
+  claim @differs_only_in(old self, id)
+  claim if succeeds { @requests.get(id) == request } else { identical(self, old self) }
+
+  if @requests.size >= most_requests {
+    fail calls.invalid("This run is full. It takes at most {most_requests} requests.")
+  }
 
   spec before = self
   @requests[id] = request

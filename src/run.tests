@@ -57,3 +57,11 @@ test "the capacity can come down to the load, and no further" {
   run.set_details(empty_run(600).details)
   expect run.details.capacity == 600
 }
+
+test "a run that was saved with over 300 requests takes no new one, and its own can be decided" {
+  var run = empty_run(100)
+  for i in 0..720 { run.requests["{i}"] = request_for("ann", [("pitot", 100)]) }
+  expect run.add("new", request_for("bo", [("pitot", 1)])) fails e and e.message.contains("is full")
+  run.approve(["719"])
+  expect run.requests.size == 720 and run.load() == 100
+}
