@@ -17,13 +17,17 @@ pub table System | label: Str {
 
 pub data SensorDetails { name: SensorName, system: System, top_rate: Rate }
 
-// What keeps the car from recording a sensor. `mark` goes beside its name, and `reason` in a refusal.
+// What keeps the car from recording a sensor. `mark` goes beside its name, and `reason` in a
+// refusal.
 pub data Obstacle { mark: Text, reason: Text }
 
 pub fn SensorDetails.obstacle(self, is_retired: Bool, rate: Rate) -> Obstacle? {
   claim (result is none) == (not is_retired and rate <= @top_rate)
 
-  if is_retired { return Obstacle { mark: "retired", reason: "{@name} is no longer on the car." } }
+  if is_retired {
+    return Obstacle { mark: "retired", reason: "{@name} is no longer on the car." }
+  }
+
   if rate <= @top_rate { return none }
   limit = "{@top_rate.with_commas()} Hz"
   Obstacle { mark: "top rate is {limit}", reason: "{@name} can't be sampled faster than {limit}." }

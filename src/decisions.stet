@@ -5,7 +5,7 @@ import ../share/ask { Note }
 import ../share/logger { Need }
 import ../share/run_details { RunDetails }
 import ./desk { Entry }
-import ./run { Lock }
+import ./run { Lock, Request }
 import ./state { State }
 
 // Approves all of these requests, or none. Their cost is worked out again here, since the one that
@@ -23,6 +23,17 @@ export mutation approve(staff: Staff, edit db: State, run_id: Text, seen: Seen<L
       and after.is_after_approving(before, seen.value.map(entry => entry.id))
   }
 
+  // A request is only changed if it was open to approval, and the car can measure it.
+  claim if succeeds and db.saved_run(run_id) is some(after) {
+    every id, request in after.requests {
+      (old db).saved_request(run_id, id) is some(was)
+        and (request == was
+          or (was.status is :waiting | :deferred | :declined
+            and request == Request { ..was, status: :approved, note: "" }
+            and every need in request.ask.needs { db.can_record(need) }))
+    }
+  }
+
   var saved = db.run_to_manage(staff, run_id)
   ids = seen.value.map(entry => entry.id)
   if ids.is_empty() or Set.of(ids).size != ids.size {
@@ -32,6 +43,10 @@ export mutation approve(staff: Staff, edit db: State, run_id: Text, seen: Seen<L
   entries = ids.map(id => Entry(id, state.request_to_decide(staff, saved, id, :approve)))
   seen.check_unchanged(entries)
   check_measurable(staff, db, entries, "That can't be approved.")
+  prove every id in ids {
+    saved.requests.get(id) is some(request) and request.status is :waiting | :deferred | :declined
+  }
+
   saved.approve(ids)
   db.put_run(run_id, saved)
 }
@@ -138,5 +153,6 @@ export mutation lock(staff: Staff, edit db: State, now: Now, run_id: Text, seen:
   approved = entries.filter(entry => entry.status is :approved)
   check_measurable(staff, db, approved, "The car can't record this list, so it can't be locked.")
   saved.lock_list(Lock { user_id: staff.id, at: now })
+  prove every need in saved.granted() { db.can_record(need) }
   db.put_run(run_id, saved)
 }

@@ -336,13 +336,16 @@ pub spec fn Run.differs_only_in(self, before: Run, id: Str) -> Bool {
 
 // Whether just these requests have been approved, as they were asked for, and nothing else differs.
 pub spec fn Run.is_after_approving(self, before: Run, ids: [Text]) -> Bool {
-  @details == before.details and @lock == before.lock and every id: Text {
-    if ids.has(id) and before.requests.get(id) is some(was) {
-      @requests.get(id) == Request { ..was, status: :approved, note: "" }
-    } else {
-      @requests.get(id) == before.requests.get(id)
+  @details == before.details
+    and @lock == before.lock
+    and @requests.size == before.requests.size
+    and every id: Text {
+      if ids.has(id) and before.requests.get(id) is some(was) {
+        @requests.get(id) == Request { ..was, status: :approved, note: "" }
+      } else {
+        @requests.get(id) == before.requests.get(id)
+      }
     }
-  }
 }
 
 // Whether the run has this lock, what was waiting is deferred, and nothing else differs.

@@ -49,7 +49,9 @@ pub view RequestButtons(board: Desk, request: ListedRequest) {
     <button
       class="small"
       aria-label="Approve {@title}"
-      disabled={request.margin > sharing.free_room(board) or sharing.is_unmeasurable(board, request.entry)}
+      disabled={
+        request.margin > sharing.free_room(board) or sharing.is_unmeasurable(board, request.entry)
+      }
       on.click={await Server.decisions.approve(board.run.id, @approval.seen)}
     >
       "Approve"

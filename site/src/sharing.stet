@@ -63,8 +63,8 @@ pub fn sensor_details(board: Desk, sensor_id: Str) -> SensorDetails {
 // A locked list is a record of what the car had then, so later changes to its sensors don't show.
 pub fn obstacle(board: Desk, need: Need) -> Obstacle? {
   if board.locked_by is not none { return none }
-  fitted = board.sensors.first_where(it => it.id == need.sensor_id)
-    else panic("sensors aren't deleted")
+  fitted =
+    board.sensors.first_where(it => it.id == need.sensor_id) else panic("sensors aren't deleted")
   fitted.details.obstacle(fitted.is_retired, need.rate)
 }
 
