@@ -80,6 +80,7 @@ td dialog { text-align: start; white-space: normal }
 .needs { display: grid; gap: .375rem; margin: 0; padding: 0; list-style: none }
 .needs > li { display: grid; grid-template-columns: 1fr auto 4.5rem 9.5rem; align-items: center; gap: .125rem .75rem }
 .needs .gauge { height: .5rem }
+.needs .warning { display: inline-block; white-space: pre }
 .rate { font-variant-numeric: tabular-nums; font-weight: 500; text-align: end }
 .effect { color: var(--muted-foreground); text-align: end }
 
