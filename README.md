@@ -49,7 +49,7 @@ The proofs stop at the exports and at those two functions, so they don't cover s
 - Races between approvals, withdrawals, revisions, a cut in capacity, a change to a sensor and the lock, in some of their orders (src/races.tests). Lost replies, crashes and restarts.
 - That just the right invitations end, and that their links then fail. Drawn runs of inviting, joining and leaving are compared with a plain model (src/invitations.tests).
 - That strangers can't join, visitors see nothing, and engineers see no email addresses. No rows are `Private`, since the whole team may read them all. The tables can only be read through src/access.stet.
-- The limits on dates and on each person's requests, and that a run with 300 of the largest requests can be locked (src/full_run.tests).
+- The limits on dates and on each person's requests, and that a run with 300 of the largest requests can be locked (src/full_run.tests, and test/full_run.mjs on the built server).
 
 ## Parts of the page
 It uses Stet's look, data tables, dialogs, tabs, menus, toasts, tooltips and combobox. A request's sensors are picked with a plain combobox and not `MultiSelect`, since each needs a row with its own rate and cost.

@@ -60,7 +60,9 @@ test "a run takes 300 of the largest requests and no more, and can be locked"
     })))
 
     expect team.desk(fp1).run.waiting_count == 300
-    team.tea.send(team.locking(fp1))
+    teas_tab = team.tea.open_tab("/runs/{fp1}?tab=logger")
+    teas_tab.click("Lock the list")
+    teas_tab.click("Lock it")
     board = team.desk(fp1)
     expect board.run.phase is :locked and board.requests.size == 300
   })
