@@ -5,7 +5,9 @@ A racing team's desk for measurement requests. Engineers ask for sensors at so m
     ADMIN_EMAIL=you@example.com ADMIN_PASSWORD=… stet run --watch    # serves http://127.0.0.1:8081
     stet prove --thorough && stet test --thorough --scripts          # checks it
 
-Both need Node 22.15 or later. Sign in, add the car's sensors (there's a usual set to start from), plan a run, and invite the team on the People screen. Nobody can join uninvited. With no mail settings, the server prints each invitation. Any admin can demote or disable another, which also ends the open invitations that they could no longer send. Invitations from before the app saved senders have no known sender, so they stand whoever leaves. The People screen shows those as "invited", with no name, and you can delete them or send them again.
+Both need Node 22.15 or later. Sign in, add the car's sensors (there's a usual set to start from), plan a run, and invite the team on the People screen. Nobody can join uninvited. With no mail settings, the server prints each invitation. Any admin can demote or disable another.
+
+When someone is disabled or demoted, the open invitations that they could no longer send end too. Invitations from before the app saved senders have no known sender, so they stand whoever leaves. The People screen shows those as "invited", with no name, and you can delete them or send them again.
 
 Start reading at share/logger.stet, which has the arithmetic, and then src/run.stet, src/state.stet and src/access.stet. The page is in site/. NOTES.md has the rules and the open questions.
 
@@ -31,7 +33,7 @@ For the figures:
 - After one request is left out, every other approved one still gets its rates.
 - The function that prices a form or a batch on the page gives what approving those needs would add. The one behind each sensor's line finds the highest rate that another approved request needs.
 
-The proofs stop at the exports and at those two functions, so they don't cover sign-in, the limit on a call's size, sending a reply, or what a view passes in and draws. "As they were seen" means as the page says that they were. They take Stet's store on trust, and say nothing of a call that panics or runs out of memory. The rules about who may change what don't cover rows that another release saved.
+The proofs stop at the exports and at those two functions, so they don't cover sign-in, the limit on a call's size, sending a reply, or what a view passes in and draws. "As they were seen" means as the page says that they were. They take Stet's store on trust, and say nothing of a call that panics or runs out of memory. The rules about who may change what don't cover rows that another release saved, so a list that one of those locked may have a sensor that was already retired.
 
 ## What's checked as it runs
 - The rules about every change are also checked before each one is saved, and a release doesn't start if a saved run is overfull.
