@@ -107,19 +107,7 @@ pub State is saved_state.Stored {
       only_own_name or tx.role >= Role.telemetry.rank(),
     )
 
-    // Members aren't in `before`, so this looks at every open invitation. Roles are compared when
-    // it's sent and when its sender's role is set, since an admin may promote anyone's invitee.
-    senders_may_send = senders.all().to_map().all((invitee_id, sender_id) => {
-      must_compare = before.senders.get(invitee_id) != sender_id
-        or tx.members.new_roles().any(given => given.id == sender_id)
-      tx.members.get(invitee_id) is some(invitee)
-        and invitee.invited
-        and tx.members.get(sender_id) is some(sender)
-        and not sender.disabled
-        and (not must_compare
-          or roles.with_rank(sender.role).may_invite(roles.with_rank(invitee.role)))
-    })
-
+    senders_may_send = may_all_be_sent(senders, before.senders, tx.members)
     tx.guard_rule("an invitation ends when its sender loses the right to send it", senders_may_send)
 
     is_telemetry = tx.role >= Role.telemetry.rank()
@@ -245,14 +233,39 @@ pub State is saved_state.Stored {
     proved require kept_capacity
 
     // The rule above trusts `fits`, and lets a run stay overfull. This says that none ever is.
-    starts_well = before.runs.size() > 0 or after.all_runs_fit()
-    checks.guard_rule("the runs that a release starts with all fit", starts_well)
-    prove if checks.have_passed() { starts_well }
-    prove if starts_well and before.runs.size() == 0 { after.has_no_overfull_run() }
+    guard_first_runs(before, after, edit checks)
     proved require if before.has_no_overfull_run() and checks.have_passed() {
       after.has_no_overfull_run()
     }
   }
+}
+
+fn guard_first_runs(before: State, after: State, edit checks: saved_state.Checks) {
+  claim if checks.have_passed() and before.runs.size() == 0 { after.has_no_overfull_run() }
+
+  starts_well = before.runs.size() > 0 or after.all_runs_fit()
+  checks.guard_rule("the runs that a release starts with all fit", starts_well)
+}
+
+// Members aren't in a State, so this looks at every open invitation. Roles are compared when it's
+// sent and when its sender's role is set, since an admin may promote anyone's invitee.
+fn may_all_be_sent(
+  senders: store.Table<Text, Text>,
+  earlier: store.Table<Text, Text>,
+  team: members.Members,
+) -> Bool {
+  for invitee_id, sender_id in senders.all().to_map() {
+    invitee = team.get(invitee_id) else return false
+    sender = team.get(sender_id) else return false
+    if not invitee.invited or sender.disabled { return false }
+
+    must_compare =
+      earlier.get(invitee_id) != sender_id or team.new_roles().any(given => given.id == sender_id)
+    may_invite = roles.with_rank(sender.role).may_invite(roles.with_rank(invitee.role))
+    if must_compare and not may_invite { return false }
+  }
+
+  true
 }
 
 // Only the rules use this, so that a slip in a mutation's own check can't change them too.
