@@ -25,4 +25,11 @@ pub table Status | label: Str {
   withdrawn      | "Withdrawn"
 }
 
-pub type RequestAction = approve | defer | decline | revise | withdraw
+// The most important comes first.
+pub table Priority | label: Str {
+  high             | "High"
+  normal           | "Normal"
+  low              | "Low"
+}
+
+pub type RequestAction = approve | defer | decline | prioritize | revise | withdraw

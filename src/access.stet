@@ -104,23 +104,24 @@ fn permitted_request(
 }
 
 table role_refusal(action: RequestAction, is_telemetry: Bool, is_author: Bool) -> Str? {
-  :approve or :defer or :decline | true  | _     => none
-  :approve or :defer or :decline | false | _     => "Only a telemetry engineer can decide that."
-  :revise or :withdraw           | _     | true  => none
-  :revise or :withdraw           | _     | false => "That isn't your request."
+  :approve or :defer or :decline or :prioritize | true  | _     => none
+  :approve or :defer or :decline or :prioritize | false | _     => "Only a telemetry engineer can decide that."
+  :revise or :withdraw                          | _     | true  => none
+  :revise or :withdraw                          | _     | false => "That isn't your request."
 }
 
 // Each reason follows the request's title. The first row that matches wins.
 table status_refusal(action: RequestAction, status: Status) -> Str? {
-  :revise  | :approved  => "has been approved. Withdraw it before you change it."
-  :revise  | _          => none
-  _        | :withdrawn => "has been withdrawn."
-  :approve | :approved  => "has already been approved."
-  :approve | _          => none
-  :defer   | :deferred  => "has already been deferred."
-  :defer   | _          => none
-  _        | :declined  => "has already been declined."
-  _        | _          => none
+  :revise     | :approved  => "has been approved. Withdraw it before you change it."
+  :revise     | _          => none
+  _           | :withdrawn => "has been withdrawn."
+  :prioritize | _          => none
+  :approve    | :approved  => "has already been approved."
+  :approve    | _          => none
+  :defer      | :deferred  => "has already been deferred."
+  :defer      | _          => none
+  _           | :declined  => "has already been declined."
+  _           | _          => none
 }
 
 // ## For claims

@@ -3,10 +3,11 @@ import test_tabs { css }
 import server/access_test { Customer }
 import server/scenarios { TestClient, anonymous }
 import server/two_worlds
-import ../share/ask { Ask }
+import ../share/ask { Ask, Priority }
 import ../share/logger { Need }
 import ../share/sensor { SensorDetails }
 import ./account { joined, signed_in }
+import ./decisions
 import ./desk { Entry }
 import ./main { play }
 import ./people { invited }
@@ -102,11 +103,12 @@ fn ask_revise_and_withdraw(admin: TestClient, engineer: TestClient, name: Str) {
   run_id = admin.send(Server.runs.plan(monza(name)))
   wanted = Ask { title: name, needs: [Need { sensor_id, rate: 100 }] }
   id = engineer.send(Server.requests.submit(run_id, wanted))
-  engineer.send(Server.requests.withdraw(run_id, Seen.of(Entry {
-    id,
-    ask: wanted,
-    status: :waiting,
-  })))
+  var entry = Entry { id, ask: wanted, status: :waiting, priority: :normal }
+  for priority in Priority.all {
+    admin.send(Server.decisions.set_priority(run_id, Seen.of(entry), priority))
+    entry.priority = priority
+  }
 
+  engineer.send(Server.requests.withdraw(run_id, Seen.of(entry)))
   _ = engineer.send(Server.requests.revise(run_id, id, Edit.of(wanted, wanted)))
 }

@@ -11,10 +11,10 @@ import ./main { play }
 import ./team { Team }
 
 table actions_from(status: Status) -> List<RequestAction> {
-  :waiting   => [:approve, :defer, :decline, :revise, :withdraw]
-  :approved  => [:defer, :decline, :withdraw]
-  :deferred  => [:approve, :decline, :revise, :withdraw]
-  :declined  => [:approve, :defer, :revise]
+  :waiting   => [:approve, :defer, :decline, :prioritize, :revise, :withdraw]
+  :approved  => [:defer, :decline, :prioritize, :withdraw]
+  :deferred  => [:approve, :decline, :prioritize, :revise, :withdraw]
+  :declined  => [:approve, :defer, :prioritize, :revise]
   :withdrawn => [:revise]
 }
 
@@ -23,22 +23,23 @@ type Caller = author | other_engineer | telemetry | admin | author_in_telemetry
 table actions_by(caller: Caller) -> List<RequestAction> {
   :author              => [:revise, :withdraw]
   :other_engineer      => []
-  :telemetry or :admin => [:approve, :defer, :decline]
-  :author_in_telemetry => [:approve, :defer, :decline, :revise, :withdraw]
+  :telemetry or :admin => [:approve, :defer, :decline, :prioritize]
+  :author_in_telemetry => [:approve, :defer, :decline, :prioritize, :revise, :withdraw]
 }
 
 table actions_while(phase: Phase) -> List<RequestAction> {
-  :open   => [:approve, :defer, :decline, :revise, :withdraw]
-  :passed => [:approve, :defer, :decline, :withdraw]
+  :open   => [:approve, :defer, :decline, :prioritize, :revise, :withdraw]
+  :passed => [:approve, :defer, :decline, :prioritize, :withdraw]
   :locked => []
 }
 
-table status_after(action: RequestAction) -> Status {
-  :approve  => :approved
-  :defer    => :deferred
-  :decline  => :declined
-  :revise   => :waiting
-  :withdraw => :withdrawn
+table status_after(action: RequestAction) -> Status? {
+  :approve    => :approved
+  :defer      => :deferred
+  :decline    => :declined
+  :prioritize => none
+  :revise     => :waiting
+  :withdraw   => :withdrawn
 }
 
 fn act(team: Team, client: TestClient, run_id: Str, id: Text, action: RequestAction) {
@@ -47,6 +48,7 @@ fn act(team: Team, client: TestClient, run_id: Str, id: Text, action: RequestAct
     :approve => client.send(team.approval(run_id, [id]))
     :defer => client.send(Server.decisions.defer(run_id, seen, "Later."))
     :decline => client.send(Server.decisions.decline(run_id, seen, "No."))
+    :prioritize => client.send(Server.decisions.set_priority(run_id, seen, :high))
     :revise => _ = client.send(team.revision(run_id, id, [("Yaw rate", 2)]))
     :withdraw => client.send(team.withdrawal(run_id, id))
   }
@@ -91,7 +93,7 @@ test "each action is offered and accepted just when it should be" with scenarios
       var expected = before.requests.map(it => it.entry.status)
       if is_allowed {
         act(team, client, fp1, trial.id, action)
-        expected[at] = status_after(action)
+        expected[at] = status_after(action) else expected[at]
         expect team.desk(fp1).requests.map(it => it.entry.status) == expected
       } else {
         expect act(team, client, fp1, trial.id, action) fails e and e.kind is :forbidden | :invalid

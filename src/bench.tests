@@ -42,7 +42,12 @@ fn Bench.needs(self, rates: [Int]) -> List<Need> {
 fn Bench.ask(self, title: Str, rates: [Int]) -> Ask { Ask { title, needs: @needs(rates) } }
 
 fn Bench.entry(self, card: Card) -> Entry {
-  Entry { id: @request_ids[card.title], ask: @ask(card.title, card.rates), status: card.status }
+  Entry {
+    id: @request_ids[card.title],
+    ask: @ask(card.title, card.rates),
+    status: card.status,
+    priority: card.priority,
+  }
 }
 
 fn sensor_details(probe: Probe, top_rate: Int) -> SensorDetails {
@@ -65,6 +70,8 @@ pub fn Bench.send(self, call: Call) -> Bool {
     :defer(seen) => client.post_call(Server.decisions.defer(run_id, Seen.of(@entry(seen)), ""))
     :decline(seen) =>
       client.post_call(Server.decisions.decline(run_id, Seen.of(@entry(seen)), "No."))
+    :set_priority(seen, priority) =>
+      client.post_call(Server.decisions.set_priority(run_id, Seen.of(@entry(seen)), priority))
     :lock(capacity, seen) => {
       whole = WholeRun { details: monza("FP1", capacity), entries: seen.map(it => @entry(it)) }
       client.post_call(Server.decisions.lock(run_id, Seen.of(whole)))
@@ -99,6 +106,7 @@ pub fn Bench.check_desk(self, model: Model, viewer: Person) -> Desk {
   board = @desk(viewer)
   expect board.requests.map(it => (it.entry.ask, it.entry.status, it.margin))
     == model.cards.map(card => (@ask(card.title, card.rates), card.status, model.margin(card)))
+  expect board.requests.map(it => it.entry.priority) == model.cards.map(card => card.priority)
   expect board.requests.map(it => (it.author.lower_ascii(), it.is_mine))
     == model.cards.map(card => (Text(card.author.name), card.author == viewer))
   expect board.channels.sorted_by(it => it.sensor_id[..])

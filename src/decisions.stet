@@ -1,7 +1,7 @@
 // What a telemetry engineer decides.
 import calls { Seen }
 import server/backend { Now, Staff }
-import ../share/ask { Note }
+import ../share/ask { Note, Priority }
 import ../share/logger { Need }
 import ../share/run_details { RunDetails }
 import ./desk { Entry }
@@ -123,6 +123,31 @@ export mutation decline(staff: Staff, edit db: State, run_id: Text, seen: Seen<E
   db.put_run(run_id, saved)
 }
 
+export mutation set_priority(
+  staff: Staff,
+  edit db: State,
+  run_id: Text,
+  seen: Seen<Entry>,
+  priority: Priority,
+) {
+  claim succeeds
+    == ((old db).saved_run(run_id) is some(before)
+      and before.lock is none
+      and seen.value.is_current(old db, run_id)
+      and seen.value.status is not :withdrawn)
+  claim if succeeds {
+    db.differs_only_in_request(old db, run_id, seen.value.id)
+      and (old db).saved_request(run_id, seen.value.id) is some(was)
+      and db.saved_request(run_id, seen.value.id) == Request { ..was, priority }
+  }
+
+  id = seen.value.id
+  var saved = db.run_to_manage(staff, run_id)
+  seen.check_unchanged(Entry(id, state.request_to_decide(staff, saved, id, :prioritize)))
+  saved.set_priority(id, priority)
+  db.put_run(run_id, saved)
+}
+
 // All that a lock makes final. A request that has just arrived mustn't be deferred unread, and nor
 // must one that a larger capacity has just made room for.
 pub data WholeRun { details: RunDetails, entries: List<Entry> }
@@ -138,7 +163,12 @@ export mutation lock(staff: Staff, edit db: State, now: Now, run_id: Text, seen:
   // Nothing is made final unread.
   claim if succeeds and (old db).saved_run(run_id) is some(before) {
     seen.value.details == before.details and every id, request in before.requests {
-      seen.value.entries.has(Entry { id, ask: request.ask, status: request.status })
+      seen.value.entries.has(Entry {
+        id,
+        ask: request.ask,
+        status: request.status,
+        priority: request.priority,
+      })
     }
   }
 

@@ -1,6 +1,6 @@
 // All that the screens about one run show. It's one query, so that its parts always agree.
 import server/backend { Now, User }
-import ../share/ask { Ask, Note, RequestAction, Status }
+import ../share/ask { Ask, Note, Priority, RequestAction, Status }
 import ../share/logger { Need, covers, plain_load }
 import ./run { Request, Run }
 import ./runs { RunSummary }
@@ -9,10 +9,10 @@ import ./state { State }
 
 // A request as someone saw it when they decided on it. If any of it has changed since, their
 // decision is refused.
-pub data Entry { key id: Text, ask: Ask, status: Status }
+pub data Entry { key id: Text, ask: Ask, status: Status, priority: Priority }
 
 pub fn Entry.new(id: Str, request: Request) -> Entry {
-  Entry { id, ask: request.ask, status: request.status }
+  Entry { id, ask: request.ask, status: request.status, priority: request.priority }
 }
 
 pub data ListedRequest {
@@ -88,6 +88,7 @@ pub spec fn Entry.is_current(self, db: State, run_id: Str) -> Bool {
   db.saved_request(run_id, @id) is some(request)
     and request.ask == @ask
     and request.status == @status
+    and request.priority == @priority
 }
 
 // Whether the request was as it had been seen, and all that has changed is its status and its note.
@@ -119,6 +120,7 @@ spec fn lists_the_requests(list: [ListedRequest], saved: Run) -> Bool {
     listed.entry.id == entries[i].key
       and listed.entry.ask == entries[i].value.ask
       and listed.entry.status == entries[i].value.status
+      and listed.entry.priority == entries[i].value.priority
       and listed.margin == saved.plain_margin(entries[i].key)
   }
 }

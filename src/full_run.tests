@@ -78,7 +78,7 @@ test "the largest lock and the largest batch fit in a call, whatever they're wri
     team = Team()
     sensor_ids = add_forty_sensors(team)
     (id, ask) = (copy sensor_ids[0], largest_ask(letter, sensor_ids))  // All ids are as long.
-    entries = List.filled(most_requests, Entry { id, ask, status: :withdrawn })
+    entries = List.filled(most_requests, Entry { id, ask, status: :withdrawn, priority: :normal })
     details = RunDetails { ..monza(letter.repeat(60), 100_000_000), circuit: letter.repeat(60) }
     for call in [
       Server.decisions.lock(id, Seen.of(WholeRun { details, entries })),

@@ -1,7 +1,7 @@
 // A plain model of one run, written from SPEC.md and NOTES.md. It calls none of the app's code.
 // With three sensors and round rates, requests often overlap, tie, or fill the logger exactly.
 import random { Rng }
-import ../share/ask { Status }
+import ../share/ask { Priority, Status }
 
 pub table Person | is_telemetry: Bool {
   ann            | false
@@ -17,7 +17,13 @@ pub table Probe | sensor_name: Str | usual_top_rate: Int {
 }
 
 // `rates` has one for each Probe, which is 0 if it isn't needed. No two have the same title.
-pub data Card { title: Text, author: Person, rates: List<Int>, status: Status = :waiting }
+pub data Card {
+  title: Text,
+  author: Person,
+  rates: List<Int>,
+  status: Status = :waiting,
+  priority: Priority = :normal,
+}
 
 // Each Card here is as the caller saw it, which may be out of date.
 pub type Action =
@@ -27,6 +33,7 @@ pub type Action =
   | approve(List<Card>)
   | defer(Card)
   | decline(Card)
+  | set_priority(Card, Priority)
   | lock(capacity: Int, List<Card>)
   | set_capacity(was: Int, now: Int)
   | set_retired(Probe, Bool)
@@ -93,6 +100,7 @@ fn Model.after(self, person: Person, action: Action) -> Model? {
       }
 
       next.cards[at] = Card { ..card, rates, status: :waiting }
+      if next.cards[at].priority is :high { next.cards[at].priority = :normal }
     }
     :withdraw(seen) => {
       if seen.author != person or seen.status is :declined { return none }
@@ -104,6 +112,10 @@ fn Model.after(self, person: Person, action: Action) -> Model? {
     }
     :defer(seen) => next = try @moved([seen], :deferred)
     :decline(seen) => next = try @moved([seen], :declined)
+    :set_priority(seen, priority) => {
+      if seen.status is :withdrawn { return none }
+      next.cards[try @cards.find(seen)].priority = priority
+    }
     :lock(capacity, seen) => {
       if capacity != @capacity or seen != @cards { return none }
       if not @holding_up_the_lock().is_empty() { return none }
@@ -167,7 +179,7 @@ fn Model.draw_call(self, edit rng: Rng, title: Str, may_lock: Bool) -> Call {
     return Call { by_whom: decider, action: :defer(first) }
   }
 
-  kind = rng.below(if may_lock { 29 } else { 21 })
+  kind = rng.below(if may_lock { 32 } else { 23 })
   if kind < 3 or @cards.size < 2 {
     return Call { by_whom: anyone, action: :submit(title, draw_rates(edit rng)) }
   }
@@ -193,6 +205,7 @@ fn Model.draw_call(self, edit rng: Rng, title: Str, may_lock: Bool) -> Call {
       top_rate = pick(edit rng, [199, 200, 400, 500, 500])
       Call { by_whom: decider, action: :set_top_rate(probe, @top_rates[Int(probe)], top_rate) }
     }
+    21 | 22 => Call { by_whom: decider, action: :set_priority(card, pick(edit rng, Priority.all)) }
     else => Call { by_whom: decider, action: :lock(@capacity, @cards) }
   }
 

@@ -31,9 +31,9 @@ fn race(calls: [Call]) -> (List<Bool>, Model) {
   expect model.cards == cards
 
   accepted = simulate(only: [], () => tasks.map_index(calls.size, i => bench.send(calls[i])))
-  statuses = bench.desk(:tea).requests.map(it => it.entry.status)
+  standings = bench.desk(:tea).requests.map(it => (it.entry.status, it.entry.priority))
   ending = endings(model, calls, accepted)
-      .first_where(it => it.cards.map(card => card.status) == statuses)
+      .first_where(it => it.cards.map(card => (card.status, card.priority)) == standings)
     else panic("no order of the calls explains {accepted}")
   _ = bench.check_desk(ending, :tea)
   (accepted, copy ending)
@@ -106,6 +106,7 @@ test "if a lock races a change to a request, only one of them is saved" {
     call(:bo, :withdraw(ride)),
     call(:bo, :revise(kerbs, [0, 0, 100])),
     call(:bo, :submit("Late", [0, 0, 1])),
+    call(:admin, :set_priority(stall, :high)),
     call(:admin, :lock(1_000, cards)),
   )
   play(() => {
@@ -133,5 +134,13 @@ test "if a lock races a change to a sensor, it only goes through if it came firs
   play(() => {
     (accepted, _) = race([call(:tea, :lock(1_000, cards)), call(:admin, change)])
     expect accepted[1]
+  })
+}
+
+test "if a request is revised just as it's made High, its new words aren't High" {
+  play(() => {
+    (accepted, end) =
+      race([call(:tea, :set_priority(kerbs, :high)), call(:bo, :revise(kerbs, [500, 0, 200]))])
+    expect accepted[1] and end.cards.all(card => card.priority is :normal)
   })
 }

@@ -43,7 +43,7 @@ export mutation revise(
   claim if succeeds {
     db.differs_only_in_request(old db, run_id, id)
       and (old db).saved_request(run_id, id) is some(was)
-      and db.saved_request(run_id, id) == Request { ..was, ask: result, status: :waiting, note: "" }
+      and db.saved_request(run_id, id) == was.as_revised(result)
   }
 
   var saved = db.run_to_ask_of(user, run_id)

@@ -21,7 +21,7 @@ test "an engineer asks, withdraws, and asks again by revising" {
 
     slower = team.ask("Aero map", [("Pitot airspeed", 50)])
     _ = team.ann.send(Server.requests.revise(fp1, id, Edit.of(team.entry(fp1, id).ask, slower)))
-    expect team.entry(fp1, id) == Entry { id, ask: slower, status: :waiting }
+    expect team.entry(fp1, id) == Entry { id, ask: slower, status: :waiting, priority: :normal }
   })
 }
 

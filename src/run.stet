@@ -3,7 +3,7 @@
 part proofs/run
 
 import calls
-import ../share/ask { Ask, Note, Status }
+import ../share/ask { Ask, Note, Priority, Status }
 import ../share/logger { Need, plain_load, shortfall }
 import ../share/run_details { Phase, RunDetails }
 import ../share/sensor { Rate }
@@ -14,6 +14,7 @@ pub data Request {
   ask: Ask,
   status: Status = :waiting,
   note: Note = "",  // why it was deferred or declined
+  priority: Priority = :normal,
 }
 
 // A lock sends every request back in one call, and this many of the largest fit in its 2 MB.
@@ -123,12 +124,18 @@ pub fn Run.add(edit self, id: Str, request: Request) {
 pub fn Run.revise(edit self, id: Str, wanted: Ask) {
   require @requests.has(id)
   claim @granted_load() <= (old self).granted_load()
-  claim @requests.get(id)
-    == Request { ..old @requests[id], ask: wanted, status: :waiting, note: "" }
+  claim @requests.get(id) == (old @requests[id]).as_revised(wanted)
   claim @differs_only_in(old self, id)
 
+  // What telemetry made High was something else.
+  priority: Priority = if @requests[id].priority is :high {
+    :normal
+  } else {
+    @requests[id].priority
+  }
+
   spec before = self
-  @requests[id] = Request { ..@requests[id], ask: wanted, status: :waiting, note: "" }
+  @requests[id] = Request { ..@requests[id], ask: wanted, status: :waiting, note: "", priority }
   proof logger.fewer_needs_take_no_more_room(@granted(), before.granted())
 }
 
@@ -194,6 +201,17 @@ pub fn Run.leave_out(edit self, id: Str, status: Status, note: Note) {
   @set_status(id, status, note)
   proof load_is_the_others_plus_the_margin(before, id)
   proof the_others_are_what_is_left(before, self, id)
+}
+
+pub fn Run.set_priority(edit self, id: Str, priority: Priority) {
+  require @requests.has(id)
+  claim @requests.get(id) == Request { ..old @requests[id], priority }
+  claim @differs_only_in(old self, id)
+  claim @granted_load() == (old self).granted_load()
+
+  spec before = self
+  @requests[id].priority = priority
+  proof same_needs_take_the_same_room(@granted(), before.granted())
 }
 
 // Whatever is still waiting is deferred, so that every author gets an answer.
@@ -310,6 +328,12 @@ pub spec fn Run.plain_margin(self, id: Text) -> Int {
 
   request = @requests.get(id) else return 0
   request.ask.needs.sum(need => shortfall(@granted_to_others(id), need))
+}
+
+// A revision is back in the queue, and is never High.
+pub spec fn Request.as_revised(self, wanted: Ask) -> Request {
+  priority: Priority = if @priority is :low { :low } else { :normal }
+  Request { ..self, ask: wanted, status: :waiting, note: "", priority }
 }
 
 pub spec fn Request.names(self, sensor_id: Str) -> Bool {

@@ -150,7 +150,7 @@ pub State is saved_state.Stored {
         if old_run is some(earlier) and earlier.requests.get(id) is some(was) {
           may_change(was, request, is_author, is_telemetry)
         } else {
-          is_author and request.status is :waiting
+          is_author and request.status is :waiting and request.priority is :normal
         }
       })
     })
@@ -303,15 +303,21 @@ fn State.all_runs_fit(self) -> Bool {
 
 pub proof fn a_new_server_has_no_overfull_run() { claim State {}.has_no_overfull_run() }
 
-// Only a waiting request can have new words, so what's approved is always what was asked for.
+// Only a waiting request can have new words, so what's approved is always what was asked for. And
+// what's High is always what telemetry ranked.
 fn may_change(was: Request, now: Request, is_author: Bool, is_telemetry: Bool) -> Bool {
   if now == was { return true }
   if now.author_id != was.author_id { return false }
+  may_decide = is_telemetry and was.status is not :withdrawn
+  if may_decide and now == Request { ..was, priority: now.priority } { return true }
+
+  is_same_request = now.ask == was.ask and now.priority == was.priority
   match now.status {
-    :waiting => is_author and was.status is not :approved
-    :withdrawn => is_author and now.ask == was.ask
-    :approved | :deferred | :declined =>
-      is_telemetry and now.ask == was.ask and was.status is not :withdrawn
+    :waiting => is_author
+      and was.status is not :approved
+      and (was.priority, now.priority) is (:high | :normal, :normal) | (:low, :low)
+    :withdrawn => is_author and is_same_request
+    :approved | :deferred | :declined => may_decide and is_same_request
   }
 }
 

@@ -2,6 +2,7 @@
 // would notice if a rule were weakened or removed.
 
 import random { Rng }
+import ../share/ask { Priority }
 import ./run { Lock, empty_run, request_for }
 
 const telemetry = Role.telemetry.rank()
@@ -236,6 +237,45 @@ test "the rules allow just the lawful changes of status, and new words only in t
   }
 
   expect (tx.broken_rule is none) == is_lawful
+}
+
+test "only telemetry sets a priority, and not on a request that's withdrawn" {
+  (status, priority) = (each(Status.all), each(Priority.high, :low))
+  user_id = each("ann", "bo", "tea")
+  var before = sample_state()
+  _ = before.runs.update("fp1", fp1 => { fp1.requests["bos"].status = status })
+  var after = copy before
+  _ = after.runs.update("fp1", fp1 => { fp1.requests["bos"].priority = priority })
+
+  var tx =
+    saved_state.fake_tx(user_id, Moment.epoch(), if user_id == "tea" { telemetry } else { 0 })
+  saved_state.run_rules(before, after, edit tx)
+  expect (tx.broken_rule is none) == (user_id == "tea" and status is not :withdrawn)
+}
+
+test "a priority isn't slipped in with a new request, a withdrawal or a decision" {
+  priority = each(Priority.high, :low)
+  for (user_id, id, request) in [
+    ("tea", "new", request_for("tea", [("pitot", 1)])),
+    ("bo", "bos", request_for("bo", [("pitot", 300)], :withdrawn)),
+    ("tea", "bos", request_for("bo", [("pitot", 300)], :deferred)),
+  ] {
+    expect may_edit_run(user_id, fp1 => { fp1.requests[id] = request })
+    expect not may_edit_run(user_id, fp1 => { fp1.requests[id] = Request { ..request, priority } })
+  }
+}
+
+test "new words are Low if the old ones were, and otherwise Normal" {
+  (was, now, role) = (each(Priority.all), each(Priority.all), each(0, telemetry))
+  var before = sample_state()
+  _ = before.runs.update("fp1", fp1 => { fp1.requests["bos"].priority = was })
+  var after = copy before, tx = saved_state.fake_tx("bo", Moment.epoch(), role)
+  _ = after.runs.update("fp1", fp1 => {
+    fp1.requests["bos"] = Request { ..request_for("bo", [("pitot", 200)]), priority: now }
+  })
+
+  saved_state.run_rules(before, after, edit tx)
+  expect (tx.broken_rule is none) == (now == if was is :low { Priority.low } else { :normal })
 }
 
 test "no request is erased" {

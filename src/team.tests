@@ -2,7 +2,7 @@
 import calls { Edit, ExportCall, Seen }
 import time
 import server/scenarios { TestClient }
-import ../share/ask { Ask }
+import ../share/ask { Ask, Priority }
 import ../share/logger { Need }
 import ../share/run_details { RunDetails }
 import ../share/sensor { SensorDetails }
@@ -72,6 +72,21 @@ pub fn Team.approval(self, run_id: Str, ids: [Text]) -> ExportCall<()> {
 }
 
 pub fn Team.approve(self, run_id: Str, ids: [Text]) { @tea.send(@approval(run_id, ids)) }
+
+// Returns the id of the request that has this title.
+pub fn Team.id_of(self, run_id: Str, title: Str) -> Text {
+  board = @desk(run_id)
+  board.requests.first_where(it => it.entry.ask.title == title)?.entry.id
+    else panic("no such title")
+}
+
+pub fn Team.ranking(self, run_id: Str, title: Str, priority: Priority) -> ExportCall<()> {
+  Server.decisions.set_priority(run_id, Seen.of(@entry(run_id, @id_of(run_id, title))), priority)
+}
+
+pub fn Team.rank(self, run_id: Str, title: Str, priority: Priority) {
+  @tea.send(@ranking(run_id, title, priority))
+}
 
 pub fn Team.withdrawal(self, run_id: Str, id: Str) -> ExportCall<()> {
   Server.requests.withdraw(run_id, Seen.of(@entry(run_id, id)))
