@@ -73,6 +73,7 @@ td dialog { text-align: start; white-space: normal }
 .request.is-waiting { border-inline-start: 3px solid var(--extra) }
 #left-out .request { background: var(--muted) }
 .request .byline { display: flex; align-items: center; gap: .375rem; margin-top: .25rem; color: var(--muted-foreground); font-size: .8125rem }
+.request .priority { margin-block: .25rem .125rem }
 .verdict { overflow-wrap: anywhere }
 .purpose { color: var(--muted-foreground); white-space: pre-line }
 .price { display: grid; flex: none; text-align: end }

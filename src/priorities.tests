@@ -1,5 +1,6 @@
 // Which requests matter most.
-import server/scenarios { kill, start }
+import test_tabs { BrowserTab, css }
+import server/scenarios { kill, start, wait }
 import ../share/ask { Priority }
 import ./main { play }
 import ./team { Team }
@@ -43,5 +44,80 @@ test "a priority changes no status and no load" {
     team.rank(fp1, expected.requests[at].entry.ask.title, priority)
     expected.requests[at].entry.priority = priority
     expect team.desk(fp1) == expected
+  })
+}
+
+// ## On the page
+
+pub fn set_priority(tab: BrowserTab, title: Str, priority: Priority) {
+  tab.click("Priority of {title}")
+  tab.click(priority.label)
+}
+
+test "everyone sees High and Low, and waiting cards go by priority and then by age" with test_tabs {
+  play(() => {
+    team = Team()
+    fp1 = team.busy_run()
+    (tea, bo) = (team.tea.open_tab("/runs/{fp1}"), team.bo.open_tab("/runs/{fp1}"))
+    expect bo.count(css(".priority")) == 0 and not bo.is_visible("Priority of Kerbs")
+    set_priority(tea, "Kerbs", :high)
+    expect tea.texts(css("#waiting h3")) == ["Kerbs", "Drag", "Stall"]
+    set_priority(tea, "Drag", :low)
+    set_priority(tea, "Aero map", :low)
+    wait(15s)
+    for tab in [tea, bo] {
+      expect tab.texts(css("#waiting :is(h3, .priority)"))
+        == ["Kerbs", "High priority", "Stall", "Drag", "Low priority"]
+      expect tab.texts(css("#approved :is(h3, .priority)"))
+        == ["Aero map", "Low priority", "Bouncing"]
+    }
+
+    // A revision doesn't make Drag any younger.
+    _ = team.bo.send(team.revision(fp1, team.id_of(fp1, "Drag"), [("Yaw rate", 50)]))
+    team.rank(fp1, "Drag", :high)
+    wait(15s)
+    expect bo.texts(css("#waiting h3")) == ["Drag", "Kerbs", "Stall"]
+  })
+}
+
+test "an author is told that a revision loses High, even if nothing is reworded" with test_tabs {
+  play(() => {
+    team = Team()
+    fp1 = team.busy_run()
+    priority = each(Priority.all)
+    team.rank(fp1, "Kerbs", priority)
+    tab = team.bo.open_tab("/runs/{fp1}")
+    tab.click("Revise Kerbs")
+    expect tab.has_text(css("main"), "Revising it makes it Normal.") == (priority is :high)
+    tab.click("Send to the desk")
+    expect tab.address() == "/runs/{fp1}"
+    expect tab.texts(css(".priority")) == if priority is :low { ["Low priority"] } else { [] }
+  })
+}
+
+test "a request that's asked again on another run starts there as Normal" with test_tabs {
+  play(() => {
+    team = Team()
+    (fp1, fp2) = (team.busy_run(), team.plan("FP2"))
+    team.rank(fp1, "Bouncing", each(:high, :low))
+    tab = team.bo.open_tab("/runs/{fp1}")
+    tab.click("Ask again for Bouncing")
+    tab.click("Monza · FP2 · Mar 5, 2027")
+    expect priorities(team, fp2) == [:normal]
+  })
+}
+
+test "a request isn't made High for what it used to ask" with test_tabs {
+  play(() => {
+    team = Team()
+    fp1 = team.busy_run()
+    tab = team.tea.open_tab("/runs/{fp1}")
+    _ = team.bo.send(team.revision(fp1, team.id_of(fp1, "Kerbs"), [("Yaw rate", 50)]))
+    wait(each(0s, 15s))
+    set_priority(tab, "Kerbs", :high)
+    expect tab.has_text(css("body"), "has changed since") and priorities(team, fp1)[4] is :normal
+    wait(15s)
+    set_priority(tab, "Kerbs", :high)
+    expect priorities(team, fp1)[4] is :high
   })
 }

@@ -83,7 +83,7 @@ table Decision | button: Str     | confirmation: Str {
   delete_run   | "Delete run"    | "Delete"
 }
 
-type Change = revision | edit_of_run(RunDetails)
+type Change = revision | new_priority | edit_of_run(RunDetails)
 
 const cases: List<(Decision, Change)> = [
   (:approve, :revision),
@@ -91,6 +91,8 @@ const cases: List<(Decision, Change)> = [
   (:decline, :revision),
   (:withdraw, :revision),
   (:lock, :revision),
+  (:defer, :new_priority),
+  (:lock, :new_priority),
   (:lock, :edit_of_run(monza("FP2"))),
   (:lock, :edit_of_run(monza("FP1", capacity: 5_000))),
   (:lock, :edit_of_run(monza("FP1", day: "2027-03-06"))),
@@ -125,6 +127,7 @@ test "each decision is stopped once by a change to what it's about, whenever tha
           ("Yaw rate", 200),
         ]))
       }
+      :new_priority => team.rank(fp1, "Drag", :high)
       :edit_of_run(details) => {
         _ = team.tea.send(Server.runs.update(fp1, Edit.of(monza("FP1"), details)))
       }

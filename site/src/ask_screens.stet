@@ -40,6 +40,9 @@ view ReviseScreen(id: Text, request_id: Text) at "/runs/{id}/revise/{request_id}
       </p>
     } else {
       <Verdict request={request}/>
+      if request.entry.priority is :high {
+        <p class="alert warning">"This request's priority is High. Revising it makes it Normal."</p>
+      }
       <ReviseForm board={@board} entry={request.entry}/>
     }
   } else {

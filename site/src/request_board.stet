@@ -17,6 +17,12 @@ table group_of(status: Status) -> Group {
   :deferred or :declined or :withdrawn => :left_out
 }
 
+fn cards_of(board: Desk, group: Group) -> List<ListedRequest> {
+  var cards = board.requests.filter(it => group_of(it.entry.status) == group)
+  if group is :waiting { cards.sort_by(it => (Int(it.entry.priority), it.asked_at)) }
+  cards
+}
+
 fn can_be_ticked(board: Desk, request: ListedRequest) -> Bool {
   board.run.phase is not :locked and request.entry.status is :waiting | :deferred | :declined
 }
@@ -58,7 +64,7 @@ pub view RequestBoard(board: Desk) {
 }
 
 view RequestGroup(group: Group, board: Desk, ticked: List<Entry>, on.toggle: Entry) {
-  live requests = board.requests.filter(it => group_of(it.entry.status) == group)
+  live requests = cards_of(board, group)
 
   if group is :waiting and board.run.phase is :locked { return }
   if group is :left_out and @requests.is_empty() { return }

@@ -1,9 +1,11 @@
 // The buttons on a request. The server says which of them this person may use.
 import calls { Seen }
+import icons { Icon }
 import router
 import widgets/dialog
 import widgets/menus
 import widgets/toasts
+import ../../share/ask { Priority }
 import ../../src/decisions
 import ../../src/desk { Desk, Entry, ListedRequest }
 import ../../src/requests
@@ -34,6 +36,19 @@ pub view RequestButtons(board: Desk, request: ListedRequest) {
   }
   if request.actions.has(:withdraw) {
     <WithdrawButton run={board.run} request={request}/>
+  }
+  if request.actions.has(:prioritize) {
+    <menus.Menu class="ghost small" aria-label="Priority of {@title}">
+      view label() { "Priority" <Icon name={icons.chevron_down}/> }
+      for priority in Priority.all {
+        <menus.RadioItem
+          checked={priority == request.entry.priority}
+          on.click={await Server.decisions.set_priority(board.run.id, @decision.seen, priority)}
+        >
+          {priority.label}
+        </menus.RadioItem>
+      }
+    </menus.Menu>
   }
   if request.actions.has(:decline) {
     <button class="ghost small" aria-label="Decline {@title}" on.click={@is_declining = true}>

@@ -1,5 +1,6 @@
 // One request, with what it would add or free, sensor by sensor.
 import avatar { Avatar }
+import icons { Icon }
 import widgets/relative_time { RelativeTime }
 import ../../share/logger { Need }
 import ../../src/desk { Desk, Entry, ListedRequest }
@@ -14,6 +15,12 @@ pub view RequestCard(board: Desk, request: ListedRequest, children: view()) {
     <header>
       <div>
         <h3>{@entry.ask.title}</h3>
+        if @entry.priority is not :normal {
+          <p class="priority badge" class.primary={@entry.priority is :high}>
+            <Icon name={if @entry.priority is :high { icons.arrow_up } else { icons.arrow_down }}/>
+            "{@entry.priority.label} priority"
+          </p>
+        }
         <p class="byline">
           <Avatar name={request.author}/>
           <span>
