@@ -67,6 +67,8 @@ pub fn Bench.send(self, call: Call) -> Bool {
     :withdraw(seen) => client.post_call(Server.requests.withdraw(run_id, Seen.of(@entry(seen))))
     :approve(seen) =>
       client.post_call(Server.decisions.approve(run_id, Seen.of(seen.map(it => @entry(it)))))
+    :swap(seen) =>
+      client.post_call(Server.decisions.swap(run_id, Seen.of(seen.map(it => @entry(it)))))
     :defer(seen) => client.post_call(Server.decisions.defer(run_id, Seen.of(@entry(seen)), ""))
     :decline(seen) =>
       client.post_call(Server.decisions.decline(run_id, Seen.of(@entry(seen)), "No."))
@@ -118,8 +120,7 @@ pub fn Bench.check_desk(self, model: Model, viewer: Person) -> Desk {
   board
 }
 
-test "the desk agrees with the model through a hundred calls by four people" (seed: u32)
-    with scenarios {
+test "the desk agrees with the model through 130 calls by four people" (seed: u32) with scenarios {
   set_time_limit(2m)
   play(() => {
     var bench = Bench(), model = Model {}, rng = random.new(seed)

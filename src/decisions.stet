@@ -1,7 +1,7 @@
 // What a telemetry engineer decides.
 import calls { Seen }
 import server/backend { Now, Staff }
-import ../share/ask { Note, Priority }
+import ../share/ask { Note, Priority, RequestAction }
 import ../share/logger { Need }
 import ../share/run_details { RunDetails }
 import ./desk { Entry }
@@ -36,10 +36,7 @@ export mutation approve(staff: Staff, edit db: State, run_id: Text, seen: Seen<L
 
   var saved = db.run_to_manage(staff, run_id)
   ids = seen.value.map(entry => entry.id)
-  if ids.is_empty() or Set.of(ids).size != ids.size {
-    fail calls.invalid("Choose at least one request, and each only once.")
-  }
-
+  check_chosen(ids)
   entries = ids.map(id => Entry(id, state.request_to_decide(staff, saved, id, :approve)))
   seen.check_unchanged(entries)
   check_measurable(staff, db, entries, "That can't be approved.")
@@ -55,15 +52,74 @@ spec fn can_be_approved(db: State, run_id: Str, entries: [Entry]) -> Bool {
   saved = db.saved_run(run_id) else return false
   ids = entries.map(entry => entry.id)
   saved.lock is none
-    and ids.size > 0
-    and (every i in 0..ids.size {
-      every j in 0..i { ids[i] != ids[j] }
-    })
+    and is_a_choice(ids)
     and (every entry in entries {
       entry.is_current(db, run_id) and entry.status is :waiting | :deferred | :declined
     })
     and are_measurable(db, entries)
     and logger.plain_load(saved.granted() + saved.asked_by(ids)) <= saved.details.capacity
+}
+
+// Takes off the requests that were seen approved, and puts on the others: all of them, or none.
+export mutation swap(staff: Staff, edit db: State, run_id: Text, seen: Seen<List<Entry>>) {
+  claim succeeds == can_be_swapped(old db, run_id, seen.value)
+  claim if succeeds {
+    ids = seen.value.map(entry => entry.id)
+    db.differs_only_in_run(old db, run_id)
+      and (old db).saved_run(run_id) is some(before)
+      and db.saved_run(run_id) is some(after)
+      and after.is_after_swapping(before, ids)
+      and after.granted_load() == before.load_after_swap(ids)
+  }
+
+  // The harm: someone loses their recording though nobody chose to take it off.
+  claim if succeeds and (old db).saved_run(run_id) is some(before) {
+    every id, was in before.requests {
+      if was.status is :approved and not seen.value.has(Entry(id, was)) {
+        db.saved_request(run_id, id) == was
+      }
+    }
+  }
+
+  var saved = db.run_to_manage(staff, run_id)
+  ids = seen.value.map(entry => entry.id)
+  check_chosen(ids)
+  entries = seen.value.map(entry => {
+    action: RequestAction = if entry.status is :approved { :defer } else { :approve }
+    Entry(entry.id, state.request_to_decide(staff, saved, entry.id, action))
+  })
+
+  seen.check_unchanged(entries)
+  going_on = entries.filter(entry => entry.status is not :approved)
+  check_measurable(staff, db, going_on, "That swap can't be applied.")
+  saved.swap(ids)
+  db.put_run(run_id, saved)
+}
+
+spec fn can_be_swapped(db: State, run_id: Str, entries: [Entry]) -> Bool {
+  saved = db.saved_run(run_id) else return false
+  ids = entries.map(entry => entry.id)
+  saved.lock is none
+    and is_a_choice(ids)
+    and (every entry in entries {
+      entry.is_current(db, run_id) and entry.status is not :withdrawn
+    })
+    and are_measurable(db, entries.filter(entry => entry.status is not :approved))
+    and saved.load_after_swap(ids) <= saved.details.capacity
+}
+
+fn check_chosen(ids: [Text]) {
+  claim succeeds == is_a_choice(ids)
+
+  if ids.is_empty() or Set.of(ids).size != ids.size {
+    fail calls.invalid("Choose at least one request, and each only once.")
+  }
+}
+
+spec fn is_a_choice(ids: [Text]) -> Bool {
+  ids.size > 0 and every i in 0..ids.size {
+    every j in 0..i { ids[i] != ids[j] }
+  }
 }
 
 spec fn are_measurable(db: State, entries: [Entry]) -> Bool {

@@ -181,6 +181,7 @@ test "every change to a locked run is refused" {
       team.tea.post_call(team.approval(fp1, [stall.id])),
       team.tea.post_call(Server.decisions.defer(fp1, Seen.of(aero), "")),
       team.tea.post_call(Server.decisions.decline(fp1, Seen.of(aero), "No.")),
+      team.tea.post_call(team.swapping(fp1, ["Aero map"])),
       team.tea.post_call(team.ranking(fp1, "Stall", :high)),
       team.tea.post_call(Server.runs.update(fp1, Edit.of(monza("FP1"), monza("FP2")))),
       team.tea.post_call(Server.runs.delete(fp1, Seen.of(monza("FP1")))),

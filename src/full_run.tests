@@ -83,6 +83,7 @@ test "the largest lock and the largest batch fit in a call, whatever they're wri
     for call in [
       Server.decisions.lock(id, Seen.of(WholeRun { details, entries })),
       Server.decisions.approve(id, Seen.of(entries)),
+      Server.decisions.swap(id, Seen.of(entries)),
     ] {
       expect team.tea.send(call) fails e and e.message.contains("no such run")
     }

@@ -31,6 +31,7 @@ pub type Action =
   | revise(Card, rates: List<Int>)
   | withdraw(Card)
   | approve(List<Card>)
+  | swap(List<Card>)
   | defer(Card)
   | decline(Card)
   | set_priority(Card, Priority)
@@ -110,6 +111,15 @@ fn Model.after(self, person: Person, action: Action) -> Model? {
       if seen.any(card => not @can_measure(card.rates)) { return none }
       next = try @moved(seen, :approved)
     }
+    :swap(seen) => {
+      if seen.is_empty() { return none }
+      coming_off = seen.filter(card => card.status is :approved)
+      going_on = seen.filter(card => card.status is not :approved)
+      if seen.any(card => not @cards.has(card)) { return none }
+      if going_on.any(card => not @can_measure(card.rates)) { return none }
+      if not coming_off.is_empty() { next = try next.moved(coming_off, :deferred) }
+      if not going_on.is_empty() { next = try next.moved(going_on, :approved) }
+    }
     :defer(seen) => next = try @moved([seen], :deferred)
     :decline(seen) => next = try @moved([seen], :declined)
     :set_priority(seen, priority) => {
@@ -179,7 +189,7 @@ fn Model.draw_call(self, edit rng: Rng, title: Str, may_lock: Bool) -> Call {
     return Call { by_whom: decider, action: :defer(first) }
   }
 
-  kind = rng.below(if may_lock { 32 } else { 23 })
+  kind = rng.below(if may_lock { 36 } else { 26 })
   if kind < 3 or @cards.size < 2 {
     return Call { by_whom: anyone, action: :submit(title, draw_rates(edit rng)) }
   }
@@ -193,7 +203,8 @@ fn Model.draw_call(self, edit rng: Rng, title: Str, may_lock: Bool) -> Call {
     15 => Call { by_whom: decider, action: :defer(card) }
     16 => Call { by_whom: decider, action: :decline(card) }
     17 | 18 => {
-      capacity = pick(edit rng, [max(1, @load() - 1), max(1, @load()), 600, 800, 1_000, 1_200])
+      tight = [max(1, @load() - 1), max(1, @load()), @load() + 100, @load() + 200]
+      capacity = pick(edit rng, tight[..] + [400, 600, 800, 1_000, 1_200])
       Call { by_whom: decider, action: :set_capacity(@capacity, capacity) }
     }
     19 => Call {
@@ -206,19 +217,29 @@ fn Model.draw_call(self, edit rng: Rng, title: Str, may_lock: Bool) -> Call {
       Call { by_whom: decider, action: :set_top_rate(probe, @top_rates[Int(probe)], top_rate) }
     }
     21 | 22 => Call { by_whom: decider, action: :set_priority(card, pick(edit rng, Priority.all)) }
+    23..=25 => {
+      // More go on than come off, so that the logger stays nearly full.
+      ticked = @cards.filter(it => match it.status {
+        :waiting | :deferred => rng.below(2) == 0
+        :approved => rng.below(4) == 0
+        else => rng.below(12) == 0
+      })
+
+      Call { by_whom: decider, action: :swap(ticked) }
+    }
     else => Call { by_whom: decider, action: :lock(@capacity, @cards) }
   }
 
   if rng.below(8) == 0 { Call { ..call, by_whom: anyone } } else { call }
 }
 
-// A hundred calls, of which one in five is made from a screen that's a few calls out of date.
+// 130 calls, of which one in five is made from a screen that's a few calls out of date.
 pub fn draw_calls(edit rng: Rng) -> List<Call> {
   var model = Model {}, history: List<Model> = [], drawn: List<Call> = []
-  for at in 0..100 {
+  for at in 0..130 {
     history.push(model)
     age = if rng.below(5) == 0 { min(at, rng.below(6)) } else { 0 }
-    call = history[at - age].draw_call(edit rng, "Request {at}", may_lock: at >= 85)
+    call = history[at - age].draw_call(edit rng, "Request {at}", may_lock: at >= 112)
     _ = model.apply(call)
     drawn.push(call)
   }
@@ -229,12 +250,17 @@ pub fn draw_calls(edit rng: Rng) -> List<Call> {
 // If the drawn calls were nearly all refused, a comparison with the server would show nothing.
 test "drawn calls are often accepted, often lack room, fill the logger and get to the lock" {
   var accepted = 0, without_room = 0, exactly_full = 0, locked = 0
+  var swaps = 0, swaps_without_room = 0
   for seed in 0..10 {
     var model = Model {}, rng = random.new(seed)
     for call in draw_calls(edit rng) {
       is_lawful = model.after(call.by_whom, call.action) is not none
       is_accepted = model.apply(call)
       if is_accepted { accepted += 1 }
+      if call.action is :swap(ticked) and ticked.any(it => it.status is :approved) and is_lawful {
+        if is_accepted { swaps += 1 } else { swaps_without_room += 1 }
+      }
+
       if call.action is not :approve(_) { continue }
       if is_lawful and not is_accepted { without_room += 1 }
       if is_accepted and model.load() == model.capacity { exactly_full += 1 }
@@ -244,4 +270,5 @@ test "drawn calls are often accepted, often lack room, fill the logger and get t
   }
 
   expect accepted >= 300 and without_room >= 20 and exactly_full >= 3 and locked >= 8
+  expect swaps >= 10 and swaps_without_room >= 3
 }

@@ -144,3 +144,30 @@ test "if a request is revised just as it's made High, its new words aren't High"
     expect accepted[1] and end.cards.all(card => card.priority is :normal)
   })
 }
+
+// Alone, this swap leaves a load of 800.
+const swap = Call { by_whom: :tea, action: :swap([ride, stall, kerbs]) }
+
+test "if a swap races a change that it clashes with, only one of them is saved" {
+  rival = each(
+    call(:bo, :withdraw(ride)),
+    call(:bo, :revise(kerbs, [0, 0, 100])),
+    call(:admin, :set_priority(ride, :high)),
+    call(:admin, :approve([wake])),
+    call(:admin, :swap([ride, wake])),
+    call(:admin, :set_capacity(1_000, 799)),
+    call(:admin, :lock(1_000, cards)),
+  )
+  play(() => {
+    (accepted, _) = race([swap, rival])
+    expect accepted is [true, false] | [false, true]
+  })
+}
+
+test "nobody gets the room that a swap frees before the swap has used it" {
+  play(() => {
+    (accepted, end) =
+      race([swap, call(:admin, :swap([aero, wake])), call(:admin, :set_retired(:fuel, true))])
+    expect (accepted, end.load()) is ([true, false, true], 800) | ([false, true, true], 600)
+  })
+}

@@ -180,6 +180,44 @@ fn Run.with_approved(self, ids: [Text]) -> Run {
   proposed
 }
 
+// Takes off those of these requests that are approved, and approves the others, all in one step.
+// Only the load that results has to fit.
+pub fn Run.swap(edit self, ids: [Text]) {
+  claim succeeds == ((old self).load_after_swap(ids) <= old @details.capacity)
+  claim if succeeds { @granted_load() == (old self).load_after_swap(ids) }
+  claim if succeeds { @fits() } else { identical(self, old self) }
+  claim if succeeds { @is_after_swapping(old self, ids) }
+
+  proposed = @with_swapped(ids)
+  if not proposed.fits() {
+    (load, excess) = (proposed.load(), proposed.load() - @details.capacity)
+    fail calls.invalid(
+      "There's no room. The load would be {load.with_commas()} samples/s, which is {excess.with_commas()} too many."
+    )
+  }
+
+  self = proposed
+}
+
+pub fn Run.with_swapped(self, ids: [Text]) -> Run {
+  claim result.is_after_swapping(self, ids)
+  claim result.granted_load() == @load_after_swap(ids)
+
+  var proposed = copy self
+  for id, edit request in proposed.requests {
+    if not ids.has(id) { continue }
+    if request.status is :approved {
+      request.status = :deferred
+      request.note = "It was taken off to make room."
+    } else {
+      request.status = :approved
+      request.note = ""
+    }
+  }
+
+  proposed
+}
+
 // Defers, declines or withdraws a request.
 pub fn Run.leave_out(edit self, id: Str, status: Status, note: Note) {
   require status is not :approved and @requests.has(id)
@@ -322,6 +360,27 @@ pub spec fn Run.asked_by(self, ids: [Text]) -> [Need] {
   ids.flat_map(id => if @requests.get(id) is some(request) { request.ask.needs[..] } else { [] })
 }
 
+// What's asked for by the approved requests that aren't among these, and by the others that are.
+pub spec fn Run.granted_after_swap(self, ids: [Text]) -> [Need] {
+  claim every id, request in @requests {
+    if (request.status is :approved) != ids.has(id) {
+      every need in request.ask.needs { result.has(need) }
+    }
+  }
+
+  claim every need in result {
+    any id, request in @requests {
+      (request.status is :approved) != ids.has(id) and request.ask.needs.has(need)
+    }
+  }
+
+  @requests.entry_list()
+    .filter(it => (it.value.status is :approved) != ids.has(it.key))
+    .flat_map(it => it.value.ask.needs[..])
+}
+
+pub spec fn Run.load_after_swap(self, ids: [Text]) -> Int { plain_load(@granted_after_swap(ids)) }
+
 // How much faster this request wants its sensors than the others have them recorded.
 pub spec fn Run.plain_margin(self, id: Text) -> Int {
   claim result >= 0
@@ -366,6 +425,25 @@ pub spec fn Run.is_after_approving(self, before: Run, ids: [Text]) -> Bool {
     and every id: Text {
       if ids.has(id) and before.requests.get(id) is some(was) {
         @requests.get(id) == Request { ..was, status: :approved, note: "" }
+      } else {
+        @requests.get(id) == before.requests.get(id)
+      }
+    }
+}
+
+// Whether just these requests have come off or gone on, and nothing else differs.
+pub spec fn Run.is_after_swapping(self, before: Run, ids: [Text]) -> Bool {
+  @details == before.details
+    and @lock == before.lock
+    and @requests.size == before.requests.size
+    and every id: Text {
+      if ids.has(id) and before.requests.get(id) is some(was) {
+        @requests.get(id)
+          == if was.status is :approved {
+            Request { ..was, status: :deferred, note: "It was taken off to make room." }
+          } else {
+            Request { ..was, status: :approved, note: "" }
+          }
       } else {
         @requests.get(id) == before.requests.get(id)
       }

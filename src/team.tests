@@ -2,7 +2,7 @@
 import calls { Edit, ExportCall, Seen }
 import time
 import server/scenarios { TestClient }
-import ../share/ask { Ask, Priority }
+import ../share/ask { Ask, Priority, Status }
 import ../share/logger { Need }
 import ../share/run_details { RunDetails }
 import ../share/sensor { SensorDetails }
@@ -86,6 +86,16 @@ pub fn Team.ranking(self, run_id: Str, title: Str, priority: Priority) -> Export
 
 pub fn Team.rank(self, run_id: Str, title: Str, priority: Priority) {
   @tea.send(@ranking(run_id, title, priority))
+}
+
+// The call that swaps the requests with these titles, as they are now.
+pub fn Team.swapping(self, run_id: Str, titles: [Str]) -> ExportCall<()> {
+  Server.decisions.swap(run_id, Seen.of(titles.map(title => @entry(run_id, @id_of(run_id, title)))))
+}
+
+// The titles of the requests that have this status, oldest first.
+pub fn Team.titles(self, run_id: Str, status: Status) -> List<Text> {
+  @desk(run_id).requests.filter(it => it.entry.status == status).map(it => it.entry.ask.title)
 }
 
 pub fn Team.withdrawal(self, run_id: Str, id: Str) -> ExportCall<()> {
