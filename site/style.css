@@ -100,9 +100,11 @@ td dialog { text-align: start; white-space: normal }
 .request > footer:empty { display: none }
 .request > footer > label { margin-inline-end: auto; color: var(--muted-foreground); font-size: .8125rem; font-weight: 400 }
 .request:has(> footer > label :checked) { outline: 2px solid var(--extra); outline-offset: -1px }
+.request.is-approved:has(> footer > label :checked) { outline: 2px dashed var(--over) }
 .batch-bar { position: sticky; bottom: 1rem; z-index: 2; display: flex; flex-wrap: wrap; align-items: center; gap: .75rem 1.5rem; padding: .875rem 1.25rem; border: 1px solid var(--input); border-radius: .75rem; background: var(--sidebar); box-shadow: 0 .5rem 2rem #0005 }
-.batch-bar > [role=status] { display: grid }
+.batch-bar > [role=status] { display: grid; max-width: 34rem }
 .batch-bar p { margin: 0; font-size: .8125rem; overflow-wrap: anywhere }
+.batch-bar .coming-off { max-height: 3lh; overflow-y: auto }
 .batch-bar > .gauge { flex: 1 1 10rem; height: 1rem }
 
 /* On a phone, the navigation is along the bottom. */

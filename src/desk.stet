@@ -142,3 +142,12 @@ pub proof fn a_quote_is_what_approving_would_add(board: Desk, saved: Run, wanted
   logger.same_rates_take_the_same_room(board.channels, saved.granted())
   logger.same_rates_take_the_same_room(board.channels + wanted, saved.granted() + wanted)
 }
+
+// The page works a swap's load out from the desk. That's the load that the swap leaves on the
+// server.
+pub proof fn the_load_shown_is_what_a_swap_gives(board: Desk, saved: Run, ids: [Text]) {
+  require board.shows(saved)
+
+  spec left_on = board.requests.filter(it => (it.entry.status is :approved) != ids.has(it.entry.id))
+  claim plain_load(left_on.flat_map(it => it.entry.ask.needs[..])) == saved.load_after_swap(ids)
+}

@@ -137,6 +137,40 @@ test "a batch adds what its bar said, and can be approved just when it fits" (se
   })
 }
 
+test "a swap leaves the load that its bar said, and can be applied just when that fits" (
+  seed: u32,
+) {
+  set_time_limit(2m)
+  play(() => {
+    var rng = random.new(seed)
+    var (bench, model) = draw_desk(edit rng)
+    tab = open_desk(bench, :tea)
+    var ticked: List<Card> = [], swapped = copy model
+    for card in model.cards.reversed().filter(it => it.status is not :withdrawn) {
+      if rng.below(4) == 0 { continue }
+      is_coming_off = card.status is :approved
+      tick = "{if is_coming_off { "Try taking off" } else { "Try with others" }}: {card.title}"
+      tab.click(tick)
+      tried = swapped.with_status([card], if is_coming_off { :deferred } else { :approved })
+      expect tab.texts(css(".batch-bar .load b")) == ["{tried.load().with_commas()} samples/s"]
+      expect tab.texts(css(".batch-bar small > span"))
+        == [room_left(model, tried.load() - model.load())]
+
+      fits = tried.load() <= model.capacity
+      expect tab.is_disabled(css(".batch-bar .primary")) == not fits
+      if fits {
+        ticked.push(card)
+        swapped = tried
+      } else {
+        tab.click(tick)
+      }
+    }
+
+    if not ticked.is_empty() { tab.click(css(".batch-bar .primary")) }
+    check_board(tab, swapped)
+  })
+}
+
 test "the form quotes what the request costs once it's sent" (seed: u32) {
   set_time_limit(2m)
   play(() => {

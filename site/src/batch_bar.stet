@@ -1,4 +1,5 @@
-// What the ticked requests would add together. Anyone can try that out, and telemetry can approve.
+// What the ticks would do together: approved requests come off, and the others go on. Anyone can
+// try that out, and telemetry can apply it.
 import calls
 import ../../src/decisions
 import ../../src/desk { Desk, ListedRequest }
@@ -7,22 +8,42 @@ import ./sharing
 
 pub view BatchBar(board: Desk, batch: List<ListedRequest>, on.clear) {
   live decision = calls.deciding_on(batch.map(request => request.entry))
-  live cost = sharing.cost_of(board, batch.flat_map(request => request.entry.ask.needs))
+  live coming_off = batch.filter(request => request.entry.status is :approved)
+  live going_on = batch.filter(request => request.entry.status is not :approved)
+  live load = sharing.load_after_swap(board, batch.map(request => request.entry.id))
+  live cost = @load - board.run.load
   live saving = batch.sum(request => request.margin) - @cost
-  live unmeasurable = batch.first_where(request => sharing.is_unmeasurable(board, request.entry))
+  live unmeasurable = @going_on.first_where(it => sharing.is_unmeasurable(board, it.entry))
+
+  // This doesn't follow a tick that's lost, since a button with a new label wouldn't be stopped.
+  var is_swap = not @coming_off.is_empty()
 
   <div class="batch-bar dark" role="region" aria-label="Ticked requests">
     <div role="status">
-      <strong>"{batch.size.with_noun("request", "requests")} would add {samples(@cost)}"</strong>
+      if @coming_off.is_empty() {
+        <strong>"{count(batch)} would add {samples(@cost)}"</strong>
+      } else {
+        <strong>"{count(@coming_off)} would come off, and {@going_on.size} would go on"</strong>
+        <p class="coming-off">
+          "Coming off: {@coming_off.map(it => "“{it.entry.ask.title}”").join(", ")}"
+        </p>
+      }
+      <p class="load">"The load would be " <b>{samples(@load)}</b> "."</p>
       <small>
         <RoomLeft board={board} cost={@cost}/>
-        if @saving > 0 { " They save {@saving.with_commas()} by sharing sensors." }
+        if @coming_off.is_empty() and @saving > 0 {
+          " They save {@saving.with_commas()} by sharing sensors."
+        }
       </small>
       if @unmeasurable is some(request) {
         <p class="danger">"The car can't measure “{request.entry.ask.title}”."</p>
       }
     </div>
-    <Gauge load={board.run.load} capacity={board.run.details.capacity} extra={@cost}/>
+    <Gauge
+      load={min(board.run.load, @load)}
+      capacity={board.run.details.capacity}
+      extra={max(0, @cost)}
+    />
     <div class="row">
       <button class="ghost" on.click={on.clear()}>"Untick all"</button>
       if board.may_manage {
@@ -30,16 +51,23 @@ pub view BatchBar(board: Desk, batch: List<ListedRequest>, on.clear) {
           class="primary"
           disabled={@cost > sharing.free_room(board) or @unmeasurable is not none}
           on.click={
-            await Server.decisions.approve(board.run.id, @decision.seen)
+            if @is_swap {
+              await Server.decisions.swap(board.run.id, @decision.seen)
+            } else {
+              await Server.decisions.approve(board.run.id, @decision.seen)
+            }
+
             await on.clear()
           }
         >
-          "Approve together"
+          if @is_swap { "Apply the swap" } else { "Approve together" }
         </button>
       }
     </div>
   </div>
 }
+
+fn count(requests: [ListedRequest]) -> Text { requests.size.with_noun("request", "requests") }
 
 pub view RoomLeft(board: Desk, cost: Int) {
   live left = sharing.free_room(board) - cost

@@ -24,7 +24,7 @@ fn cards_of(board: Desk, group: Group) -> List<ListedRequest> {
 }
 
 fn can_be_ticked(board: Desk, request: ListedRequest) -> Bool {
-  board.run.phase is not :locked and request.entry.status is :waiting | :deferred | :declined
+  board.run.phase is not :locked and request.entry.status is not :withdrawn
 }
 
 pub view RequestBoard(board: Desk) {
@@ -75,14 +75,15 @@ view RequestGroup(group: Group, board: Desk, ticked: List<Entry>, on.toggle: Ent
       for request in @requests key request.entry.id {
         <RequestCard board={board} request={request}>
           if can_be_ticked(board, request) {
+            label = if group is :approved { "Try taking off" } else { "Try with others" }
             <label>
               <input
                 type="checkbox"
-                aria-label="Try with others: {request.entry.ask.title}"
+                aria-label="{label}: {request.entry.ask.title}"
                 checked={ticked.has(request.entry)}
                 on.change={on.toggle(request.entry)}
               />
-              "Try with others"
+              {label}
             </label>
           }
           <RequestButtons board={board} request={request}/>

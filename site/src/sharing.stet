@@ -54,6 +54,16 @@ pub fn cost_of(board: Desk, wanted: [Need]) -> Int {
   logger.extra_cost(board.channels, wanted)
 }
 
+// The load once those of these requests that are approved have come off, and the others gone on.
+pub fn load_after_swap(board: Desk, ids: [Text]) -> Int {
+  // `the_load_shown_is_what_a_swap_gives`, in src/desk.stet, goes on from this.
+  spec left_on = board.requests.filter(it => (it.entry.status is :approved) != ids.has(it.entry.id))
+  claim result == plain_load(left_on.flat_map(it => it.entry.ask.needs[..]))
+
+  listed = board.requests.filter(it => (it.entry.status is :approved) != ids.has(it.entry.id))
+  logger.load(listed.flat_map(it => it.entry.ask.needs))
+}
+
 pub fn free_room(board: Desk) -> Int { board.run.details.capacity - board.run.load }
 
 pub fn sensor_details(board: Desk, sensor_id: Str) -> SensorDetails {
