@@ -11,6 +11,7 @@ import ./reset
 import ./runs
 import ./sensors
 import ./state { database }
+import ./suggestions
 
 pub fn config() -> http.Config {
   http.Config {
@@ -28,6 +29,7 @@ pub fn add(edit router: backend.Router) {
   reset.add_routes(edit router)
   runs.add_routes(edit router)
   sensors.add_routes(edit router)
+  suggestions.add_routes(edit router)
   backend.add_sign_out(edit router, database)
   router.background(() => account_mail.send_codes(database))
   router.background(() => account_mail.send_links(database))
