@@ -96,6 +96,9 @@ td dialog { text-align: start; white-space: normal }
 }
 
 /* Deciding */
+.suggest { display: flex; align-items: center; gap: .75rem }
+.suggest button { flex: none }
+.suggest p { margin: 0; font-size: .8125rem }
 .request > footer { --gap: .25rem; margin: 0; justify-content: end }
 .request > footer:empty { display: none }
 .request > footer > label { margin-inline-end: auto; color: var(--muted-foreground); font-size: .8125rem; font-weight: 400 }
@@ -104,7 +107,7 @@ td dialog { text-align: start; white-space: normal }
 .batch-bar { position: sticky; bottom: 1rem; z-index: 2; display: flex; flex-wrap: wrap; align-items: center; gap: .75rem 1.5rem; padding: .875rem 1.25rem; border: 1px solid var(--input); border-radius: .75rem; background: var(--sidebar); box-shadow: 0 .5rem 2rem #0005 }
 .batch-bar > [role=status] { display: grid; max-width: 34rem }
 .batch-bar p { margin: 0; font-size: .8125rem; overflow-wrap: anywhere }
-.batch-bar .coming-off { max-height: 3lh; overflow-y: auto }
+.batch-bar .coming-off { max-height: 3.5lh; margin-block: .25rem; padding-inline-start: .5rem; border-inline-start: 2px solid var(--over); overflow-y: auto }
 .batch-bar > .gauge { flex: 1 1 10rem; height: 1rem }
 
 /* On a phone, the navigation is along the bottom. */

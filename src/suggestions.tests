@@ -1,6 +1,10 @@
 // The suggested list. Each answer here was worked out by hand.
 import calls { Seen }
-import server/scenarios
+import test_tabs { BrowserTab, css }
+import server/scenarios { becomes_true, wait }
+import ./desk { readouts }
+import ./priorities { set_priority }
+import ./swaps { bar }
 import ./decisions
 import ./main { play }
 import ./team { Team }
@@ -125,5 +129,131 @@ test "only telemetry gets a suggestion, and only until the lock" {
     expect team.ann.send(Server.suggestions.get(fp1)) fails e and e.kind is :forbidden
     team.tea.send(team.locking(fp1))
     expect suggested(team, fp1) fails e and e.message.contains("list is locked")
+  })
+}
+
+// ## On the page
+
+fn ticked(tab: BrowserTab) -> List<Str> {
+  ["Aero map", "Bouncing", "Drag", "Stall", "Kerbs"].filter(title => {
+    ["Try taking off: {title}", "Try with others: {title}"].any(
+      box => tab.is_visible(box) and tab.is_checked(box)
+    )
+  })
+}
+
+fn remark(tab: BrowserTab) -> Text { tab.texts(css(".suggest p, .batch-bar .caveat")).join(" ") }
+
+test "a suggestion replaces the ticks, follows the priorities, and saves nothing" with test_tabs {
+  play(() => {
+    team = Team()
+    fp1 = team.busy_run()
+    (before, tab) = (team.desk(fp1), team.tea.open_tab("/runs/{fp1}"))
+    tab.click("Try taking off: Aero map")
+    tab.click("Suggest a list")
+    expect ticked(tab) == ["Drag", "Stall"] and bar(tab).has("The load would be 1,000 samples/s.")
+    expect team.desk(fp1) == before and remark(tab) == ""
+
+    set_priority(tab, "Kerbs", :high)
+    expect tab.texts(css("#waiting h3")) == ["Kerbs", "Drag", "Stall"]
+    tab.click("Suggest a list")
+    expect ticked(tab) == ["Bouncing", "Drag", "Kerbs"]
+    expect bar(tab)[1..3] == ["Coming off: “Bouncing”", "The load would be 950 samples/s."]
+
+    set_priority(tab, "Aero map", :low)
+    tab.click("Suggest a list")
+    expect ticked(tab) == ["Aero map", "Drag", "Kerbs"]
+    expect bar(tab)[1..3] == ["Coming off: “Aero map”", "The load would be 1,000 samples/s."]
+    expect readouts(tab)[0] == "700" and team.titles(fp1, :approved) == ["Aero map", "Bouncing"]
+
+    // She alters the ticks before she applies them.
+    tab.click("Try with others: Drag")
+    tab.click("Apply the swap")
+    expect team.titles(fp1, :approved) == ["Bouncing", "Kerbs"] and readouts(tab)[0] == "950"
+  })
+}
+
+test "the page says that there's nothing to change, until the desk changes" with test_tabs {
+  play(() => {
+    team = Team()
+    fp1 = team.plan("FP1")
+    tab = team.tea.open_tab("/runs/{fp1}")
+    tab.click("Suggest a list")
+    expect remark(tab) == "There's nothing to change."
+
+    _ = team.submit(team.ann, fp1, "Slip", [("Wheel speed", 600)])
+    _ = team.submit(team.bo, fp1, "Braking", [("Brake pressure", 599)])
+    wait(15s)
+    expect remark(tab) == ""
+    tab.click("Suggest a list")
+    expect tab.is_checked("Try with others: Braking")
+    tab.click("Approve Slip")
+    tab.click("Suggest a list")
+    wait(15s)
+    expect remark(tab) == "There's nothing to change." and bar(tab) == []
+  })
+}
+
+test "with over twenty candidates, the page says that the list may not be the best" with test_tabs {
+  play(() => {
+    team = Team()
+    fp1 = twenty_requests(team)
+    tab = team.tea.open_tab("/runs/{fp1}")
+    tab.click("Suggest a list")
+    expect remark(tab) == ""
+
+    _ = team.submit(team.ann, fp1, "Late", [("Driveshaft torque", 2_000)])
+    wait(15s)
+    tab.click("Suggest a list")
+    caveat = "With so many requests, this list may not be the best."
+    expect remark(tab) == caveat
+    tab.click("Approve together")
+    expect remark(tab) == ""
+    tab.click("Suggest a list")
+    expect remark(tab) == "There's nothing to change. {caveat}"
+  })
+}
+
+test "a suggestion that crosses a change to the desk isn't shown in part" with test_tabs {
+  play(() => {
+    team = Team()
+    fp1 = team.busy_run()
+    tab = team.tea.open_tab("/runs/{fp1}")
+    team.rank(fp1, "Kerbs", :high)  // The page hasn't heard of this yet.
+    tab.click("Suggest a list")
+    expect ticked(tab) == [] and tab.has_text(css("body"), "The desk has just changed.")
+    wait(15s)
+    tab.click("Suggest a list")
+    expect ticked(tab) == ["Bouncing", "Drag", "Kerbs"]
+  })
+}
+
+test "a late suggestion isn't taken for one about the desk that's now shown" with test_tabs {
+  play(() => {
+    team = Team()
+    fp1 = team.plan("FP1")
+    tab = team.tea.open_tab("/runs/{fp1}")
+    tab.set_network(:late_reply(20s), only: "suggestions")
+    tab.click("Suggest a list")
+    _ = team.submit(team.ann, fp1, "Slip", [("Wheel speed", 600)])
+    expect becomes_true(25s, () => tab.has_text(css("body"), "The desk has just changed."))
+    expect remark(tab) == ""
+  })
+}
+
+test "telemetry is offered a suggestion until the lock, even once the day has passed"
+    with test_tabs {
+  play(() => {
+    team = Team()
+    fp1 = team.busy_run()
+    wait(each(0h, 144h))
+    expect not team.ann.open_tab("/runs/{fp1}").is_visible("Suggest a list")
+    tab = team.tea.open_tab("/runs/{fp1}")
+    tab.click("Suggest a list")
+    expect ticked(tab) == ["Drag", "Stall"]
+    tab.click("Lock the list")
+    tab.click("Lock it")
+    expect not tab.is_visible("Suggest a list") and tab.count(css(".request input")) == 0
+    expect bar(tab) == []
   })
 }

@@ -114,7 +114,7 @@ test "anyone can try a swap, whose savings and costs don't add up, and telemetry
       expect tab.texts(css(".request:last-child .price strong")) == ["+350", "400"]
       tick_bouncing_and_kerbs(tab)
       expect bar(tab) == [
-        "1 request would come off, and 1 would go on",
+        "1 would come off, and 1 would go on",
         "Coming off: “Bouncing”",
         "The load would be 950 samples/s.",
         "That fits, and leaves 50 free.",
@@ -149,7 +149,7 @@ test "the bar names all that would come off, even if nothing goes on" with test_
     tab.click("Try taking off: Bouncing")
     tab.click("Try taking off: Aero map")
     expect bar(tab) == [
-      "2 requests would come off, and 0 would go on",
+      "2 would come off, and 0 would go on",
       "Coming off: “Aero map”, “Bouncing”",
       "The load would be 0 samples/s.",
       "That fits, and leaves 1,000 free.",

@@ -3,10 +3,12 @@
 import calls
 import ../../src/decisions
 import ../../src/desk { Desk, ListedRequest }
+import ../../src/suggestions { Suggestion }
 import ./gauge { Gauge, samples }
 import ./sharing
+import ./suggest_button { Caveat }
 
-pub view BatchBar(board: Desk, batch: List<ListedRequest>, on.clear) {
+pub view BatchBar(board: Desk, batch: List<ListedRequest>, suggested: Suggestion?, on.clear) {
   live decision = calls.deciding_on(batch.map(request => request.entry))
   live coming_off = batch.filter(request => request.entry.status is :approved)
   live going_on = batch.filter(request => request.entry.status is not :approved)
@@ -21,9 +23,9 @@ pub view BatchBar(board: Desk, batch: List<ListedRequest>, on.clear) {
   <div class="batch-bar dark" role="region" aria-label="Ticked requests">
     <div role="status">
       if @coming_off.is_empty() {
-        <strong>"{count(batch)} would add {samples(@cost)}"</strong>
+        <strong>"{batch.size.with_noun("request", "requests")} would add {samples(@cost)}"</strong>
       } else {
-        <strong>"{count(@coming_off)} would come off, and {@going_on.size} would go on"</strong>
+        <strong>"{@coming_off.size} would come off, and {@going_on.size} would go on"</strong>
         <p class="coming-off">
           "Coming off: {@coming_off.map(it => "“{it.entry.ask.title}”").join(", ")}"
         </p>
@@ -38,6 +40,7 @@ pub view BatchBar(board: Desk, batch: List<ListedRequest>, on.clear) {
       if @unmeasurable is some(request) {
         <p class="danger">"The car can't measure “{request.entry.ask.title}”."</p>
       }
+      if suggested is some(suggestion) { <Caveat suggestion={suggestion}/> }
     </div>
     <Gauge
       load={min(board.run.load, @load)}
@@ -66,8 +69,6 @@ pub view BatchBar(board: Desk, batch: List<ListedRequest>, on.clear) {
     </div>
   </div>
 }
-
-fn count(requests: [ListedRequest]) -> Text { requests.size.with_noun("request", "requests") }
 
 pub view RoomLeft(board: Desk, cost: Int) {
   live left = sharing.free_room(board) - cost

@@ -1,9 +1,11 @@
 // A run's requests, grouped by where they stand.
 import ../../share/ask { Status }
 import ../../src/desk { Desk, Entry, ListedRequest }
+import ../../src/suggestions { Suggestion }
 import ./batch_bar { BatchBar }
 import ./request_buttons { RequestButtons }
 import ./request_card { RequestCard }
+import ./suggest_button { SuggestButton }
 
 table Group | id: Literal | heading: Str    | if_empty: Str {
   waiting   | "waiting"   | "Waiting"       | "Nothing is waiting for a decision."
@@ -31,6 +33,7 @@ pub view RequestBoard(board: Desk) {
   // A tick is for a request as it stood, so a batch can't undo a later decision on it.
   var ticked: List<Entry> = []
   var presses = 0
+  var suggested: Suggestion? = none
   live entries = board.requests.map(it => it.entry)
   live batch = board.requests.filter(it => @ticked.has(it.entry) and can_be_ticked(board, it))
 
@@ -41,11 +44,32 @@ pub view RequestBoard(board: Desk) {
     @ticked.retain(entry => @entries.has(entry))
   }
 
-  fn toggle(entry: Entry) {
-    if @ticked.has(entry) { @ticked.retain(other => other != entry) } else { @ticked.push(entry) }
+  // That there was nothing to change is only known of the desk as it stood.
+  task drop_old_suggestion {
+    restart on board
+
+    if @batch.is_empty() { @suggested = none }
+  }
+
+  fn set_ticks(ticks: List<Entry>, suggestion: Suggestion? = none) {
+    @ticked = ticks
+    @suggested = suggestion
     @presses += 1
   }
 
+  fn toggle(entry: Entry) {
+    set_ticks(
+      if @ticked.has(entry) { @ticked.filter(it => it != entry) } else { @ticked + [entry] }
+    )
+  }
+
+  if board.may_manage and board.run.phase is not :locked {
+    <SuggestButton
+      board={board}
+      shown={@suggested}
+      on.suggest={set_ticks(value.ticks, suggestion: value)}
+    />
+  }
   <p class="legend">
     <span><i class="recorded"></i>"Recorded for others anyway"</span>
     <span><i class="extra"></i>"For this request alone"</span>
@@ -59,7 +83,13 @@ pub view RequestBoard(board: Desk) {
 
   // It starts over at each tick, so that only other people's changes stop an approval.
   if not @batch.is_empty() {
-    <BatchBar key={@presses} board={board} batch={@batch} on.clear={@ticked = []}/>
+    <BatchBar
+      key={@presses}
+      board={board}
+      batch={@batch}
+      suggested={@suggested}
+      on.clear={set_ticks([])}
+    />
   }
 }
 
