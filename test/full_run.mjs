@@ -1,55 +1,10 @@
 #!/usr/bin/env node
 // Takes the largest run through the built server: 300 requests of 40 sensors, in the letter that
-// JSON spends most bytes on. It approves them all at once, is refused a lock, and then locks.
+// JSON spends most bytes on. It approves them all at once, swaps them all off and on again, is
+// refused a lock, and then locks.
 import assert from "node:assert/strict"
-import { spawn } from "node:child_process"
-import { setTimeout as sleep } from "node:timers/promises"
+import { admin, invited } from "./server.mjs"
 
-const password = "a-long-password"
-const server = spawn(process.env.PROGRAM, {
-  env: { ...process.env, ADMIN_EMAIL: "admin@example.com", ADMIN_PASSWORD: password, SMTP: "log",
-    MAIL_FROM: "app@example.com" },
-})
-process.on("exit", () => server.kill())
-let printed = ""
-for (const stream of [server.stdout, server.stderr]) stream.on("data", text => { printed += text })
-
-async function eventually(find) {
-  for (let tries = 0; tries < 1200; tries++) {
-    const found = await find()
-    if (found) return found
-    await sleep(50)
-  }
-  assert.fail(`gave up waiting. The server printed:\n${printed}`)
-}
-
-async function post(cookie, name, values, status = 200) {
-  const reply = await fetch(`${process.env.URL}/_calls/${name}`, {
-    method: "POST",
-    headers: { cookie, origin: process.env.URL, "content-type": "application/json" },
-    body: JSON.stringify(values),
-  })
-  assert.equal(reply.status, status, `${name}: ${(await reply.clone().text()).slice(0, 300)}`)
-  return reply
-}
-
-// Returns a function that makes calls as this person.
-async function signIn(email) {
-  const reply = await post("", "account/sign_in", { email, password })
-  const cookie = reply.headers.getSetCookie().map(line => line.split(";")[0]).join("; ")
-  return async (name, values, status) => (await post(cookie, name, values, status)).json()
-}
-
-async function invited(admin, name) {
-  const email = `${name}@example.com`, since = printed.length
-  await admin("people/invite", { name, email, role: "engineer" })
-  const [, code] = await eventually(() => printed.slice(since).match(/reset#([\w-]+)\W/))
-  await post("", "reset/set_password", { code, password })
-  return signIn(email)
-}
-
-await eventually(() => fetch(`${process.env.URL}/healthz`).then(reply => reply.ok, () => false))
-const admin = await signIn("admin@example.com")
 const details = { name: "FP1", circuit: "Monza", day: "2999-01-01", capacity: 40_000_000 }
 const run_id = await admin("runs/plan", { details })
 const needs = []
@@ -60,7 +15,7 @@ for (let i = 0; i < 40; i++) {
 
 const wanted = { title: "\x01".repeat(80), purpose: "\x01".repeat(500), needs }
 for (let i = 0; i < 10; i++) {
-  const engineer = await invited(admin, `engineer${i}`)
+  const engineer = await invited(`engineer${i}`)
   for (let n = 0; n < 30; n++) await engineer("requests/submit", { run_id, wanted })
 }
 assert.match((await admin("requests/submit", { run_id, wanted }, 400)).message, /run is full/)
@@ -68,6 +23,10 @@ assert.match((await admin("requests/submit", { run_id, wanted }, 400)).message, 
 const desk = () => admin("desk/get", { id: run_id })
 const entries = async () => (await desk()).requests.map(request => request.entry)
 await admin("decisions/approve", { run_id, seen: await entries() })
+for (const load of [0, 40_000_000]) {
+  await admin("decisions/swap", { run_id, seen: await entries() })
+  assert.equal((await desk()).run.load, load)
+}
 const locking = { run_id, seen: { details, entries: await entries() } }
 
 async function retireAll(is_retired) {
