@@ -89,6 +89,9 @@ fn Search.try_every_list(self) -> Selection {
 // Tries each way of adding to `list` from the items at `next` and after, which are worth `left` in
 // all. A list with an older item is tried before one without it, so a later one never wins a tie.
 fn Search.improve(self, edit best: Selection, list: Selection, next: Int, left: Int) {
+  require 0 <= next <= @items.size <= most_searched
+  decreases most_searched - next
+
   // At best, all that's left would go on and cost nothing.
   if (list.worth + left, -list.load) <= (best.worth, -best.load) { return }
   if next == @items.size {

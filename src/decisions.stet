@@ -5,7 +5,7 @@ import ../share/ask { Note, Priority, RequestAction }
 import ../share/logger { Need }
 import ../share/run_details { RunDetails }
 import ./desk { Entry }
-import ./run { Lock, Request }
+import ./run { Lock, Request, Run }
 import ./state { State }
 
 // Approves all of these requests, or none. Their cost is worked out again here, since the one that
@@ -21,6 +21,12 @@ export mutation approve(staff: Staff, edit db: State, run_id: Text, seen: Seen<L
       and (old db).saved_run(run_id) is some(before)
       and db.saved_run(run_id) is some(after)
       and after.is_after_approving(before, seen.value.map(entry => entry.id))
+  }
+
+  // The bar prices a batch as a swap that takes nothing off.
+  claim if succeeds and (old db).saved_run(run_id) is some(before) {
+    db.saved_run(run_id) is some(after)
+      and after.granted_load() == before.load_after_swap(seen.value.map(entry => entry.id))
   }
 
   // A request is only changed if it was open to approval, and the car can measure it.
@@ -72,6 +78,19 @@ export mutation swap(staff: Staff, edit db: State, run_id: Text, seen: Seen<List
       and after.granted_load() == before.load_after_swap(ids)
   }
 
+  // A request only goes on if it was open to approval, and the car can measure it.
+  claim if succeeds and db.saved_run(run_id) is some(after) {
+    every id, request in after.requests {
+      (old db).saved_request(run_id, id) is some(was)
+        and (request == was
+          or (was.status is :approved
+            and request == Request { ..was, status: :deferred, note: request.note })
+          or (was.status is :waiting | :deferred | :declined
+            and request == Request { ..was, status: :approved, note: "" }
+            and every need in request.ask.needs { db.can_record(need) }))
+    }
+  }
+
   // The harm: someone loses their recording though nobody chose to take it off.
   claim if succeeds and (old db).saved_run(run_id) is some(before) {
     every id, was in before.requests {
@@ -84,16 +103,28 @@ export mutation swap(staff: Staff, edit db: State, run_id: Text, seen: Seen<List
   var saved = db.run_to_manage(staff, run_id)
   ids = seen.value.map(entry => entry.id)
   check_chosen(ids)
-  entries = seen.value.map(entry => {
-    action: RequestAction = if entry.status is :approved { :defer } else { :approve }
-    Entry(entry.id, state.request_to_decide(staff, saved, entry.id, action))
-  })
-
+  entries = seen.value.map(entry => ticked_entry(staff, saved, entry))
   seen.check_unchanged(entries)
   going_on = entries.filter(entry => entry.status is not :approved)
   check_measurable(staff, db, going_on, "That swap can't be applied.")
   saved.swap(ids)
   db.put_run(run_id, saved)
+}
+
+// Returns the request as it now stands, if it's still open to what its tick meant.
+fn ticked_entry(staff: Staff, saved: Run, seen: Entry) -> Entry {
+  claim if succeeds {
+    saved.requests.get(seen.id) is some(request)
+      and result == Entry(seen.id, request)
+      and request.status is not :withdrawn
+  }
+
+  claim if saved.requests.get(seen.id)?.status == seen.status and seen.status is not :withdrawn {
+    succeeds
+  }
+
+  action: RequestAction = if seen.status is :approved { :defer } else { :approve }
+  Entry(seen.id, state.request_to_decide(staff, saved, seen.id, action))
 }
 
 spec fn can_be_swapped(db: State, run_id: Str, entries: [Entry]) -> Bool {

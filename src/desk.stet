@@ -132,8 +132,8 @@ spec fn lists_the_channels(list: [Need], saved: Run) -> Bool {
     and every channel in list { saved.granted().has(channel) }
 }
 
-// The page prices a form or a batch against the desk's `channels`, and the server approves against
-// the requests themselves. They come to the same.
+// The page prices a form against the desk's `channels`, and the server approves against the
+// requests themselves. They come to the same.
 pub proof fn a_quote_is_what_approving_would_add(board: Desk, saved: Run, wanted: [Need]) {
   require board.shows(saved)
   claim plain_load(board.channels + wanted) - plain_load(board.channels)
@@ -150,4 +150,9 @@ pub proof fn the_load_shown_is_what_a_swap_gives(board: Desk, saved: Run, ids: [
 
   spec left_on = board.requests.filter(it => (it.entry.status is :approved) != ids.has(it.entry.id))
   claim plain_load(left_on.flat_map(it => it.entry.ask.needs[..])) == saved.load_after_swap(ids)
+
+  shown = left_on.flat_map(it => it.entry.ask.needs[..])
+  prove every need in shown { saved.granted_after_swap(ids).has(need) }
+  prove every need in saved.granted_after_swap(ids) { shown.has(need) }
+  logger.same_rates_take_the_same_room(shown, saved.granted_after_swap(ids))
 }

@@ -148,6 +148,9 @@ pub fn Run.approve(edit self, ids: [Text]) {
   claim if succeeds { @granted_load() == load_with_them }
   claim if succeeds { @fits() } else { identical(self, old self) }
   claim if succeeds { @is_after_approving(old self, ids) }
+  claim if succeeds and every id in ids { (old @requests).get(id)?.status != :approved } {
+    @granted_load() == (old self).load_after_swap(ids)
+  }
 
   // One request adds just the cost that was shown for it.
   claim if succeeds and ids.size == 1 and (old @requests).get(ids[0])?.status != :approved {
@@ -156,6 +159,10 @@ pub fn Run.approve(edit self, ids: [Text]) {
 
   proposed = @with_approved(ids)
   proof approving_adds_their_needs(self, proposed, ids)
+  proof if proposed.is_after_swapping(self, ids) {
+    swapping_leaves_their_needs(self, proposed, ids)
+  }
+
   proof if ids.size == 1 { approving_one_adds_its_margin(self, proposed, ids[0]) }
   if not proposed.fits() {
     (cost, free) = (proposed.load() - @load(), @details.capacity - @load())
@@ -204,17 +211,17 @@ pub fn Run.with_swapped(self, ids: [Text]) -> Run {
   claim result.granted_load() == @load_after_swap(ids)
 
   var proposed = copy self
-  for id, edit request in proposed.requests {
-    if not ids.has(id) { continue }
-    if request.status is :approved {
-      request.status = :deferred
-      request.note = "It was taken off to make room."
+  for at, id in ids {
+    invariant proposed.is_after_swapping(self, ids[..at])
+
+    if @requests.get(id)?.status == :approved {
+      proposed.set_status(id, :deferred, "It was taken off to make room.")
     } else {
-      request.status = :approved
-      request.note = ""
+      proposed.set_status(id, :approved, "")
     }
   }
 
+  proof swapping_leaves_their_needs(self, proposed, ids)
   proposed
 }
 

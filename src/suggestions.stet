@@ -17,32 +17,33 @@ export query get(staff: Staff, db: State, run_id: Text) -> Suggestion {
 
   // The harm: the list that it leads to is too much for the logger, or the car can't record it.
   claim if succeeds {
-    ids = result.ticks.map(entry => entry.id)
+    ticked = result.ticks.map(entry => entry.id)
     db.saved_run(run_id) is some(saved)
       and saved.lock is none
-      and saved.load_after_swap(ids) <= saved.details.capacity
-      and every need in saved.granted_after_swap(ids) { db.can_record(need) }
+      and saved.load_after_swap(ticked) <= saved.details.capacity
+      and every need in saved.granted_after_swap(ticked) { db.can_record(need) }
   }
 
   saved = db.run_to_manage(staff, run_id)
   candidates = candidate_ids(staff, db, saved)
-  is_on =
-    best_list.choose(candidates.map(id => candidate(saved.requests[id])), saved.details.capacity)
-  ticks = saved.requests.map((id, request) => Entry(id, request)).filter(entry => {
-    is_chosen = candidates.find(entry.id) is some(at) and is_on[at]
-    is_chosen != (entry.status is :approved)
-  })
+  ticks = ticks_for(saved, best_of(saved, candidates))
 
   // The search has its own arithmetic, which isn't proved.
-  if not saved.with_swapped(ticks.map(entry => entry.id)).fits() {
-    panic("the search overfilled it")
-  }
-
+  ids = ticks.map(entry => entry.id)
+  if not saved.with_swapped(ids).fits() { panic("the search overfilled the logger") }
   Suggestion { ticks, is_surely_best: candidates.size <= best_list.most_searched }
 }
 
 // The waiting and approved requests that the car can measure, oldest first.
 fn candidate_ids(staff: Staff, db: State, saved: Run) -> List<Text> {
+  claim if succeeds {
+    every id in result {
+      saved.requests.get(id) is some(request)
+        and request.status is :waiting | :approved
+        and every need in request.ask.needs { db.can_record(need) }
+    }
+  }
+
   var ids = List<Text>()
   for id, request in saved.requests {
     if request.status is :waiting | :approved and is_measurable(staff, db, request) { ids.push(id) }
@@ -52,10 +53,26 @@ fn candidate_ids(staff: Staff, db: State, saved: Run) -> List<Text> {
 }
 
 fn is_measurable(staff: Staff, db: State, request: Request) -> Bool {
+  claim if succeeds {
+    result == every need in request.ask.needs { db.can_record(need) }
+  }
+
   request.ask.needs.all(need => {
     fitted = db.sensor_for_staff(staff, need.sensor_id)
     fitted.details.obstacle(fitted.is_retired, need.rate) is none
   })
+}
+
+fn best_of(saved: Run, ids: [Text]) -> List<Text> {
+  claim every id in result { ids.has(id) }
+
+  is_on = best_list.choose(ids.map(id => candidate(saved.requests[id])), saved.details.capacity)
+  var chosen = List<Text>()
+  for at, id in ids {
+    if is_on[at] { chosen.push(id) }
+  }
+
+  chosen
 }
 
 fn candidate(request: Request) -> Candidate {
@@ -64,4 +81,18 @@ fn candidate(request: Request) -> Candidate {
     priority: request.priority,
     is_approved: request.status is :approved,
   }
+}
+
+// The ticks that would leave just these requests approved.
+fn ticks_for(saved: Run, chosen: [Text]) -> List<Entry> {
+  claim every entry in result {
+    saved.requests.get(entry.id) is some(request) and entry == Entry(entry.id, request)
+  }
+
+  claim every id, request in saved.requests {
+    result.map(entry => entry.id).has(id) == (chosen.has(id) != (request.status is :approved))
+  }
+
+  entries = saved.requests.map((id, request) => Entry(id, request))
+  entries.filter(entry => chosen.has(entry.id) != (entry.status is :approved))
 }

@@ -57,3 +57,10 @@ proof fn approving_one_adds_its_margin(before: Run, after: Run, id: Text) {
     logger.costs_add_up(before.granted_to_others(id), request.ask.needs)
   }
 }
+
+proof fn swapping_leaves_their_needs(before: Run, after: Run, ids: [Text]) {
+  require after.is_after_swapping(before, ids)
+  claim after.granted_load() == before.load_after_swap(ids)
+
+  same_needs_take_the_same_room(after.granted(), before.granted_after_swap(ids))
+}
