@@ -61,7 +61,7 @@ The record:
 - Until a run is locked, anyone can tick any request that isn't withdrawn. A tick on an approved one means taking it off, and on any other, putting it on. The bar shows which would come off, how many go on, the resulting load, and what's then free or over.
 - Applying a swap defers those coming off, with the reason "It was taken off to make room.", and approves the others. It needn't put anything on, and only the resulting load has to fit, on the run as it then stands. It's refused if a ticked request has changed since it was shown, even in priority.
 - A ticked request loses its tick once it's revised, decided, withdrawn or given another priority.
-- "Suggest a list" replaces the ticks with the swap that leads to the best list, and saves nothing. If there's nothing to change, the page says so.
+- "Suggest a list" replaces the ticks with the swap that leads to the best list, and saves nothing. If there's nothing to change, the page says so. If the desk changes while a suggestion is on its way, the ticks may stay as they were, and the page then asks for another press.
 - The candidates for that list are the waiting and approved requests that the car can measure. So an approved one that's unmeasurable is ticked to come off, and one that a swap has taken off isn't suggested again.
 - Of the lists of candidates that fit, the best has the most High requests. Ties go in turn to the most Normal, the most Low, the fewest approved ones taken off, the smallest load, and the list that has the oldest request on which the two differ.
 - With up to 20 candidates, the suggestion is exactly the best. With more, the page says that it may not be. Even then no candidate that's left out would still fit, and it's no worse than keeping the approved candidates, or than starting empty and taking each one that fits, by priority and then oldest first.
