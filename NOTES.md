@@ -1,14 +1,14 @@
 # Notes
 
 ## Open questions
-- **Should a new priority stop other decisions, as it stops a swap?** For now it counts as a change to the request everywhere. So an approval, a deferral, a decline, a withdrawal or a lock from a screen that didn't show it is refused once, and nothing that has just been made High is left out unread. The alternative is that only a swap looks at it.
+- **What should "Add the standing channels" do when they don't fit?** The ticket has one press approve them, and doesn't list a lack of room among the refusals. But what's approved never exceeds the capacity (rule 7), and a press changes no other request (rule 19). So for now the press is refused, says how much room it needs, and saves nothing. The alternative is to save the request as waiting and High, ready for a swap.
 
 ## Rules that always hold
 Who may see and do what:
 1. Only people who were invited can sign in, and a visitor sees nothing of the team's work. Nobody joins by an invitation whose known sender has since lost the right to send it.
 2. Everyone on the team sees every run, request and sensor, since what one asks for changes what another's costs. Only telemetry engineers and admins see email addresses.
 3. An engineer asks in their own name. Nobody else can reword or withdraw their request.
-4. Only a telemetry engineer approves, defers or declines, sets a priority, applies a swap, gets a suggested list, plans or locks a run, or changes the sensors. An admin may do all that too, and gives out roles.
+4. Only a telemetry engineer approves, defers or declines, sets a priority, applies a swap, gets a suggested list, adds the standing channels, plans or locks a run, or changes the sensors. An admin may do all that too, and gives out roles.
 
 The logger:
 
@@ -28,13 +28,24 @@ The record:
 15. No request is ever erased.
 16. While any request names a sensor, that sensor can't be renamed, so an old list keeps its meaning.
 
+The standing channels:
+
+17. Setting or clearing a standing rate changes no run's list, load or requests.
+18. An unlocked run warns of exactly the standing channels that are missing.
+19. A press of "Add the standing channels" changes no other request, and two presses at once never make two requests.
+
 ## Other rules that a user would notice
 - An admin can invite someone to any role, and a telemetry engineer can only invite engineers.
 - An invitation's sender is whoever last sent it, and the People screen names them until it's accepted. It ends, as if withdrawn, once they're disabled or given a role that couldn't invite someone to the invitee's present role. Enabling or promoting them again doesn't bring it back, and people who have accepted stay.
 - Promoting an invitee doesn't change their invitation's sender, and the invitation stands.
 - A sensor can't be given another's name, whatever the capitals, the spacing or any invisible marks.
 - A sensor is retired, and never deleted. It can't then be asked for, but the requests that already name it stand. To revise one, its author has to drop that sensor.
-- Telemetry may raise or lower a top rate at any time. Locked lists keep their rates.
+- Telemetry may raise or lower a top rate at any time, but not to below the sensor's standing rate, unless that's lowered or cleared in the same save. Locked lists keep their rates.
+- Telemetry can give a sensor a standing rate on its form, or clear it. It's a whole number from 1 to the top rate, and everyone sees it on the Sensors screen. No sensor starts with one, and at most 40 have one, counting retired sensors.
+- A standing channel is missing when its sensor isn't retired, and the run's list doesn't record it at that rate or faster. Everyone sees the missing ones, with their rates, on any run that isn't locked, even if its day has passed.
+- The lock's dialog names the standing channels that are missing as it opens. Neither they nor a change to a standing rate stop the lock.
+- "Add the standing channels" makes a request called "Standing channels", in the presser's name, already approved and High. It asks for every standing rate as it then stands, missing or not, apart from those of retired sensors. From then on it's an ordinary request, and counts toward the limits.
+- That press is refused if nothing is missing, if there's no room, or if that person couldn't send a request to that run. The button is there whenever the warning is, and a refusal says why.
 - A request is unmeasurable while it names a retired sensor, or a rate above its sensor's top rate. It can't then be approved, and a batch or a swap that would put one on is refused whole.
 - Changing a sensor changes no request. An approved one that becomes unmeasurable keeps its room until it's deferred, declined or withdrawn, and holds up the lock. One that's only waiting doesn't. Once the sensor is restored, it's an ordinary request again.
 - A refused approval or lock names each unmeasurable request with its sensor. After five of those, it counts the rest.
@@ -54,8 +65,9 @@ The record:
 - A request keeps no history. A revision or a new decision erases the last reason, and nothing records who decided.
 - Until a run is locked, telemetry can change a decision, but can't bring back a withdrawn request. Declining takes a reason.
 - A declined request can be revised, but not withdrawn, since it's already left out.
-- A request is High, Normal or Low. It starts as Normal, even if it was saved before there were priorities, or is sent by "Ask again on…".
+- A request is High, Normal or Low. Unless "Add the standing channels" made it, it starts as waiting and Normal, even if it has that title or is sent by "Ask again on…". One that was saved before there were priorities is Normal.
 - Until a run is locked, telemetry can set the priority of any request that isn't withdrawn, unless it has changed since it was shown. That changes no status and no load.
+- A new priority counts as a change to the request everywhere. So an approval, a deferral, a decline, a withdrawal or a lock from a screen that didn't show it is refused once.
 - Revising a High request makes it Normal, even if its words stay the same, and the form says so. A Low one stays Low.
 - Everyone sees High or Low on a card. Waiting cards go by priority, and then oldest first. A request's age is from when it was first sent, whatever its revisions.
 - Until a run is locked, anyone can tick any request that isn't withdrawn. A tick on an approved one means taking it off, and on any other, putting it on. The bar shows which would come off, how many go on, the resulting load, and what's then free or over.
