@@ -15,7 +15,15 @@ pub table System | label: Str {
   driver         | "Driver"
 }
 
-pub data SensorDetails { name: SensorName, system: System, top_rate: Rate }
+pub data SensorDetails {
+  name: SensorName,
+  system: System,
+  top_rate: Rate,
+  standing_rate: Rate? = none,  // what every run should record it at, for the car's health
+}
+
+// One request asks for them all, and a request has at most 40 sensors.
+pub const most_standing = 40
 
 // What keeps the car from recording a sensor. `mark` goes beside its name, and `reason` in a
 // refusal.

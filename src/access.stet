@@ -30,6 +30,11 @@ pub fn State.sensors_named(self, _staff: Staff, name: Str) -> List<Text> {
 pub fn State.sensor(self, _user: User, id: Str) -> Sensor { @find_sensor(id) }
 pub fn State.sensor_for_staff(self, _staff: Staff, id: Str) -> Sensor { @find_sensor(id) }
 
+// Retired sensors count too, so that one can always be put back.
+pub fn State.standing_count(self) -> Int {
+  @sensors.all().values().count(saved => saved.details.standing_rate is not none)
+}
+
 pub fn State.is_asked_for(self, sensor_id: Str) -> Bool {
   claim result == @has_request_for(sensor_id)
 

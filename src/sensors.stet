@@ -1,7 +1,7 @@
 // The sensors that engineers can ask for.
 import calls { Edit }
 import server/backend { Staff, Tx, User }
-import ../share/sensor { SensorDetails }
+import ../share/sensor { SensorDetails, most_standing }
 import ./state { Sensor, State }
 import ./usual_sensors
 
@@ -18,6 +18,7 @@ export mutation add(staff: Staff, edit db: State, edit tx: Tx, details: SensorDe
   id = tx.new_id()
   check_name_is_free(staff, db, id, details.name)
   db.add_sensor(id, Sensor { details })
+  check_standing_rate(db, details)
   id
 }
 
@@ -44,6 +45,7 @@ export mutation update(
   }
 
   db.put_sensor(id, Sensor { ..saved, details })
+  check_standing_rate(db, details)
   details
 }
 
@@ -55,5 +57,23 @@ export mutation set_retired(staff: Staff, edit db: State, id: Text, is_retired: 
 fn check_name_is_free(staff: Staff, db: State, id: Str, name: Str) {
   if db.sensors_named(staff, name).any(other_id => other_id != id) {
     fail calls.invalid("There's already a sensor with that name.", field: "name")
+  }
+}
+
+// The sensor is already in `db`, so it counts once whether or not it had a standing rate before.
+fn check_standing_rate(db: State, details: SensorDetails) {
+  rate = details.standing_rate else return
+  if rate > details.top_rate {
+    fail calls.invalid(
+      "The standing rate can't be above the top rate of {details.top_rate.with_commas()} Hz.",
+      field: "standing_rate",
+    )
+  }
+
+  if db.standing_count() > most_standing {
+    fail calls.invalid(
+      "At most {most_standing} sensors can have a standing rate, counting retired ones.",
+      field: "standing_rate",
+    )
   }
 }

@@ -11,7 +11,7 @@ import server/store
 import ../share/ask { RequestAction, Status }
 import ../share/logger { Need }
 import ../share/run_details { Phase }
-import ../share/sensor { SensorDetails }
+import ../share/sensor { SensorDetails, most_standing }
 import ./roles { Role }
 import ./run { Request, Run, most_requests }
 
@@ -225,6 +225,20 @@ pub State is saved_state.Stored {
 
   // A release also tests this on the rows that it starts with, each of which then counts as new.
   fn invariants(before: State, after: State, edit checks: saved_state.Checks) {
+    rates_are_possible = after.sensors.all_new_values(
+      before.sensors,
+      saved => saved.details,
+      details => (details.standing_rate else 1) <= details.top_rate,
+    )
+    checks.guard_rule("no standing rate is above its sensor's top rate", rates_are_possible)
+
+    few_enough = after.sensors.all_new_values(
+      before.sensors,
+      saved => saved.details.standing_rate,
+      rate => rate is none or after.standing_count() <= most_standing,
+    )
+    checks.guard_rule("one request can ask for every standing rate", few_enough)
+
     all_fit = after.runs.all_changes(before.runs, (_, old_run, new_run) => {
       old_run?.fits() == false or new_run?.fits() != false
     })

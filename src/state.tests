@@ -117,6 +117,35 @@ test "a sensor that's asked for keeps its name, and may be slowed" {
   expect not is_allowed("tea", telemetry, current => current.sensors.remove("pitot"))
 }
 
+fn standing_at(
+  name: sensor.SensorName,
+  standing_rate: sensor.Rate?,
+  top_rate: sensor.Rate = 500,
+) -> Sensor {
+  Sensor { details: SensorDetails { ..pitot.details, name, top_rate, standing_rate } }
+}
+
+test "no standing rate is above its sensor's top rate, whichever of them changes" {
+  (rate, top_rate) = (each(100, 500, 501), each(99, 100, 500))
+  var before = State {}
+  before.sensors.put("yaw", standing_at("Yaw", 100))
+  var after = copy before, tx = saved_state.fake_tx("tea", Moment.epoch(), telemetry)
+  after.sensors.put("yaw", standing_at("Yaw", rate, top_rate: top_rate))
+  saved_state.run_rules(before, after, edit tx)
+  expect (tx.broken_rule is none) == (rate <= top_rate)
+}
+
+test "at most 40 sensors have a standing rate, counting retired ones" {
+  count = each(40, 41)
+  is_accepted = is_allowed("tea", telemetry, current => {
+    for i in 0..count {
+      current.sensors.put("{i}", Sensor { ..standing_at("Knock {i}", 1), is_retired: i == 0 })
+    }
+  })
+
+  expect is_accepted == (count == 40)
+}
+
 test "only telemetry plans or locks a run" {
   expect not may_edit_run("bo", fp1 => {
     fp1.requests["bos"].status = :withdrawn

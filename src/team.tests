@@ -5,7 +5,7 @@ import server/scenarios { TestClient }
 import ../share/ask { Ask, Priority, Status }
 import ../share/logger { Need }
 import ../share/run_details { RunDetails }
-import ../share/sensor { SensorDetails }
+import ../share/sensor { Rate, SensorDetails }
 import ./decisions { WholeRun }
 import ./desk { Desk, Entry }
 import ./people { invited }
@@ -34,6 +34,20 @@ pub fn Team.set_retired(self, name: Str, is_retired: Bool) {
 pub fn Team.set_top_rate(self, name: Str, top_rate: Int) {
   ListedSensor { id, details, .. } = @sensor(name)
   _ = @tea.send(Server.sensors.update(id, Edit.of(details, SensorDetails { ..details, top_rate })))
+}
+
+pub fn Team.set_standing_rate(self, name: Str, standing_rate: Rate?) {
+  ListedSensor { id, details, .. } = @sensor(name)
+  change = Edit.of(details, SensorDetails { ..details, standing_rate })
+  _ = @tea.send(Server.sensors.update(id, change))
+}
+
+pub fn Team.with_standing_rates() -> Team {
+  team = Team()
+  team.set_standing_rate("Oil pressure", 100)
+  team.set_standing_rate("Water temperature", 10)
+  team.set_standing_rate("Yaw rate", 50)
+  team
 }
 
 // A scene starts on 1 March.

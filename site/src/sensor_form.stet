@@ -53,4 +53,11 @@ view SensorFields(edit details: Draft<SensorDetails>) {
     </select>
   </label>
   <Field label="Top rate, in Hz" inputmode="numeric" value={edit @details.top_rate} required/>
+  <Field
+    label="Standing rate, in Hz"
+    placeholder="None"
+    inputmode="numeric"
+    value={edit @details.standing_rate}
+  />
+  <small>"A run warns if it doesn't record a sensor at its standing rate or faster."</small>
 }

@@ -7,7 +7,14 @@ import ../../src/sensors { ListedSensor }
 import ./layout { Shell }
 import ./sensor_form { EditSensorDialog, NewSensorDialog }
 
-data SensorRow { id: Text, name: Text, system: Text, top_rate: Int, status: Text }
+data SensorRow {
+  id: Text,
+  name: Text,
+  system: Text,
+  top_rate: Int,
+  standing_rate: Int?,
+  status: Text,
+}
 
 SensorRow is fields.Fields
 
@@ -17,6 +24,7 @@ fn SensorRow.new(sensor: ListedSensor) -> SensorRow {
     name: sensor.details.name,
     system: sensor.details.system.label,
     top_rate: sensor.details.top_rate,
+    standing_rate: sensor.details.standing_rate.map(rate => Int(rate)),
     status: if sensor.is_retired { "Retired" } else { "On the car" },
   }
 }
@@ -30,6 +38,7 @@ view SensorsScreen() at "/sensors" in Shell {
     data_table.column("system", "System", filter: true),
     data_table.column("status", "Status", filter: true),
     data_table.column("top_rate", "Top rate (Hz)"),
+    data_table.column("standing_rate", "Standing rate (Hz)"),
     data_table.actions_column("Changes", width: 170),
   ].filter(column => @is_staff or not column.is_actions)
   live table = data_table.table(@rows, row => row.id, @columns, default_sort: "system,name")
@@ -62,6 +71,7 @@ view SensorsScreen() at "/sensors" in Shell {
             <SensorButtons listed={listed}/>
           }
           "top_rate" => "{row.top_rate.with_commas()}"
+          "standing_rate" => if row.standing_rate is some(rate) { "{rate.with_commas()}" }
           else => "{@table.cell_text(row, field)}"
         }
       }
