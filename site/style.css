@@ -57,6 +57,11 @@ td dialog { text-align: start; white-space: normal }
   .readouts strong { display: block; font-size: 1.375rem }
 }
 
+/* The standing channels that are missing */
+.standing-warning { display: flex; flex-wrap: wrap; align-items: center; gap: .75rem 1.5rem }
+.standing-warning > [role=status] { flex: 1 1 16rem; min-width: 0; overflow-wrap: anywhere }
+.standing-warning p { margin: 0 }
+
 /* Requests */
 .legend { display: flex; flex-wrap: wrap; gap: .25rem 1.25rem; color: var(--muted-foreground); font-size: .8125rem }
 .legend i { display: inline-block; width: 1.25rem; height: .5rem; margin-inline-end: .375rem; border-radius: 2px }

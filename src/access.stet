@@ -30,6 +30,18 @@ pub fn State.sensors_named(self, _staff: Staff, name: Str) -> List<Text> {
 pub fn State.sensor(self, _user: User, id: Str) -> Sensor { @find_sensor(id) }
 pub fn State.sensor_for_staff(self, _staff: Staff, id: Str) -> Sensor { @find_sensor(id) }
 
+// Each sensor that's on the car and has a standing rate, at that rate.
+pub fn State.standing_channels(self, _user: User) -> List<Need> {
+  var standing = List<Need>()
+  for sensor_id, saved in @sensors.all().to_map() {
+    if not saved.is_retired and saved.details.standing_rate is some(rate) {
+      standing.push(Need { sensor_id, rate })
+    }
+  }
+
+  standing
+}
+
 // Retired sensors count too, so that one can always be put back.
 pub fn State.standing_count(self) -> Int {
   @sensors.all().values().count(saved => saved.details.standing_rate is not none)

@@ -31,6 +31,7 @@ pub data Desk {
   run: RunSummary,
   requests: List<ListedRequest>,
   channels: List<Need>,
+  missing: List<Need>,  // the standing channels to warn of
   sensors: List<ListedSensor>,
   locked_by: LockedBy?,
   may_manage: Bool,
@@ -45,6 +46,7 @@ export query get(user: User, db: State, now: Now, id: Text) -> Desk {
     run: RunSummary(id, saved, now),
     requests: listed_requests(user, db, saved, now),
     channels: logger_list(saved),
+    missing: if saved.lock is none { saved.missing(db.standing_channels(user)) } else { [] },
     sensors: sensors.catalog(user, db),
     locked_by: saved.lock.map(lock => LockedBy {
       name: db.name_of(user, lock.user_id),

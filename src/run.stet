@@ -67,6 +67,12 @@ pub fn Run.channels(self) -> Map<Text, Rate> {
   logger.channels(@approved_needs())
 }
 
+// Those of these needs that the list doesn't record at their rate or faster.
+pub fn Run.missing(self, wanted: [Need]) -> List<Need> {
+  rates = @channels()
+  wanted.filter(need => (rates.get(need.sensor_id) else 0) < need.rate)
+}
+
 pub fn Run.load(self) -> Int {
   claim result == @channels().values().sum(rate => Int(rate))
   claim result == @granted_load()

@@ -128,14 +128,20 @@ pub fn Team.locking(self, run_id: Str) -> ExportCall<()> {
 }
 
 // Returns the id of a run that records 700 of 1,000 samples/s: pitot at 200, ride height at 400 and
-// yaw at 100. Three more requests are waiting.
-pub fn Team.busy_run(self) -> Text {
+// yaw at 100.
+pub fn Team.run_with_two_approved(self) -> Text {
   id = @plan("FP1")
   aero = @submit(@ann, id, "Aero map", [("Pitot airspeed", 200), ("Front ride height", 100)])
   bouncing = @submit(@bo, id, "Bouncing", [
     ("Pitot airspeed", 100), ("Front ride height", 400), ("Yaw rate", 100),
   ])
   @approve(id, [aero, bouncing])
+  id
+}
+
+// The same, with three more requests waiting.
+pub fn Team.busy_run(self) -> Text {
+  id = @run_with_two_approved()
   _ = @submit(@bo, id, "Drag", [("Pitot airspeed", 150)])
   _ = @submit(@ann, id, "Stall", [("Pitot airspeed", 400), ("Floor pressure", 100)])
   _ = @submit(@bo, id, "Kerbs", [("Front ride height", 650), ("Floor pressure", 100)])

@@ -13,6 +13,7 @@ import ./lock_button { LockButton }
 import ./logger_list { LoggerList }
 import ./request_board { RequestBoard }
 import ./run_form { EditRunDialog }
+import ./standing_warning { StandingWarning }
 
 table DeskTab | label: Str {
   requests    | "Requests"
@@ -25,6 +26,7 @@ view DeskScreen(id: Text, edit tab: DeskTab = :requests) at "/runs/{id}" in Shel
   <title>{@board.run.details.label()}</title>
   <DeskHeader board={@board}/>
   <LoggerPanel run={@board.run}/>
+  if not @board.missing.is_empty() { <StandingWarning board={@board}/> }
   <div>
     <tabs.Tabs
       id="desk"

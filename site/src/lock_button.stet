@@ -5,6 +5,7 @@ import widgets/dialog
 import ../../src/decisions { WholeRun }
 import ../../src/desk { Desk }
 import ./gauge { samples }
+import ./standing_warning
 
 pub view LockButton(board: Desk) {
   live entries = board.requests.map(request => request.entry)
@@ -31,6 +32,10 @@ fn consequences(board: Desk) -> Text {
   var text = "The car will record {sensors}, at {samples(board.run.load)} in all."
   if board.run.waiting_count > 0 {
     text += " {board.run.waiting_count.with_noun("waiting request", "waiting requests")} will be deferred."
+  }
+
+  if not board.missing.is_empty() {
+    text += " {standing_warning.headline(board)}: {standing_warning.channels(board)}."
   }
 
   "{text} Nothing can be changed afterward."
