@@ -89,6 +89,7 @@ fn set_up_users(name: Str) -> Customer {
     staff_only: [
       "/_calls/people/*",
       "/_calls/decisions/*",
+      "/_calls/requests/add_standing",
       "/_calls/suggestions/*",
       "/_calls/sensors/* except /_calls/sensors/list",
       "/_calls/runs/* except /_calls/runs/list",

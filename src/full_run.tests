@@ -47,6 +47,8 @@ test "a run takes 300 of the largest requests and no more, and can be locked"
     author.send(team.withdrawal(fp1, id))
 
     expect team.submit(team.ann, fp1, "Late", [("Yaw rate", 1)]) fails e and e.message == refusal
+    team.set_standing_rate("Oil pressure", 100)
+    expect team.tea.send(Server.requests.add_standing(fp1)) fails e and e.message == refusal
     team.approve(fp2, [team.submit(team.ann, fp2, "Balance", [("Yaw rate", 1)])])
     tab = team.ann.open_tab("/runs/{fp2}")
     tab.click("Ask again for Balance")

@@ -1,7 +1,7 @@
-// What an engineer does with their own requests.
+// What someone does with their own requests.
 import calls { Edit, Seen }
-import server/backend { Tx, User }
-import ../share/ask { Ask }
+import server/backend { Staff, Tx, User }
+import ../share/ask { Ask, Needs }
 import ./desk { Entry }
 import ./run { Request, Run }
 import ./state { State }
@@ -18,15 +18,29 @@ export mutation submit(user: User, edit db: State, edit tx: Tx, run_id: Text, wa
   }
 
   var saved = db.run_to_ask_of(user, run_id)
-  check_can_be_measured(user, db, saved, wanted, tx.now)
-  if saved.requests.count((_, request) => request.author_id == user.id) >= most_per_person {
-    fail calls.invalid(
-      "You already have {most_per_person} requests on this run. Revise one of those instead."
-    )
-  }
-
+  check_can_be_sent(user, db, saved, wanted, tx.now)
   id = tx.new_id()
   saved.add(id, Request { author_id: user.id, asked_at: tx.now, ask: wanted })
+  db.put_run(run_id, saved)
+  id
+}
+
+// Sends a request for every standing rate, approves it and makes it High, all in one change. If
+// there's no room, the approval fails, and so nothing is saved.
+export mutation add_standing(staff: Staff, edit db: State, edit tx: Tx, run_id: Text) -> Text {
+  user = User.of_staff(staff)
+  var saved = db.run_to_manage(staff, run_id)
+  standing = db.standing_channels(user)
+  if saved.missing(standing).is_empty() {
+    fail calls.invalid("No standing channel is missing from this run.")
+  }
+
+  needs = Needs.of(standing) else panic("one request can ask for every standing rate")
+  wanted = Ask { title: "Standing channels", needs }
+  check_can_be_sent(user, db, saved, wanted, tx.now)
+  id = tx.new_id()
+  saved.add(id, Request { author_id: user.id, asked_at: tx.now, ask: wanted, priority: :high })
+  saved.approve([id])
   db.put_run(run_id, saved)
   id
 }
@@ -70,6 +84,15 @@ export mutation withdraw(user: User, edit db: State, run_id: Text, seen: Seen<En
   seen.check_unchanged(Entry(id, state.own_request(user, saved, id, :withdraw)))
   saved.leave_out(id, :withdrawn, "")
   db.put_run(run_id, saved)
+}
+
+fn check_can_be_sent(user: User, db: State, saved: Run, wanted: Ask, now: Moment) {
+  check_can_be_measured(user, db, saved, wanted, now)
+  if saved.requests.count((_, request) => request.author_id == user.id) >= most_per_person {
+    fail calls.invalid(
+      "You already have {most_per_person} requests on this run. Revise one of those instead."
+    )
+  }
 }
 
 // A request that doesn't fit is still accepted, since telemetry may make room for it.

@@ -149,8 +149,10 @@ pub State is saved_state.Stored {
         is_author = request.author_id == tx.user_id
         if old_run is some(earlier) and earlier.requests.get(id) is some(was) {
           may_change(was, request, is_author, is_telemetry)
+        } else if request.status is :waiting {
+          is_author and request.priority is :normal
         } else {
-          is_author and request.status is :waiting and request.priority is :normal
+          is_author and is_telemetry and after.is_standing_request(request)
         }
       })
     })
@@ -289,6 +291,19 @@ fn State.can_measure(self, needs: [Need]) -> Bool {
       and not fitted.is_retired
       and need.rate <= fitted.details.top_rate
   })
+}
+
+// The only request that needn't start as waiting and Normal. Only the rules use this too.
+fn State.is_standing_request(self, request: Request) -> Bool {
+  needs = request.ask.needs
+  request.status is :approved
+    and request.priority is :high
+    and request.ask.title == "Standing channels"
+    and needs.all(need => @sensors.get(need.sensor_id)?.details.standing_rate == need.rate)
+    and @sensors.all().to_map().all((sensor_id, fitted) => {
+      rate = fitted.details.standing_rate else return true
+      fitted.is_retired or needs.has(Need { sensor_id, rate })
+    })
 }
 
 spec fn State.keeps_named_sensors(self, before: State) -> Bool {

@@ -2,7 +2,7 @@
 // would notice if a rule were weakened or removed.
 
 import random { Rng }
-import ../share/ask { Priority }
+import ../share/ask { Ask, Priority }
 import ./run { Lock, empty_run, request_for }
 
 const telemetry = Role.telemetry.rank()
@@ -166,6 +166,39 @@ test "a new request is in its author's name, and is waiting" {
   expect not may_edit_run("ann", fp1 => {
     fp1.requests["new"] = request_for("ann", [("pitot", 1)], :approved)
   })
+}
+
+test "only telemetry's own request for just the standing rates starts approved and High" {
+  var before = sample_state()
+  before.sensors.put("oil", standing_at("Oil", 100))
+  before.sensors.put("yaw", standing_at("Yaw", 50))
+  before.sensors.put("water", Sensor { ..standing_at("Water", 10), is_retired: true })
+  lawful = standing_request("tea", [("oil", 100), ("yaw", 50)])
+  (user_id, request) = each(
+    ("tea", copy lawful),
+    ("ann", Request { ..lawful, author_id: "ann" }),
+    ("tea", Request { ..lawful, author_id: "ann" }),
+    ("tea", Request { ..lawful, status: :waiting }),
+    ("tea", Request { ..lawful, status: :deferred }),
+    ("tea", Request { ..lawful, priority: :normal }),
+    ("tea", Request { ..lawful, ask: Ask { ..lawful.ask, title: "Other" } }),
+    ("tea", standing_request("tea", [("oil", 100)])),
+    ("tea", standing_request("tea", [("oil", 101), ("yaw", 50)])),
+    ("tea", standing_request("tea", [("oil", 100), ("yaw", 50), ("pitot", 1)])),
+    ("tea", standing_request("tea", [("oil", 100), ("yaw", 50), ("water", 10)])),
+  )
+
+  var after = copy before
+  _ = after.runs.update("fp1", fp1 => { fp1.requests["new"] = request })
+  var tx =
+    saved_state.fake_tx(user_id, Moment.epoch(), if user_id == "tea" { telemetry } else { 0 })
+  saved_state.run_rules(before, after, edit tx)
+  expect (tx.broken_rule is none) == (request == lawful)
+}
+
+fn standing_request(author_id: Str, needs: [(Str, Int)]) -> Request {
+  request = request_for(author_id, needs, :approved)
+  Request { ..request, ask: Ask { ..request.ask, title: "Standing channels" }, priority: :high }
 }
 
 test "nobody asks for what the car can't measure" {

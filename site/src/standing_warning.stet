@@ -1,5 +1,7 @@
-// The standing channels that a run's list lacks.
+// The standing channels that a run's list lacks, and the button that adds them.
+import icons { Icon }
 import ../../src/desk { Desk }
+import ../../src/requests
 import ./sharing
 
 pub view StandingWarning(board: Desk) {
@@ -8,6 +10,11 @@ pub view StandingWarning(board: Desk) {
       <strong>{headline(board)}</strong>
       <p>{channels(board)}</p>
     </div>
+    if board.may_manage {
+      <button on.click={_ = await Server.requests.add_standing(board.run.id)}>
+        <Icon name={icons.plus}/>"Add the standing channels"
+      </button>
+    }
   </div>
 }
 
