@@ -4,12 +4,12 @@ import random
 import server/scenarios { Reply, TestClient, kill, power_loss, start }
 import ../share/ask { Ask }
 import ../share/logger { Need }
-import ../share/sensor { SensorDetails }
+import ../share/sensor { Rate, SensorDetails }
 import ./account { signed_in }
 import ./decisions { WholeRun }
 import ./desk { Desk, Entry }
 import ./main { play }
-import ./model { Call, Card, Model, Person, Probe, draw_calls }
+import ./model { Call, Card, Model, Person, Probe, Setting, draw_calls, shown_title }
 import ./requests
 import ./runs
 import ./sensors
@@ -39,7 +39,9 @@ fn Bench.needs(self, rates: [Int]) -> List<Need> {
     .map(probe => Need { sensor_id: @sensor_ids[Int(probe)], rate: rates[Int(probe)] })
 }
 
-fn Bench.ask(self, title: Str, rates: [Int]) -> Ask { Ask { title, needs: @needs(rates) } }
+fn Bench.ask(self, title: Str, rates: [Int]) -> Ask {
+  Ask { title: shown_title(title), needs: @needs(rates) }
+}
 
 fn Bench.entry(self, card: Card) -> Entry {
   Entry {
@@ -50,9 +52,9 @@ fn Bench.entry(self, card: Card) -> Entry {
   }
 }
 
-fn sensor_details(probe: Probe, top_rate: Int) -> SensorDetails {
+fn sensor_details(probe: Probe, setting: Setting) -> SensorDetails {
   usual = usual_sensors.all.first_where(it => it.name == probe.sensor_name) else panic("not usual")
-  SensorDetails { ..usual, top_rate }
+  SensorDetails { ..usual, top_rate: setting.top, standing_rate: Rate.of(setting.standing) }
 }
 
 // Returns whether the call was accepted. It has to be that or refused, and never a server's error.
@@ -82,7 +84,8 @@ pub fn Bench.send(self, call: Call) -> Bool {
       client.post_call(Server.runs.update(run_id, Edit.of(monza("FP1", was), monza("FP1", now))))
     :set_retired(probe, is_retired) =>
       client.post_call(Server.sensors.set_retired(@sensor_ids[Int(probe)], is_retired))
-    :set_top_rate(probe, was, now) => {
+    :add_standing => client.post_call(Server.requests.add_standing(run_id))
+    :edit_sensor(probe, was, now) => {
       change = Edit.of(sensor_details(probe, was), sensor_details(probe, now))
       client.post_call(Server.sensors.update(@sensor_ids[Int(probe)], change))
     }
@@ -96,7 +99,7 @@ pub fn Bench.send(self, call: Call) -> Bool {
 pub fn Bench.step(edit self, edit model: Model, call: Call) {
   expect (call, @send(call)) == (call, model.apply(call))
   board = @check_desk(model, call.by_whom)
-  for listed in board.requests { @request_ids[listed.entry.ask.title] = listed.entry.id }
+  for at, card in model.cards { @request_ids[card.title] = board.requests[at].entry.id }
 }
 
 pub fn Bench.desk(self, viewer: Person) -> Desk {
@@ -113,6 +116,7 @@ pub fn Bench.check_desk(self, model: Model, viewer: Person) -> Desk {
     == model.cards.map(card => (Text(card.author.name), card.author == viewer))
   expect board.channels.sorted_by(it => it.sensor_id[..])
     == @needs(Probe.all.map(probe => model.rate(probe))).sorted_by(it => it.sensor_id[..])
+  expect board.missing == @needs(model.missing_rates())
   expect (board.run.load, board.run.details.capacity) == (model.load(), model.capacity)
   expect board.run.waiting_count == model.cards.count(card => card.status is :waiting)
   expect board.run.approved_count == model.cards.count(card => card.status is :approved)
@@ -120,7 +124,7 @@ pub fn Bench.check_desk(self, model: Model, viewer: Person) -> Desk {
   board
 }
 
-test "the desk agrees with the model through 130 calls by four people" (seed: u32) with scenarios {
+test "the desk agrees with the model through 150 calls by four people" (seed: u32) with scenarios {
   set_time_limit(2m)
   play(() => {
     var bench = Bench(), model = Model {}, rng = random.new(seed)

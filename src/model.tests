@@ -16,13 +16,21 @@ pub table Probe | sensor_name: Str | usual_top_rate: Int {
   fuel          | "Fuel flow"      | 200
 }
 
-// `rates` has one for each Probe, which is 0 if it isn't needed. No two have the same title.
+// What a sensor's form says. `standing` is 0 if it has none.
+pub data Setting { top: Int, standing: Int = 0 }
+
+// `rates` has one for each Probe, which is 0 if it isn't needed. No two have the same title, so
+// here a number follows "Standing channels".
 pub data Card {
   title: Text,
   author: Person,
   rates: List<Int>,
   status: Status = :waiting,
   priority: Priority = :normal,
+}
+
+pub fn shown_title(title: Str) -> Text {
+  if title.starts_with("Standing channels") { "Standing channels" } else { title }
 }
 
 // Each Card here is as the caller saw it, which may be out of date.
@@ -38,7 +46,8 @@ pub type Action =
   | lock(capacity: Int, List<Card>)
   | set_capacity(was: Int, now: Int)
   | set_retired(Probe, Bool)
-  | set_top_rate(Probe, was: Int, now: Int)
+  | edit_sensor(Probe, was: Setting, now: Setting)
+  | add_standing
 
 pub data Call { by_whom: Person, action: Action }
 
@@ -46,7 +55,7 @@ pub data Model {
   capacity: Int = 1_000,
   cards: List<Card> = [],
   is_retired: List<Bool> = [false, false, false],
-  top_rates: List<Int> = Probe.all.map(probe => probe.usual_top_rate),
+  settings: List<Setting> = Probe.all.map(probe => Setting { top: probe.usual_top_rate }),
   is_locked: Bool = false,
 }
 
@@ -72,6 +81,18 @@ pub fn Model.margin(self, card: Card) -> Int {
   @with_status([card], :approved).load() - @with_status([card], :withdrawn).load()
 }
 
+// Like a Card's, these have one rate for each Probe.
+fn Model.standing_rates(self) -> List<Int> {
+  List.filled_by(3, i => if @is_retired[i] { 0 } else { @settings[i].standing })
+}
+
+pub fn Model.missing_rates(self) -> List<Int> {
+  Probe.all.map(probe => {
+    rate = @standing_rates()[Int(probe)]
+    if @is_locked or @rate(probe) >= rate { 0 } else { rate }
+  })
+}
+
 // ## The calls
 
 // Returns whether the call is accepted.
@@ -83,7 +104,7 @@ pub fn Model.apply(edit self, call: Call) -> Bool {
 }
 
 fn Model.after(self, person: Person, action: Action) -> Model? {
-  if @is_locked and action is not :set_retired(_, _) | :set_top_rate(_, _, _) { return none }
+  if @is_locked and action is not :set_retired(_, _) | :edit_sensor(_, _, _) { return none }
   is_a_request = action is :submit(_, _) | :revise(_, _) | :withdraw(_)
   if not is_a_request and not person.is_telemetry { return none }
 
@@ -137,9 +158,15 @@ fn Model.after(self, person: Person, action: Action) -> Model? {
       next.capacity = now
     }
     :set_retired(probe, is_retired) => next.is_retired[Int(probe)] = is_retired
-    :set_top_rate(probe, was, now) => {
-      if was != @top_rates[Int(probe)] { return none }
-      next.top_rates[Int(probe)] = now
+    :edit_sensor(probe, was, now) => {
+      if was != @settings[Int(probe)] or now.standing > now.top { return none }
+      next.settings[Int(probe)] = now
+    }
+    :add_standing => {
+      if @missing_rates().sum() == 0 { return none }
+      next = try @after(person, :submit("Standing channels {@cards.size}", @standing_rates()))
+      next.cards[@cards.size].status = :approved
+      next.cards[@cards.size].priority = :high
     }
   }
 
@@ -159,7 +186,7 @@ fn Model.moved(self, seen: [Card], status: Status) -> Model? {
 fn Model.can_measure(self, rates: [Int]) -> Bool {
   Probe.all.all(probe => {
     rate = rates[Int(probe)]
-    rate == 0 or (rate <= @top_rates[Int(probe)] and not @is_retired[Int(probe)])
+    rate == 0 or (rate <= @settings[Int(probe)].top and not @is_retired[Int(probe)])
   })
 }
 
@@ -189,7 +216,11 @@ fn Model.draw_call(self, edit rng: Rng, title: Str, may_lock: Bool) -> Call {
     return Call { by_whom: decider, action: :defer(first) }
   }
 
-  kind = rng.below(if may_lock { 36 } else { 26 })
+  if @missing_rates().sum() > 0 and rng.below(8) == 0 {
+    return Call { by_whom: decider, action: :add_standing }
+  }
+
+  kind = rng.below(if may_lock { 48 } else { 34 })
   if kind < 3 or @cards.size < 2 {
     return Call { by_whom: anyone, action: :submit(title, draw_rates(edit rng)) }
   }
@@ -200,24 +231,29 @@ fn Model.draw_call(self, edit rng: Rng, title: Str, may_lock: Bool) -> Call {
     6 | 7 => Call { by_whom: card.author, action: :withdraw(card) }
     8..=11 => Call { by_whom: decider, action: :approve([card]) }
     12..=14 => Call { by_whom: decider, action: :approve([card, pick(edit rng, @cards)]) }
-    15 => Call { by_whom: decider, action: :defer(card) }
-    16 => Call { by_whom: decider, action: :decline(card) }
-    17 | 18 => {
+    15 | 16 => {
+      // Once the standing channels are on, most requests are free.
+      costliest = @cards.filter(it => it.status is :waiting | :deferred).max_by(it => @margin(it))
+      Call { by_whom: decider, action: :approve([costliest else card]) }
+    }
+    17 => Call { by_whom: decider, action: :defer(card) }
+    18 => Call { by_whom: decider, action: :decline(card) }
+    19 | 20 => {
       tight = [max(1, @load() - 1), max(1, @load()), @load() + 100, @load() + 200]
       capacity = pick(edit rng, tight[..] + [400, 600, 800, 1_000, 1_200])
       Call { by_whom: decider, action: :set_capacity(@capacity, capacity) }
     }
-    19 => Call {
+    21 => Call {
       by_whom: decider,
       action: :set_retired(pick(edit rng, Probe.all), rng.below(3) == 0),
     }
-    20 => {
+    22 => {
       probe = pick(edit rng, Probe.all)
-      top_rate = pick(edit rng, [199, 200, 400, 500, 500])
-      Call { by_whom: decider, action: :set_top_rate(probe, @top_rates[Int(probe)], top_rate) }
+      (was, top) = (@settings[Int(probe)], pick(edit rng, [199, 200, 400, 500, 500]))
+      Call { by_whom: decider, action: :edit_sensor(probe, was, Setting { ..was, top }) }
     }
-    21 | 22 => Call { by_whom: decider, action: :set_priority(card, pick(edit rng, Priority.all)) }
-    23..=25 => {
+    23 | 24 => Call { by_whom: decider, action: :set_priority(card, pick(edit rng, Priority.all)) }
+    25..=29 => {
       // More go on than come off, so that the logger stays nearly full.
       ticked = @cards.filter(it => match it.status {
         :waiting | :deferred => rng.below(2) == 0
@@ -227,19 +263,25 @@ fn Model.draw_call(self, edit rng: Rng, title: Str, may_lock: Bool) -> Call {
 
       Call { by_whom: decider, action: :swap(ticked) }
     }
+    30..=32 => {
+      probe = pick(edit rng, Probe.all)
+      (was, standing) = (@settings[Int(probe)], pick(edit rng, [0, 100, 200, 201, 400]))
+      Call { by_whom: decider, action: :edit_sensor(probe, was, Setting { ..was, standing }) }
+    }
+    33 => Call { by_whom: decider, action: :add_standing }
     else => Call { by_whom: decider, action: :lock(@capacity, @cards) }
   }
 
   if rng.below(8) == 0 { Call { ..call, by_whom: anyone } } else { call }
 }
 
-// 130 calls, of which one in five is made from a screen that's a few calls out of date.
+// 150 calls, of which one in five is made from a screen that's a few calls out of date.
 pub fn draw_calls(edit rng: Rng) -> List<Call> {
   var model = Model {}, history: List<Model> = [], drawn: List<Call> = []
-  for at in 0..130 {
+  for at in 0..150 {
     history.push(model)
     age = if rng.below(5) == 0 { min(at, rng.below(6)) } else { 0 }
-    call = history[at - age].draw_call(edit rng, "Request {at}", may_lock: at >= 112)
+    call = history[at - age].draw_call(edit rng, "Request {at}", may_lock: at >= 130)
     _ = model.apply(call)
     drawn.push(call)
   }
@@ -250,7 +292,7 @@ pub fn draw_calls(edit rng: Rng) -> List<Call> {
 // If the drawn calls were nearly all refused, a comparison with the server would show nothing.
 test "drawn calls are often accepted, often lack room, fill the logger and get to the lock" {
   var accepted = 0, without_room = 0, exactly_full = 0, locked = 0
-  var swaps = 0, swaps_without_room = 0
+  var swaps = 0, swaps_without_room = 0, presses = 0, presses_without_room = 0
   for seed in 0..10 {
     var model = Model {}, rng = random.new(seed)
     for call in draw_calls(edit rng) {
@@ -259,6 +301,10 @@ test "drawn calls are often accepted, often lack room, fill the logger and get t
       if is_accepted { accepted += 1 }
       if call.action is :swap(ticked) and ticked.any(it => it.status is :approved) and is_lawful {
         if is_accepted { swaps += 1 } else { swaps_without_room += 1 }
+      }
+
+      if call.action is :add_standing and is_lawful {
+        if is_accepted { presses += 1 } else { presses_without_room += 1 }
       }
 
       if call.action is not :approve(_) { continue }
@@ -271,4 +317,5 @@ test "drawn calls are often accepted, often lack room, fill the logger and get t
 
   expect accepted >= 300 and without_room >= 20 and exactly_full >= 3 and locked >= 8
   expect swaps >= 10 and swaps_without_room >= 3
+  expect presses >= 10 and presses_without_room >= 3
 }

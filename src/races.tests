@@ -5,7 +5,7 @@ import server/scenarios
 import ../share/ask { Status }
 import ./bench { Bench }
 import ./main { play }
-import ./model { Action, Call, Card, Model, Person }
+import ./model { Action, Call, Card, Model, Person, Probe, Setting }
 
 with scenarios
 
@@ -21,7 +21,7 @@ const cards: List<Card> = [aero, ride, stall, kerbs, wake]
 fn call(by_whom: Person, action: Action) -> Call { Call { by_whom, action } }
 
 // Returns which of the calls were accepted, and the model as they left it.
-fn race(calls: [Call]) -> (List<Bool>, Model) {
+fn race(calls: [Call], first: Call? = none) -> (List<Bool>, Model) {
   var bench = Bench(), model = Model {}
   for card in cards {
     bench.step(edit model, call(card.author, :submit(card.title, card.rates)))
@@ -29,12 +29,13 @@ fn race(calls: [Call]) -> (List<Bool>, Model) {
 
   bench.step(edit model, call(:tea, :approve(model.cards[..2])))
   expect model.cards == cards
+  if first is some(earlier) { bench.step(edit model, earlier) }
 
   accepted = simulate(only: [], () => tasks.map_index(calls.size, i => bench.send(calls[i])))
-  standings = bench.desk(:tea).requests.map(it => (it.entry.status, it.entry.priority))
-  ending = endings(model, calls, accepted)
-      .first_where(it => it.cards.map(card => (card.status, card.priority)) == standings)
-    else panic("no order of the calls explains {accepted}")
+  standings = bench.desk(:tea).requests.map(it => (it.entry.status, it.entry.priority, it.margin))
+  ending = endings(model, calls, accepted).first_where(
+    it => it.cards.map(card => (card.status, card.priority, it.margin(card))) == standings
+  ) else panic("no order of the calls explains {accepted}")
   _ = bench.check_desk(ending, :tea)
   (accepted, copy ending)
 }
@@ -130,7 +131,8 @@ test "four people who all act at once leave a desk that the model explains" {
 }
 
 test "if a lock races a change to a sensor, it only goes through if it came first" {
-  change: Action = each(:set_retired(:yaw, true), :set_top_rate(:yaw, 500, 499))
+  change: Action =
+    each(:set_retired(:yaw, true), :edit_sensor(:yaw, Setting { top: 500 }, Setting { top: 499 }))
   play(() => {
     (accepted, _) = race([call(:tea, :lock(1_000, cards)), call(:admin, change)])
     expect accepted[1]
@@ -169,5 +171,36 @@ test "nobody gets the room that a swap frees before the swap has used it" {
     (accepted, end) =
       race([swap, call(:admin, :swap([aero, wake])), call(:admin, :set_retired(:fuel, true))])
     expect (accepted, end.load()) is ([true, false, true], 800) | ([false, true, true], 600)
+  })
+}
+
+// Changes fuel flow's standing rate. Nothing that's approved records it.
+fn standing_fuel(was: Int, now: Int) -> Call {
+  usual = Setting { top: Probe.fuel.usual_top_rate }
+  call(
+    :admin,
+    :edit_sensor(:fuel, Setting { ..usual, standing: was }, Setting { ..usual, standing: now }),
+  )
+}
+
+test "if adding the standing channels races a change that it clashes with, only one is saved" {
+  rival = each(
+    call(:admin, :add_standing),
+    call(:admin, :approve([stall])),
+    call(:admin, :set_capacity(1_000, 799)),
+    call(:admin, :lock(1_000, cards)),
+  )
+  play(() => {
+    (accepted, _) = race([call(:tea, :add_standing), rival], first: standing_fuel(0, 100))
+    expect accepted is [true, false] | [false, true]
+  })
+}
+
+test "a press that races a change to a sensor asks for the standing rates as they then stand" {
+  rival =
+    each(standing_fuel(100, 150), standing_fuel(100, 0), call(:admin, :set_retired(:fuel, true)))
+  play(() => {
+    (accepted, _) = race([call(:tea, :add_standing), rival], first: standing_fuel(0, 100))
+    expect accepted[1]
   })
 }
