@@ -32,8 +32,15 @@ pub fn State.sensor_for_staff(self, _staff: Staff, id: Str) -> Sensor { @find_se
 
 // Each sensor that's on the car and has a standing rate, at that rate.
 pub fn State.standing_channels(self, _user: User) -> List<Need> {
+  claim every need: Need { result.has(need) == @is_standing(need) }
+
+  fitted = @sensors.all().to_map()
   var standing = List<Need>()
-  for sensor_id, saved in @sensors.all().to_map() {
+  for sensor_id, saved in fitted {
+    invariant every need: Need {
+      standing.has(need) == (@is_standing(need) and not _rest.has(need.sensor_id))
+    }
+
     if not saved.is_retired and saved.details.standing_rate is some(rate) {
       standing.push(Need { sensor_id, rate })
     }
@@ -156,6 +163,20 @@ pub spec fn State.can_record(self, need: Need) -> Bool {
     and not fitted.is_retired
     and need.rate <= fitted.details.top_rate
 }
+
+pub spec fn State.is_standing(self, need: Need) -> Bool {
+  @sensors.row(need.sensor_id) is some(fitted)
+    and not fitted.is_retired
+    and fitted.details.standing_rate == need.rate
+}
+
+pub spec fn State.is_missing(self, run_id: Str, need: Need) -> Bool {
+  @is_standing(need)
+    and @runs.row(run_id) is some(saved)
+    and logger.highest_rate(saved.granted(), need.sensor_id) < need.rate
+}
+
+pub spec fn State.has_same_runs(self, before: State) -> Bool { identical(@runs, before.runs) }
 
 pub spec fn State.has_request_for(self, sensor_id: Str) -> Bool {
   any run_id: Text { @runs.row(run_id) is some(saved) and saved.names(sensor_id) }

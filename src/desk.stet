@@ -40,6 +40,11 @@ pub data Desk {
 export query get(user: User, db: State, now: Now, id: Text) -> Desk {
   claim succeeds == (db.saved_run(id) is not none)
   claim if succeeds { db.saved_run(id) is some(stored) and result.shows(stored) }
+  claim if succeeds and db.saved_run(id) is some(stored) {
+    every need: Need {
+      result.missing.has(need) == (stored.lock is none and db.is_missing(id, need))
+    }
+  }
 
   saved = db.run(user, id)
   Desk {

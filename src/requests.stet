@@ -2,6 +2,7 @@
 import calls { Edit, Seen }
 import server/backend { Staff, Tx, User }
 import ../share/ask { Ask, Needs }
+import ../share/logger { Need }
 import ./desk { Entry }
 import ./run { Request, Run }
 import ./state { State }
@@ -28,19 +29,60 @@ export mutation submit(user: User, edit db: State, edit tx: Tx, run_id: Text, wa
 // Sends a request for every standing rate, approves it and makes it High, all in one change. If
 // there's no room, the approval fails, and so nothing is saved.
 export mutation add_standing(staff: Staff, edit db: State, edit tx: Tx, run_id: Text) -> Text {
+  claim if succeeds {
+    db.differs_only_in_request(old db, run_id, result)
+      and (old db).saved_request(run_id, result) is none
+      and db.saved_request(run_id, result) is some(added)
+      and added.author_id == old tx.user_id
+      and added.status is :approved
+      and added.priority is :high
+      and added.ask.title == "Standing channels"
+      and every need: Need { added.ask.needs.has(need) == (old db).is_standing(need) }
+  }
+
+  // A press needs something to be missing, and leaves nothing missing. So a second one is refused.
+  claim if succeeds {
+    (any need: Need { (old db).is_missing(run_id, need) })
+      and every need: Need { not db.is_missing(run_id, need) }
+  }
+
+  claim if succeeds and (old db).saved_run(run_id) is some(before) {
+    before.lock is none and not before.details.has_passed(tx.now)
+  }
+
+  // The harm: the new request overfills the logger, or the car can't record it.
+  claim if succeeds {
+    db.saved_run(run_id) is some(after) and not after.is_overfull()
+  }
+
+  claim if succeeds and db.saved_request(run_id, result) is some(added) {
+    every need in added.ask.needs { db.can_record(need) }
+  }
+
   user = User.of_staff(staff)
   var saved = db.run_to_manage(staff, run_id)
   standing = db.standing_channels(user)
-  if saved.missing(standing).is_empty() {
+  missing = saved.missing(standing)
+  if missing.is_empty() {
     fail calls.invalid("No standing channel is missing from this run.")
   }
+
+  prove db.is_missing(run_id, missing[0])
 
   needs = Needs.of(standing) else panic("one request can ask for every standing rate")
   wanted = Ask { title: "Standing channels", needs }
   check_can_be_sent(user, db, saved, wanted, tx.now)
   id = tx.new_id()
-  saved.add(id, Request { author_id: user.id, asked_at: tx.now, ask: wanted, priority: :high })
+  saved.add(id, Request { author_id: tx.user_id, asked_at: tx.now, ask: wanted, priority: :high })
   saved.approve([id])
+  prove every need: Need {
+    saved.requests[id].ask.needs.has(need) == db.is_standing(need)
+  }
+
+  prove every need: Need {
+    if db.is_standing(need) { saved.granted().has(need) and db.can_record(need) }
+  }
+
   db.put_run(run_id, saved)
   id
 }

@@ -69,6 +69,10 @@ pub fn Run.channels(self) -> Map<Text, Rate> {
 
 // Those of these needs that the list doesn't record at their rate or faster.
 pub fn Run.missing(self, wanted: [Need]) -> List<Need> {
+  claim every need: Need {
+    result.has(need) == (wanted.has(need) and shortfall(@granted(), need) > 0)
+  }
+
   rates = @channels()
   wanted.filter(need => (rates.get(need.sensor_id) else 0) < need.rate)
 }

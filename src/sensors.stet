@@ -15,6 +15,8 @@ pub fn catalog(user: User, db: State) -> List<ListedSensor> {
 }
 
 export mutation add(staff: Staff, edit db: State, edit tx: Tx, details: SensorDetails) -> Text {
+  claim db.has_same_runs(old db)
+
   id = tx.new_id()
   check_name_is_free(staff, db, id, details.name)
   db.add_sensor(id, Sensor { details })
@@ -37,6 +39,8 @@ export mutation update(
   id: Text,
   change: Edit<SensorDetails>,
 ) -> SensorDetails {
+  claim db.has_same_runs(old db)
+
   saved = db.sensor_for_staff(staff, id)
   details = change.over(saved.details)
   if details.name != saved.details.name { check_name_is_free(staff, db, id, details.name) }

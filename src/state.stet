@@ -232,14 +232,17 @@ pub State is saved_state.Stored {
       saved => saved.details,
       details => (details.standing_rate else 1) <= details.top_rate,
     )
-    checks.guard_rule("no standing rate is above its sensor's top rate", rates_are_possible)
+    kept_rates =
+      checks.keeps_rule("no standing rate is above its sensor's top rate", rates_are_possible)
+    proved require kept_rates
 
     few_enough = after.sensors.all_new_values(
       before.sensors,
       saved => saved.details.standing_rate,
       rate => rate is none or after.standing_count() <= most_standing,
     )
-    checks.guard_rule("one request can ask for every standing rate", few_enough)
+    kept_count = checks.keeps_rule("one request can ask for every standing rate", few_enough)
+    proved require kept_count
 
     all_fit = after.runs.all_changes(before.runs, (_, old_run, new_run) => {
       old_run?.fits() == false or new_run?.fits() != false
@@ -295,14 +298,20 @@ fn State.can_measure(self, needs: [Need]) -> Bool {
 
 // The only request that needn't start as waiting and Normal. Only the rules use this too.
 fn State.is_standing_request(self, request: Request) -> Bool {
-  needs = request.ask.needs
   request.status is :approved
     and request.priority is :high
     and request.ask.title == "Standing channels"
-    and needs.all(need => @sensors.get(need.sensor_id)?.details.standing_rate == need.rate)
-    and @sensors.all().to_map().all((sensor_id, fitted) => {
+    and @are_the_standing_rates(request.ask.needs)
+}
+
+fn State.are_the_standing_rates(self, needs: [Need]) -> Bool {
+  claim result == every need: Need { needs.has(need) == @is_standing(need) }
+
+  on_the_car = @sensors.all().to_map().filter((_, fitted) => not fitted.is_retired)
+  needs.all(need => on_the_car.get(need.sensor_id)?.details.standing_rate == need.rate)
+    and on_the_car.all((sensor_id, fitted) => {
       rate = fitted.details.standing_rate else return true
-      fitted.is_retired or needs.has(Need { sensor_id, rate })
+      needs.has(Need { sensor_id, rate })
     })
 }
 
