@@ -23,6 +23,7 @@ fieldset[name=code] { display: contents }
 .brand svg { color: #ff3b30 }
 .me { --gap: .5rem; color: inherit; text-decoration: none }
 td dialog { text-align: start; white-space: normal }
+dialog p { overflow-wrap: anywhere }
 .eyebrow { color: var(--muted-foreground); font-size: .75rem; font-weight: 600; letter-spacing: .06em; text-transform: uppercase }
 
 /* Bars */

@@ -35,6 +35,15 @@ test "everyone sees which standing channels are missing, on either tab" {
   })
 }
 
+test "the warning and its button show on a phone" {
+  play(() => {
+    team = Team.with_standing_rates()
+    tab = team.tea.open_tab("/runs/{team.run_with_two_approved()}")
+    tab.resize(390, 800)
+    expect tab.is_visible(oil_and_water) and tab.is_visible(button)
+  })
+}
+
 test "a channel is missing until an approved request records it at its rate or faster" {
   rate = each(99, 100, 101)
   play(() => {
