@@ -68,7 +68,6 @@ export mutation add_standing(staff: Staff, edit db: State, edit tx: Tx, run_id: 
   }
 
   prove db.is_missing(run_id, missing[0])
-
   needs = Needs.of(standing) else panic("one request can ask for every standing rate")
   wanted = Ask { title: "Standing channels", needs }
   check_can_be_sent(user, db, saved, wanted, tx.now)
@@ -79,8 +78,9 @@ export mutation add_standing(staff: Staff, edit db: State, edit tx: Tx, run_id: 
     saved.requests[id].ask.needs.has(need) == db.is_standing(need)
   }
 
+  prove every need in saved.requests[id].ask.needs { db.can_record(need) }
   prove every need: Need {
-    if db.is_standing(need) { saved.granted().has(need) and db.can_record(need) }
+    if db.is_standing(need) { saved.granted().has(need) }
   }
 
   db.put_run(run_id, saved)
@@ -129,6 +129,10 @@ export mutation withdraw(user: User, edit db: State, run_id: Text, seen: Seen<En
 }
 
 fn check_can_be_sent(user: User, db: State, saved: Run, wanted: Ask, now: Moment) {
+  claim if succeeds {
+    every need in wanted.needs { db.can_record(need) }
+  }
+
   check_can_be_measured(user, db, saved, wanted, now)
   if saved.requests.count((_, request) => request.author_id == user.id) >= most_per_person {
     fail calls.invalid(
