@@ -16,37 +16,50 @@ When someone is disabled or demoted, the open invitations that they could no lon
 Start reading at share/logger.stet, which has the arithmetic, and then src/run.stet, src/state.stet and src/access.stet. The search for the best list is in src/best_list.stet, and the page is in site/. NOTES.md has the rules and the open questions.
 
 ## What's proved
-Loads and costs are proved against a plain version of the arithmetic, which shares no code with the real one. It's at the ends of share/logger.stet and src/run.stet, and the lemmas are in share/proofs/ and src/proofs/.
+Here "telemetry" includes admins. The car can measure a request if none of its sensors is retired, or asked for above its top rate. A request is "unchanged" if it still has the words, sensors, rates, status and priority that the page sent with the decision.
 
-For every change that the server can save, whichever mutation makes it:
+For every change that the server can save:
 - On every run, the approved requests' sensors, each at its highest rate, add up to no more than the capacity.
-- Only its author makes, rewords or withdraws a request. Only telemetry or an admin decides one, plans or locks a run, or changes a sensor.
-- A new request is waiting and Normal, with one exception: telemetry's or an admin's own "Standing channels" may start approved and High, if it asks for just the standing rates of the sensors that are on the car.
-- A reworded request is never High. Only telemetry or an admin changes a priority, and not on a withdrawn request, except that an author's revision makes High Normal.
-- Approving a request doesn't change what it asks for, and neither can anything while it's approved.
-- A locked run's details and requests never change, and none is waiting. No request is erased.
-- No request is added to a run that has 300 or more.
-- A new or reworded request names only sensors that are on the car, at rates that they can give. So does a request at the moment that it's approved, and so does every approved request on a run at the moment that it's locked.
+- Only its author makes, rewords or withdraws a request. Only telemetry decides one, plans or locks a run, or changes a sensor.
+- A new request is waiting and Normal. The one exception is telemetry's own "Standing channels", which may start approved and High if it asks for just the standing rates of the sensors on the car.
+- Only telemetry sets a priority, and never on a withdrawn request. An author's revision makes a High request Normal, and leaves the other priorities alone.
+- What a request asks for doesn't change as it's approved, or while it stays approved.
+- A locked run's details and requests never change, and none is waiting.
+- No request is erased, and none is added to a run that has 300 or more.
+- The car can measure a request when it's sent, reworded or approved, and can measure every approved request when the run is locked. A sensor can still be retired or slowed afterward.
 - While any request on any run names a sensor, that sensor isn't renamed or removed.
-- No standing rate is above its sensor's top rate. None is set if more than 40 sensors would then have one. Counting them is only tested.
+- No standing rate is above its sensor's top rate.
+- At most 40 sensors have a standing rate. The limit is proved, but the counting is only tested.
 
-For today's mutations:
-- Approving, deferring, declining or withdrawing changes just the requests that were named, and only if they're as they were seen. Submitting or revising changes just the one request. Locking defers just what was waiting, and only if the run and every request are as they were seen. None of them changes another run or a sensor.
-- A swap defers just the approved requests that were named, with its reason, and approves just the others. It's accepted exactly when the run is unlocked, it names one or more requests once each, they're as they were seen and not withdrawn, those going on can be measured, and the resulting load fits. Otherwise nothing changes.
-- Setting a priority changes nothing else. It's accepted exactly when the run is unlocked, and the request is as it was seen and isn't withdrawn. A revision leaves Low as Low, and makes the others Normal.
-- Adding or editing a sensor, and so setting or clearing a standing rate, changes no run or request.
-- Adding the standing channels makes one request, in the presser's name, approved and High, for just the standing rates of the sensors that are on the car. It changes no other request, run or sensor. It's only accepted on an unlocked run where something is missing, and it leaves nothing missing, so a second press is refused. That it's accepted whenever it should be is only tested.
-- A suggestion is only given for an unlocked run, ticks only waiting and approved requests, and leads to a list that has nothing unmeasurable. That it's the best is only tested.
-- An approval is accepted whenever its requests are as they were seen, are waiting, deferred or declined, can be measured, and fit on an unlocked run. Until the lock, an author can withdraw any request that's waiting, approved or deferred, unless it has changed since they saw it.
+For each action:
+- Sending or revising a request changes just that request.
+- Approving, deferring, declining, withdrawing or setting a priority changes just the chosen requests, and only if they're unchanged.
+- A swap defers just the ticked requests that were approved, with its reason, and approves just the other ticked ones. It happens whole or not at all, and only if they're unchanged.
+- Locking defers just what was waiting, and only if the run and all its requests are unchanged.
+- "Add the standing channels" makes one request, in the presser's name, approved and High, for just the standing rates of the sensors on the car. It changes no other request. It needs something to be missing and leaves nothing missing, so a second press is refused.
+- None of those actions changes another run or a sensor.
+- Saving a sensor's form, as when setting or clearing a standing rate, changes no run or request. That retiring or refitting a sensor changes none is only tested.
+- A suggestion is only given for an unlocked run, ticks only waiting and approved requests, and leads to a list that the car can measure. That it's the best is only tested.
+
+Until the lock, these are always accepted for unchanged requests. That any other valid action is accepted is only tested.
+- Telemetry approves waiting, deferred or declined requests that the car can measure, and that fit.
+- Telemetry applies a swap that has no withdrawn request, if the car can measure those going on, and the resulting load fits.
+- Telemetry sets the priority of a request that isn't withdrawn.
+- An author withdraws a request that's waiting, approved or deferred.
 
 For the figures:
-- The logger's list that the server sends has every sensor of every approved request, once, at the highest rate that one of them needs, and nothing else.
-- The standing channels that the server says are missing are exactly those whose sensors are on the car, and that no approved request needs at that rate or faster. For a locked run there are none.
-- The cost that the server sends for a request is exactly what approving it would then add, and the saving is exactly what withdrawing it would free.
-- After one request is left out, every other approved one still gets its rates.
-- The function that prices a form on the page gives what approving those needs would add. The one behind the bar gives the load that applying its ticks would leave, on the desk that's shown. The one behind each sensor's line finds the highest rate that another approved request needs.
+- The logger's list that the server sends has every sensor of every approved request, once, at the highest rate that one of them needs, and nothing else. So leaving one request out never lowers a rate that another needs.
+- The cost that the server sends for a request is exactly what approving it would then add, and the saving is exactly what withdrawing it would then free.
+- The server reports a standing channel as missing exactly when the run is unlocked, the sensor is on the car, and no approved request needs it at that rate or faster.
+- Three of the page's own sums are right for the desk that it has: what a form's sensors would add, the load that the ticks would leave, and the highest rate at which another approved request needs a sensor.
 
-The proofs stop at the exports and at those three functions, so they don't cover sign-in, the limit on a call's size, sending a reply, or what a view passes in and draws. "As they were seen" means as the page says that they were, priority included. They take Stet's store on trust, and say nothing of a call that panics or runs out of memory. The rules about who may change what don't cover rows that another release saved, so a list that one of those locked may have a sensor that was already retired.
+Loads and costs are proved against a plain version of the arithmetic, which shares no code with the real one. It's at the ends of share/logger.stet and src/run.stet, and the lemmas are in share/proofs/ and src/proofs/.
+
+The proofs don't cover:
+- Signing in, or who is given which role.
+- The rest of the page: what it feeds those three sums, what it draws, and whether it sends what the person really read. A figure on the screen may be out of date, and one in a dialog stays as it was when that opened.
+- Stet's store, the limit on a call's size, sending a reply, or a call that panics or runs out of memory.
+- What an earlier release saved. A list that was locked then may have a sensor that was already retired.
 
 ## What's checked as it runs
 - The rules about every change are also checked before each one is saved, and a release doesn't start if a saved run is overfull, or the saved standing rates break their limits.
