@@ -23,3 +23,34 @@ I saw each of these. NOTES.md allows them all, but they could hurt someone.
 - People: calls from a visitor, inviting again or deleting someone of a higher role, a member's address in other capitals, disabling an invitee and a sender, and a restart with an invitee's address as ADMIN_EMAIL. In scenes: an expired invitation, a day that passes on an open page, and a lost reply to "Ask again on…".
 - In Chromium, at desktop and phone sizes: double clicks and taps, a card that moves while its dialog is open, a lock that crosses a slow or offline save, one revision in two tabs, a run deleted under a half-written request, 41 sensors on a form, and odd rates, dates and names, in the CSV file too.
 - The largest run, 300 requests of 40 sensors: its desk opened in 4 seconds, and an approval showed in about 2.
+
+## 2027-01-09, a second review, at a95f8cd
+Two small bugs, each against a line of NOTES.md. I found no loss of saved data, no overfull logger and no access leak. The code hasn't changed since the review above, so its bug is still open.
+
+### The bugs
+**1. A half-written request is erased when its author's session ends, though they never signed out.**
+- Input: Ann signed in 30 days ago, less two minutes. She opens "New request", types a title and a purpose, and picks Fuel flow. Five minutes later her session has run out, as every session does after 30 days. She reloads the page and signs in again.
+- Right answer: the form has what she wrote. NOTES.md says that it "stays on its author's device until they send it, cancel it or sign out", and she did none of those.
+- What it did, in a scene: the form was empty, and her text was nowhere on the page. It only said "Your last change may not have been saved before you left. Please check." The title came back if she signed in without reloading, or reloaded while the session lasted.
+- The same happened in Chromium on the built server, with no wait: write a request, close the tab, change your password on another device, and then open the form and sign in. If the owner wants this, for the garage's shared laptops, then it's NOTES.md that's wrong.
+
+**2. One sensor can be listed twice, under names that differ only by a space.**
+- Input: telemetry adds the sensor "Knock 1", and then "Knock1". On a run with a capacity of 1,000, Ann asks for the first at 600, and Bo for the second at 600. Telemetry approves Ann's, and then Bo's.
+- Right answer: the second name is refused. NOTES.md says that a sensor can't be given another's name, "whatever the capitals, the spacing or any invisible marks". Both would then ask for one sensor, and Bo's request would be free.
+- What it did, on the built server: it added both with no warning, and refused Bo's request with "There's no room. That would add 600 samples/s, and only 400 are free." It also took "Yawrate" beside "Yaw rate". A doubled space and a no-break space were refused, as they should be.
+
+### For the owner to decide
+I saw each of these. Nothing rules them out, but they could hurt someone.
+1. **A telemetry engineer can let back in an engineer whom an admin has disabled.** It takes one press of "Enable", and the leaver's old password works again. NOTES.md doesn't say who may disable or enable people.
+2. **A suggestion's ticks outlive the desk that they were best for.** After "Suggest a list" ticked two Normal requests, a High one of 900 arrived, on a run with a capacity of 1,000. The bar didn't change, and approved the two with no word, which filled the logger.
+3. **A look at the "Logger list" tab drops every tick,** with no word. That's where telemetry would check a swap before applying it.
+4. **The revision form doesn't mark a retired sensor.** It prices it and says "That fits", and the author only hears otherwise on sending.
+5. **A sensor's form closes if someone else's new sensors push its row onto the table's next page.** Three did that to Wheel speed in the usual set. The standing rate that was being typed isn't saved, though a notice quotes it.
+
+### What I tried
+- Upgrades: data from the releases at 8997410 and f61ce1b, with an old page, a draft and an invitation open, and then going back. Also a second server on the same folder, and the store's files cut short or with a bit changed. Each kept the data, refused to start, or logged what it had dropped.
+- The request form, in Chromium: 48 drawn runs of adding, removing, retyping, reloading and leaving, against a plain model, half of them over plain HTTP by a local name. Also jumps through history between two forms, typing during a slow send, a send while offline, and control characters that go through a revision and the lock.
+- The rest of the page: Back with a dialog open, nine tabs in one browser, an Italian browser, the furthest time zones, two people editing one sensor or run, and the Sensors and People screens on a phone.
+- People: being disabled or demoted with a page open, another person signing in on the same laptop, a reset link from before being disabled, and two admins removing each other at once.
+- Size: suggestions for 20 requests over 800 sensors took under 0.1 seconds. The largest run locked from Chromium, and its CSV file had all 800 rows. With 400 runs and 8,000 requests, a restart after a kill took under a second.
+- I didn't try a release build, its backups or a real mail relay.
