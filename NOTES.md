@@ -1,7 +1,7 @@
 # Notes
 
 ## Open questions
-- **What should "Add the standing channels" do when they don't fit?** The ticket has one press approve them, and doesn't list a lack of room among the refusals. But what's approved never exceeds the capacity (rule 7), and a press changes no other request (rule 19). So for now the press is refused, says how much room it needs, and saves nothing. The alternative is to save the request as waiting and High, ready for a swap.
+None.
 
 ## Rules that always hold
 Who may see and do what:
@@ -36,6 +36,7 @@ The standing channels:
 
 ## Other rules that a user would notice
 - An admin can invite someone to any role, and a telemetry engineer can only invite engineers.
+- A telemetry engineer may disable or enable any engineer, whoever disabled them.
 - An invitation's sender is whoever last sent it, and the People screen names them until it's accepted. It ends, as if withdrawn, once they're disabled or given a role that couldn't invite someone to the invitee's present role. Enabling or promoting them again doesn't bring it back, and people who have accepted stay.
 - Promoting an invitee doesn't change their invitation's sender, and the invitation stands.
 - A sensor can't be given another's name, whatever the capitals, the spacing or any invisible marks.
@@ -45,7 +46,7 @@ The standing channels:
 - A standing channel is missing when its sensor isn't retired, and the run's list doesn't record it at that rate or faster. Everyone sees the missing ones, with their rates, on any run that isn't locked, even if its day has passed.
 - The lock's dialog names the standing channels that are missing as it opens. Neither they nor a change to a standing rate stop the lock.
 - "Add the standing channels" makes a request called "Standing channels", in the presser's name, already approved and High. It asks for every standing rate as it then stands, missing or not, apart from those of retired sensors. From then on it's an ordinary request, and counts toward the limits.
-- That press is refused if nothing is missing, if there's no room, or if that person couldn't send a request to that run. The button is there whenever the warning is, and a refusal says why.
+- That press is refused if nothing is missing, if there's no room, or if that person couldn't send a request to that run. The button is there whenever the warning is, and a refusal says why. Without room, it says how much it needs, and saves nothing.
 - A request is unmeasurable while it names a retired sensor, or a rate above its sensor's top rate. It can't then be approved, and a batch or a swap that would put one on is refused whole.
 - Changing a sensor changes no request. An approved one that becomes unmeasurable keeps its room until it's deferred, declined or withdrawn, and holds up the lock. One that's only waiting doesn't. Once the sensor is restored, it's an ordinary request again.
 - A refused approval or lock names each unmeasurable request with its sensor. After five of those, it counts the rest.
@@ -56,7 +57,7 @@ The standing channels:
 - A run whose day has passed takes no new or revised requests. Those that it has can still be decided or withdrawn.
 - A request has 1 to 40 sensors, each once, and none faster than its top rate. One person can make 30 requests on a run.
 - A run takes at most 300 requests, whatever their status. Those that it has can still be revised, and it can be locked however large they are. One that was saved with more still opens, but needn't be lockable.
-- A half-written request or revision stays on its author's device until they send it, cancel it or sign out.
+- A half-written request or revision stays on its author's device until they send it, cancel it or sign out. Since the garage's laptops are shared, it may also be erased once their session ends, or someone else signs in on that device.
 - A request that doesn't fit can still be sent, since telemetry may make room for it.
 - Revising a request puts it back in the queue, even if it was deferred, declined or withdrawn. An approved one has to be withdrawn first.
 - A telemetry engineer may approve their own request.

@@ -78,6 +78,19 @@ test "staff can't give a role, or change their equals or an admin" with scenario
   })
 }
 
+test "telemetry can enable an engineer whom an admin disabled, and disable them again"
+    with scenarios {
+  play(() => {
+    ((tea, _), (_, ann_id)) = (invited("tea", :telemetry), invited("ann"))
+    signed_in("admin").send(Server.people.set_disabled(ann_id, true))
+    tea.send(Server.people.set_disabled(ann_id, false))
+    ann = signed_in("ann")
+    expect ann.send(Server.account.my_name()) == "ann"
+    tea.send(Server.people.set_disabled(ann_id, true))
+    expect ann.send(Server.account.my_name()) fails e and e.kind is :signed_out
+  })
+}
+
 test "an admin can disable another, even the first, but not themselves" with scenarios {
   play(() => {
     ((ann, ann_id), first) = (invited("ann", :admin), signed_in("admin"))
