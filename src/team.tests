@@ -147,3 +147,10 @@ pub fn Team.busy_run(self) -> Text {
   _ = @submit(@bo, id, "Kerbs", [("Front ride height", 650), ("Floor pressure", 100)])
   id
 }
+
+// The run with two approved, and only Stall waiting.
+pub fn Team.run_with_stall(self) -> Text {
+  id = @run_with_two_approved()
+  _ = @submit(@ann, id, "Stall", [("Pitot airspeed", 400), ("Floor pressure", 100)])
+  id
+}
