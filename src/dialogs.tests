@@ -1,10 +1,16 @@
 // A dialog that asks before a decision says what's true of the desk, for as long as it's open.
-import calls { Seen }
+import calls { Edit, Seen }
+import random
 import test_tabs { BrowserTab, css }
 import server/scenarios { wait }
+import ./account { signed_in }
+import ./bench { Bench }
 import ./decisions
 import ./main { play }
-import ./team { Team }
+import ./model { Card, Model, Person, Probe, draw_calls }
+import ./runs
+import ./team { Team, monza }
+import ./requests
 
 with scenarios, test_tabs
 
@@ -75,5 +81,177 @@ test "the withdrawal's dialog follows the saving, which doesn't stop the withdra
 
     tab.click(css("dialog button", text: "Withdraw"))
     expect team.titles(fp1, :withdrawn) == ["Bouncing"] and team.desk(fp1).run.load == 300
+  })
+}
+
+// ## Any change behind a dialog
+
+const accept = css("dialog .confirm-buttons > :last-child")
+
+// These give no lines if there's nothing left to ask.
+fn lock_lines(model: Model) -> List<Text> {
+  if model.is_locked { return [] }
+  sensors = Probe.all.count(probe => model.rate(probe) > 0).with_noun("sensor", "sensors")
+  deferral = match model.cards.count(card => card.status is :waiting) {
+    0 => ""
+    1 => " 1 waiting request will be deferred."
+    count => " {count} waiting requests will be deferred."
+  }
+
+  var said: List<Text> = [
+    "The car will record {sensors}, at {model.load().with_commas()} samples/s in all.{deferral} Nothing can be changed afterward.",
+  ]
+  missing = Probe.all
+    .filter(probe => model.missing_rates()[Int(probe)] > 0)
+    .map(probe => "{probe.sensor_name} at {model.missing_rates()[Int(probe)]} Hz")
+  if not missing.is_empty() {
+    channels = missing.size.with_noun("standing channel is", "standing channels are")
+    said.push("{channels} missing: {missing.join(", ")}.")
+  }
+
+  if not model.holding_up_the_lock().is_empty() {
+    said.push("The car can't measure an approved request, so the list can't be locked yet.")
+  }
+
+  said
+}
+
+fn withdrawal_lines(model: Model, card: Card) -> List<Text> {
+  if model.is_locked or card.status is :declined | :withdrawn { return [] }
+  way_back = "You can revise it later to ask again."
+  if card.status is not :approved { return [way_back] }
+  [
+    "That frees {model.margin(card).with_commas()} samples/s, and everyone else keeps the rates that they need. {way_back}",
+  ]
+}
+
+test "both dialogs say what the model does, through 150 calls by four people" (seed: u32) {
+  set_time_limit(2m)
+  play(() => {
+    var bench = Bench(), model = Model {}, rng = random.new(seed)
+    calls = draw_calls(edit rng)
+    var done = 0
+    while model.cards.is_empty() {
+      bench.step(edit model, calls[done])
+      done += 1
+    }
+
+    address = "/runs/{bench.run_id}"
+    locker = bench.clients[Int(Person.tea)].open_tab("{address}?tab=logger")
+    locker.click("Lock the list")
+    author = bench.clients[Int(model.cards[0].author)].open_tab(address, browser: "phone")
+    author.click("Withdraw {model.cards[0].title}")
+    for call in calls[done..] {
+      before = copy model
+      bench.step(edit model, call)
+      if model == before { continue }
+      wait(15s)
+      expect lines(locker) == lock_lines(model)
+
+      // A card that moves takes its dialog with it.
+      card = model.cards[0]
+      has_moved = card.status != before.cards[0].status
+      if has_moved and not withdrawal_lines(model, card).is_empty() {
+        expect lines(author) == []
+        author.click("Withdraw {card.title}")
+      }
+
+      expect lines(author) == withdrawal_lines(model, card)
+    }
+  })
+}
+
+type Overtaking = approval | other_lock | first_request
+
+test "a question that the desk has overtaken closes, and says so" {
+  (button, change) = each(
+    ("Withdraw Mine", Overtaking.approval),
+    ("Withdraw Mine", Overtaking.other_lock),
+    ("Lock the list", Overtaking.other_lock),
+    ("Delete run", Overtaking.first_request),
+  )
+  play(() => {
+    team = Team()
+    fp1 = team.plan("FP1")
+    if change is not :first_request { _ = team.submit(team.tea, fp1, "Mine", [("Yaw rate", 100)]) }
+    tab = team.tea.open_tab("/runs/{fp1}")
+    tab.click(button)
+    match change {
+      :approval => team.approve(fp1, [team.id_of(fp1, "Mine")])
+      :other_lock => signed_in("admin").send(team.locking(fp1))
+      :first_request => _ = team.submit(team.ann, fp1, "Drag", [("Yaw rate", 100)])
+    }
+
+    before = team.desk(fp1)
+    wait(15s)
+    expect tab.count(css("dialog")) == 0 and team.desk(fp1) == before
+    expect tab.has_text(css("body"), "This page changed before you could answer")
+  })
+}
+
+test "a withdrawal's dialog follows a new title, and the end of the run's day" {
+  play(() => {
+    team = Team()
+    fp1 = team.run_with_stall()
+    wait(122h + 55m)  // The day is over everywhere at noon UTC on 6 March.
+    (tab, stall) = (team.ann.open_tab("/runs/{fp1}"), team.entry(fp1, team.id_of(fp1, "Stall")))
+    tab.click("Withdraw Stall")
+    renaming = Edit.of(stall.ask, team.ask("Porpoising", [("Yaw rate", 1)]))
+    _ = team.ann.send(Server.requests.revise(fp1, stall.id, renaming))
+    wait(6m)
+    team.set_standing_rate("Fuel flow", 50)  // A page hears of the date with the next change.
+    wait(15s)
+    expect tab.has_text(css("dialog"), "Withdraw “Porpoising”?")
+    expect lines(tab) == ["The day has passed, so you can't ask for it again on this run."]
+  })
+}
+
+test "the dialog that deletes a run follows its name" {
+  play(() => {
+    team = Team()
+    fp1 = team.plan("FP1")
+    tab = team.tea.open_tab("/runs/{fp1}")
+    tab.click("Delete run")
+    _ = signed_in("admin").send(Server.runs.update(fp1, Edit.of(monza("FP1"), monza("FP2"))))
+    wait(15s)
+    expect tab.has_text(css("dialog"), "Delete Monza · FP2?")
+  })
+}
+
+// ## Saying no
+
+type Retreat = cancel | escape | enter | back
+
+test "a question that isn't accepted decides nothing, even after one that was" {
+  set_time_limit(2m)
+  (button, retreat) = (each("Lock the list", "Withdraw Mine"), each(Retreat.all))
+  play(() => {
+    team = Team()
+    fp1 = team.plan("FP1")
+    _ = team.submit(team.tea, fp1, "Mine", [("Yaw rate", 100)])
+    tab = team.tea.open_tab("/")
+    tab.click(css(".run-card"))
+    tab.click(button)
+    team.rank(fp1, "Mine", :low)
+    tab.click(accept)
+    expect tab.has_text(css("body"), "has changed since")
+
+    before = team.desk(fp1)
+    tab.click(button)
+    match retreat {
+      :cancel => tab.click("Cancel")
+      :escape => tab.press("escape")
+      :enter => tab.press("enter")
+      :back => {
+        tab.back()
+        tab.forward()
+      }
+    }
+
+    wait(15s)
+    expect team.desk(fp1) == before and tab.count(css("dialog")) == 0
+    tab.click(button)
+    tab.click(accept)
+    expect team.desk(fp1) != before
   })
 }

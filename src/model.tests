@@ -190,7 +190,7 @@ fn Model.can_measure(self, rates: [Int]) -> Bool {
   })
 }
 
-fn Model.holding_up_the_lock(self) -> List<Card> {
+pub fn Model.holding_up_the_lock(self) -> List<Card> {
   @cards.filter(card => card.status is :approved and not @can_measure(card.rates))
 }
 

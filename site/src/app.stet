@@ -2,6 +2,7 @@
 // import that file here.
 import calls { CallError }
 import site
+import widgets/dialog
 import ./gauge { Gauge }
 import ./layout { Layout }
 import ./account_screen
@@ -15,6 +16,9 @@ import ./sign_in { SignInForm }
 
 // A garage's laptops are shared, and a half-written request says what the team is working on.
 const config = site.Config { erase_unsent_at_sign_out: true }
+
+// Its words are fixed as it opens, and anyone may change the desk meanwhile.
+claim never uses dialog.confirm
 
 // This takes a screen's place if there's no such address, or if a query that the screen awaits is
 // refused.
