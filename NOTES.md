@@ -34,6 +34,10 @@ The standing channels:
 18. An unlocked run warns of exactly the standing channels that are missing.
 19. A press of "Add the standing channels" changes no other request, and two presses at once never make two requests.
 
+The page:
+
+20. An open lock or withdrawal dialog never disagrees with the desk behind it.
+
 ## Other rules that a user would notice
 - An admin can invite someone to any role, and a telemetry engineer can only invite engineers.
 - A telemetry engineer may disable or enable any engineer, whoever disabled them.
@@ -44,7 +48,7 @@ The standing channels:
 - Telemetry may raise or lower a top rate at any time, but not to below the sensor's standing rate, unless that's lowered or cleared in the same save. Locked lists keep their rates.
 - Telemetry can give a sensor a standing rate on its form, or clear it. It's a whole number from 1 to the top rate, and everyone sees it on the Sensors screen. No sensor starts with one, and at most 40 have one, counting retired sensors.
 - A standing channel is missing when its sensor isn't retired, and the run's list doesn't record it at that rate or faster. Everyone sees the missing ones, with their rates, on any run that isn't locked, even if its day has passed.
-- The lock's dialog names the standing channels that are missing as it opens. Neither they nor a change to a standing rate stop the lock.
+- The lock's dialog names the missing standing channels on a line of their own. Neither they nor a change to a standing rate stop the lock. Another line says if an unmeasurable request holds it up.
 - "Add the standing channels" makes a request called "Standing channels", in the presser's name, already approved and High. It asks for every standing rate as it then stands, missing or not, apart from those of retired sensors. From then on it's an ordinary request, and counts toward the limits.
 - That press is refused if nothing is missing, if there's no room, or if that person couldn't send a request to that run. The button is there whenever the warning is, and a refusal says why. Without room, it says how much it needs, and saves nothing.
 - A request is unmeasurable while it names a retired sensor, or a rate above its sensor's top rate. It can't then be approved, and a batch or a swap that would put one on is refused whole.
@@ -80,5 +84,7 @@ The standing channels:
 - With up to 20 candidates, the suggestion is exactly the best. With more, the page says that it may not be. Even then no candidate that's left out would still fit, and it's no worse than keeping the approved candidates, or than starting empty and taking each one that fits, by priority and then oldest first.
 - The same desk always gives the same suggestion, worked out within two seconds, even for 300 requests.
 - Locking defers whatever is still waiting. It's refused if the run has been edited, or a request has arrived or changed, since the list was shown.
+- The dialogs for locking, withdrawing and deleting a run follow the desk while they're open. A change that stops the decision still does, even if the dialog has shown it. A changed saving doesn't stop a withdrawal.
+- Such a dialog closes, with a notice, if its button goes, as when its request is decided or someone else locks the run.
 - A locked list and its CSV file show each sensor's present part of the car.
 - Until a run is locked, its CSV file's name ends in " (draft).csv", even if its day has passed.

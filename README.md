@@ -57,7 +57,7 @@ Loads and costs are proved against a plain version of the arithmetic, which shar
 
 The proofs don't cover:
 - Signing in, or who is given which role.
-- The rest of the page: what it feeds those three sums, what it draws, and whether it sends what the person really read. A figure on the screen may be out of date, and one in a dialog stays as it was when that opened.
+- The rest of the page: what it feeds those three sums, what it draws, and whether it sends what the person really read. A figure on the screen may be out of date until the page hears of a change.
 - Stet's store, the limit on a call's size, sending a reply, or a call that panics or runs out of memory.
 - What an earlier release saved. A list that was locked then may have a sensor that was already retired.
 
@@ -70,6 +70,7 @@ The proofs don't cover:
 
 ## What's only tested
 - What the page draws, and the CSV file. On drawn desks, each card, each sensor's line, the form's quote and the bar for a batch or a swap are compared with a plain model (src/prices.tests).
+- That an open lock or withdrawal dialog follows the desk. Both are compared with the model through long runs of calls (src/dialogs.tests).
 - That a suggestion is the best list. Drawn sets of up to 9 candidates are compared with trying every list, and sets of 21 to 50 with the two plain lists (src/best_list.tests). Sets of 20, and what the page says, are tried by example (src/suggestions.tests).
 - That a suggestion repeats, and takes under two seconds on the built server, for 300 requests of 40 sensors and for hard sets of 20 (test/suggestions.mjs). Those took about 10 ms and 60 ms.
 - The cards' priorities and order (src/priorities.tests), and that only telemetry gets a suggestion.
@@ -85,7 +86,7 @@ The proofs don't cover:
 - The limits on dates and on each person's requests, and that a run with 300 of the largest requests can be locked (src/full_run.tests, and test/full_run.mjs on the built server).
 
 ## Parts of the page
-It uses Stet's look, data tables, dialogs, tabs, menus, toasts, tooltips and combobox. A request's sensors are picked with a plain combobox and not `MultiSelect`, since each needs a row with its own rate and cost.
+It uses Stet's look, data tables, dialogs, tabs, menus, toasts, tooltips and combobox. A request's sensors are picked with a plain combobox and not `MultiSelect`, since each needs a row with its own rate and cost. Questions are asked in an `AlertDialog` and not by `dialog.confirm`, whose words can't change while it's open. A claim keeps the page from using that.
 
 ## Putting it online
 Stet's pages are experimental, and `stet doc KNOWN.pages` lists their known bugs.

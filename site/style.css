@@ -24,6 +24,10 @@ fieldset[name=code] { display: contents }
 .me { --gap: .5rem; color: inherit; text-decoration: none }
 td dialog { text-align: start; white-space: normal }
 dialog p { overflow-wrap: anywhere }
+#confirm-detail { display: grid; gap: .75rem }
+#confirm-detail:empty { display: none }
+#confirm-detail > p { margin: 0 }
+#confirm-detail > p:not(.alert) { color: var(--muted-foreground) }
 .eyebrow { color: var(--muted-foreground); font-size: .75rem; font-weight: 600; letter-spacing: .06em; text-transform: uppercase }
 
 /* Bars */

@@ -17,7 +17,7 @@ import ./sign_in { SignInForm }
 // A garage's laptops are shared, and a half-written request says what the team is working on.
 const config = site.Config { erase_unsent_at_sign_out: true }
 
-// Its words are fixed as it opens, and anyone may change the desk meanwhile.
+// Its words are fixed as it opens, and anyone may change the desk meanwhile. Use a ConfirmButton.
 claim never uses dialog.confirm
 
 // This takes a screen's place if there's no such address, or if a query that the screen awaits is

@@ -3,10 +3,10 @@ import calls
 import icons { Icon }
 import locale
 import router
-import widgets/dialog
 import widgets/tabs
 import ../../src/desk { Desk }
 import ../../src/runs { RunSummary }
+import ./confirm_button { ConfirmButton }
 import ./gauge { Gauge }
 import ./layout { Shell }
 import ./lock_button { LockButton }
@@ -81,21 +81,19 @@ view DeskHeader(board: Desk) {
 view DeleteButton(run: RunSummary) {
   live decision = calls.deciding_on(run.details)
 
-  <button
+  <ConfirmButton
     class="ghost"
-    on.click={
-      if await dialog.confirm(
-        "Delete {run.details.label()}?",
-        accept: "Delete",
-        is_destructive: true,
-      ) {
-        await Server.runs.delete(run.id, @decision.seen)
-        router.replace("/")
-      }
+    question="Delete {run.details.label()}?"
+    accept="Delete"
+    is_destructive={true}
+    on.confirm={
+      await Server.runs.delete(run.id, @decision.seen)
+      router.replace("/")
     }
   >
+    view detail() {}
     "Delete run"
-  </button>
+  </ConfirmButton>
 }
 
 view LoggerPanel(run: RunSummary) {

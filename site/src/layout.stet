@@ -3,7 +3,6 @@ import avatar { Avatar }
 import drafts
 import icons { Icon }
 import router
-import widgets/dialog
 import widgets/toasts
 import widgets/tooltips
 import ../../src/account
@@ -16,7 +15,6 @@ pub view Layout(children: view()) {
 
   // An invisible screen keeps its typing and its scroll position.
   <div class.signed-out={Server.session_ended}>children()</div>
-  <dialog.ConfirmDialog/>
   <toasts.ToastList/>
   <tooltips.Tooltips/>
 

@@ -1,30 +1,38 @@
 // Locking a run's list, which can't be undone.
 import calls
 import icons { Icon }
-import widgets/dialog
 import ../../src/decisions { WholeRun }
 import ../../src/desk { Desk }
+import ./confirm_button { ConfirmButton }
 import ./gauge { samples }
+import ./sharing
 import ./standing_warning
 
 pub view LockButton(board: Desk) {
   live entries = board.requests.map(request => request.entry)
   live decision = calls.deciding_on(WholeRun { details: board.run.details, entries: @entries })
 
-  <button
-    on.click={
-      if await dialog.confirm(
-        "Lock this run's list?",
-        detail: consequences(board),
-        accept: "Lock it",
-      ) {
-        await Server.decisions.lock(board.run.id, @decision.seen)
+  <ConfirmButton
+    question="Lock this run's list?"
+    accept="Lock it"
+    on.confirm={await Server.decisions.lock(board.run.id, @decision.seen)}
+  >
+    view detail() {
+      <p>{consequences(board)}</p>
+      if not board.missing.is_empty() {
+        <p class="alert warning">
+          "{standing_warning.headline(board)}: {standing_warning.channels(board)}."
+        </p>
+      }
+      if board.channels.any(channel => sharing.obstacle(board, channel) is not none) {
+        <p class="alert warning">
+          "The car can't measure an approved request, so the list can't be locked yet."
+        </p>
       }
     }
-  >
     <Icon name={icons.lock}/>
     "Lock the list"
-  </button>
+  </ConfirmButton>
 }
 
 fn consequences(board: Desk) -> Text {
@@ -32,10 +40,6 @@ fn consequences(board: Desk) -> Text {
   var text = "The car will record {sensors}, at {samples(board.run.load)} in all."
   if board.run.waiting_count > 0 {
     text += " {board.run.waiting_count.with_noun("waiting request", "waiting requests")} will be deferred."
-  }
-
-  if not board.missing.is_empty() {
-    text += " {standing_warning.headline(board)}: {standing_warning.channels(board)}."
   }
 
   "{text} Nothing can be changed afterward."

@@ -10,6 +10,7 @@ import ../../src/decisions
 import ../../src/desk { Desk, Entry, ListedRequest }
 import ../../src/requests
 import ../../src/runs { RunSummary }
+import ./confirm_button { ConfirmButton }
 import ./gauge
 import ./layout { FormButtons }
 import ./runs_screen { dated_label }
@@ -107,22 +108,17 @@ view WithdrawButton(run: RunSummary, request: ListedRequest) {
   live title = request.entry.ask.title
   live decision = calls.deciding_on(request.entry)
 
-  <button
+  <ConfirmButton
     class="ghost small"
     aria-label="Withdraw {@title}"
-    on.click={
-      if await dialog.confirm(
-        "Withdraw “{@title}”?",
-        detail: consequences(run, request),
-        accept: "Withdraw",
-        is_destructive: true,
-      ) {
-        await Server.requests.withdraw(run.id, @decision.seen)
-      }
-    }
+    question="Withdraw “{@title}”?"
+    accept="Withdraw"
+    is_destructive={true}
+    on.confirm={await Server.requests.withdraw(run.id, @decision.seen)}
   >
+    view detail() { <p>{consequences(run, request)}</p> }
     "Withdraw"
-  </button>
+  </ConfirmButton>
 }
 
 fn consequences(run: RunSummary, request: ListedRequest) -> Text {
