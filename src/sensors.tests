@@ -58,6 +58,36 @@ test "a doubled space doesn't make a second sensor" with scenarios {
   })
 }
 
+fn knock(name: Str) -> SensorDetails {
+  SensorDetails { name, system: :powertrain, top_rate: 1_000 }
+}
+
+fn rename(team: Team, was: Str, name: Str) {
+  ListedSensor { id, details, .. } = team.sensor(was)
+  _ = team.tea.send(Server.sensors.update(id, Edit.of(details, SensorDetails { ..details, name })))
+}
+
+const name_is_taken = "There's already a sensor with that name."
+
+test "a space more or less doesn't make a second sensor, though punctuation does" with scenarios {
+  play(() => {
+    team = Team()
+    _ = team.tea.send(Server.sensors.add(knock("Knock 1")))
+    for name in ["Knock1", "KNOCK1", "Yawrate"] {
+      expect team.tea.send(Server.sensors.add(knock(name))) fails e and e.message == name_is_taken
+    }
+
+    expect rename(team, "Fuel flow", "K nock 1") fails e and e.message == name_is_taken
+    team.set_retired("Knock 1", true)
+    expect team.tea.send(Server.sensors.add(knock("Knock1"))) fails e and e.message == name_is_taken
+
+    for name in ["Knock 2", "Knock-1"] { _ = team.tea.send(Server.sensors.add(knock(name))) }
+    rename(team, "Knock 2", "Knock2")
+    expect team.tea.send(Server.sensors.list())[23..].map(it => it.details.name)
+      == ["Knock 1", "Knock2", "Knock-1"]
+  })
+}
+
 test "an engineer sees the sensors, and can't change them" with scenarios, test_tabs {
   play(() => {
     team = Team()
