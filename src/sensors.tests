@@ -58,7 +58,7 @@ test "a doubled space doesn't make a second sensor" with scenarios {
   })
 }
 
-fn knock(name: Str) -> SensorDetails {
+pub fn knock(name: Str) -> SensorDetails {
   SensorDetails { name, system: :powertrain, top_rate: 1_000 }
 }
 
@@ -67,7 +67,7 @@ fn rename(team: Team, was: Str, name: Str) {
   _ = team.tea.send(Server.sensors.update(id, Edit.of(details, SensorDetails { ..details, name })))
 }
 
-const name_is_taken = "There's already a sensor with that name."
+pub const name_is_taken = "There's already a sensor with that name."
 
 test "a space more or less doesn't make a second sensor, though punctuation does" with scenarios {
   play(() => {

@@ -72,11 +72,11 @@ test "only telemetry changes the sensors" {
   expect not is_allowed("ann", current => current.sensors.put("pitot", retired))
 }
 
-// The name as it might be typed or pasted: in other capitals, with other spaces, and with marks
-// that aren't drawn.
+// The name as it might be typed or pasted: in other capitals, with any spaces or none between its
+// letters, and with marks that aren't drawn.
 fn disguise(edit rng: Rng, name: Str) -> Text {
-  spaces = [" ", "  ", "\t", "\n", "\u{a0}", "\u{202f} "]
-  marks = ["", "", "", "", "\u{ad}", "\u{200b}", "\u{200e}", "\u{feff}"]
+  spaces = ["", "", " ", "  ", "\t", "\n", "\u{a0}", "\u{202f} "]
+  marks = ["", "", "", "", "\u{ad}", "\u{200b}", "\u{200e}", "\u{feff}", " ", "\u{3000}"]
   var text = ""
   for letter in "{name} ".chars {
     if letter == ' ' {
@@ -99,7 +99,9 @@ test "no change gives a sensor a name that reads the same as another's" (seed: u
   var rng = random.new(seed), before = State {}
   before.sensors.put("speed", sensor_called(disguise(edit rng, "Velocità ruota 1")))
   before.sensors.put("yaw", sensor_called("Yaw rate"))
-  for (name, is_free) in [("Velocità ruota 1", false), ("Velocità ruota 2", true)] {
+  for (name, is_free) in [
+    ("Velocità ruota 1", false), ("Velocità ruota 2", true), ("Velocità ruota-1", true),
+  ] {
     for id in ["new", "yaw"] {
       var after = copy before, tx = saved_state.fake_tx("tea", Moment.epoch(), telemetry)
       after.sensors.put(id, sensor_called(disguise(edit rng, name)))
