@@ -34,16 +34,20 @@ The standing channels:
 18. An unlocked run warns of exactly the standing channels that are missing.
 19. A press of "Add the standing channels" changes no other request, and two presses at once never make two requests.
 
+The sensors:
+
+20. No sensor is given a name that differs from another's, retired or not, only in capitals, spaces or invisible marks.
+
 The page:
 
-20. An open lock or withdrawal dialog never disagrees with the desk behind it.
+21. An open lock or withdrawal dialog never disagrees with the desk behind it.
 
 ## Other rules that a user would notice
 - An admin can invite someone to any role, and a telemetry engineer can only invite engineers.
 - A telemetry engineer may disable or enable any engineer, whoever disabled them.
 - An invitation's sender is whoever last sent it, and the People screen names them until it's accepted. It ends, as if withdrawn, once they're disabled or given a role that couldn't invite someone to the invitee's present role. Enabling or promoting them again doesn't bring it back, and people who have accepted stay.
 - Promoting an invitee doesn't change their invitation's sender, and the invitation stands.
-- A sensor can't be given another's name, whatever the capitals, the spacing or any invisible marks.
+- Two sensors whose saved names already differ only in spaces stay as two, and can be used and edited. A new name for either has to differ from the other's, as rule 20 says.
 - A sensor is retired, and never deleted. It can't then be asked for, but the requests that already name it stand. To revise one, its author has to drop that sensor.
 - Telemetry may raise or lower a top rate at any time, but not to below the sensor's standing rate, unless that's lowered or cleared in the same save. Locked lists keep their rates.
 - Telemetry can give a sensor a standing rate on its form, or clear it. It's a whole number from 1 to the top rate, and everyone sees it on the Sensors screen. No sensor starts with one, and at most 40 have one, counting retired sensors.

@@ -11,6 +11,8 @@ Telemetry can give a sensor a standing rate, for a channel that every run needs,
 
 Both need Node 22.15 or later. Sign in, add the car's sensors (there's a usual set to start from), plan a run, and invite the team on the People screen. Nobody can join uninvited. With no mail settings, the server prints each invitation. Any admin can demote or disable another.
 
+A sensor that's listed twice is paid for twice, so "Knock1" is refused beside "Knock 1". Punctuation still counts, so "Knock-1" is accepted as another sensor. Twins that were saved earlier stay as two, and you can retire one.
+
 When someone is disabled or demoted, the open invitations that they could no longer send end too. Invitations from before the app saved senders have no known sender, so they stand whoever leaves. The People screen shows those as "invited", with no name, and you can delete them or send them again.
 
 Start reading at share/logger.stet, which has the arithmetic, and then src/run.stet, src/state.stet and src/access.stet. The search for the best list is in src/best_list.stet, and the page is in site/. NOTES.md has the rules and the open questions.
@@ -64,7 +66,8 @@ The proofs don't cover:
 ## What's checked as it runs
 - The rules about every change are also checked before each one is saved, and a release doesn't start if a saved run is overfull, or the saved standing rates break their limits.
 - A suggested list fits. The search isn't proved, so its answer is checked on every call with the proved arithmetic, and isn't sent if it fails.
-- Only staff can set someone else's name, and no sensor is given a name that reads the same as another's.
+- Only staff can set someone else's name.
+- No sensor is given a name that differs from another's only in capitals, spaces or invisible marks.
 - No invitation stays open once its known sender is disabled, or given a role that couldn't send it.
 - The limits on a rate, a capacity, a text and a request's sensors, which are on their types.
 
@@ -79,7 +82,7 @@ The proofs don't cover:
 - That a batch or a swap is just what was ticked (src/ticks.tests, src/swaps.tests), and that a decision is stopped by a change that wasn't read (src/unread.tests).
 - That a half-written request comes back after a reload or a link, and isn't sent without a sensor that was typed (src/ask_form.tests).
 - That a valid request, revision, deferral, decline or lock is accepted, and that a revision saves what was typed. Every action is tried from every status (src/actions.tests), and long runs of four people's calls, with old screens and restarts, are compared with the model (src/bench.tests).
-- That editing a run or a sensor saves what was typed.
+- That editing a run or a sensor saves what was typed, and that twins which are already saved can still be used (src/saved_twins.tests).
 - Races between approvals, swaps, priorities, withdrawals, revisions, adding the standing channels, a cut in capacity, a change to a sensor and the lock, in some of their orders (src/races.tests). Lost replies, crashes and restarts.
 - That just the right invitations end, and that their links then fail. Drawn runs of inviting, joining and leaving are compared with a plain model (src/invitations.tests).
 - That strangers can't join, visitors see nothing, and engineers see no email addresses. No rows are `Private`, since the whole team may read them all. The tables can only be read through src/access.stet.

@@ -30,10 +30,10 @@ pub SensorIndexes is store.Indexes<Text, Sensor> {
   }
 }
 
-// Names that a reader can't tell apart give the same text, whatever their capitals.
+// Names that a reader can't tell apart give the same text, whatever their capitals and spaces.
 fn name_as_read(name: Str) -> Text {
   drawn = unicode.split_where(name, unicode.is_default_ignorable).join("")
-  unicode.name_key(unicode.words(drawn).join(" "))
+  unicode.name_key(unicode.words(drawn).join(""))
 }
 
 // Finds the runs whose requests name a sensor.
