@@ -207,6 +207,9 @@ test "with over twenty candidates, the page says that the list may not be the be
     tab.click("Suggest a list")
     caveat = "With so many requests, this list may not be the best."
     expect remark(tab) == caveat
+    tab.click("Logger list")
+    tab.click("Requests")
+    expect remark(tab) == caveat
     tab.click("Approve together")
     expect remark(tab) == ""
     tab.click("Suggest a list")

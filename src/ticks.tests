@@ -3,8 +3,10 @@ import random { Rng }
 import test_tabs { BrowserTab, css }
 import server/scenarios { wait }
 import ./bench { Bench }
+import ./desk { readouts }
 import ./main { play }
 import ./model { Call, Card, Model, Person, draw_rates }
+import ./swaps { bar }
 import ./team { Team }
 
 with scenarios, test_tabs
@@ -21,6 +23,42 @@ test "a request that was ticked and then declined isn't approved with the rest" 
     tab.click("Approve together")
     expect tab.texts(css("#approved h3")) == ["Aero map", "Bouncing", "Stall"]
     expect tab.texts(css(".verdict")) == ["Declined We have that from Imola."]
+  })
+}
+
+test "ticks outlast a look at the logger's list, unless their request changes meanwhile" {
+  play(() => {
+    team = Team()
+    (fp1, _) = (team.run_with_stall(), team.plan("FP2"))
+    (bouncing, stall) = ("Try taking off: Bouncing", "Try with others: Stall")
+    tab = team.tea.open_tab("/runs/{fp1}")
+    tab.click(bouncing)
+    tab.click(stall)
+    expect bar(tab).has("The load would be 600 samples/s.")
+
+    tab.click("Logger list")
+    expect tab.texts(css("td strong")) == ["400", "200", "100"] and readouts(tab)[0] == "700"
+    expect bar(tab) == [] and not tab.is_visible("Suggest a list")
+    tab.click("Requests")
+    expect tab.is_checked(bouncing) and tab.is_checked(stall)
+    expect bar(tab).has("The load would be 600 samples/s.")
+
+    tab.click("Logger list")
+    team.rank(fp1, "Stall", :high)
+    wait(15s)
+    team.rank(fp1, "Stall", :normal)
+    wait(15s)
+    tab.click("Requests")
+    expect tab.is_checked(bouncing) and not tab.is_checked(stall)
+    expect bar(tab).has("The load would be 300 samples/s.")
+
+    // What's left of the swap isn't applied unread.
+    tab.click("Apply the swap")
+    expect team.desk(fp1).run.load == 700 and tab.has_text(css("body"), "has changed since")
+
+    tab.click(css("nav a", text: "Runs"))
+    tab.click(css(".run-card", showing: "FP2"))
+    expect tab.is_visible("Suggest a list") and bar(tab) == []
   })
 }
 
