@@ -244,6 +244,24 @@ test "a late suggestion isn't taken for one about the desk that's now shown" wit
   })
 }
 
+test "a suggestion that arrives behind the logger's list is kept, unless the desk has changed"
+    with test_tabs {
+  has_changed = each(false, true)
+  play(() => {
+    team = Team()
+    fp1 = team.busy_run()
+    tab = team.tea.open_tab("/runs/{fp1}")
+    tab.set_network(:late_reply(20s), only: "suggestions")
+    tab.click("Suggest a list")
+    tab.click("Logger list")
+    if has_changed { team.rank(fp1, "Kerbs", :high) }
+    expect becomes_true(25s, () => tab.has_text(css("body"), "The desk has just changed."))
+      == has_changed
+    tab.click("Requests")
+    expect ticked(tab) == if has_changed { [] } else { ["Drag", "Stall"] }
+  })
+}
+
 test "telemetry is offered a suggestion until the lock, even once the day has passed"
     with test_tabs {
   play(() => {

@@ -62,9 +62,23 @@ test "ticks outlast a look at the logger's list, unless their request changes me
   })
 }
 
+test "going straight from one run to another carries no tick over" {
+  play(() => {
+    team = Team()
+    (fp1, fp2) = (team.run_with_stall(), team.plan("FP2"))
+    tab = team.ann.open_tab("/runs/{fp1}")
+    tab.click("Try taking off: Aero map")
+    tab.click("Ask again for Aero map")
+    tab.click("Monza · FP2 · Mar 5, 2027")
+    expect tab.address() == "/runs/{fp2}"
+    expect not tab.is_checked("Try with others: Aero map") and bar(tab) == []
+  })
+}
+
 fn can_be_approved(card: Card) -> Bool { card.status is :waiting | :deferred | :declined }
 
-// Tea decides on the page that has the ticks, or else someone acts elsewhere.
+// Tea decides on the page that has the ticks, or else someone acts elsewhere, while either of her
+// tabs is open.
 fn change_card(edit rng: Rng, edit bench: Bench, edit model: Model, tab: BrowserTab, card: Card) {
   kind = rng.below(7)
   call = match kind {
@@ -78,6 +92,7 @@ fn change_card(edit rng: Rng, edit bench: Bench, edit model: Model, tab: Browser
   }
 
   if call.by_whom is not :tea {
+    if rng.below(2) == 0 { tab.click("Logger list") }
     bench.step(edit model, call)
   } else if model.apply(call) {
     if kind == 1 { tab.click("Defer {card.title}") }
@@ -114,6 +129,8 @@ test "a batch approves just the requests that were ticked, and haven't changed s
         ticked.retain(it => model.cards.has(it))
       }
 
+      if rng.below(3) == 0 { tab.click("Logger list") }
+      tab.click("Requests")
       expect model.cards.filter(it => {
         can_be_approved(it) and tab.is_checked("Try with others: {it.title}")
       }) == model.cards.filter(it => ticked.has(it))
