@@ -81,7 +81,8 @@ The page:
 - Everyone sees High or Low on a card. Waiting cards go by priority, and then oldest first. A request's age is from when it was first sent, whatever its revisions.
 - Until a run is locked, anyone can tick any request that isn't withdrawn. A tick on an approved one means taking it off, and on any other, putting it on. The bar shows which would come off, how many go on, the resulting load, and what's then free or over.
 - Applying a swap defers those coming off, with the reason "It was taken off to make room.", and approves the others. It needn't put anything on, and only the resulting load has to fit, on the run as it then stands. It's refused if a ticked request has changed since it was shown, even in priority.
-- A ticked request loses its tick once it's revised, decided, withdrawn or given another priority.
+- A ticked request loses its tick once it's revised, decided, withdrawn or given another priority, whichever tab is open.
+- Ticks survive going between a run's two tabs, along with a suggestion's warning that it may not be the best. They needn't survive a reload or leaving the run, and never carry over to another run. The logger's list shows only what's approved, whatever is ticked.
 - "Suggest a list" replaces the ticks with the swap that leads to the best list, and saves nothing. If there's nothing to change, the page says so. If the desk changes while a suggestion is on its way, the ticks may stay as they were, and the page then asks for another press.
 - The candidates for that list are the waiting and approved requests that the car can measure. So an approved one that's unmeasurable is ticked to come off, and one that a swap has taken off isn't suggested again.
 - Of the lists of candidates that fit, the best has the most High requests. Ties go in turn to the most Normal, the most Low, the fewest approved ones taken off, the smallest load, and the list that has the oldest request on which the two differ.

@@ -154,6 +154,7 @@ dialog p { overflow-wrap: anywhere }
 
 /* The desk's tabs */
 .desk-panel { display: grid; grid-template-columns: minmax(0, 1fr); gap: 1rem; padding-top: 1rem }
+.requests-tab:not([hidden]) { display: contents }
 .channel-share { display: flex; align-items: center; gap: .625rem; font-variant-numeric: tabular-nums }
 .channel-share .gauge { width: 6rem; height: .5rem }
 

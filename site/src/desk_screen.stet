@@ -38,10 +38,8 @@ view DeskScreen(id: Text, edit tab: DeskTab = :requests) at "/runs/{id}" in Shel
       view label(item) { {item.label} }
     </tabs.Tabs>
     <tabs.Panel id="desk" class="desk-panel">
-      match @tab {
-        :requests => <RequestBoard board={@board}/>
-        :logger => <LoggerList board={@board}/>
-      }
+      <RequestBoard board={@board} is_shown={@tab is :requests}/>
+      if @tab is :logger { <LoggerList board={@board}/> }
     </tabs.Panel>
   </div>
 }

@@ -29,7 +29,9 @@ fn can_be_ticked(board: Desk, request: ListedRequest) -> Bool {
   board.run.phase is not :locked and request.entry.status is not :withdrawn
 }
 
-pub view RequestBoard(board: Desk) {
+// Behind the other tab it's only hidden, so that the ticks, their bar and a suggestion that's on its
+// way all go on following the desk.
+pub view RequestBoard(board: Desk, is_shown: Bool) {
   // A tick is for a request as it stood, so a batch can't undo a later decision on it.
   var ticked: List<Entry> = []
   var presses = 0
@@ -63,34 +65,36 @@ pub view RequestBoard(board: Desk) {
     )
   }
 
-  if board.may_manage and board.run.phase is not :locked {
-    <SuggestButton
-      board={board}
-      shown={@suggested}
-      on.suggest={set_ticks(value.ticks, suggestion: value)}
-    />
-  }
-  <p class="legend">
-    <span><i class="recorded"></i>"Recorded for others anyway"</span>
-    <span><i class="extra"></i>"For this request alone"</span>
-    <span>"Costs are in samples/s"</span>
-  </p>
-  <div class="request-board">
-    for group in Group.all {
-      <RequestGroup group={group} board={board} ticked={@ticked} on.toggle={toggle(value)}/>
+  <div class="requests-tab" hidden={not is_shown}>
+    if board.may_manage and board.run.phase is not :locked {
+      <SuggestButton
+        board={board}
+        shown={@suggested}
+        on.suggest={set_ticks(value.ticks, suggestion: value)}
+      />
+    }
+    <p class="legend">
+      <span><i class="recorded"></i>"Recorded for others anyway"</span>
+      <span><i class="extra"></i>"For this request alone"</span>
+      <span>"Costs are in samples/s"</span>
+    </p>
+    <div class="request-board">
+      for group in Group.all if is_shown {
+        <RequestGroup group={group} board={board} ticked={@ticked} on.toggle={toggle(value)}/>
+      }
+    </div>
+
+    // It starts over at each tick, so that only other people's changes stop an approval.
+    if not @batch.is_empty() {
+      <BatchBar
+        key={@presses}
+        board={board}
+        batch={@batch}
+        suggested={@suggested}
+        on.clear={set_ticks([])}
+      />
     }
   </div>
-
-  // It starts over at each tick, so that only other people's changes stop an approval.
-  if not @batch.is_empty() {
-    <BatchBar
-      key={@presses}
-      board={board}
-      batch={@batch}
-      suggested={@suggested}
-      on.clear={set_ticks([])}
-    />
-  }
 }
 
 view RequestGroup(group: Group, board: Desk, ticked: List<Entry>, on.toggle: Entry) {
