@@ -2,15 +2,16 @@
 import server/scenarios
 import ./team { Team }  // so that stet eval has it
 
-// Starts the server and runs a scene. Put any settings that the server needs here, as in "LIMIT=5".
-pub fn play(autostart: Bool = true, scene: fn()) {
-  settings: [Str] = [
+// Put any settings that the server needs here, as in "LIMIT=5".
+pub fn scene_settings() -> List<Text> {
+  [
     "ADMIN_EMAIL=admin@example.com",
     "ADMIN_PASSWORD=a-password",
     "SMTP={scenarios.mail_relay_address("smtp")}",
     "MAIL_FROM=app@example.com",
     "SITE_URL=https://app.example",
   ]
-
-  scenarios.run(main, autostart: autostart, settings: settings, scene)
 }
+
+// Starts the server and runs a scene. stet eval uses this too.
+pub fn play(scene: fn()) { scenarios.run(main, settings: scene_settings(), scene) }

@@ -4,7 +4,7 @@ import server/rules
 import server/saved_state
 import server/scenarios { kill, main_host, start }
 import server/store
-import ./main { play }
+import ./main { scene_settings }
 import ./sensors { knock, name_is_taken }
 import ./state { Sensor }
 import ./team { Team }
@@ -32,7 +32,7 @@ fn save_twins() {
 
 test "twins that are already saved stay two sensors, which can be used and edited"
     with scenarios, test_tabs {
-  play(autostart: false, () => {
+  scenarios.run(main.main, autostart: false, settings: scene_settings(), () => {
     main_host().run_function(() => save_twins())
     start([])
     team = Team()
