@@ -6,6 +6,7 @@ import ../share/logger { Need }
 import ../share/sensor { SensorDetails }
 import ./decisions
 import ./main { play }
+import ./requests { pick_sensor }
 import ./sensors
 import ./team { Team }
 
@@ -168,5 +169,42 @@ test "a run is marked until it's locked, even once its day has passed" {
     expect tab.count(css(".sensor .warning, .request > .warning")) == if is_locked { 0 } else { 2 }
     tab.click("Logger list")
     expect listed_sensors(tab)[2] == if is_locked { "Yaw rate" } else { "Yaw rate (retired)" }
+  })
+}
+
+// ## What a request's form says
+
+const cannot_measure = "The car can't measure this request."
+
+fn form_verdict(tab: BrowserTab) -> List<Text> { tab.texts(css(".quote [role=status]")) }
+fn row_remarks(tab: BrowserTab) -> List<Text> { tab.texts(css(".need-fields .effect")) }
+
+test "a revision's form marks a retired sensor, and promises nothing that the car can't measure" {
+  play(() => {
+    team = Team()
+    fp1 = team.run_with_stall()
+    team.set_retired("Floor pressure", true)
+    tab = team.ann.open_tab("/runs/{fp1}")
+    tab.click("Revise Stall")
+    expect row_remarks(tab) == ["+200, up from 200 Hz", "retired"]
+    expect form_verdict(tab) == [cannot_measure]
+
+    tab.click("Remove Floor pressure")
+    expect tab.texts(css(".quote .total dd")) == ["200"]
+    expect form_verdict(tab) == ["That fits, and leaves 100 free."]
+    tab.type("Rate of Pitot airspeed", "501")
+    expect row_remarks(tab) == ["too fast for it"] and form_verdict(tab) == [cannot_measure]
+  })
+}
+
+test "a new request's form marks a sensor that's retired while it's being written" {
+  play(() => {
+    team = Team()
+    tab = team.bo.open_tab("/runs/{team.run_with_stall()}/ask")
+    pick_sensor(tab, "fuel")
+    expect form_verdict(tab) == ["That fits, and leaves 200 free."]
+    team.set_retired("Fuel flow", true)
+    wait(15s)
+    expect row_remarks(tab) == ["retired"] and form_verdict(tab) == [cannot_measure]
   })
 }
