@@ -1,14 +1,17 @@
 // Requests that the car could measure when they were made, and now can't.
 import calls { Edit, Seen }
+import random
 import test_tabs { BrowserTab, css }
 import server/scenarios { wait }
 import ../share/logger { Need }
 import ../share/sensor { SensorDetails }
 import ./decisions
 import ./main { play }
+import ./model { Probe }
 import ./requests { pick_sensor }
 import ./sensors
-import ./team { Team }
+import ./team { Team, monza }
+import ./runs
 
 with scenarios, test_tabs
 
@@ -206,5 +209,64 @@ test "a new request's form marks a sensor that's retired while it's being writte
     team.set_retired("Fuel flow", true)
     wait(15s)
     expect row_remarks(tab) == ["retired"] and form_verdict(tab) == [cannot_measure]
+  })
+}
+
+// The run is small, so that only some forms fit. It's locked toward the end, which takes the marks
+// off its cards.
+test "whatever is typed or happens to the sensors, a form says just what the car can't measure" (
+  seed: u32,
+) {
+  set_time_limit(2m)
+  play(() => {
+    var rng = random.new(seed)
+    (team, names) = (Team(), Probe.all.map(probe => probe.sensor_name))
+    fp1 = team.tea.send(Server.runs.plan(monza("FP1", capacity: 450)))
+    _ = team.submit(team.ann, fp1, "Balance", names.map(name => (name, 100)))
+    (asking, revising) = (team.bo.open_tab("/runs/{fp1}/ask"), team.ann.open_tab("/runs/{fp1}"))
+    for name in names { pick_sensor(asking, name) }
+    revising.click("Revise Balance")
+
+    // A rate of 0 can't be read.
+    var rates = [100, 100, 100], is_retired = [false, false, false]
+    var top_rates = Probe.all.map(probe => probe.usual_top_rate)
+    for step in 0..16 {
+      if step == 12 { team.tea.send(team.locking(fp1)) }
+      i = rng.below(3)
+      match rng.below(4) {
+        0 => {
+          is_retired[i] = rng.below(3) == 0
+          team.set_retired(names[i], is_retired[i])
+        }
+        1 => {
+          top_rates[i] = [199, 200, 500][rng.below(3)]
+          team.set_top_rate(names[i], top_rates[i])
+        }
+        else => {
+          rates[i] = [0, 100, 100, 200, 200, 201, 501][rng.below(7)]
+          for tab in [asking, revising] { tab.type("Rate of {names[i]}", "{rates[i]}") }
+        }
+      }
+
+      wait(15s)
+      marks = List<Text>
+        .filled_by(3, at => {
+          if is_retired[at] {
+            "retired"
+          } else if rates[at] > top_rates[at] {
+            "too fast for it"
+          } else {
+            ""
+          }
+        })
+        .filter(mark => mark != "")
+      for tab in [asking, revising] {
+        expect tab.texts(css(".need-fields .danger")) == marks
+        expect tab.is_visible(cannot_measure) == not marks.is_empty()
+        is_encouraging =
+          ["That fits", "You can still send it"].any(it => tab.has_text(css("form"), it))
+        expect is_encouraging == (marks.is_empty() and not rates.has(0))
+      }
+    }
   })
 }
