@@ -41,6 +41,7 @@ The sensors:
 The page:
 
 21. An open lock or withdrawal dialog never disagrees with the desk behind it.
+22. A request form never says that something fits, or can be sent, while the page knows that the car can't measure it.
 
 ## Other rules that a user would notice
 - An admin can invite someone to any role, and a telemetry engineer can only invite engineers.
@@ -59,6 +60,7 @@ The page:
 - Changing a sensor changes no request. An approved one that becomes unmeasurable keeps its room until it's deferred, declined or withdrawn, and holds up the lock. One that's only waiting doesn't. Once the sensor is restored, it's an ordinary request again.
 - A refused approval or lock names each unmeasurable request with its sensor. After five of those, it counts the rest.
 - Until a run is locked, an unmeasurable request's card says what's wrong, and the logger's list marks the sensor. A locked run has no such marks, on its list or its cards, and a CSV file never does.
+- Both request forms mark a row that's retired or too fast, and then say that the car can't measure the request. They still show its cost.
 - All samples cost the same, whatever the sensor.
 - A run can't be planned for a day that has passed. The team travels, so a day has passed only once it's over in every time zone.
 - A run can be deleted only while it has no requests.

@@ -17,6 +17,7 @@ import ./sharing
 
 pub view AskFields(board: Desk, edit wanted: Draft<Ask>) {
   live needs = @wanted.needs.filter_map(need => need.value())
+  live is_unmeasurable = @wanted.needs.any(need => obstacle_mark(board, need) is not none)
 
   <div class="stack">
     <Field
@@ -39,9 +40,10 @@ pub view AskFields(board: Desk, edit wanted: Draft<Ask>) {
   </div>
   <aside class="logger-panel quote dark" aria-label="What it would cost">
     if @needs.size == @wanted.needs.size {
-      <Quote board={board} needs={@needs}/>
+      <Quote board={board} needs={@needs} is_unmeasurable={@is_unmeasurable}/>
     } else {
       <p>"Give each sensor a whole rate to see the cost."</p>
+      if @is_unmeasurable { <p role="status"><CannotMeasure/></p> }
     }
   </aside>
   <footer>
@@ -56,6 +58,14 @@ pub view AskFields(board: Desk, edit wanted: Draft<Ask>) {
     </button>
     <button class="primary">"Send to the desk"</button>
   </footer>
+}
+
+// Unlike a card's mark, this needs no readable rate, and stays once the run is locked.
+fn obstacle_mark(board: Desk, need: Draft<Need>) -> Text? {
+  fitted = try board.sensors.first_where(it => it.id == need.sensor_id.text())
+  if fitted.is_retired { return "retired" }
+  rate = try need.rate.value()
+  if rate > fitted.details.top_rate { "too fast for it" } else { none }
 }
 
 // A sensor that's already recorded starts at that rate, which costs nothing.
@@ -136,8 +146,8 @@ view NeedFields(board: Desk, edit need: Draft<Need>, on.remove) {
     </div>
     <div class="need-cost">
       <ShareBar share={@share}/>
-      if @share.rate > details.top_rate {
-        <small class="effect danger">"too fast for it"</small>
+      if obstacle_mark(board, @need) is some(mark) {
+        <small class="effect danger">{mark}</small>
       } else if @share.rate > 0 {
         <small class="effect">{if_approved(@share)}</small>
       }
@@ -153,7 +163,7 @@ view NeedFields(board: Desk, edit need: Draft<Need>, on.remove) {
   </li>
 }
 
-view Quote(board: Desk, needs: List<Need>) {
+view Quote(board: Desk, needs: List<Need>, is_unmeasurable: Bool) {
   live cost = sharing.cost_of(board, needs)
   live asked = needs.sum(need => Int(need.rate))
 
@@ -164,9 +174,15 @@ view Quote(board: Desk, needs: List<Need>) {
   </dl>
   <Gauge load={board.run.load} capacity={board.run.details.capacity} extra={@cost}/>
   <p role="status">
-    <RoomLeft board={board} cost={@cost}/>
-    if @cost > sharing.free_room(board) {
-      " You can still send it, but a request is granted whole or not at all."
+    if is_unmeasurable {
+      <CannotMeasure/>
+    } else {
+      <RoomLeft board={board} cost={@cost}/>
+      if @cost > sharing.free_room(board) {
+        " You can still send it, but a request is granted whole or not at all."
+      }
     }
   </p>
 }
+
+view CannotMeasure() { <span class="danger">"The car can't measure this request."</span> }
