@@ -1,0 +1,37 @@
+// Nothing looks busy unless it is. A test can't read a color, but it can read what sets it: once
+// any press has waited, the page dims whatever has `aria-busy`, even if that's "false".
+import test_tabs { BrowserTab, css }
+import server/scenarios { wait }
+import ./desk { readouts }
+import ./main { play }
+import ./team { Team }
+
+with scenarios, test_tabs
+
+fn dimmed(tab: BrowserTab) -> List<Text> { tab.texts(css("[aria-busy]")) }
+
+test "the button that suggests a list looks busy only while a suggestion is on its way" {
+  play(() => {
+    team = Team()
+    fp1 = team.run_with_stall()
+    tab = team.tea.open_tab("/runs/{fp1}")
+    tab.click("Approve Stall")
+    expect dimmed(tab) == []
+
+    team.set_standing_rate("Fuel flow", 50)
+    wait(15s)
+    tab.click("Add the standing channels")
+    expect tab.has_text(css("body"), "There's no room.") and dimmed(tab) == []
+    tab.click("Defer Stall")
+    tab.click("Defer it")
+    tab.click("Add the standing channels")
+    expect readouts(tab)[0] == "750" and dimmed(tab) == []
+
+    tab.set_network(:late_reply(3s), only: "suggestions")
+    tab.click("Suggest a list")
+    expect dimmed(tab) == ["Suggest a list"]
+    expect tab.attribute("Suggest a list", "aria-busy") == "true"
+    wait(4s)
+    expect tab.is_visible("There's nothing to change.") and dimmed(tab) == []
+  })
+}
