@@ -1,5 +1,5 @@
 // Nothing looks busy unless it is. A test can't read a color, but it can read what sets it: once
-// any press has waited, the page dims whatever has `aria-busy`, even if that's "false".
+// any press has waited, the page dims a button that has `aria-busy`, even if that's "false".
 import test_tabs { BrowserTab, css }
 import server/scenarios { wait }
 import ./desk { readouts }
@@ -8,7 +8,7 @@ import ./team { Team }
 
 with scenarios, test_tabs
 
-fn dimmed(tab: BrowserTab) -> List<Text> { tab.texts(css("[aria-busy]")) }
+fn dimmed(tab: BrowserTab) -> List<Text> { tab.texts(css("button[aria-busy], [aria-busy=true]")) }
 
 test "the button that suggests a list looks busy only while a suggestion is on its way" {
   play(() => {
@@ -33,5 +33,24 @@ test "the button that suggests a list looks busy only while a suggestion is on i
     expect tab.attribute("Suggest a list", "aria-busy") == "true"
     wait(4s)
     expect tab.is_visible("There's nothing to change.") and dimmed(tab) == []
+  })
+}
+
+test "no screen has anything that looks busy while it's at rest" {
+  set_time_limit(2m)
+  play(() => {
+    team = Team.with_standing_rates()
+    fp1 = team.run_with_stall()
+    mine = team.submit(team.tea, fp1, "Mine", [("Yaw rate", 100)])
+    tab = team.tea.open_tab("/account")
+    for address in ["/", "/sensors", "/people", "/account"] {
+      tab.visit(address)
+      expect (address, dimmed(tab)) == (address, [])
+    }
+
+    for part in ["", "?tab=logger", "/ask", "/revise/{mine}"] {
+      tab.visit("/runs/{fp1}{part}")
+      expect (part, dimmed(tab)) == (part, [])
+    }
   })
 }
