@@ -76,6 +76,7 @@ The proofs don't cover:
 - That an open lock or withdrawal dialog follows the desk. Both are compared with the model through long runs of calls (src/dialogs.tests).
 - That a suggestion is the best list. Drawn sets of up to 9 candidates are compared with trying every list, and sets of 21 to 50 with the two plain lists (src/best_list.tests). Sets of 20, and what the page says, are tried by example (src/suggestions.tests).
 - That a suggestion repeats, and takes under two seconds on the built server, for 300 requests of 40 sensors and for hard sets of 20 (test/suggestions.mjs). Those took about 10 ms and 60 ms.
+- That no button looks busy at rest (src/busy.tests). That reads the attribute which dims one, and not its color.
 - The cards' priorities and order (src/priorities.tests), and that only telemetry gets a suggestion.
 - The standing rates on a sensor's form and on the Sensors screen (src/standing_rates.tests). What the warning and the lock's dialog say, and that a press is refused just when it should be (src/standing_channels.tests, src/bench.tests). Eight presses at once on the largest run (test/standing_channels.mjs).
 - The marks on what the car can't measure, that a form doesn't then say that it fits, and the words of those refusals (src/unmeasurable.tests).

@@ -6,9 +6,7 @@ import ../../src/suggestions { Suggestion }
 
 // `shown` is the last suggestion, for as long as the ticks are still its own.
 pub view SuggestButton(board: Desk, shown: Suggestion?, on.suggest: Suggestion) {
-  action suggest() {
-    skip if running
-
+  fn suggest() {
     asked_about = copy board
     suggestion = await Server.suggestions.get(board.run.id)
 
@@ -23,7 +21,7 @@ pub view SuggestButton(board: Desk, shown: Suggestion?, on.suggest: Suggestion) 
   }
 
   <div class="suggest">
-    <button aria-busy={suggest.running} on.click={suggest()}>
+    <button on.click={await suggest()}>
       <Icon name={icons.list_checks}/>"Suggest a list"
     </button>
     <div role="status">
