@@ -22,15 +22,13 @@ pub view ConfirmButton(
 
   // The dialog goes with its button, as when a card moves or someone else locks the list.
   task decline_if_removed {
-    run while @is_asking
-
     on_exit(() => if @is_asking {
       answer(false)
       notice = "This page changed before you could answer “{question}”"
       toasts.show(notice, kind: :warning, duration: 0s)
     })
 
-    await until not @is_asking
+    await until false
   }
 
   <button
