@@ -73,7 +73,7 @@ The proofs don't cover:
 
 ## What's only tested
 - What the page draws, and the CSV file. On drawn desks, each card, each sensor's line, the form's quote and the bar for a batch or a swap are compared with a plain model (src/prices.tests).
-- That an open lock or withdrawal dialog follows the desk. Both are compared with the model through long runs of calls (src/dialogs.tests).
+- That an open lock or withdrawal dialog follows the desk. Both are compared with the model after each of a run of drawn calls (src/dialogs.tests).
 - That a suggestion is the best list. Drawn sets of up to 9 candidates are compared with trying every list, and sets of 21 to 50 with the two plain lists (src/best_list.tests). Sets of 20, and what the page says, are tried by example (src/suggestions.tests).
 - That a suggestion repeats, and takes under two seconds on the built server, for 300 requests of 40 sensors and for hard sets of 20 (test/suggestions.mjs). Those took about 10 ms and 60 ms.
 - That no button looks busy at rest (src/busy.tests). That reads the attribute which dims one, and not its color.

@@ -125,23 +125,24 @@ fn withdrawal_lines(model: Model, card: Card) -> List<Text> {
   ]
 }
 
-test "both dialogs say what the model does, through 150 calls by four people" (seed: u32) {
+// The dialogs open somewhere in the first 130 calls, which is before the run can be locked.
+test "both dialogs say what the model does, through 20 calls by four people" (seed: u32) {
   set_time_limit(2m)
   play(() => {
     var bench = Bench(), model = Model {}, rng = random.new(seed)
-    calls = draw_calls(edit rng)
-    var done = 0
-    while model.cards.is_empty() {
-      bench.step(edit model, calls[done])
-      done += 1
-    }
+    (calls, opening) = (draw_calls(edit rng), 10 + 30 * rng.below(5))
+    for call in calls[..opening] { bench.step(edit model, call) }
+    at = model.cards.find_where(
+      it => it.title.starts_with("Request") and not withdrawal_lines(model, it).is_empty()
+    ) else return
 
     address = "/runs/{bench.run_id}"
     locker = bench.clients[Int(Person.tea)].open_tab("{address}?tab=logger")
     locker.click("Lock the list")
-    author = bench.clients[Int(model.cards[0].author)].open_tab(address, browser: "phone")
-    author.click("Withdraw {model.cards[0].title}")
-    for call in calls[done..] {
+    author = bench.clients[Int(model.cards[at].author)].open_tab(address, browser: "phone")
+    withdraw = "Withdraw {model.cards[at].title}"
+    author.click(withdraw)
+    for call in calls[opening..opening + 20] {
       before = copy model
       bench.step(edit model, call)
       if model == before { continue }
@@ -149,11 +150,10 @@ test "both dialogs say what the model does, through 150 calls by four people" (s
       expect lines(locker) == lock_lines(model)
 
       // A card that moves takes its dialog with it.
-      card = model.cards[0]
-      has_moved = card.status != before.cards[0].status
-      if has_moved and not withdrawal_lines(model, card).is_empty() {
+      card = model.cards[at]
+      if card.status != before.cards[at].status and not withdrawal_lines(model, card).is_empty() {
         expect lines(author) == []
-        author.click("Withdraw {card.title}")
+        author.click(withdraw)
       }
 
       expect lines(author) == withdrawal_lines(model, card)

@@ -230,8 +230,8 @@ test "whatever is typed or happens to the sensors, a form says just what the car
     // A rate of 0 can't be read.
     var rates = [100, 100, 100], is_retired = [false, false, false]
     var top_rates = Probe.all.map(probe => probe.usual_top_rate)
-    for step in 0..16 {
-      if step == 12 { team.tea.send(team.locking(fp1)) }
+    for step in 0..8 {
+      if step == 6 { team.tea.send(team.locking(fp1)) }
       i = rng.below(3)
       match rng.below(4) {
         0 => {

@@ -185,4 +185,6 @@ view Quote(board: Desk, needs: List<Need>, is_unmeasurable: Bool) {
   </p>
 }
 
-view CannotMeasure() { <span class="danger">"The car can't measure this request."</span> }
+view CannotMeasure() {
+  <span class="danger">"The car can't measure this request."</span>
+}

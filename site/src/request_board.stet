@@ -29,8 +29,8 @@ fn can_be_ticked(board: Desk, request: ListedRequest) -> Bool {
   board.run.phase is not :locked and request.entry.status is not :withdrawn
 }
 
-// Behind the other tab it's only hidden, so that the ticks, their bar and a suggestion that's on its
-// way all go on following the desk.
+// Behind the other tab it's only hidden, so that the ticks, their bar and a suggestion that's on
+// its way all go on following the desk.
 pub view RequestBoard(board: Desk, is_shown: Bool) {
   // A tick is for a request as it stood, so a batch can't undo a later decision on it.
   var ticked: List<Entry> = []
