@@ -154,3 +154,10 @@ pub fn Team.run_with_stall(self) -> Text {
   _ = @submit(@ann, id, "Stall", [("Pitot airspeed", 400), ("Floor pressure", 100)])
   id
 }
+
+// The same, with Kerbs waiting too.
+pub fn Team.run_with_two_waiting(self) -> Text {
+  id = @run_with_stall()
+  _ = @submit(@bo, id, "Kerbs", [("Front ride height", 650), ("Floor pressure", 100)])
+  id
+}

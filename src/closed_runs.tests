@@ -1,0 +1,95 @@
+// What a request's form says once its run is locked, or its day has passed.
+import calls { Edit }
+import test_tabs { BrowserTab, css }
+import server/scenarios { wait }
+import ./main { play }
+import ./requests { pick_sensor }
+import ./runs
+import ./team { Team, monza }
+
+with scenarios, test_tabs
+
+const closed = "This run takes no more requests."
+const cannot_measure = "The car can't measure this request."
+const no_rate = "Give each sensor a whole rate to see the cost."
+
+fn cost(tab: BrowserTab) -> List<Text> { tab.texts(css(".quote .total dd")) }
+fn panel_words(tab: BrowserTab) -> Text { tab.texts(css(".quote p")).join(" ") }
+
+// The phone's header and its navigation cover the top and the bottom of the window.
+fn is_in_sight(tab: BrowserTab, target: Str) -> Bool {
+  (box, header) = (tab.bounding_box(target), tab.bounding_box(css(".shell > header")))
+  box.y >= header.y + header.height and box.y + box.height <= tab.bounding_box(css("nav")).y
+}
+
+test "on a phone, a revision's form says beside its button that the run has been locked" {
+  set_time_limit(2m)
+  play(() => {
+    team = Team()
+    fp1 = team.run_with_two_waiting()
+    kerbs = team.entry(fp1, team.id_of(fp1, "Kerbs"))
+    tab = team.bo.open_tab("/runs/{fp1}")
+    tab.resize(390, 800)
+    tab.click("Revise Kerbs")
+    tab.scroll_by(css("h1"), 0.0, 2_000.0)
+    expect is_in_sight(tab, "Send to the desk") and cost(tab) == ["350"]
+    expect tab.has_text(css(".quote"), "You can still send it")
+
+    team.tea.send(team.locking(fp1))
+    wait(15s)
+    expect panel_words(tab) == "That's 50 more than there's room for. {closed}"
+    expect is_in_sight(tab, css(".quote [role=status]"))
+    expect tab.texts(css("main > .alert")) == [closed]
+
+    tab.type("Rate of Front ride height", "500")
+    expect cost(tab) == ["200"] and panel_words(tab) == closed
+    tab.click("Send to the desk")
+    expect tab.has_text(css(".form-error"), "locked")
+    expect tab.value("Rate of Front ride height") == "500"
+    expect team.entry(fp1, kerbs.id).ask == kerbs.ask
+    expect team.entry(fp1, kerbs.id).status is :deferred
+  })
+}
+
+test "a locked run's form says so, along with what the car can't measure, even with no rate" {
+  play(() => {
+    team = Team()
+    fp1 = team.run_with_two_waiting()
+    tab = team.ann.open_tab("/runs/{fp1}/ask")
+    pick_sensor(tab, "fuel")
+    expect panel_words(tab) == "That fits, and leaves 200 free."
+    team.tea.send(team.locking(fp1))
+    wait(15s)
+    expect panel_words(tab) == closed
+
+    team.set_retired("Fuel flow", true)
+    wait(15s)
+    expect tab.texts(css(".need-fields .effect")) == ["retired"]
+    expect panel_words(tab) == "{cannot_measure} {closed}"
+    tab.type("Rate of Fuel flow", "")
+    expect panel_words(tab) == "{no_rate} {cannot_measure} {closed}"
+  })
+}
+
+test "a passed run's form promises nothing until the run is moved, though its bar does" {
+  play(() => {
+    team = Team()
+    fp1 = team.run_with_two_waiting()
+    wait(144h)
+    tab = team.ann.open_tab("/runs/{fp1}/ask")
+    pick_sensor(tab, "fuel")
+    expect cost(tab) == ["100"] and panel_words(tab) == closed
+
+    teas_tab = team.tea.open_tab("/runs/{fp1}")
+    teas_tab.click("Try with others: Stall")
+    expect teas_tab.texts(css(".batch-bar small")) == ["That fits, and leaves 0 free."]
+
+    moving = Edit.of(monza("FP1"), monza("FP1", day: "2027-03-12"))
+    _ = team.tea.send(Server.runs.update(fp1, moving))
+    wait(15s)
+    expect panel_words(tab) == "That fits, and leaves 200 free."
+    tab.type("Title", "Cooling")
+    tab.click("Send to the desk")
+    expect team.titles(fp1, :waiting) == ["Stall", "Kerbs", "Cooling"]
+  })
+}
