@@ -93,3 +93,67 @@ test "a passed run's form promises nothing until the run is moved, though its ba
     expect team.titles(fp1, :waiting) == ["Stall", "Kerbs", "Cooling"]
   })
 }
+
+// ## Every form, on a run in every phase
+
+type RunChange = nothing | day_passes | moved_later | locked
+
+// One run goes through all of these in turn, under both open forms. It has room for 150, and
+// Fuel flow's top rate is 200.
+test "whatever is typed, a form encourages sending only while its run takes requests" {
+  set_time_limit(2m)
+  play(() => {
+    team = Team()
+    planned = monza("FP1", capacity: 150)
+    fp1 = team.tea.send(Server.runs.plan(planned))
+    id = team.submit(team.ann, fp1, "Cooling", [("Fuel flow", 100)])
+    asking = team.bo.open_tab("/runs/{fp1}/ask")
+    pick_sensor(asking, "fuel")
+    revising = team.ann.open_tab("/runs/{fp1}/revise/{id}")
+
+    for change in RunChange.all {
+      match change {
+        :nothing => {}
+        :day_passes => wait(144h)
+        :moved_later => {
+          moving = Edit.of(planned, monza("FP1", capacity: 150, day: "2027-03-12"))
+          _ = team.tea.send(Server.runs.update(fp1, moving))
+        }
+        :locked => team.tea.send(team.locking(fp1))
+      }
+
+      is_open = change is :nothing | :moved_later
+      for is_retired in [false, true] {
+        team.set_retired("Fuel flow", is_retired)  // A page hears of the date with the next change.
+        wait(15s)
+        for tab in [asking, revising] {
+          for rate in ["150", "151", "201", ""] {
+            tab.type("Rate of Fuel flow", rate)
+            expect (change, rate, panel_words(tab))
+              == (change, rate, expected_words(rate, is_retired, is_open))
+            is_encouraging = ["fits", "can still"].any(it => tab.has_text(css("main"), it))
+            expect is_open or not is_encouraging
+          }
+        }
+      }
+    }
+  })
+}
+
+fn expected_words(rate: Str, is_retired: Bool, is_open: Bool) -> Text {
+  var words: List<Text> = []
+  if rate == "" { words.push(no_rate) }
+  if is_retired or rate == "201" {
+    words.push(cannot_measure)
+  } else if rate == "151" {
+    words.push("That's 1 more than there's room for.")
+    if is_open {
+      words.push("You can still send it, but a request is granted whole or not at all.")
+    }
+  } else if rate == "150" and is_open {
+    words.push("That fits, and leaves 0 free.")
+  }
+
+  if not is_open { words.push(closed) }
+  words.join(" ")
+}

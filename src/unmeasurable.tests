@@ -213,7 +213,7 @@ test "a new request's form marks a sensor that's retired while it's being writte
 }
 
 // The run is small, so that only some forms fit. It's locked toward the end, which takes the marks
-// off its cards.
+// off its cards, and ends all encouragement.
 test "whatever is typed or happens to the sensors, a form says just what the car can't measure" (
   seed: u32,
 ) {
@@ -265,7 +265,7 @@ test "whatever is typed or happens to the sensors, a form says just what the car
         expect tab.is_visible(cannot_measure) == not marks.is_empty()
         is_encouraging =
           ["That fits", "You can still send it"].any(it => tab.has_text(css("form"), it))
-        expect is_encouraging == (marks.is_empty() and not rates.has(0))
+        expect is_encouraging == (marks.is_empty() and not rates.has(0) and step < 6)
       }
     }
   })
