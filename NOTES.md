@@ -41,7 +41,7 @@ The sensors:
 The page:
 
 21. An open lock or withdrawal dialog never disagrees with the desk behind it.
-22. A request form never says that something fits, or can be sent, while the page knows that the car can't measure it.
+22. A request form never says that something fits, or can be sent, while the page knows that the car can't measure it, or that the run is locked or has passed.
 
 ## Other rules that a user would notice
 - An admin can invite someone to any role, and a telemetry engineer can only invite engineers.
@@ -61,6 +61,7 @@ The page:
 - A refused approval or lock names each unmeasurable request with its sensor. After five of those, it counts the rest.
 - Until a run is locked, an unmeasurable request's card says what's wrong, and the logger's list marks the sensor. A locked run has no such marks, on its list or its cards, and a CSV file never does.
 - Both request forms mark a row that's retired or too fast, and then say that the car can't measure the request. They still show its cost.
+- On a run that's locked or has passed, both forms say in the cost's panel that it takes no more requests, even while a rate is unreadable. The figures stay, including how far over the request would be, and so do the marks and what was typed. If a passed run is moved to a later day, its forms speak as usual again.
 - All samples cost the same, whatever the sensor.
 - A run can't be planned for a day that has passed. The team travels, so a day has passed only once it's over in every time zone.
 - A run can be deleted only while it has no requests.

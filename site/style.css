@@ -142,6 +142,7 @@ dialog p { overflow-wrap: anywhere }
 .quote :is(dl, dd, p) { margin: 0 }
 .quote dl { display: grid; grid-template-columns: none; gap: .375rem }
 .quote dl > div { display: flex; justify-content: space-between; align-items: baseline; gap: 1rem; font-variant-numeric: tabular-nums }
+.quote .closed { display: block }
 .quote .total { padding-top: .375rem; border-top: 1px solid var(--border) }
 .quote .total dd { font-size: 2rem; font-weight: 600 }
 

@@ -18,6 +18,7 @@ import ./sharing
 pub view AskFields(board: Desk, edit wanted: Draft<Ask>) {
   live needs = @wanted.needs.filter_map(need => need.value())
   live is_unmeasurable = @wanted.needs.any(need => obstacle_mark(board, need) is not none)
+  live is_closed = board.run.phase is not :open
 
   <div class="stack">
     <Field
@@ -40,10 +41,12 @@ pub view AskFields(board: Desk, edit wanted: Draft<Ask>) {
   </div>
   <aside class="logger-panel quote dark" aria-label="What it would cost">
     if @needs.size == @wanted.needs.size {
-      <Quote board={board} needs={@needs} is_unmeasurable={@is_unmeasurable}/>
+      <Quote board={board} needs={@needs} is_unmeasurable={@is_unmeasurable} is_closed={@is_closed}/>
     } else {
       <p>"Give each sensor a whole rate to see the cost."</p>
-      if @is_unmeasurable { <p role="status"><CannotMeasure/></p> }
+      if @is_unmeasurable or @is_closed {
+        <p role="status"><Refusals is_unmeasurable={@is_unmeasurable} is_closed={@is_closed}/></p>
+      }
     }
   </aside>
   <footer>
@@ -163,7 +166,7 @@ view NeedFields(board: Desk, edit need: Draft<Need>, on.remove) {
   </li>
 }
 
-view Quote(board: Desk, needs: List<Need>, is_unmeasurable: Bool) {
+view Quote(board: Desk, needs: List<Need>, is_unmeasurable: Bool, is_closed: Bool) {
   live cost = sharing.cost_of(board, needs)
   live asked = needs.sum(need => Int(need.rate))
 
@@ -174,17 +177,18 @@ view Quote(board: Desk, needs: List<Need>, is_unmeasurable: Bool) {
   </dl>
   <Gauge load={board.run.load} capacity={board.run.details.capacity} extra={@cost}/>
   <p role="status">
-    if is_unmeasurable {
-      <CannotMeasure/>
-    } else {
-      <RoomLeft board={board} cost={@cost}/>
-      if @cost > sharing.free_room(board) {
+    if not is_unmeasurable {
+      <RoomLeft board={board} cost={@cost} is_ruled_out={is_closed}/>
+      if @cost > sharing.free_room(board) and not is_closed {
         " You can still send it, but a request is granted whole or not at all."
       }
     }
+    <Refusals is_unmeasurable={is_unmeasurable} is_closed={is_closed}/>
   </p>
 }
 
-view CannotMeasure() {
-  <span class="danger">"The car can't measure this request."</span>
+// Why sending would be refused. On a phone, the warning at the top is out of sight of the button.
+view Refusals(is_unmeasurable: Bool, is_closed: Bool) {
+  if is_unmeasurable { <span class="danger">"The car can't measure this request."</span> }
+  if is_closed { <span class="danger closed">" This run takes no more requests."</span> }
 }

@@ -32,7 +32,7 @@ pub view BatchBar(board: Desk, batch: List<ListedRequest>, suggested: Suggestion
       }
       <p class="load">"The load would be " <b>{samples(@load)}</b> "."</p>
       <small>
-        <RoomLeft board={board} cost={@cost}/>
+        <RoomLeft board={board} cost={@cost} is_ruled_out={false}/>
         if @coming_off.is_empty() and @saving > 0 {
           " They save {@saving.with_commas()} by sharing sensors."
         }
@@ -70,12 +70,13 @@ pub view BatchBar(board: Desk, batch: List<ListedRequest>, suggested: Suggestion
   </div>
 }
 
-pub view RoomLeft(board: Desk, cost: Int) {
+// "That fits" reads as a promise, so it isn't said of what's ruled out for some other reason.
+pub view RoomLeft(board: Desk, cost: Int, is_ruled_out: Bool) {
   live left = sharing.free_room(board) - cost
 
-  if @left >= 0 {
-    <span>"That fits, and leaves {@left.with_commas()} free."</span>
-  } else {
+  if @left < 0 {
     <span class="danger">"That's {(-@left).with_commas()} more than there's room for."</span>
+  } else if not is_ruled_out {
+    <span>"That fits, and leaves {@left.with_commas()} free."</span>
   }
 }
