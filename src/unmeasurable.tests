@@ -10,6 +10,7 @@ import ./main { play }
 import ./model { Probe }
 import ./requests { pick_sensor }
 import ./sensors
+import ./swaps { bar }
 import ./team { Team, monza }
 import ./runs
 
@@ -172,6 +173,50 @@ test "a run is marked until it's locked, even once its day has passed" {
     expect tab.count(css(".sensor .warning, .request > .warning")) == if is_locked { 0 } else { 2 }
     tab.click("Logger list")
     expect listed_sensors(tab)[2] == if is_locked { "Yaw rate" } else { "Yaw rate (retired)" }
+  })
+}
+
+// ## What the ticks' bar says
+
+test "the bar shows the load of what the car can't measure, and doesn't say that it fits" {
+  play(() => {
+    team = Team()
+    tab = team.tea.open_tab("/runs/{team.run_with_two_waiting()}")
+    tab.click("Try with others: Stall")
+    team.set_retired("Floor pressure", true)
+    wait(15s)
+    expect bar(tab) == [
+      "1 request would add 300 samples/s",
+      "The load would be 1,000 samples/s.",
+      "The car can't measure “Stall”.",
+    ]
+
+    tab.click("Try with others: Kerbs")
+    expect bar(tab)[1..] == [
+      "The load would be 1,250 samples/s.",
+      "That's 250 more than there's room for. They save 100 by sharing sensors.",
+      "The car can't measure “Stall”.",
+    ]
+
+    tab.click("Try with others: Kerbs")
+    team.set_retired("Floor pressure", false)
+    wait(15s)
+    expect bar(tab)[1..] == ["The load would be 1,000 samples/s.", "That fits, and leaves 0 free."]
+  })
+}
+
+test "the bar still says what fits if an unmeasurable request only stays on, or comes off" {
+  play(() => {
+    team = Team()
+    fp1 = team.run_with_two_waiting()
+    team.set_retired("Yaw rate", true)
+    tab = team.tea.open_tab("/runs/{fp1}")
+    tab.click("Try with others: Stall")
+    expect bar(tab).last() == "That fits, and leaves 0 free."
+    tab.click("Try taking off: Bouncing")
+    expect bar(tab).last() == "That fits, and leaves 400 free."
+    tab.click("Apply the swap")
+    expect team.desk(fp1).run.load == 600
   })
 }
 
