@@ -2,11 +2,11 @@
 // desks, and then with what approving or withdrawing really does.
 import random { Rng }
 import test_tabs { BrowserTab, css }
-import server/scenarios
+import server/scenarios { wait }
 import ./bench { Bench }
 import ./desk { readouts }
 import ./main { play }
-import ./model { Call, Card, Model, Person, Probe, draw_rates }
+import ./model { Action, Call, Card, Model, Person, Probe, Setting, draw_rates }
 
 with scenarios, test_tabs
 
@@ -169,6 +169,58 @@ test "a swap leaves the load that its bar said, and can be applied just when tha
     if not ticked.is_empty() { tab.click(css(".batch-bar .primary")) }
     check_board(tab, swapped)
   })
+}
+
+test "whatever happens to the sensors, the bar says that just what can be applied fits" (
+  seed: u32,
+) {
+  set_time_limit(2m)
+  play(() => {
+    var rng = random.new(seed)
+    var (bench, model) = draw_desk(edit rng, most_approved: 2)
+    tab = open_desk(bench, :tea)
+    var ticked: List<Card> = []
+    for card in copy model.cards.filter(it => it.status is not :withdrawn) {
+      label = if card.status is :approved { "Try taking off" } else { "Try with others" }
+      tab.click("{label}: {card.title}")
+      ticked.push(card)
+      check_promise(tab, model, ticked)
+
+      probe = Probe.all[rng.below(3)]
+      change: Action = if rng.below(2) == 0 {
+        :set_retired(probe, not model.is_retired[Int(probe)])
+      } else {
+        :edit_sensor(probe, model.settings[Int(probe)], Setting { top: [199, 500][rng.below(2)] })
+      }
+
+      bench.step(edit model, Call { by_whom: :admin, action: change })
+      wait(15s)
+      check_promise(tab, model, ticked)
+      if rng.below(2) == 0 {
+        tab.click("{label}: {card.title}")
+        _ = ticked.pop()
+      }
+    }
+  })
+}
+
+fn check_promise(tab: BrowserTab, model: Model, ticked: List<Card>) {
+  var applied = copy model
+  is_accepted = applied.apply(Call { by_whom: :tea, action: :swap(ticked) })
+  expect tab.has_text(css(".batch-bar"), "fits") == is_accepted
+  expect tab.is_enabled(css(".batch-bar .primary")) == is_accepted
+
+  load = model
+    .with_status(ticked.filter(it => it.status is :approved), :deferred)
+    .with_status(ticked.filter(it => it.status is not :approved), :approved)
+    .load()
+  expect tab.texts(css(".batch-bar .load b")) == ["{load.with_commas()} samples/s"]
+  expect tab.texts(css(".batch-bar small > span"))
+    == if is_accepted or load > model.capacity {
+      [room_left(model, load - model.load())]
+    } else {
+      []
+    }
 }
 
 test "the form quotes what the request costs once it's sent" (seed: u32) {
