@@ -42,6 +42,7 @@ The page:
 
 21. An open lock or withdrawal dialog never disagrees with the desk behind it.
 22. A request form never says that something fits, or can be sent, while the page knows that the car can't measure it, or that the run is locked or has passed.
+23. The ticks' bar never says that something fits while it would put on a request that the car can't measure.
 
 ## Other rules that a user would notice
 - An admin can invite someone to any role, and a telemetry engineer can only invite engineers.
@@ -82,7 +83,7 @@ The page:
 - A new priority counts as a change to the request everywhere. So an approval, a deferral, a decline, a withdrawal or a lock from a screen that didn't show it is refused once.
 - Revising a High request makes it Normal, even if its words stay the same, and the form says so. A Low one stays Low.
 - Everyone sees High or Low on a card. Waiting cards go by priority, and then oldest first. A request's age is from when it was first sent, whatever its revisions.
-- Until a run is locked, anyone can tick any request that isn't withdrawn. A tick on an approved one means taking it off, and on any other, putting it on. The bar shows which would come off, how many go on, the resulting load, and what's then free or over.
+- Until a run is locked, anyone can tick any request that isn't withdrawn. A tick on an approved one means taking it off, and on any other, putting it on. The bar shows which would come off, how many go on, the resulting load, and what's then free or over. If a request that would go on is unmeasurable, it names that one in place of what's free. One that comes off or isn't ticked makes no difference, and nor does a day that has passed.
 - Applying a swap defers those coming off, with the reason "It was taken off to make room.", and approves the others. It needn't put anything on, and only the resulting load has to fit, on the run as it then stands. It's refused if a ticked request has changed since it was shown, even in priority.
 - A ticked request loses its tick once it's revised, decided, withdrawn or given another priority, whichever tab is open.
 - Ticks survive going between a run's two tabs, along with a suggestion's warning that it may not be the best. They needn't survive a reload or leaving the run, and never carry over to another run. The logger's list shows only what's approved, whatever is ticked.

@@ -79,7 +79,7 @@ The proofs don't cover:
 - That no button looks busy at rest (src/busy.tests). That reads the attribute which dims one, and not its color.
 - The cards' priorities and order (src/priorities.tests), and that only telemetry gets a suggestion.
 - The standing rates on a sensor's form and on the Sensors screen (src/standing_rates.tests). What the warning and the lock's dialog say, and that a press is refused just when it should be (src/standing_channels.tests, src/bench.tests). Eight presses at once on the largest run (test/standing_channels.mjs).
-- The marks on what the car can't measure, that a form doesn't then say that it fits, and the words of those refusals (src/unmeasurable.tests).
+- The marks on what the car can't measure, that neither a form nor the ticks' bar then says that it fits, and the words of those refusals (src/unmeasurable.tests, src/prices.tests).
 - That a form promises nothing on a locked or passed run, and says why beside its button (src/closed_runs.tests).
 - That a batch or a swap is just what was ticked, even after a look at the other tab (src/ticks.tests, src/swaps.tests), and that a decision is stopped by a change that wasn't read (src/unread.tests).
 - That a half-written request comes back after a reload or a link, and isn't sent without a sensor that was typed (src/ask_form.tests).

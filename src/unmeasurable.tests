@@ -185,7 +185,7 @@ test "the bar shows the load of what the car can't measure, and doesn't say that
     tab.click("Try with others: Stall")
     team.set_retired("Floor pressure", true)
     wait(15s)
-    expect bar(tab) == [
+    expect bar(tab).filter(line => not line.is_empty()) == [
       "1 request would add 300 samples/s",
       "The load would be 1,000 samples/s.",
       "The car can't measure “Stall”.",

@@ -32,7 +32,7 @@ pub view BatchBar(board: Desk, batch: List<ListedRequest>, suggested: Suggestion
       }
       <p class="load">"The load would be " <b>{samples(@load)}</b> "."</p>
       <small>
-        <RoomLeft board={board} cost={@cost} is_ruled_out={false}/>
+        <RoomLeft board={board} cost={@cost} is_ruled_out={@unmeasurable is not none}/>
         if @coming_off.is_empty() and @saving > 0 {
           " They save {@saving.with_commas()} by sharing sensors."
         }
