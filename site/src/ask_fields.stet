@@ -41,7 +41,12 @@ pub view AskFields(board: Desk, edit wanted: Draft<Ask>) {
   </div>
   <aside class="logger-panel quote dark" aria-label="What it would cost">
     if @needs.size == @wanted.needs.size {
-      <Quote board={board} needs={@needs} is_unmeasurable={@is_unmeasurable} is_closed={@is_closed}/>
+      <Quote
+        board={board}
+        needs={@needs}
+        is_unmeasurable={@is_unmeasurable}
+        is_closed={@is_closed}
+      />
     } else {
       <p>"Give each sensor a whole rate to see the cost."</p>
       if @is_unmeasurable or @is_closed {
@@ -189,6 +194,10 @@ view Quote(board: Desk, needs: List<Need>, is_unmeasurable: Bool, is_closed: Boo
 
 // Why sending would be refused. On a phone, the warning at the top is out of sight of the button.
 view Refusals(is_unmeasurable: Bool, is_closed: Bool) {
-  if is_unmeasurable { <span class="danger">"The car can't measure this request."</span> }
-  if is_closed { <span class="danger closed">" This run takes no more requests."</span> }
+  if is_unmeasurable {
+    <span class="danger">"The car can't measure this request."</span>
+  }
+  if is_closed {
+    <span class="danger closed">" This run takes no more requests."</span>
+  }
 }
