@@ -1,7 +1,7 @@
 # Notes
 
 ## Open questions
-None.
+- Should the new request's form also say so when a run is full, at 300 requests, or its author has made their 30? Rule 22 takes "takes no more requests" to mean locked or passed, as the warning at the top does. So that form can still say "That fits", and sending it is refused with the reason.
 
 ## Rules that always hold
 Who may see and do what:
@@ -43,6 +43,7 @@ The page:
 21. An open lock or withdrawal dialog never disagrees with the desk behind it.
 22. A request form never says that something fits, or can be sent, while the page knows that the car can't measure it, or that the run is locked or has passed.
 23. The ticks' bar never says that something fits while it would put on a request that the car can't measure.
+24. Once the page says that a session has ended, it shows nothing of the team's work until someone signs in.
 
 ## Other rules that a user would notice
 - An admin can invite someone to any role, and a telemetry engineer can only invite engineers.
@@ -70,6 +71,7 @@ The page:
 - A request has 1 to 40 sensors, each once, and none faster than its top rate. One person can make 30 requests on a run.
 - A run takes at most 300 requests, whatever their status. Those that it has can still be revised, and it can be locked however large they are. One that was saved with more still opens, but needn't be lockable.
 - A half-written request or revision stays on its author's device until they send it, cancel it or sign out. Since the garage's laptops are shared, it may also be erased once their session ends, or someone else signs in on that device.
+- While the page says that a session has ended, it shows only the sign-in form and its own messages, "Please sign in." and that it's waiting for the server. Every other notice is hidden, even a late one or one that names nothing, and so are dialogs and tooltips. Someone who signs in again on that page finds their form as they left it. A notice needn't come back.
 - A request that doesn't fit can still be sent, since telemetry may make room for it.
 - Revising a request puts it back in the queue, even if it was deferred, declined or withdrawn. An approved one has to be withdrawn first.
 - A telemetry engineer may approve their own request.

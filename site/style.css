@@ -5,12 +5,16 @@
 
 .sign-in { width: 100%; max-width: 24rem; margin-inline: auto }
 .password-form { max-width: 24rem }
-.signed-out { visibility: hidden }
 .sign-in-again { width: 26rem; border: 0; background: none; box-shadow: none }
 .sign-in-again[open] { display: grid; gap: 1rem }
 .sign-in-again > .row { order: -1 }
+.sign-in-again > p { margin: 0; color: var(--muted-foreground); text-align: center }
 .sign-in-again::backdrop { background: var(--background) }
 fieldset[name=code] { display: contents }
+
+/* A modal dialog doesn't inherit its visibility, and Stet's notices move into the one on top. */
+.signed-out, .signed-out dialog { visibility: hidden }
+body:has(.signed-out) #notices { display: none }
 
 /* The same three colors mean the same things in every bar. */
 :root {

@@ -77,6 +77,25 @@ test "a half-written request is hidden until its author signs in again" {
   })
 }
 
+test "a slow sign-in says so, and then brings back the warning of a doubtful save" {
+  set_time_limit(2m)
+  play(() => {
+    team = Team()
+    tab = team.tea.open_tab("/runs/{team.run_with_two_waiting()}")
+    tab.click("Decline Stall")
+    tab.type("Reason", "We have that from Imola.")
+    tab.set_network(:lost_reply(1))
+    tab.click("Decline it")
+    end_session(tab, "tea")
+
+    set_disabled("tea", false)
+    tab.set_network(:late_request(10s), only: "sign_in")
+    sign_in_by_form(tab, "tea", "a-password")
+    expect becomes_true(8s, () => shows(tab, "Waiting for the server."))
+    expect becomes_true(30s, () => shows(tab, "This may or may not have been saved."))
+  })
+}
+
 // ## Whatever was left on the screen
 
 type Leftover =

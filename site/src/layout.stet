@@ -15,8 +15,12 @@ pub view Layout(children: view()) {
 
   // An invisible screen keeps its typing and its scroll position.
   <div class.signed-out={Server.session_ended}>children()</div>
-  <toasts.ToastList/>
-  <tooltips.Tooltips/>
+
+  // These would go on showing with the sign-in form, and may name anything on the screen.
+  if not Server.session_ended {
+    <toasts.ToastList/>
+    <tooltips.Tooltips/>
+  }
 
   // The last title wins, and the screen's may be private.
   if Server.session_ended { <title>"Sign in again"</title> }

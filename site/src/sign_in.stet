@@ -1,5 +1,6 @@
 // Signing in and joining. Either one loads the page afresh, at the same address.
 import calls
+import notices
 import ../../share/joining { anyone_may_join }
 import ../../src/account
 import ./layout { Field }
@@ -85,5 +86,10 @@ pub view SignInAgain() {
       <p>"Your session has ended."</p>
       <button class="end" on.click={Nav.reload()}>"Continue as a visitor"</button>
     </div>
+
+    // The style sheet hides Stet's notices, which may name the team's work. These kinds never do.
+    for notice in notices.all.filter(it => it.kind is :signed_out | :waiting) key notice.id {
+      <p role="status">{notice.text}</p>
+    }
   </dialog>
 }
