@@ -14,7 +14,7 @@ fieldset[name=code] { display: contents }
 
 /* A modal dialog doesn't inherit its visibility, and Stet's notices move into the one on top. */
 .signed-out, .signed-out dialog { visibility: hidden }
-body:has(.signed-out) #notices { display: none }
+:is(.sign-in-again, .signed-out) #notices, .signed-out ~ #notices { display: none }
 
 /* The same three colors mean the same things in every bar. */
 :root {
