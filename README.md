@@ -83,7 +83,7 @@ The proofs don't cover:
 - The standing rates on a sensor's form and on the Sensors screen (src/standing_rates.tests). What the warning and the lock's dialog say, and that a press is refused just when it should be (src/standing_channels.tests, src/bench.tests). Eight presses at once on the largest run (test/standing_channels.mjs).
 - The marks on what the car can't measure, that neither a form nor the ticks' bar then says that it fits, and the words of those refusals (src/unmeasurable.tests, src/prices.tests).
 - That a form promises nothing on a locked or passed run, and says why beside its button (src/closed_runs.tests).
-- That an ended session shows only the sign-in, in Chromium, whatever notice, dialog or tooltip was there or on its way (src/ended_sessions.tests).
+- That an ended session shows only the sign-in, in Chromium. That's tried with notices, toasts, dialogs, menus and tooltips on the screen, and with replies on their way (src/ended_sessions.tests).
 - That a batch or a swap is just what was ticked, even after a look at the other tab (src/ticks.tests, src/swaps.tests), and that a decision is stopped by a change that wasn't read (src/unread.tests).
 - That a half-written request comes back after a reload or a link, and isn't sent without a sensor that was typed (src/ask_form.tests).
 - That a valid request, revision, deferral, decline or lock is accepted, and that a revision saves what was typed. Every action is tried from every status (src/actions.tests), and long runs of four people's calls, with old screens and restarts, are compared with the model (src/bench.tests).

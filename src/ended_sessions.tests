@@ -179,7 +179,6 @@ fn check_only_signing_in_shows(tab: BrowserTab) {
     "Your session has ended. Continue as a visitor",
     "That account has been disabled.",
     "Please sign in.",
-    "Dismiss",
   ] {
     rest = rest.replace(allowed, "")
   }
