@@ -13,11 +13,13 @@ Both need Node 22.15 or later. Sign in, add the car's sensors (there's a usual s
 
 A sensor that's listed twice is paid for twice, so "Knock1" is refused beside "Knock 1". Punctuation still counts, so "Knock-1" is accepted as another sensor. Twins that were saved earlier stay as two, and you can retire one.
 
+A run takes at most 300 requests, and one person can make 30 of them. A form may still say "That fits" on a full run, or after its author's 30 requests, and sending it is then refused with the reason.
+
 When someone is disabled or demoted, the open invitations that they could no longer send end too. Invitations from before the app saved senders have no known sender, so they stand whoever leaves. The People screen shows those as "invited", with no name, and you can delete them or send them again.
 
 When a session ends under an open page, the page hides the screen and its notices once it hears of that, which an offline page can't. What's hidden is still in the browser, so that its owner can sign in and carry on, and the browser's developer tools can show it. Signing out removes it.
 
-Start reading at share/logger.stet, which has the arithmetic, and then src/run.stet, src/state.stet and src/access.stet. The search for the best list is in src/best_list.stet, and the page is in site/. NOTES.md has the rules and the open questions.
+Start reading at share/logger.stet, which has the arithmetic, and then src/run.stet, src/state.stet and src/access.stet. The search for the best list is in src/best_list.stet, and the page is in site/. NOTES.md has the rules.
 
 ## What's proved
 Here "telemetry" includes admins. The car can measure a request if none of its sensors is retired, or asked for above its top rate. A request is "unchanged" if it still has the words, sensors, rates, status and priority that the page sent with the decision.
