@@ -10,7 +10,6 @@
 .sign-in-again > .row { order: -1 }
 .sign-in-again > p { margin: 0; color: var(--muted-foreground); text-align: center }
 .sign-in-again::backdrop { background: var(--background) }
-fieldset[name=code] { display: contents }
 
 /* A modal dialog doesn't inherit its visibility, and Stet's notices move into the one on top. */
 .signed-out, .signed-out dialog { visibility: hidden }

@@ -6,7 +6,7 @@ import server/two_worlds
 import ../share/ask { Ask, Priority }
 import ../share/logger { Need }
 import ../share/sensor { SensorDetails }
-import ./account { joined, signed_in }
+import ./account { signed_in }
 import ./decisions
 import ./desk { Entry }
 import ./main { play }
@@ -78,7 +78,7 @@ const only_for_admins = """
 // This is called for each of two users, on one server. If the test can't make an export work, it
 // prints a line to add here, and a release waits for that.
 fn set_up_users(name: Str) -> Customer {
-  (user, signed_out, admin) = (joined(name), joined("old-{name}"), signed_in("admin"))
+  (user, signed_out, admin) = (invited(name).0, invited("old-{name}").0, signed_in("admin"))
   expect signed_out.post("/_calls/sign_out", "").status() == 204
   ((clerk, _), (leaver, leaver_id)) =
     (invited("clerk-{name}", :telemetry), invited("left-{name}", :telemetry))

@@ -39,7 +39,6 @@ test "an admin invites a telemetry engineer, demotes them, and disables them"
   })
 }
 
-// The starter's tests follow `anyone_may_join`, so they'd all pass if it were turned on.
 test "a stranger can't join, or get a link by saying that they forgot their password"
     with scenarios {
   play(() => {

@@ -31,7 +31,6 @@ pub fn add(edit router: backend.Router) {
   sensors.add_routes(edit router)
   suggestions.add_routes(edit router)
   backend.add_sign_out(edit router, database)
-  router.background(() => account_mail.send_codes(database))
   router.background(() => account_mail.send_links(database))
 }
 

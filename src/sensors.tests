@@ -1,15 +1,17 @@
 import calls { Seen }
 import test_tabs { css, open_tab }
 import server/scenarios { anonymous, kill, power_loss, start }
-import ./account { join_by_form, signed_in }
+import ./account { sign_in_by_form, signed_in }
 import ./decisions
 import ./main { play }
+import ./people { invited }
 import ./team { Team }
 
 test "a new team has no sensors, and a visitor can't list them" with scenarios, test_tabs {
   play(() => {
     tab = open_tab("/sensors")
-    join_by_form(tab, "ann")
+    _ = invited("ann")
+    sign_in_by_form(tab, "ann", "a-password")
     expect tab.is_visible("There are no sensors yet.")
     expect anonymous().send(Server.sensors.list()) fails e and e.kind is :signed_out
   })
