@@ -6,15 +6,15 @@ import server/two_worlds
 import ../share/ask { Ask, Priority }
 import ../share/logger { Need }
 import ../share/sensor { SensorDetails }
-import ./account { signed_in }
 import ./decisions
 import ./desk { Entry }
+import ./helpers/accounts { invited, signed_in }
+import ./helpers/team { Team, monza }
 import ./main { play }
-import ./people { invited }
+import ./people
 import ./requests
 import ./runs
 import ./sensors
-import ./team { Team, monza }
 
 // This fails if a user can see or change what's another's, or use what's only for staff. It finds
 // each export by itself. What the whole team is meant to share is listed here.

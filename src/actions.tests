@@ -4,11 +4,11 @@ import calls { Seen }
 import server/scenarios { TestClient, wait }
 import ../share/ask { RequestAction, Status }
 import ../share/run_details { Phase }
-import ./account { signed_in }
 import ./decisions
 import ./desk
+import ./helpers/accounts { signed_in }
+import ./helpers/team { Team }
 import ./main { play }
-import ./team { Team }
 
 table actions_from(status: Status) -> List<RequestAction> {
   :waiting   => [:approve, :defer, :decline, :prioritize, :revise, :withdraw]

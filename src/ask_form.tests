@@ -3,11 +3,10 @@ import calls { Edit }
 import test_tabs { BrowserTab, TabStorageArea, css }
 import server/scenarios { wait }
 import ../share/ask { Ask }
+import ./helpers/page { no_rate, pick_sensor }
+import ./helpers/team { Team, monza }
 import ./main { play }
-import ./requests { pick_sensor }
 import ./runs
-import ./sensors
-import ./team { Team, monza }
 
 with scenarios, test_tabs
 
@@ -47,7 +46,7 @@ test "a request isn't sent while a sensor has been typed but not picked" {
   play(() => {
     team = Team()
     fp1 = team.busy_run()
-    team.tea.send(Server.sensors.set_retired(team.sensor("Yaw rate").id, true))
+    team.set_retired("Yaw rate", true)
     (tab, before) = (team.bo.open_tab("/runs/{fp1}"), team.desk(fp1).requests)
     tab.click(if is_revision { "Revise Drag" } else { "New request" })
     if not is_revision { pick_sensor(tab, "pitot") }
@@ -87,7 +86,7 @@ test "a quote is for every sensor on the form, or else there's none" {
     for (name, rate) in [("Front ride height", "650"), ("Floor pressure", "100")] {
       for unreadable in ["", "0", "-5", "0,5", "1.000", "1 000", "1k", "1000001"] {
         tab.type("Rate of {name}", unreadable)
-        expect tab.texts(css(".quote")) == ["Give each sensor a whole rate to see the cost."]
+        expect tab.texts(css(".quote")) == [no_rate]
         tab.type("Rate of {name}", rate)
         expect tab.texts(css(".quote dd")) == ["750", "400", "350"]
       }

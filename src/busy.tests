@@ -2,9 +2,9 @@
 // any press has waited, the page dims a button that has `aria-busy`, even if that's "false".
 import test_tabs { BrowserTab, css }
 import server/scenarios { wait }
-import ./desk { readouts }
+import ./helpers/page { readouts }
+import ./helpers/team { Team }
 import ./main { play }
-import ./team { Team }
 
 with scenarios, test_tabs
 

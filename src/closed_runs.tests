@@ -2,19 +2,16 @@
 import calls { Edit }
 import test_tabs { BrowserTab, css }
 import server/scenarios { wait }
+import ./helpers/page {
+  cannot_measure, no_rate, panel_words, pick_sensor, quoted_cost, row_remarks,
+}
+import ./helpers/team { Team, monza }
 import ./main { play }
-import ./requests { pick_sensor }
 import ./runs
-import ./team { Team, monza }
 
 with scenarios, test_tabs
 
 const closed = "This run takes no more requests."
-const cannot_measure = "The car can't measure this request."
-const no_rate = "Give each sensor a whole rate to see the cost."
-
-fn cost(tab: BrowserTab) -> List<Text> { tab.texts(css(".quote .total dd")) }
-fn panel_words(tab: BrowserTab) -> Text { tab.texts(css(".quote p")).join(" ") }
 
 // The phone's header and its navigation cover the top and the bottom of the window.
 fn is_in_sight(tab: BrowserTab, target: Str) -> Bool {
@@ -32,7 +29,7 @@ test "on a phone, a revision's form says beside its button that the run has been
     tab.resize(390, 800)
     tab.click("Revise Kerbs")
     tab.scroll_by(css("h1"), 0.0, 2_000.0)
-    expect is_in_sight(tab, "Send to the desk") and cost(tab) == ["350"]
+    expect is_in_sight(tab, "Send to the desk") and quoted_cost(tab) == ["350"]
     expect tab.has_text(css(".quote"), "You can still send it")
 
     team.tea.send(team.locking(fp1))
@@ -42,7 +39,7 @@ test "on a phone, a revision's form says beside its button that the run has been
     expect tab.texts(css("main > .alert")) == [closed]
 
     tab.type("Rate of Front ride height", "500")
-    expect cost(tab) == ["200"] and panel_words(tab) == closed
+    expect quoted_cost(tab) == ["200"] and panel_words(tab) == closed
     tab.click("Send to the desk")
     expect tab.has_text(css(".form-error"), "locked")
     expect tab.value("Rate of Front ride height") == "500"
@@ -64,7 +61,7 @@ test "a locked run's form says so, along with what the car can't measure, even w
 
     team.set_retired("Fuel flow", true)
     wait(15s)
-    expect tab.texts(css(".need-fields .effect")) == ["retired"]
+    expect row_remarks(tab) == ["retired"]
     expect panel_words(tab) == "{cannot_measure} {closed}"
     tab.type("Rate of Fuel flow", "")
     expect panel_words(tab) == "{no_rate} {cannot_measure} {closed}"
@@ -78,7 +75,7 @@ test "a passed run's form promises nothing until the run is moved, though its ba
     wait(144h)
     tab = team.ann.open_tab("/runs/{fp1}/ask")
     pick_sensor(tab, "fuel")
-    expect cost(tab) == ["100"] and panel_words(tab) == closed
+    expect quoted_cost(tab) == ["100"] and panel_words(tab) == closed
 
     teas_tab = team.tea.open_tab("/runs/{fp1}")
     teas_tab.click("Try with others: Stall")

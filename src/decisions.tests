@@ -2,10 +2,10 @@ import calls { Edit }
 import tasks
 import test_tabs { css }
 import server/scenarios
+import ./helpers/team { Team, monza }
 import ./main { play }
 import ./requests
 import ./runs
-import ./team { Team, monza }
 
 with scenarios
 

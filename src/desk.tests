@@ -2,14 +2,13 @@
 import calls { Edit }
 import test_tabs { BrowserTab, css }
 import server/scenarios { becomes_true, wait }
+import ./helpers/page { readouts }
+import ./helpers/team { Team, monza }
 import ./main { play }
 import ./requests
 import ./runs
-import ./team { Team, monza }
 
 with scenarios
-
-pub fn readouts(tab: BrowserTab) -> List<Text> { tab.texts(css(".readouts strong")) }
 
 test "a waiting request shows what it would add, given what's approved" with test_tabs {
   play(() => {

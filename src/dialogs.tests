@@ -3,14 +3,14 @@ import calls { Edit, Seen }
 import random
 import test_tabs { BrowserTab, css }
 import server/scenarios { wait }
-import ./account { signed_in }
-import ./bench { Bench }
 import ./decisions
+import ./helpers/accounts { signed_in }
+import ./helpers/bench { Bench }
+import ./helpers/model { Card, Model, Person, Probe, draw_calls }
+import ./helpers/team { Team, monza }
 import ./main { play }
-import ./model { Card, Model, Person, Probe, draw_calls }
-import ./runs
-import ./team { Team, monza }
 import ./requests
+import ./runs
 
 with scenarios, test_tabs
 

@@ -2,12 +2,12 @@
 import calls { Edit }
 import test_tabs { BrowserTab, css }
 import server/scenarios { anonymous, becomes_true, wait }
-import ./account { sign_in_by_form, signed_in }
+import ./helpers/accounts { id_of, sign_in_by_form, signed_in }
+import ./helpers/page { pick_sensor }
+import ./helpers/team { Team, monza }
 import ./main { play }
-import ./people { id_of }
-import ./requests { pick_sensor }
+import ./people
 import ./runs
-import ./team { Team, monza }
 
 with scenarios, test_tabs
 

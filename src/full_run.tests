@@ -5,15 +5,14 @@ import server/scenarios { TestClient }
 import ../share/ask { Ask }
 import ../share/logger { Need }
 import ../share/run_details { RunDetails }
-import ../share/sensor { SensorDetails }
 import ./decisions { WholeRun }
 import ./desk { Entry }
+import ./helpers/accounts { invited }
+import ./helpers/team { Team, monza, new_sensor }
 import ./main { play }
-import ./people { invited }
 import ./requests
 import ./run { most_requests }
 import ./sensors
-import ./team { Team, monza }
 
 const refusal = "This run is full. It takes at most 300 requests."
 
@@ -25,8 +24,7 @@ fn largest_ask(letter: Str, sensor_ids: [Text]) -> Ask {
 
 fn add_forty_sensors(team: Team) -> List<Text> {
   List.filled_by(40, i => {
-    details = SensorDetails { name: "Knock {i}", system: :powertrain, top_rate: 1_000_000 }
-    team.tea.send(Server.sensors.add(details))
+    team.tea.send(Server.sensors.add(new_sensor("Knock {i}", top_rate: 1_000_000)))
   })
 }
 

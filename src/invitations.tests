@@ -3,9 +3,11 @@ import random { Rng }
 import tasks
 import test_tabs { css }
 import server/scenarios { TestClient, anonymous, checkpoint, wait }
-import ./account { mailed_code, signed_in }
+import ./account
+import ./helpers/accounts { id_of, invited, mailed_code, signed_in }
+import ./helpers/drawing { pick }
 import ./main { play }
-import ./people { id_of, invited }
+import ./people
 import ./reset
 import ./roles { Role }
 
@@ -100,8 +102,6 @@ table roles_invited_by(role: Role) -> List<Role> {
   :telemetry => [:engineer]
   :admin     => [:engineer, :telemetry, :admin]
 }
-
-fn pick<T: Copy>(edit rng: Rng, choices: [T]) -> T { copy choices[rng.below(choices.size)] }
 
 const invitees: List<Text> = ["xeno", "yara", "walt"]
 

@@ -3,10 +3,10 @@
 import random { Rng }
 import test_tabs { BrowserTab, css }
 import server/scenarios { wait }
-import ./bench { Bench }
-import ./desk { readouts }
+import ./helpers/bench { Bench }
+import ./helpers/model { Action, Call, Card, Model, Person, Probe, Setting, draw_rates }
+import ./helpers/page { readouts }
 import ./main { play }
-import ./model { Action, Call, Card, Model, Person, Probe, Setting, draw_rates }
 
 with scenarios, test_tabs
 

@@ -2,8 +2,9 @@
 import test_tabs { BrowserTab, css }
 import server/scenarios { kill, start, wait }
 import ../share/ask { Priority }
+import ./helpers/page { set_priority }
+import ./helpers/team { Team }
 import ./main { play }
-import ./team { Team }
 
 with scenarios
 
@@ -48,11 +49,6 @@ test "a priority changes no status and no load" {
 }
 
 // ## On the page
-
-pub fn set_priority(tab: BrowserTab, title: Str, priority: Priority) {
-  tab.click("Priority of {title}")
-  tab.click(priority.label)
-}
 
 test "everyone sees High and Low, and waiting cards go by priority and then by age" with test_tabs {
   play(() => {

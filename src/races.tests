@@ -3,9 +3,9 @@
 import tasks
 import server/scenarios
 import ../share/ask { Status }
-import ./bench { Bench }
+import ./helpers/bench { Bench }
+import ./helpers/model { Action, Call, Card, Model, Person, Probe, Setting }
 import ./main { play }
-import ./model { Action, Call, Card, Model, Person, Probe, Setting }
 
 with scenarios
 

@@ -3,10 +3,11 @@ import server/scenarios { anonymous, kill, start, wait }
 import ../share/logger { Need }
 import ../share/sensor { SensorDetails }
 import ./decisions
+import ./helpers/page { pick_sensor }
+import ./helpers/team { Team, monza }
 import ./main { play }
 import ./runs
 import ./sensors
-import ./team { Team, monza }
 
 with scenarios
 
@@ -52,7 +53,7 @@ test "a request is refused if the car can't measure it" {
     expect team.submit(team.ann, fp1, "Fast", [("Yaw rate", 1), ("Tyre pressure", 21)]) fails e
       and e.message == "Tyre pressure can't be sampled faster than 20 Hz."
 
-    team.tea.send(Server.sensors.set_retired(team.sensor("Yaw rate").id, true))
+    team.set_retired("Yaw rate", true)
     expect team.submit(team.ann, fp1, "Gone", [("Yaw rate", 1)]) fails e
       and e.message == "Yaw rate is no longer on the car."
 
@@ -187,11 +188,6 @@ test "a request for a retired sensor isn't sent on to another run" with test_tab
 }
 
 // ## Through the page
-
-pub fn pick_sensor(tab: BrowserTab, search: Str) {
-  tab.type("Add a sensor", search)
-  tab.press_in("Add a sensor", "enter")
-}
 
 test "the form prices a request as it's typed, and sends it once" with test_tabs {
   play(() => {

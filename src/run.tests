@@ -1,14 +1,4 @@
-import time
-
-pub fn request_for(author_id: Str, needs: [(Str, Int)], status: Status = :waiting) -> Request {
-  ask = Ask { title: "A test", needs: needs.map(((sensor_id, rate)) => Need { sensor_id, rate }) }
-  Request { author_id, asked_at: Moment.epoch(), ask, status }
-}
-
-pub fn empty_run(capacity: Int) -> Run {
-  day = time.date(Moment.epoch())
-  Run { details: RunDetails { name: "FP1", circuit: "Monza", day, capacity } }
-}
+import ./helpers/rows { empty_run, request_for }
 
 // Together these take 1,100 samples/s, though they ask for 1,400.
 fn busy_run(capacity: Int) -> Run {

@@ -1,7 +1,8 @@
 import test_tabs { css }
 import server/scenarios { wait }
+import ./helpers/page { readouts }
+import ./helpers/team { Team, monza }
 import ./main { play }
-import ./team { Team, monza }
 
 with scenarios
 
@@ -18,12 +19,12 @@ test "telemetry plans a run, edits it and deletes it" with test_tabs {
     tab.type("Day", "2027-03-01")
     tab.click("Open for requests")
     expect tab.texts(css("h1")) == ["Imola · FP1"]
-    expect tab.texts(css(".readouts strong")) == ["0", "4,000", "4,000"]
+    expect readouts(tab) == ["0", "4,000", "4,000"]
 
     tab.click("Edit run")
     tab.type("Logger capacity, in samples/s", "2500")
     tab.click("Save")
-    expect tab.texts(css(".readouts strong")) == ["0", "2,500", "2,500"]
+    expect readouts(tab) == ["0", "2,500", "2,500"]
 
     tab.click("Delete run")
     tab.click("Delete")

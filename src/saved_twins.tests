@@ -4,10 +4,10 @@ import server/rules
 import server/saved_state
 import server/scenarios { kill, main_host, start }
 import server/store
+import ./helpers/team { Team, name_is_taken, new_sensor }
 import ./main { scene_settings }
-import ./sensors { knock, name_is_taken }
+import ./sensors
 import ./state { Sensor }
-import ./team { Team }
 
 // The sensors as they're saved, without today's rule about their names.
 type EarlierState { sensors: store.Table<Text, Sensor> = store.Table() }
@@ -22,8 +22,8 @@ fn save_twins() {
   database = saved_state.Database<EarlierState>.new()
   with saved_state.Store = database.open_in("data") {
     database.change(rules.no_caller(), (earlier, _) => {
-      earlier.sensors.insert("first", Sensor { details: knock("Knock 1") })
-      earlier.sensors.insert("second", Sensor { details: knock("Knock1") })
+      earlier.sensors.insert("first", Sensor { details: new_sensor("Knock 1") })
+      earlier.sensors.insert("second", Sensor { details: new_sensor("Knock1") })
     })
 
     database.close()
@@ -51,11 +51,11 @@ test "twins that are already saved stay two sensors, which can be used and edite
     expect tab.texts(css("tr", showing: "Knock1"))[0]
       .starts_with("Knock1 Powertrain Retired 2,000 100 ")
     tab.click("Refit Knock1")
-    expect team.sensor("Knock 1").details == knock("Knock 1")
+    expect team.sensor("Knock 1").details == new_sensor("Knock 1")
 
     team.approve(fp1, ids)
     expect team.desk(fp1).run.load == 600
-    expect team.tea.send(Server.sensors.add(knock("knock 1"))) fails e
+    expect team.tea.send(Server.sensors.add(new_sensor("knock 1"))) fails e
       and e.message == name_is_taken
   })
 }

@@ -1,11 +1,10 @@
 import calls { Seen }
 import test_tabs { css, open_tab }
 import server/scenarios { anonymous, kill, power_loss, start }
-import ./account { sign_in_by_form, signed_in }
 import ./decisions
+import ./helpers/accounts { invited, sign_in_by_form, signed_in }
+import ./helpers/team { Team, name_is_taken, new_sensor }
 import ./main { play }
-import ./people { invited }
-import ./team { Team }
 
 test "a new team has no sensors, and a visitor can't list them" with scenarios, test_tabs {
   play(() => {
@@ -60,31 +59,22 @@ test "a doubled space doesn't make a second sensor" with scenarios {
   })
 }
 
-pub fn knock(name: Str) -> SensorDetails {
-  SensorDetails { name, system: :powertrain, top_rate: 1_000 }
-}
-
-fn rename(team: Team, was: Str, name: Str) {
-  ListedSensor { id, details, .. } = team.sensor(was)
-  _ = team.tea.send(Server.sensors.update(id, Edit.of(details, SensorDetails { ..details, name })))
-}
-
-pub const name_is_taken = "There's already a sensor with that name."
-
 test "a space more or less doesn't make a second sensor, though punctuation does" with scenarios {
   play(() => {
     team = Team()
-    _ = team.tea.send(Server.sensors.add(knock("Knock 1")))
+    _ = team.tea.send(Server.sensors.add(new_sensor("Knock 1")))
     for name in ["Knock1", "KNOCK1", "Yawrate"] {
-      expect team.tea.send(Server.sensors.add(knock(name))) fails e and e.message == name_is_taken
+      expect team.tea.send(Server.sensors.add(new_sensor(name))) fails e
+        and e.message == name_is_taken
     }
 
-    expect rename(team, "Fuel flow", "K nock 1") fails e and e.message == name_is_taken
+    expect team.rename("Fuel flow", "K nock 1") fails e and e.message == name_is_taken
     team.set_retired("Knock 1", true)
-    expect team.tea.send(Server.sensors.add(knock("Knock1"))) fails e and e.message == name_is_taken
+    expect team.tea.send(Server.sensors.add(new_sensor("Knock1"))) fails e
+      and e.message == name_is_taken
 
-    for name in ["Knock 2", "Knock-1"] { _ = team.tea.send(Server.sensors.add(knock(name))) }
-    rename(team, "Knock 2", "Knock2")
+    for name in ["Knock 2", "Knock-1"] { _ = team.tea.send(Server.sensors.add(new_sensor(name))) }
+    team.rename("Knock 2", "Knock2")
     expect team.tea.send(Server.sensors.list())[23..].map(it => it.details.name)
       == ["Knock 1", "Knock2", "Knock-1"]
   })

@@ -4,14 +4,14 @@ import calls { Edit, Seen }
 import tasks
 import test_tabs { BrowserTab, css }
 import server/scenarios { wait }
-import ./account { signed_in }
+import ../share/logger { Need }
 import ./decisions
-import ./desk { readouts }
+import ./helpers/accounts { signed_in }
+import ./helpers/page { readouts }
+import ./helpers/team { Team, monza }
 import ./main { play }
-import ./team { Team, monza }
 import ./requests
 import ./runs
-import ../share/logger { Need }
 
 with scenarios, test_tabs
 

@@ -3,9 +3,9 @@ import calls { Edit }
 import test_tabs { BrowserTab, css }
 import server/scenarios { kill, start }
 import ../share/sensor { SensorDetails }
+import ./helpers/team { Team, new_sensor }
 import ./main { play }
 import ./sensors
-import ./team { Team }
 
 with scenarios, test_tabs
 
@@ -87,17 +87,17 @@ test "a top rate goes below the standing rate only if that's lowered or cleared 
   })
 }
 
-fn knock(number: Int) -> SensorDetails {
-  SensorDetails { name: "Knock {number}", system: :powertrain, top_rate: 500, standing_rate: 1 }
-}
-
 test "a 41st standing rate is refused, counting retired sensors, and the 40 can still change" {
   play(() => {
     team = Team.with_standing_rates()
     team.set_retired("Yaw rate", true)
-    for number in 4..=40 { _ = team.tea.send(Server.sensors.add(knock(number))) }
+    for number in 4..=40 {
+      _ = team.tea.send(Server.sensors.add(new_sensor("Knock {number}", standing_rate: 1)))
+    }
+
+    one_more = new_sensor("Knock 41", standing_rate: 1)
     refusal = "At most 40 sensors can have a standing rate, counting retired ones."
-    expect team.tea.send(Server.sensors.add(knock(41))) fails e and e.message == refusal
+    expect team.tea.send(Server.sensors.add(one_more)) fails e and e.message == refusal
     expect team.set_standing_rate("Fuel flow", 1) fails e and e.message == refusal
     expect team.tea.send(Server.sensors.list()).size == 60
 

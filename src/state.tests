@@ -3,7 +3,9 @@
 
 import random { Rng }
 import ../share/ask { Ask, Priority }
-import ./run { Lock, empty_run, request_for }
+import ./helpers/drawing { pick }
+import ./helpers/rows { empty_run, request_for }
+import ./run { Lock }
 
 const telemetry = Role.telemetry.rank()
 const teas_lock = Lock { user_id: "tea", at: Moment.epoch() }
@@ -80,12 +82,12 @@ fn disguise(edit rng: Rng, name: Str) -> Text {
   var text = ""
   for letter in "{name} ".chars {
     if letter == ' ' {
-      text += spaces[rng.below(spaces.size)]
+      text += pick(edit rng, spaces)
     } else {
       text.push_char(if rng.below(2) == 0 { unicode.upper_char(letter) } else { letter })
     }
 
-    text += marks[rng.below(marks.size)]
+    text += pick(edit rng, marks)
   }
 
   text

@@ -2,12 +2,10 @@
 import calls { Seen }
 import test_tabs { BrowserTab, css }
 import server/scenarios { becomes_true, wait }
-import ./desk { readouts }
-import ./priorities { set_priority }
-import ./swaps { bar }
 import ./decisions
+import ./helpers/page { bar, readouts, set_priority }
+import ./helpers/team { Team }
 import ./main { play }
-import ./team { Team }
 import ./usual_sensors
 
 with scenarios

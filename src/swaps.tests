@@ -1,10 +1,10 @@
 // Taking requests off and putting others on, in one step. The figures are from `Team.busy_run`.
 import test_tabs { BrowserTab, css }
 import server/scenarios { wait }
-import ./account { signed_in }
-import ./desk { readouts }
+import ./helpers/accounts { signed_in }
+import ./helpers/page { bar, readouts }
+import ./helpers/team { Team }
 import ./main { play }
-import ./team { Team }
 
 with scenarios
 
@@ -96,8 +96,6 @@ test "a swap is saved whole or not at all, and once, even if the server crashes"
 }
 
 // ## On the page
-
-pub fn bar(tab: BrowserTab) -> List<Text> { tab.texts(css(".batch-bar [role=status] > *")) }
 
 fn tick_bouncing_and_kerbs(tab: BrowserTab) {
   tab.click("Try taking off: Bouncing")

@@ -2,12 +2,11 @@
 import random { Rng }
 import test_tabs { BrowserTab, css }
 import server/scenarios { wait }
-import ./bench { Bench }
-import ./desk { readouts }
+import ./helpers/bench { Bench }
+import ./helpers/model { Call, Card, Model, Person, draw_rates }
+import ./helpers/page { bar, readouts }
+import ./helpers/team { Team }
 import ./main { play }
-import ./model { Call, Card, Model, Person, draw_rates }
-import ./swaps { bar }
-import ./team { Team }
 
 with scenarios, test_tabs
 

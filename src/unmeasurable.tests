@@ -4,14 +4,11 @@ import random
 import test_tabs { BrowserTab, css }
 import server/scenarios { wait }
 import ../share/logger { Need }
-import ../share/sensor { SensorDetails }
 import ./decisions
+import ./helpers/model { Probe }
+import ./helpers/page { bar, cannot_measure, panel_words, pick_sensor, quoted_cost, row_remarks }
+import ./helpers/team { Team, monza }
 import ./main { play }
-import ./model { Probe }
-import ./requests { pick_sensor }
-import ./sensors
-import ./swaps { bar }
-import ./team { Team, monza }
 import ./runs
 
 with scenarios, test_tabs
@@ -110,10 +107,7 @@ test "a lower top rate leaves a locked list alone, and holds up one that's still
     expect team.desk(fp2).run.load == 200
     team.tea.send(team.locking(fp2))
 
-    yaw = team.sensor("Yaw rate")
-    renaming = Edit.of(yaw.details, SensorDetails { ..yaw.details, name: "Roll rate" })
-    expect team.tea.send(Server.sensors.update(yaw.id, renaming)) fails e
-      and e.message.contains("can't be renamed")
+    expect team.rename("Yaw rate", "Roll rate") fails e and e.message.contains("can't be renamed")
   })
 }
 
@@ -222,11 +216,6 @@ test "the bar still says what fits if an unmeasurable request only stays on, or 
 
 // ## What a request's form says
 
-const cannot_measure = "The car can't measure this request."
-
-fn form_verdict(tab: BrowserTab) -> List<Text> { tab.texts(css(".quote [role=status]")) }
-fn row_remarks(tab: BrowserTab) -> List<Text> { tab.texts(css(".need-fields .effect")) }
-
 test "a revision's form marks a retired sensor, and promises nothing that the car can't measure" {
   play(() => {
     team = Team()
@@ -235,13 +224,13 @@ test "a revision's form marks a retired sensor, and promises nothing that the ca
     tab = team.ann.open_tab("/runs/{fp1}")
     tab.click("Revise Stall")
     expect row_remarks(tab) == ["+200, up from 200 Hz", "retired"]
-    expect form_verdict(tab) == [cannot_measure]
+    expect panel_words(tab) == cannot_measure
 
     tab.click("Remove Floor pressure")
-    expect tab.texts(css(".quote .total dd")) == ["200"]
-    expect form_verdict(tab) == ["That fits, and leaves 100 free."]
+    expect quoted_cost(tab) == ["200"]
+    expect panel_words(tab) == "That fits, and leaves 100 free."
     tab.type("Rate of Pitot airspeed", "501")
-    expect row_remarks(tab) == ["too fast for it"] and form_verdict(tab) == [cannot_measure]
+    expect row_remarks(tab) == ["too fast for it"] and panel_words(tab) == cannot_measure
   })
 }
 
@@ -250,10 +239,10 @@ test "a new request's form marks a sensor that's retired while it's being writte
     team = Team()
     tab = team.bo.open_tab("/runs/{team.run_with_stall()}/ask")
     pick_sensor(tab, "fuel")
-    expect form_verdict(tab) == ["That fits, and leaves 200 free."]
+    expect panel_words(tab) == "That fits, and leaves 200 free."
     team.set_retired("Fuel flow", true)
     wait(15s)
-    expect row_remarks(tab) == ["retired"] and form_verdict(tab) == [cannot_measure]
+    expect row_remarks(tab) == ["retired"] and panel_words(tab) == cannot_measure
   })
 }
 

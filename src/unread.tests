@@ -3,11 +3,11 @@ import calls { Edit, Seen }
 import test_tabs { BrowserTab, css }
 import server/scenarios { wait }
 import ../share/run_details { RunDetails }
-import ./account { signed_in }
 import ./decisions
+import ./helpers/accounts { signed_in }
+import ./helpers/team { Team, monza }
 import ./main { play }
 import ./runs
-import ./team { Team, monza }
 
 with scenarios, test_tabs
 

@@ -1,7 +1,8 @@
 // A plain model of one run, written from SPEC.md and NOTES.md. It calls none of the app's code.
 // With three sensors and round rates, requests often overlap, tie, or fill the logger exactly.
 import random { Rng }
-import ../share/ask { Priority, Status }
+import ../../share/ask { Priority, Status }
+import ./drawing { pick }
 
 pub table Person | is_telemetry: Bool {
   ann            | false
@@ -195,8 +196,6 @@ pub fn Model.holding_up_the_lock(self) -> List<Card> {
 }
 
 // ## Drawing calls
-
-fn pick<T: Copy>(edit rng: Rng, choices: [T]) -> T { copy choices[rng.below(choices.size)] }
 
 // A few are a sample over a round number, and a few are too fast for their sensor.
 pub fn draw_rates(edit rng: Rng) -> List<Int> {

@@ -1,20 +1,18 @@
 // Makes the model's calls on the real server, and reads its desk back in the model's terms.
 import calls { Edit, Seen }
-import random
-import server/scenarios { Reply, TestClient, kill, power_loss, start }
-import ../share/ask { Ask }
-import ../share/logger { Need }
-import ../share/sensor { Rate, SensorDetails }
-import ./account { signed_in }
-import ./decisions { WholeRun }
-import ./desk { Desk, Entry }
-import ./main { play }
-import ./model { Call, Card, Model, Person, Probe, Setting, draw_calls, shown_title }
-import ./requests
-import ./runs
-import ./sensors
+import server/scenarios { TestClient }
+import ../../share/ask { Ask }
+import ../../share/logger { Need }
+import ../../share/sensor { Rate, SensorDetails }
+import ../decisions { WholeRun }
+import ../desk { Desk, Entry }
+import ../requests
+import ../runs
+import ../sensors
+import ../usual_sensors
+import ./accounts { signed_in }
+import ./model { Call, Card, Model, Person, Probe, Setting, shown_title }
 import ./team { Team, monza }
-import ./usual_sensors
 
 // `clients` has one for each Person, and `sensor_ids` for each Probe.
 pub data Bench {
@@ -122,20 +120,4 @@ pub fn Bench.check_desk(self, model: Model, viewer: Person) -> Desk {
   expect board.run.approved_count == model.cards.count(card => card.status is :approved)
   expect (board.run.phase is :locked) == model.is_locked
   board
-}
-
-test "the desk agrees with the model through 150 calls by four people" (seed: u32) with scenarios {
-  set_time_limit(2m)
-  play(() => {
-    var bench = Bench(), model = Model {}, rng = random.new(seed)
-    for call in draw_calls(edit rng) {
-      bench.step(edit model, call)
-      if rng.below(40) == 0 {
-        if rng.below(2) == 0 { kill() } else { power_loss() }
-        start([])
-      }
-    }
-
-    _ = bench.check_desk(model, :bo)
-  })
 }

@@ -2,16 +2,16 @@
 import calls { Edit, ExportCall, Seen }
 import time
 import server/scenarios { TestClient }
-import ../share/ask { Ask, Priority, Status }
-import ../share/logger { Need }
-import ../share/run_details { RunDetails }
-import ../share/sensor { Rate, SensorDetails }
-import ./decisions { WholeRun }
-import ./desk { Desk, Entry }
-import ./people { invited }
-import ./requests
-import ./runs
-import ./sensors { ListedSensor }
+import ../../share/ask { Ask, Priority, Status }
+import ../../share/logger { Need }
+import ../../share/run_details { RunDetails }
+import ../../share/sensor { Rate, SensorDetails }
+import ../decisions { WholeRun }
+import ../desk { Desk, Entry }
+import ../requests
+import ../runs
+import ../sensors { ListedSensor }
+import ./accounts { invited }
 
 // Tea is the telemetry engineer, and Ann and Bo are engineers.
 pub data Team { tea: TestClient, ann: TestClient, bo: TestClient }
@@ -31,15 +31,24 @@ pub fn Team.set_retired(self, name: Str, is_retired: Bool) {
   @tea.send(Server.sensors.set_retired(@sensor(name).id, is_retired))
 }
 
-pub fn Team.set_top_rate(self, name: Str, top_rate: Int) {
+// Saves the sensor's form, as telemetry.
+fn Team.edit_sensor(self, name: Str, change: fn(edit SensorDetails)) {
   ListedSensor { id, details, .. } = @sensor(name)
-  _ = @tea.send(Server.sensors.update(id, Edit.of(details, SensorDetails { ..details, top_rate })))
+  var changed = copy details
+  change(edit changed)
+  _ = @tea.send(Server.sensors.update(id, Edit.of(details, changed)))
 }
 
-pub fn Team.set_standing_rate(self, name: Str, standing_rate: Rate?) {
-  ListedSensor { id, details, .. } = @sensor(name)
-  change = Edit.of(details, SensorDetails { ..details, standing_rate })
-  _ = @tea.send(Server.sensors.update(id, change))
+pub fn Team.rename(self, name: Str, new_name: Str) {
+  @edit_sensor(name, details => { details.name = new_name })
+}
+
+pub fn Team.set_top_rate(self, name: Str, rate: Rate) {
+  @edit_sensor(name, details => { details.top_rate = rate })
+}
+
+pub fn Team.set_standing_rate(self, name: Str, rate: Rate?) {
+  @edit_sensor(name, details => { details.standing_rate = rate })
 }
 
 pub fn Team.with_standing_rates() -> Team {
@@ -49,6 +58,13 @@ pub fn Team.with_standing_rates() -> Team {
   team.set_standing_rate("Yaw rate", 50)
   team
 }
+
+// A sensor that isn't among the usual ones.
+pub fn new_sensor(name: Str, top_rate: Rate = 1_000, standing_rate: Rate? = none) -> SensorDetails {
+  SensorDetails { name, system: :powertrain, top_rate, standing_rate }
+}
+
+pub const name_is_taken = "There's already a sensor with that name."
 
 // A scene starts on 1 March.
 pub fn monza(name: Str, capacity: Int = 1_000, day: Str = "2027-03-05") -> RunDetails {
