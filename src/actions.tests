@@ -8,6 +8,7 @@ import ./decisions
 import ./desk
 import ./helpers/accounts { signed_in }
 import ./helpers/team { Team }
+import ./helpers/waiting { let_the_day_pass }
 import ./main { play }
 
 table actions_from(status: Status) -> List<RequestAction> {
@@ -80,7 +81,7 @@ test "each action is offered and accepted just when it should be" with scenarios
       Trial { caller, action, id: request_that_is(team, author, fp1, status) }
     }))
 
-    if phase is :passed { wait(144h) }
+    if phase is :passed { let_the_day_pass() }
     if phase is :locked { team.tea.send(team.locking(fp1)) }
     for at, trial in trials {
       (client, action) = (clients[Int(trial.caller)], trial.action)

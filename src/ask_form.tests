@@ -5,6 +5,7 @@ import server/scenarios { wait }
 import ../share/ask { Ask }
 import ./helpers/page { no_rate, pick_sensor }
 import ./helpers/team { Team, monza }
+import ./helpers/waiting { let_pages_catch_up }
 import ./main { play }
 import ./runs
 
@@ -155,7 +156,7 @@ test "whatever interrupts a form, all of it comes back, and is what's sent" {
       }
       :approval => {
         team.approve(fp1, [team.desk(fp1).requests[4].entry.id])
-        wait(15s)
+        let_pages_catch_up()
         tab.click("Monza · FP1")
         tab.click("Withdraw Kerbs")
         tab.click(css("dialog button", text: "Withdraw"))
@@ -179,7 +180,7 @@ test "nothing of a form stays on the device once it's sent or canceled, or after
   play(() => {
     team = Team()
     tab = start_writing(team, team.busy_run(), is_revision)
-    wait(5s)
+    wait(5s)  // The draft is written to the device a moment after it changes.
     expect is_on_device(tab, "Imola")
     tab.click(button)
     wait(5s)

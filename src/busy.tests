@@ -4,6 +4,7 @@ import test_tabs { BrowserTab, css }
 import server/scenarios { wait }
 import ./helpers/page { readouts }
 import ./helpers/team { Team }
+import ./helpers/waiting { let_pages_catch_up }
 import ./main { play }
 
 with scenarios, test_tabs
@@ -19,7 +20,7 @@ test "the button that suggests a list looks busy only while a suggestion is on i
     expect dimmed(tab) == []
 
     team.set_standing_rate("Fuel flow", 50)
-    wait(15s)
+    let_pages_catch_up()
     tab.click("Add the standing channels")
     expect tab.has_text(css("body"), "There's no room.") and dimmed(tab) == []
     tab.click("Defer Stall")
@@ -31,7 +32,7 @@ test "the button that suggests a list looks busy only while a suggestion is on i
     tab.click("Suggest a list")
     expect dimmed(tab) == ["Suggest a list"]
     expect tab.attribute("Suggest a list", "aria-busy") == "true"
-    wait(4s)
+    wait(4s)  // The late reply has come by then.
     expect tab.is_visible("There's nothing to change.") and dimmed(tab) == []
   })
 }

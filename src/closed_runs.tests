@@ -6,6 +6,7 @@ import ./helpers/page {
   cannot_measure, no_rate, panel_words, pick_sensor, quoted_cost, row_remarks,
 }
 import ./helpers/team { Team, monza }
+import ./helpers/waiting { let_pages_catch_up, let_the_day_pass }
 import ./main { play }
 import ./runs
 
@@ -33,7 +34,7 @@ test "on a phone, a revision's form says beside its button that the run has been
     expect tab.has_text(css(".quote"), "You can still send it")
 
     team.tea.send(team.locking(fp1))
-    wait(15s)
+    let_pages_catch_up()
     expect panel_words(tab) == "That's 50 more than there's room for. {closed}"
     expect is_in_sight(tab, css(".quote [role=status]"))
     expect tab.texts(css("main > .alert")) == [closed]
@@ -56,11 +57,11 @@ test "a locked run's form says so, along with what the car can't measure, even w
     pick_sensor(tab, "fuel")
     expect panel_words(tab) == "That fits, and leaves 200 free."
     team.tea.send(team.locking(fp1))
-    wait(15s)
+    let_pages_catch_up()
     expect panel_words(tab) == closed
 
     team.set_retired("Fuel flow", true)
-    wait(15s)
+    let_pages_catch_up()
     expect row_remarks(tab) == ["retired"]
     expect panel_words(tab) == "{cannot_measure} {closed}"
     tab.type("Rate of Fuel flow", "")
@@ -72,7 +73,7 @@ test "a passed run's form promises nothing until the run is moved, though its ba
   play(() => {
     team = Team()
     fp1 = team.run_with_two_waiting()
-    wait(144h)
+    let_the_day_pass()
     tab = team.ann.open_tab("/runs/{fp1}/ask")
     pick_sensor(tab, "fuel")
     expect quoted_cost(tab) == ["100"] and panel_words(tab) == closed
@@ -83,7 +84,7 @@ test "a passed run's form promises nothing until the run is moved, though its ba
 
     moving = Edit.of(monza("FP1"), monza("FP1", day: "2027-03-12"))
     _ = team.tea.send(Server.runs.update(fp1, moving))
-    wait(15s)
+    let_pages_catch_up()
     expect panel_words(tab) == "That fits, and leaves 200 free."
     tab.type("Title", "Cooling")
     tab.click("Send to the desk")
@@ -111,7 +112,7 @@ test "whatever is typed, a form encourages sending only while its run takes requ
     for change in RunChange.all {
       match change {
         :nothing => {}
-        :day_passes => wait(144h)
+        :day_passes => let_the_day_pass()
         :moved_later => {
           moving = Edit.of(planned, monza("FP1", capacity: 150, day: "2027-03-12"))
           _ = team.tea.send(Server.runs.update(fp1, moving))
@@ -122,7 +123,7 @@ test "whatever is typed, a form encourages sending only while its run takes requ
       is_open = change is :nothing | :moved_later
       for is_retired in [false, true] {
         team.set_retired("Fuel flow", is_retired)  // A page hears of the date with the next change.
-        wait(15s)
+        let_pages_catch_up()
         for tab in [asking, revising] {
           for rate in ["150", "151", "201", ""] {
             tab.type("Rate of Fuel flow", rate)

@@ -4,6 +4,7 @@ import test_tabs { BrowserTab, css }
 import server/scenarios { becomes_true, wait }
 import ./helpers/page { readouts }
 import ./helpers/team { Team, monza }
+import ./helpers/waiting { let_the_day_pass, let_the_page_retry }
 import ./main { play }
 import ./requests
 import ./runs
@@ -86,11 +87,11 @@ test "the file's name says that it's a draft until the run is locked" with test_
 
 test "only a list that can't change has the final name, and a draft has the same rows"
     with test_tabs {
-  (is_locked, delay) = (each(false, true), each(0h, 144h))
+  (is_locked, has_passed) = (each(false, true), each(false, true))
   play(() => {
     team = Team()
     fp1 = team.busy_run()
-    wait(delay)
+    if has_passed { let_the_day_pass() }
     if is_locked { team.tea.send(team.locking(fp1)) }
     tab = each(team.ann, team.tea).open_tab("/runs/{fp1}?tab=logger")
     tab.click("Download CSV")
@@ -135,7 +136,7 @@ test "an approval changes the costs on everyone's screen" with test_tabs {
     expect tea.is_disabled("Approve Kerbs")
     tea.set_network(each(:ok, :lost_reply(1)))
     tea.click("Approve Stall")
-    wait(20s)
+    let_the_page_retry()
     for tab in [tea, bo] {
       expect readouts(tab) == ["1,000", "0", "1,000"]
       expect tab.texts(css("#waiting .price strong")) == ["Free", "+250"]

@@ -8,6 +8,7 @@ import ./helpers/accounts { signed_in }
 import ./helpers/bench { Bench }
 import ./helpers/model { Card, Model, Person, Probe, draw_calls }
 import ./helpers/team { Team, monza }
+import ./helpers/waiting { let_pages_catch_up }
 import ./main { play }
 import ./requests
 import ./runs
@@ -28,7 +29,7 @@ test "the lock's dialog follows a standing rate on a line of its own, which does
 
     for rate in [50, none, 50] {
       team.set_standing_rate("Fuel flow", rate)
-      wait(15s)
+      let_pages_catch_up()
       expect lines(tab)
         == if rate is none {
           usual
@@ -53,7 +54,7 @@ test "the lock's dialog counts a new request, which still stops the lock once" {
     tab.click("Lock the list")
     expect tab.has_text(css("dialog"), " 1 waiting request will be deferred.")
     _ = team.submit(team.bo, fp1, "Drag", [("Pitot airspeed", 150)])
-    wait(15s)
+    let_pages_catch_up()
     expect tab.has_text(css("dialog"), " 2 waiting requests will be deferred.")
 
     tab.click("Lock it")
@@ -73,10 +74,10 @@ test "the withdrawal's dialog follows the saving, which doesn't stop the withdra
     tab.click("Withdraw Bouncing")
     expect tab.has_text(css("dialog"), "That frees 400 samples/s")
     team.approve(fp1, [same])
-    wait(15s)
+    let_pages_catch_up()
     expect tab.has_text(css("dialog"), "That frees 0 samples/s")
     team.tea.send(Server.decisions.defer(fp1, Seen.of(team.entry(fp1, same)), ""))
-    wait(15s)
+    let_pages_catch_up()
     expect tab.has_text(css("dialog"), "That frees 400 samples/s")
 
     tab.click(css("dialog button", text: "Withdraw"))
@@ -146,7 +147,7 @@ test "both dialogs say what the model does, through 20 calls by four people" (se
       before = copy model
       bench.step(edit model, call)
       if model == before { continue }
-      wait(15s)
+      let_pages_catch_up()
       expect lines(locker) == lock_lines(model)
 
       // A card that moves takes its dialog with it.
@@ -183,7 +184,7 @@ test "a question that the desk has overtaken closes, and says so" {
     }
 
     before = team.desk(fp1)
-    wait(15s)
+    let_pages_catch_up()
     expect tab.count(css("dialog")) == 0 and team.desk(fp1) == before
     expect tab.has_text(css("body"), "This page changed before you could answer")
   })
@@ -200,7 +201,7 @@ test "a withdrawal's dialog follows a new title, and the end of the run's day" {
     _ = team.ann.send(Server.requests.revise(fp1, stall.id, renaming))
     wait(6m)
     team.set_standing_rate("Fuel flow", 50)  // A page hears of the date with the next change.
-    wait(15s)
+    let_pages_catch_up()
     expect tab.has_text(css("dialog"), "Withdraw “Porpoising”?")
     expect lines(tab) == ["The day has passed, so you can't ask for it again on this run."]
   })
@@ -213,7 +214,7 @@ test "the dialog that deletes a run follows its name" {
     tab = team.tea.open_tab("/runs/{fp1}")
     tab.click("Delete run")
     _ = signed_in("admin").send(Server.runs.update(fp1, Edit.of(monza("FP1"), monza("FP2"))))
-    wait(15s)
+    let_pages_catch_up()
     expect tab.has_text(css("dialog"), "Delete Monza · FP2?")
   })
 }
@@ -248,7 +249,7 @@ test "a question that isn't accepted decides nothing, even after one that was" {
       }
     }
 
-    wait(15s)
+    let_pages_catch_up()
     expect team.desk(fp1) == before and tab.count(css("dialog")) == 0
     tab.click(button)
     tab.click(accept)

@@ -5,6 +5,7 @@ import server/scenarios { anonymous, becomes_true, wait }
 import ./helpers/accounts { id_of, sign_in_by_form, signed_in }
 import ./helpers/page { pick_sensor }
 import ./helpers/team { Team, monza }
+import ./helpers/waiting { let_pages_catch_up }
 import ./main { play }
 import ./people
 import ./runs
@@ -19,7 +20,7 @@ fn set_disabled(name: Str, is_disabled: Bool) {
 // Asking for a size puts the test in Chromium, where the style sheet decides what shows.
 fn end_session(tab: BrowserTab, name: Str) {
   set_disabled(name, true)
-  wait(15s)
+  let_pages_catch_up()
   expect tab.bounding_box(css("p", text: "Your session has ended.")).height > 0.0
 }
 
@@ -52,7 +53,7 @@ test "the notice of an overtaken question goes out of view with the session" {
     tab = team.ann.open_tab("/runs/{fp1}")
     tab.click("Withdraw Stall")
     team.approve(fp1, [team.id_of(fp1, "Stall")])
-    wait(15s)
+    let_pages_catch_up()
     expect shows(tab, "This page changed before you could answer “Withdraw “Stall”?”")
 
     end_session(tab, "ann")

@@ -46,7 +46,7 @@ test "a disabled admin's invitations end for good, and nobody else's do" {
       wait(11m)  // Until then, no second link would be mailed to anyone.
       since = checkpoint()
       anonymous().send(Server.reset.send_link("xeno@example.com"))
-      wait(1m)
+      wait(1m)  // Any mail to him would have gone by then.
       expect since.outgoing_calls("MAIL xeno@example.com").is_empty()
     }
 

@@ -33,7 +33,7 @@ test "a stranger can't join, or get a link by saying that they forgot their pass
     expect anonymous().send(joining) fails e and e.message == "You need an invitation to join."
     anonymous().send(Server.reset.send_link("eve@example.com"))
     _ = invited("ann")  // This shows that mail is being sent.
-    wait(1m)
+    wait(1m)            // Any mail to her would have gone by then.
     expect since.outgoing_calls("MAIL eve@example.com").is_empty()
     expect signed_in("admin").send(Server.people.list()).map(it => it.name).sorted()
       == ["Admin", "ann"]

@@ -6,6 +6,7 @@ import server/scenarios { wait }
 import ./helpers/bench { Bench }
 import ./helpers/model { Action, Call, Card, Model, Person, Probe, Setting, draw_rates }
 import ./helpers/page { readouts }
+import ./helpers/waiting { let_pages_catch_up }
 import ./main { play }
 
 with scenarios, test_tabs
@@ -194,7 +195,7 @@ test "whatever happens to the sensors, the bar says that just what can be applie
       }
 
       bench.step(edit model, Call { by_whom: :admin, action: change })
-      wait(15s)
+      let_pages_catch_up()
       check_promise(tab, model, ticked)
       if rng.below(2) == 0 {
         tab.click("{label}: {card.title}")

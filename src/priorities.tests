@@ -4,6 +4,7 @@ import server/scenarios { kill, start, wait }
 import ../share/ask { Priority }
 import ./helpers/page { set_priority }
 import ./helpers/team { Team }
+import ./helpers/waiting { let_pages_catch_up }
 import ./main { play }
 
 with scenarios
@@ -60,7 +61,7 @@ test "everyone sees High and Low, and waiting cards go by priority and then by a
     expect tea.texts(css("#waiting h3")) == ["Kerbs", "Drag", "Stall"]
     set_priority(tea, "Drag", :low)
     set_priority(tea, "Aero map", :low)
-    wait(15s)
+    let_pages_catch_up()
     for tab in [tea, bo] {
       expect tab.texts(css("#waiting :is(h3, .priority)"))
         == ["Kerbs", "High priority", "Stall", "Drag", "Low priority"]
@@ -71,7 +72,7 @@ test "everyone sees High and Low, and waiting cards go by priority and then by a
     // A revision doesn't make Drag any younger.
     _ = team.bo.send(team.revision(fp1, team.id_of(fp1, "Drag"), [("Yaw rate", 50)]))
     team.rank(fp1, "Drag", :high)
-    wait(15s)
+    let_pages_catch_up()
     expect bo.texts(css("#waiting h3")) == ["Drag", "Kerbs", "Stall"]
   })
 }
@@ -109,10 +110,10 @@ test "a request isn't made High for what it used to ask" with test_tabs {
     fp1 = team.busy_run()
     tab = team.tea.open_tab("/runs/{fp1}")
     _ = team.bo.send(team.revision(fp1, team.id_of(fp1, "Kerbs"), [("Yaw rate", 50)]))
-    wait(each(0s, 15s))
+    if each(false, true) { let_pages_catch_up() }
     set_priority(tab, "Kerbs", :high)
     expect tab.has_text(css("body"), "has changed since") and priorities(team, fp1)[4] is :normal
-    wait(15s)
+    let_pages_catch_up()
     set_priority(tab, "Kerbs", :high)
     expect priorities(team, fp1)[4] is :high
   })

@@ -5,6 +5,7 @@ import ../share/sensor { SensorDetails }
 import ./decisions
 import ./helpers/page { pick_sensor }
 import ./helpers/team { Team, monza }
+import ./helpers/waiting { let_pages_catch_up, let_the_day_pass, let_the_page_retry }
 import ./main { play }
 import ./runs
 import ./sensors
@@ -60,7 +61,7 @@ test "a request is refused if the car can't measure it" {
     unknown = Ask { title: "Unknown", needs: [Need { sensor_id: "nothing", rate: 1 }] }
     expect team.ann.send(Server.requests.submit(fp1, unknown)) fails e and e.kind is :not_found
 
-    wait(144h)
+    let_the_day_pass()
     expect team.submit(team.ann, fp1, "Late", [("Fuel flow", 1)]) fails e
       and e.message.contains("day has passed")
   })
@@ -210,7 +211,7 @@ test "the form prices a request as it's typed, and sends it once" with test_tabs
 
     tab.set_network(:lost_reply(1))
     tab.click("Send to the desk")
-    wait(20s)
+    let_the_page_retry()
     expect tab.texts(css("#waiting .price strong")) == ["Free", "+300", "+350", "+260"]
   })
 }
@@ -267,12 +268,12 @@ test "the form quotes nothing for a request that has been approved meanwhile" wi
     expect tab.texts(css(".quote dd")) == ["500", "200", "300"]
     stall = copy team.desk(fp1).requests[3].entry.id
     team.approve(fp1, [stall])
-    wait(15s)
+    let_pages_catch_up()
     expect tab.texts(css(".quote dd")) == []
     expect tab.is_visible("“Stall” has been approved. Withdraw it before you change it.")
 
     team.ann.send(team.withdrawal(fp1, stall))
-    wait(15s)
+    let_pages_catch_up()
     expect tab.texts(css(".quote dd")) == ["500", "200", "300"]
   })
 }
@@ -309,7 +310,7 @@ test "a withdrawal doesn't promise a revision once the run's day has passed" wit
   play(() => {
     team = Team()
     fp1 = team.busy_run()
-    wait(144h)
+    let_the_day_pass()
     tab = team.bo.open_tab("/runs/{fp1}")
     tab.click("Withdraw Drag")
     expect not tab.has_text(css("dialog"), "You can revise it later")
@@ -317,11 +318,11 @@ test "a withdrawal doesn't promise a revision once the run's day has passed" wit
 }
 
 test "a withdrawal is said to be final just when it is" with test_tabs {
-  (title, delay) = (each("Drag", "Bouncing"), each(0h, 144h))
+  (title, has_passed) = (each("Drag", "Bouncing"), each(false, true))
   play(() => {
     team = Team()
     fp1 = team.busy_run()
-    wait(delay)
+    if has_passed { let_the_day_pass() }
     tab = team.bo.open_tab("/runs/{fp1}")
     tab.click("Withdraw {title}")
     is_called_final = tab.has_text(css("dialog"), "you can't ask for it again on this run")

@@ -37,7 +37,7 @@ test "runs are listed by day, and stay open until theirs is over everywhere" wit
     team = Team()
     _ = team.tea.send(Server.runs.plan(monza("FP3", day: "2027-03-06")))
     _ = team.tea.send(Server.runs.plan(monza("FP1", day: "2027-03-01")))
-    wait(26h)
+    wait(26h)  // 1 March isn't over everywhere until noon UTC on 2 March, an hour after this.
     expect team.ann.send(Server.runs.list()).map(it => (it.details.name, it.phase))
       == [("FP1", :open), ("FP3", :open)]
     wait(2h)

@@ -9,6 +9,7 @@ import ./decisions
 import ./helpers/accounts { signed_in }
 import ./helpers/page { readouts }
 import ./helpers/team { Team, monza }
+import ./helpers/waiting { let_pages_catch_up, let_the_day_pass }
 import ./main { play }
 import ./requests
 import ./runs
@@ -54,7 +55,7 @@ test "a channel is missing until an approved request records it at its rate or f
     expect warning(tab) == oil_and_water
 
     team.approve(fp1, [id])
-    wait(15s)
+    let_pages_catch_up()
     expect warning(tab) == if rate == 99 { "Oil pressure at 100 Hz" } else { "" }
     expect tab.is_visible("1 standing channel is missing") == (rate == 99)
     expect tab.is_visible(css(".standing-warning")) == (rate == 99)
@@ -118,7 +119,7 @@ test "one press adds them all, approved and High, and they outlast the request t
     expect readouts(tab)[0] == "810" and warning(tab) == "" and not tab.is_visible(button)
 
     team.bo.send(team.withdrawal(fp1, team.id_of(fp1, "Bouncing")))
-    wait(15s)
+    let_pages_catch_up()
     expect readouts(tab)[0] == "460" and warning(tab) == ""
     expect team.desk(fp1).channels.has(Need { sensor_id: team.sensor("Yaw rate").id, rate: 50 })
   })
@@ -177,7 +178,7 @@ test "a retired sensor is neither missing nor asked for, until it's put back" {
     expect readouts(tab)[0] == "800"
 
     team.set_retired("Water temperature", false)
-    wait(15s)
+    let_pages_catch_up()
     expect warning(tab) == "Water temperature at 10 Hz"
   })
 }
@@ -202,7 +203,7 @@ test "a press whose reply is lost makes one request, and isn't reported as refus
     tab = team.tea.open_tab("/runs/{fp1}")
     tab.set_network(:lost_reply(1))
     tab.click(button)
-    wait(1m)
+    wait(1m)  // The page has stopped sending it again by then.
     expect tab.texts(css(".request h3")) == ["Standing channels"]
     expect not tab.screen().contains("missing")
   })
@@ -212,7 +213,7 @@ test "a run whose day has passed still warns, and refuses the press" {
   play(() => {
     team = Team.with_standing_rates()
     fp1 = team.run_with_two_approved()
-    wait(144h)
+    let_the_day_pass()
     tab = team.tea.open_tab("/runs/{fp1}")
     tab.click(button)
     expect tab.has_text(css("body"), "This run's day has passed, so it takes no more requests.")

@@ -5,6 +5,7 @@ import server/scenarios { becomes_true, wait }
 import ./decisions
 import ./helpers/page { bar, readouts, set_priority }
 import ./helpers/team { Team }
+import ./helpers/waiting { let_pages_catch_up, let_the_day_pass }
 import ./main { play }
 import ./usual_sensors
 
@@ -181,13 +182,13 @@ test "the page says that there's nothing to change, until the desk changes" with
 
     _ = team.submit(team.ann, fp1, "Slip", [("Wheel speed", 600)])
     _ = team.submit(team.bo, fp1, "Braking", [("Brake pressure", 599)])
-    wait(15s)
+    let_pages_catch_up()
     expect remark(tab) == ""
     tab.click("Suggest a list")
     expect tab.is_checked("Try with others: Braking")
     tab.click("Approve Slip")
     tab.click("Suggest a list")
-    wait(15s)
+    let_pages_catch_up()
     expect remark(tab) == "There's nothing to change." and bar(tab) == []
   })
 }
@@ -201,7 +202,7 @@ test "with over twenty candidates, the page says that the list may not be the be
     expect remark(tab) == ""
 
     _ = team.submit(team.ann, fp1, "Late", [("Driveshaft torque", 2_000)])
-    wait(15s)
+    let_pages_catch_up()
     tab.click("Suggest a list")
     caveat = "With so many requests, this list may not be the best."
     expect remark(tab) == caveat
@@ -223,7 +224,7 @@ test "a suggestion that crosses a change to the desk isn't shown in part" with t
     team.rank(fp1, "Kerbs", :high)  // The page hasn't heard of this yet.
     tab.click("Suggest a list")
     expect ticked(tab) == [] and tab.has_text(css("body"), "The desk has just changed.")
-    wait(15s)
+    let_pages_catch_up()
     tab.click("Suggest a list")
     expect ticked(tab) == ["Bouncing", "Drag", "Kerbs"]
   })
@@ -265,7 +266,7 @@ test "telemetry is offered a suggestion until the lock, even once the day has pa
   play(() => {
     team = Team()
     fp1 = team.busy_run()
-    wait(each(0h, 144h))
+    if each(false, true) { let_the_day_pass() }
     expect not team.ann.open_tab("/runs/{fp1}").is_visible("Suggest a list")
     tab = team.tea.open_tab("/runs/{fp1}")
     tab.click("Suggest a list")

@@ -4,6 +4,7 @@ import server/scenarios { wait }
 import ./helpers/accounts { signed_in }
 import ./helpers/page { bar, readouts }
 import ./helpers/team { Team }
+import ./helpers/waiting { let_pages_catch_up, let_the_page_retry }
 import ./main { play }
 
 with scenarios
@@ -128,7 +129,7 @@ test "anyone can try a swap, whose savings and costs don't add up, and telemetry
     tea.click("Try with others: Stall")
     tea.set_network(each(:ok, :lost_reply(1)))
     tea.click("Apply the swap")
-    wait(20s)
+    let_the_page_retry()
     expect tea.texts(css("#left-out :is(h3, .verdict)"))
       == ["Bouncing", "Deferred It was taken off to make room."]
     expect bar(tea) == [] and bar(ann) == [] and readouts(ann)[0] == "950"
@@ -143,7 +144,7 @@ test "the bar names all that would come off, even if nothing goes on" with test_
     team = Team()
     tab = team.tea.open_tab("/runs/{team.busy_run()}")
     team.set_retired("Yaw rate", true)
-    wait(15s)
+    let_pages_catch_up()
     tab.click("Try taking off: Bouncing")
     tab.click("Try taking off: Aero map")
     expect bar(tab) == [
@@ -176,7 +177,7 @@ test "a swap is judged on the run as it stands when it reaches the server" with 
       :approve_drag => admin.send(team.approval(fp1, [team.id_of(fp1, "Drag")]))
     }
 
-    wait(6s)
+    wait(6s)  // The late swap has reached the server by then.
     if rival is :approve_drag {
       expect team.titles(fp1, :approved) == ["Aero map", "Drag", "Kerbs"]
       expect team.desk(fp1).run.load == 950
@@ -197,7 +198,7 @@ test "if a swap loses one of its ticks, what's left isn't applied unread" with t
     tab.click("Try with others: Drag")
     (ranked, load) = each(("Bouncing", 700), ("Drag", 300))
     signed_in("admin").send(team.ranking(fp1, ranked, :high))
-    wait(15s)
+    let_pages_catch_up()
     expect bar(tab).has("The load would be {load} samples/s.")
     tab.click(css(".batch-bar .primary"))
     expect tab.has_text(css("body"), "has changed since")

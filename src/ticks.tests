@@ -6,6 +6,7 @@ import ./helpers/bench { Bench }
 import ./helpers/model { Call, Card, Model, Person, draw_rates }
 import ./helpers/page { bar, readouts }
 import ./helpers/team { Team }
+import ./helpers/waiting { let_pages_catch_up }
 import ./main { play }
 
 with scenarios, test_tabs
@@ -44,9 +45,9 @@ test "ticks outlast a look at the logger's list, unless their request changes me
 
     tab.click("Logger list")
     team.rank(fp1, "Stall", :high)
-    wait(15s)
+    let_pages_catch_up()
     team.rank(fp1, "Stall", :normal)
-    wait(15s)
+    let_pages_catch_up()
     tab.click("Requests")
     expect tab.is_checked(bouncing) and not tab.is_checked(stall)
     expect bar(tab).has("The load would be 300 samples/s.")
@@ -98,7 +99,7 @@ fn change_card(edit rng: Rng, edit bench: Bench, edit model: Model, tab: Browser
     press_until_saved(tab, if kind == 0 { "Approve {card.title}" } else { "Defer it" })
   }
 
-  wait(15s)
+  let_pages_catch_up()
 }
 
 // A first press may be stopped, to point out someone else's change.

@@ -8,6 +8,7 @@ import ./decisions
 import ./helpers/model { Probe }
 import ./helpers/page { bar, cannot_measure, panel_words, pick_sensor, quoted_cost, row_remarks }
 import ./helpers/team { Team, monza }
+import ./helpers/waiting { let_pages_catch_up, let_the_day_pass }
 import ./main { play }
 import ./runs
 
@@ -135,7 +136,7 @@ test "the desk says what's wrong before anything is pressed, until the sensor is
     tab.click("Try with others: Stall")
     team.set_retired("Floor pressure", true)
     team.set_retired("Yaw rate", true)
-    wait(15s)
+    let_pages_catch_up()
     expect tab.texts(css(".sensor")).filter(it => it.contains("("))
       == ["Floor pressure (retired)", "Floor pressure (retired)", "Yaw rate (retired)"]
     expect tab.texts(css(".request > .warning")) == [
@@ -148,7 +149,7 @@ test "the desk says what's wrong before anything is pressed, until the sensor is
 
     team.set_retired("Floor pressure", false)
     team.set_retired("Yaw rate", false)
-    wait(15s)
+    let_pages_catch_up()
     expect tab.count(css(".request .warning")) == 0 and not tab.is_disabled("Approve Stall")
     tab.click("Approve together")
     expect team.desk(fp1).run.load == 1_000
@@ -156,13 +157,13 @@ test "the desk says what's wrong before anything is pressed, until the sensor is
 }
 
 test "a run is marked until it's locked, even once its day has passed" {
-  (is_locked, delay) = (each(false, true), each(0h, 144h))
+  (is_locked, has_passed) = (each(false, true), each(false, true))
   play(() => {
     team = Team()
     fp1 = team.busy_run()
     if is_locked { team.tea.send(team.locking(fp1)) }
     team.set_retired("Yaw rate", true)
-    wait(delay)
+    if has_passed { let_the_day_pass() }
     tab = team.bo.open_tab("/runs/{fp1}")
     expect tab.count(css(".sensor .warning, .request > .warning")) == if is_locked { 0 } else { 2 }
     tab.click("Logger list")
@@ -178,7 +179,7 @@ test "the bar shows the load of what the car can't measure, and doesn't say that
     tab = team.tea.open_tab("/runs/{team.run_with_two_waiting()}")
     tab.click("Try with others: Stall")
     team.set_retired("Floor pressure", true)
-    wait(15s)
+    let_pages_catch_up()
     expect bar(tab).filter(line => not line.is_empty()) == [
       "1 request would add 300 samples/s",
       "The load would be 1,000 samples/s.",
@@ -194,7 +195,7 @@ test "the bar shows the load of what the car can't measure, and doesn't say that
 
     tab.click("Try with others: Kerbs")
     team.set_retired("Floor pressure", false)
-    wait(15s)
+    let_pages_catch_up()
     expect bar(tab)[1..] == ["The load would be 1,000 samples/s.", "That fits, and leaves 0 free."]
   })
 }
@@ -241,7 +242,7 @@ test "a new request's form marks a sensor that's retired while it's being writte
     pick_sensor(tab, "fuel")
     expect panel_words(tab) == "That fits, and leaves 200 free."
     team.set_retired("Fuel flow", true)
-    wait(15s)
+    let_pages_catch_up()
     expect row_remarks(tab) == ["retired"] and panel_words(tab) == cannot_measure
   })
 }
@@ -282,7 +283,7 @@ test "whatever is typed or happens to the sensors, a form says just what the car
         }
       }
 
-      wait(15s)
+      let_pages_catch_up()
       marks = List<Text>
         .filled_by(3, at => {
           if is_retired[at] {

@@ -6,6 +6,7 @@ import ../share/run_details { RunDetails }
 import ./decisions
 import ./helpers/accounts { signed_in }
 import ./helpers/team { Team, monza }
+import ./helpers/waiting { let_pages_catch_up }
 import ./main { play }
 import ./runs
 
@@ -17,7 +18,7 @@ test "a request that has just been revised isn't declined for what it used to as
     fp1 = team.busy_run()
     (tab, kerbs) = (team.tea.open_tab("/runs/{fp1}"), copy team.desk(fp1).requests[4].entry.id)
     _ = team.bo.send(team.revision(fp1, kerbs, [("Front ride height", 400)]))
-    wait(15s)
+    let_pages_catch_up()
     tab.click("Decline Kerbs")
     tab.type("Reason", "There's no room for 650 Hz.")
     tab.click("Decline it")
@@ -46,7 +47,7 @@ test "an author who is revising a request is told that it has been declined, and
     (tab, drag) = (team.bo.open_tab("/runs/{fp1}"), copy team.desk(fp1).requests[2].entry)
     tab.click("Revise Drag")
     team.tea.send(Server.decisions.decline(fp1, Seen.of(drag), "The pitot is cracked."))
-    wait(15s)
+    let_pages_catch_up()
     expect tab.has_text(css("main"), "The pitot is cracked.")
   })
 }
@@ -66,7 +67,7 @@ test "the revision form shows whatever a revision would undo, as the desk does" 
       else => team.bo.send(team.withdrawal(fp1, drag.id))
     }
 
-    wait(15s)
+    let_pages_catch_up()
     if not is_form_open { tab.click("Revise Drag") }
     expect tab.texts(css(".verdict")) == [outcome]
   })
@@ -133,13 +134,13 @@ test "each decision is stopped once by a change to what it's about, whenever tha
       }
     }
 
-    if has_reached_page { wait(15s) }
+    if has_reached_page { let_pages_catch_up() }
     before = team.tea.send(Server.runs.list())
     decide(tab, decision)
     expect team.tea.send(Server.runs.list()) == before
     expect tab.has_text(css("body"), "has changed since")
 
-    wait(15s)
+    let_pages_catch_up()
     decide(tab, decision)
     expect team.tea.send(Server.runs.list()) != before
   })
