@@ -53,7 +53,7 @@ test "an engineer isn't sent the address of a request's author, or of who locked
   play(() => {
     team = Team()
     fp1 = team.busy_run()
-    anns = team.desk(fp1).requests[0].entry.id
+    anns = team.id_of(fp1, "Aero map")
     refusal = team.bo.post_call(team.withdrawal(fp1, anns))
     expect refusal.status() == 403 and not refusal.contains("@example.com")
     team.tea.send(team.locking(fp1))

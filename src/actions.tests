@@ -1,7 +1,7 @@
 // Tries every action from every status, by each kind of person, in each phase of a run. The tables
 // here are written from NOTES.md, and not from those in access.stet.
 import calls { Seen }
-import server/scenarios { TestClient, wait }
+import server/scenarios { TestClient }
 import ../share/ask { RequestAction, Status }
 import ../share/run_details { Phase }
 import ./decisions
@@ -44,12 +44,12 @@ table status_after(action: RequestAction) -> Status? {
 }
 
 fn act(team: Team, client: TestClient, run_id: Str, id: Text, action: RequestAction) {
-  seen = Seen.of(team.entry(run_id, id))
   match action {
     :approve => client.send(team.approval(run_id, [id]))
-    :defer => client.send(Server.decisions.defer(run_id, seen, "Later."))
-    :decline => client.send(Server.decisions.decline(run_id, seen, "No."))
-    :prioritize => client.send(Server.decisions.set_priority(run_id, seen, :high))
+    :defer => client.send(team.deferral(run_id, id, "Later."))
+    :decline => client.send(team.declining(run_id, id))
+    :prioritize =>
+      client.send(Server.decisions.set_priority(run_id, Seen.of(team.entry(run_id, id)), :high))
     :revise => _ = client.send(team.revision(run_id, id, [("Yaw rate", 2)]))
     :withdraw => client.send(team.withdrawal(run_id, id))
   }

@@ -155,7 +155,7 @@ test "whatever interrupts a form, all of it comes back, and is what's sent" {
         open_form(tab, is_revision)
       }
       :approval => {
-        team.approve(fp1, [team.desk(fp1).requests[4].entry.id])
+        team.approve(fp1, [team.id_of(fp1, "Kerbs")])
         let_pages_catch_up()
         tab.click("Monza · FP1")
         tab.click("Withdraw Kerbs")

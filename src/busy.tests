@@ -2,7 +2,7 @@
 // any press has waited, the page dims a button that has `aria-busy`, even if that's "false".
 import test_tabs { BrowserTab, css }
 import server/scenarios { wait }
-import ./helpers/page { readouts }
+import ./helpers/page { defer, readouts }
 import ./helpers/team { Team }
 import ./helpers/waiting { let_pages_catch_up }
 import ./main { play }
@@ -23,8 +23,7 @@ test "the button that suggests a list looks busy only while a suggestion is on i
     let_pages_catch_up()
     tab.click("Add the standing channels")
     expect tab.has_text(css("body"), "There's no room.") and dimmed(tab) == []
-    tab.click("Defer Stall")
-    tab.click("Defer it")
+    defer(tab, "Stall")
     tab.click("Add the standing channels")
     expect readouts(tab)[0] == "750" and dimmed(tab) == []
 

@@ -1,7 +1,7 @@
 // What a request's form says once its run is locked, or its day has passed.
 import calls { Edit }
 import test_tabs { BrowserTab, css }
-import server/scenarios { wait }
+import server/scenarios
 import ./helpers/page {
   cannot_measure, no_rate, panel_words, pick_sensor, quoted_cost, row_remarks,
 }
@@ -25,7 +25,7 @@ test "on a phone, a revision's form says beside its button that the run has been
   play(() => {
     team = Team()
     fp1 = team.run_with_two_waiting()
-    kerbs = team.entry(fp1, team.id_of(fp1, "Kerbs"))
+    kerbs = team.request(fp1, "Kerbs").entry
     tab = team.bo.open_tab("/runs/{fp1}")
     tab.resize(390, 800)
     tab.click("Revise Kerbs")

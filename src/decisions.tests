@@ -69,19 +69,14 @@ test "a request that has been revised or withdrawn isn't decided from an old scr
   play(() => {
     team = Team()
     fp1 = team.plan("FP1")
-    seen = team.entry(fp1, team.submit(team.ann, fp1, "Slip", [("Wheel speed", 80)]))
-    faster = team.ask("Slip", [("Wheel speed", 800)])
-    _ = team.ann.send(Server.requests.revise(fp1, seen.id, Edit.of(seen.ask, faster)))
-    old_calls = [
-      Server.decisions.approve(fp1, Seen.of([seen])),
-      Server.decisions.defer(fp1, Seen.of(seen), ""),
-      Server.decisions.decline(fp1, Seen.of(seen), "No."),
-    ]
+    id = team.submit(team.ann, fp1, "Slip", [("Wheel speed", 80)])
+    old_calls = [team.approval(fp1, [id]), team.deferral(fp1, id), team.declining(fp1, id)]
+    _ = team.ann.send(team.revision(fp1, id, [("Wheel speed", 800)]))
     for call in old_calls {
       expect team.tea.send(call) fails e and e.code == "changed_elsewhere"
     }
 
-    team.ann.send(Server.requests.withdraw(fp1, Seen.of(team.entry(fp1, seen.id))))
+    team.ann.send(team.withdrawal(fp1, id))
     for call in old_calls {
       expect team.tea.send(call) fails e and e.message == "“Slip” has been withdrawn."
     }
@@ -97,18 +92,12 @@ test "an approved request can't be revised, but telemetry can take its room back
     entry = team.entry(fp1, id)
     expect team.ann.send(Server.requests.revise(fp1, id, Edit.of(entry.ask, entry.ask))) fails e
       and e.message.contains("Withdraw it before")
-    expect team.tea.send(Server.decisions.decline(fp1, Seen.of(entry), " ")) fails e
-      and e.message == "Tell them why it's declined."
+    expect team.decline(fp1, id, " ") fails e and e.message == "Tell them why it's declined."
 
-    team.tea.send(
-      each(
-        Server.decisions.defer(fp1, Seen.of(entry), "Later."),
-        Server.decisions.decline(fp1, Seen.of(entry), "Later."),
-      )
-    )
-    expect team.desk(fp1).run.load == 0 and team.desk(fp1).requests[0].note == "Later."
+    team.tea.send(each(team.deferral(fp1, id, "Later."), team.declining(fp1, id, "Later.")))
+    expect team.desk(fp1).run.load == 0 and team.request(fp1, "Slip").note == "Later."
     team.approve(fp1, [id])
-    expect team.desk(fp1).run.load == 800 and team.desk(fp1).requests[0].note == ""
+    expect team.desk(fp1).run.load == 800 and team.request(fp1, "Slip").note == ""
   })
 }
 
@@ -116,12 +105,8 @@ test "an engineer can't decide, even on their own request" {
   play(() => {
     team = Team()
     fp1 = team.plan("FP1")
-    entry = team.entry(fp1, team.submit(team.ann, fp1, "Slip", [("Wheel speed", 80)]))
-    for call in [
-      team.approval(fp1, [entry.id]),
-      Server.decisions.defer(fp1, Seen.of(entry), ""),
-      Server.decisions.decline(fp1, Seen.of(entry), "No."),
-    ] {
+    id = team.submit(team.ann, fp1, "Slip", [("Wheel speed", 80)])
+    for call in [team.approval(fp1, [id]), team.deferral(fp1, id), team.declining(fp1, id)] {
       expect team.ann.send(call) fails e and e.kind is :forbidden
     }
   })
@@ -173,14 +158,14 @@ test "every change to a locked run is refused" {
     team = Team()
     fp1 = team.busy_run()
     team.tea.send(team.locking(fp1))
-    (aero, stall) = (copy team.desk(fp1).requests[0].entry, copy team.desk(fp1).requests[3].entry)
+    (aero, stall) = (team.request(fp1, "Aero map").entry, team.request(fp1, "Stall").entry)
     replies = [
       team.ann.post_call(Server.requests.submit(fp1, stall.ask)),
       team.ann.post_call(Server.requests.revise(fp1, stall.id, Edit.of(stall.ask, stall.ask))),
       team.ann.post_call(Server.requests.withdraw(fp1, Seen.of(aero))),
       team.tea.post_call(team.approval(fp1, [stall.id])),
-      team.tea.post_call(Server.decisions.defer(fp1, Seen.of(aero), "")),
-      team.tea.post_call(Server.decisions.decline(fp1, Seen.of(aero), "No.")),
+      team.tea.post_call(team.deferral(fp1, aero.id)),
+      team.tea.post_call(team.declining(fp1, aero.id)),
       team.tea.post_call(team.swapping(fp1, ["Aero map"])),
       team.tea.post_call(team.ranking(fp1, "Stall", :high)),
       team.tea.post_call(Server.runs.update(fp1, Edit.of(monza("FP1"), monza("FP2")))),

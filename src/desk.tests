@@ -1,12 +1,11 @@
 // Each figure here was worked out by hand from `Team.busy_run`.
-import calls { Edit }
-import test_tabs { BrowserTab, css }
-import server/scenarios { becomes_true, wait }
-import ./helpers/page { readouts }
+import calls
+import test_tabs { css }
+import server/scenarios { becomes_true }
+import ./helpers/page { decline, defer, readouts }
 import ./helpers/team { Team, monza }
 import ./helpers/waiting { let_the_day_pass, let_the_page_retry }
 import ./main { play }
-import ./requests
 import ./runs
 
 with scenarios
@@ -99,7 +98,7 @@ test "only a list that can't change has the final name, and a draft has the same
     expect file.text().lines()[1..]
       == ["Front ride height,Aero,400", "Pitot airspeed,Aero,200", "Yaw rate,Chassis,100"]
 
-    withdrawal = team.withdrawal(fp1, team.desk(fp1).requests[0].entry.id)
+    withdrawal = team.withdrawal(fp1, team.id_of(fp1, "Aero map"))
     can_change = team.ann.post_call(withdrawal).status() == 200
     expect file.name == "2027-03-05 Monza FP1{if can_change { " (draft)" } else { "" }}.csv"
   })
@@ -189,9 +188,7 @@ test "a press is stopped once if the request has just been revised" with test_ta
     tab = team.tea.open_tab("/runs/{fp1}")
     tab.click("Try with others: Drag")
     tab.click("Try with others: Stall")
-    drag = copy team.desk(fp1).requests[2].entry
-    faster = team.ask("Drag", [("Pitot airspeed", 450)])
-    _ = team.bo.send(Server.requests.revise(fp1, drag.id, Edit.of(drag.ask, faster)))
+    _ = team.bo.send(team.revision(fp1, team.id_of(fp1, "Drag"), [("Pitot airspeed", 450)]))
     expect becomes_true(15s, () => tab.is_visible("450 Hz"))
 
     // The revision has unticked Drag, which leaves Stall in the batch.
@@ -208,12 +205,8 @@ test "an author reads why their request was deferred or declined" with test_tabs
     team = Team()
     address = "/runs/{team.busy_run()}"
     tea = team.tea.open_tab(address)
-    tea.click("Defer Kerbs")
-    tea.type("Note for its author", "No room today.")
-    tea.click("Defer it")
-    tea.click("Decline Drag")
-    tea.type("Reason", "We have that from Imola.")
-    tea.click("Decline it")
+    defer(tea, "Kerbs", "No room today.")
+    decline(tea, "Drag", "We have that from Imola.")
     expect team.bo.open_tab(address).texts(css("#left-out .verdict"))
       == ["Declined We have that from Imola.", "Deferred No room today."]
   })

@@ -1,9 +1,8 @@
 // A dialog that asks before a decision says what's true of the desk, for as long as it's open.
-import calls { Edit, Seen }
+import calls { Edit }
 import random
 import test_tabs { BrowserTab, css }
 import server/scenarios { wait }
-import ./decisions
 import ./helpers/accounts { signed_in }
 import ./helpers/bench { Bench }
 import ./helpers/model { Card, Model, Person, Probe, draw_calls }
@@ -76,7 +75,7 @@ test "the withdrawal's dialog follows the saving, which doesn't stop the withdra
     team.approve(fp1, [same])
     let_pages_catch_up()
     expect tab.has_text(css("dialog"), "That frees 0 samples/s")
-    team.tea.send(Server.decisions.defer(fp1, Seen.of(team.entry(fp1, same)), ""))
+    team.defer(fp1, same)
     let_pages_catch_up()
     expect tab.has_text(css("dialog"), "That frees 400 samples/s")
 
@@ -195,7 +194,7 @@ test "a withdrawal's dialog follows a new title, and the end of the run's day" {
     team = Team()
     fp1 = team.run_with_stall()
     wait(122h + 55m)  // The day is over everywhere at noon UTC on 6 March.
-    (tab, stall) = (team.ann.open_tab("/runs/{fp1}"), team.entry(fp1, team.id_of(fp1, "Stall")))
+    (tab, stall) = (team.ann.open_tab("/runs/{fp1}"), team.request(fp1, "Stall").entry)
     tab.click("Withdraw Stall")
     renaming = Edit.of(stall.ask, team.ask("Porpoising", [("Yaw rate", 1)]))
     _ = team.ann.send(Server.requests.revise(fp1, stall.id, renaming))

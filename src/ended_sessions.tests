@@ -3,7 +3,7 @@ import calls { Edit }
 import test_tabs { BrowserTab, css }
 import server/scenarios { anonymous, becomes_true, wait }
 import ./helpers/accounts { id_of, sign_in_by_form, signed_in }
-import ./helpers/page { pick_sensor }
+import ./helpers/page { pick_sensor, start_declining }
 import ./helpers/team { Team, monza }
 import ./helpers/waiting { let_pages_catch_up }
 import ./main { play }
@@ -83,8 +83,7 @@ test "a slow sign-in says so, and then brings back the warning of a doubtful sav
   play(() => {
     team = Team()
     tab = team.tea.open_tab("/runs/{team.run_with_two_waiting()}")
-    tab.click("Decline Stall")
-    tab.type("Reason", "We have that from Imola.")
+    start_declining(tab, "Stall", "We have that from Imola.")
     tab.set_network(:lost_reply(1))
     tab.click("Decline it")
     end_session(tab, "tea")
@@ -133,8 +132,7 @@ fn leave(tab: BrowserTab, leftover: Leftover, team: Team, run_id: Str) {
       tab.click("Monza · FP2 · Mar 5, 2027")
     }
     :quoted_typing => {
-      tab.click("Decline Stall")
-      tab.type("Reason", "We have that from Imola.")
+      start_declining(tab, "Stall", "We have that from Imola.")
       team.ann.send(team.withdrawal(run_id, team.id_of(run_id, "Stall")))
       expect becomes_true(15s, () => tab.texts(css("#notices")).any(it => it.contains("Imola")))
     }
@@ -154,8 +152,7 @@ fn leave(tab: BrowserTab, leftover: Leftover, team: Team, run_id: Str) {
       expect shows(tab, "Keep mine")
     }
     :late_press | :lost_reply => {
-      tab.click("Decline Stall")
-      tab.type("Reason", "We have that from Imola.")
+      start_declining(tab, "Stall", "We have that from Imola.")
       tab.set_network(if leftover is :late_press { :late_request(1s) } else { :lost_reply(1) })
       tab.click("Decline it")
     }

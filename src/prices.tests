@@ -2,7 +2,7 @@
 // desks, and then with what approving or withdrawing really does.
 import random { Rng }
 import test_tabs { BrowserTab, css }
-import server/scenarios { wait }
+import server/scenarios
 import ./helpers/bench { Bench }
 import ./helpers/model { Action, Call, Card, Model, Person, Probe, Setting, draw_rates }
 import ./helpers/page { readouts }

@@ -1,6 +1,6 @@
 // Which requests matter most.
-import test_tabs { BrowserTab, css }
-import server/scenarios { kill, start, wait }
+import test_tabs { css }
+import server/scenarios { kill, start }
 import ../share/ask { Priority }
 import ./helpers/page { set_priority }
 import ./helpers/team { Team }
@@ -42,9 +42,12 @@ test "a priority changes no status and no load" {
     team = Team()
     fp1 = team.busy_run()
     var expected = team.desk(fp1)
-    (at, priority) = (each(1, 4), each(Priority.all))
-    team.rank(fp1, expected.requests[at].entry.ask.title, priority)
-    expected.requests[at].entry.priority = priority
+    (title, priority) = (each("Bouncing", "Kerbs"), each(Priority.all))
+    team.rank(fp1, title, priority)
+    for edit request in expected.requests {
+      if request.entry.ask.title == title { request.entry.priority = priority }
+    }
+
     expect team.desk(fp1) == expected
   })
 }
@@ -112,9 +115,10 @@ test "a request isn't made High for what it used to ask" with test_tabs {
     _ = team.bo.send(team.revision(fp1, team.id_of(fp1, "Kerbs"), [("Yaw rate", 50)]))
     if each(false, true) { let_pages_catch_up() }
     set_priority(tab, "Kerbs", :high)
-    expect tab.has_text(css("body"), "has changed since") and priorities(team, fp1)[4] is :normal
+    expect tab.has_text(css("body"), "has changed since")
+      and team.request(fp1, "Kerbs").entry.priority is :normal
     let_pages_catch_up()
     set_priority(tab, "Kerbs", :high)
-    expect priorities(team, fp1)[4] is :high
+    expect team.request(fp1, "Kerbs").entry.priority is :high
   })
 }

@@ -1,8 +1,7 @@
-import test_tabs { BrowserTab, css }
-import server/scenarios { anonymous, kill, start, wait }
+import test_tabs { css }
+import server/scenarios { anonymous, kill, start }
 import ../share/logger { Need }
 import ../share/sensor { SensorDetails }
-import ./decisions
 import ./helpers/page { pick_sensor }
 import ./helpers/team { Team, monza }
 import ./helpers/waiting { let_pages_catch_up, let_the_day_pass, let_the_page_retry }
@@ -128,12 +127,11 @@ test "the requests for a retired sensor keep their costs, and can be deferred an
     team.set_retired("Pitot airspeed", true)
     expect team.desk(fp1).requests == before.requests and team.desk(fp1).channels == before.channels
 
-    (aero, bouncing) = (before.requests[0].entry, before.requests[1].entry)
-    team.ann.send(team.withdrawal(fp1, aero.id))
+    team.ann.send(team.withdrawal(fp1, team.id_of(fp1, "Aero map")))
     expect team.desk(fp1).run.load == 600
     expect team.desk(fp1).channels
       .has(Need { sensor_id: team.sensor("Pitot airspeed").id, rate: 100 })
-    team.tea.send(Server.decisions.defer(fp1, Seen.of(bouncing), ""))
+    team.defer(fp1, team.id_of(fp1, "Bouncing"))
     expect team.desk(fp1).run.load == 0
   })
 }
@@ -151,10 +149,10 @@ test "a revision has to drop a retired sensor, unless it has been put back" {
     expect team.entry(fp1, id).status is :withdrawn
 
     _ = team.ann.send(team.revision(fp1, id, [("Fuel flow", 10)]))
-    expect team.desk(fp1).requests[0].margin == 10
+    expect team.request(fp1, "Balance").margin == 10
     team.set_retired("Yaw rate", false)
     _ = team.ann.send(team.revision(fp1, id, both))
-    expect team.desk(fp1).requests[0].margin == 110
+    expect team.request(fp1, "Balance").margin == 110
   })
 }
 
@@ -266,7 +264,7 @@ test "the form quotes nothing for a request that has been approved meanwhile" wi
     tab = team.ann.open_tab("/runs/{fp1}")
     tab.click("Revise Stall")
     expect tab.texts(css(".quote dd")) == ["500", "200", "300"]
-    stall = copy team.desk(fp1).requests[3].entry.id
+    stall = team.id_of(fp1, "Stall")
     team.approve(fp1, [stall])
     let_pages_catch_up()
     expect tab.texts(css(".quote dd")) == []

@@ -1,7 +1,6 @@
-import calls { Seen }
+import calls
 import test_tabs { css, open_tab }
 import server/scenarios { anonymous, kill, power_loss, start }
-import ./decisions
 import ./helpers/accounts { invited, sign_in_by_form, signed_in }
 import ./helpers/team { Team, name_is_taken, new_sensor }
 import ./main { play }
@@ -160,11 +159,11 @@ test "a request holds its sensor whatever has become of it, on a locked run too"
     team = Team()
     fp1 = team.plan("FP1")
     names = ["Yaw rate", "Wheel speed", "Fuel flow", "Oil pressure", "Engine speed"]
-    ids = names.map(name => team.submit(team.ann, fp1, name, [(name, 100)]))
-    team.approve(fp1, [ids[0]])
-    team.ann.send(team.withdrawal(fp1, ids[1]))
-    team.tea.send(Server.decisions.defer(fp1, Seen.of(team.entry(fp1, ids[2])), ""))
-    team.tea.send(Server.decisions.decline(fp1, Seen.of(team.entry(fp1, ids[3])), "No."))
+    for name in names { _ = team.submit(team.ann, fp1, name, [(name, 100)]) }
+    team.approve(fp1, [team.id_of(fp1, "Yaw rate")])
+    team.ann.send(team.withdrawal(fp1, team.id_of(fp1, "Wheel speed")))
+    team.defer(fp1, team.id_of(fp1, "Fuel flow"))
+    team.decline(fp1, team.id_of(fp1, "Oil pressure"))
     if each(false, true) { team.tea.send(team.locking(fp1)) }
     restart(each(Restart.all))
     for name in names { expect is_held(team, name) }

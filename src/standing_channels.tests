@@ -1,11 +1,10 @@
 // A run that lacks standing channels. Each scene starts with standing rates of 100 for oil
 // pressure, 10 for water temperature and 50 for yaw rate.
-import calls { Edit, Seen }
+import calls { Edit }
 import tasks
 import test_tabs { BrowserTab, css }
 import server/scenarios { wait }
 import ../share/logger { Need }
-import ./decisions
 import ./helpers/accounts { signed_in }
 import ./helpers/page { readouts }
 import ./helpers/team { Team, monza }
@@ -109,7 +108,7 @@ test "one press adds them all, approved and High, and they outlast the request t
 
     tab = team.tea.open_tab("/runs/{fp1}")
     tab.click(button)
-    added = copy team.desk(fp1).requests[2]
+    added = team.request(fp1, "Standing channels")
     expect added.is_mine and added.entry.status is :approved and added.entry.priority is :high
     expect added.entry.ask == team.ask("Standing channels", [
       ("Yaw rate", 50), ("Oil pressure", 100), ("Water temperature", 10),
@@ -151,7 +150,7 @@ test "once deferred they're missing again, and a locked run takes no press" {
   play(() => {
     team = Team.with_standing_rates()
     fp1 = team.run_with_two_approved()
-    team.tea.send(Server.decisions.defer(fp1, Seen.of(team.entry(fp1, press(team, fp1))), ""))
+    team.defer(fp1, press(team, fp1))
     tab = team.tea.open_tab("/runs/{fp1}?tab=logger")
     expect readouts(tab)[0] == "700" and warning(tab) == oil_and_water
 
@@ -173,7 +172,7 @@ test "a retired sensor is neither missing nor asked for, until it's put back" {
     expect warning(tab) == "Oil pressure at 100 Hz"
 
     tab.click(button)
-    expect team.desk(fp1).requests[2].entry.ask
+    expect team.request(fp1, "Standing channels").entry.ask
       == team.ask("Standing channels", [("Yaw rate", 50), ("Oil pressure", 100)])
     expect readouts(tab)[0] == "800"
 

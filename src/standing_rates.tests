@@ -1,6 +1,6 @@
 // Giving a sensor a standing rate, and clearing it.
 import calls { Edit }
-import test_tabs { BrowserTab, css }
+import test_tabs { css }
 import server/scenarios { kill, start }
 import ../share/sensor { SensorDetails }
 import ./helpers/team { Team, new_sensor }

@@ -1,7 +1,7 @@
 // The suggested list. Each answer here was worked out by hand.
 import calls { Seen }
 import test_tabs { BrowserTab, css }
-import server/scenarios { becomes_true, wait }
+import server/scenarios { becomes_true }
 import ./decisions
 import ./helpers/page { bar, readouts, set_priority }
 import ./helpers/team { Team }
@@ -33,11 +33,11 @@ test "a suggestion drops what the car can't measure, and leaves out what was def
       team.set_top_rate("Yaw rate", 99)
     }
 
-    drag = team.entry(fp1, team.id_of(fp1, "Drag"))
+    drag = team.id_of(fp1, "Drag")
     match each("defer", "decline", "withdraw") {
-      "defer" => team.tea.send(Server.decisions.defer(fp1, Seen.of(drag), ""))
-      "decline" => team.tea.send(Server.decisions.decline(fp1, Seen.of(drag), "No."))
-      else => team.bo.send(team.withdrawal(fp1, drag.id))
+      "defer" => team.defer(fp1, drag)
+      "decline" => team.decline(fp1, drag)
+      else => team.bo.send(team.withdrawal(fp1, drag))
     }
 
     expect suggested(team, fp1) == ["Bouncing", "Stall"]

@@ -1,10 +1,10 @@
 // What "Approve together" approves, when the ticked requests don't stand still.
 import random { Rng }
 import test_tabs { BrowserTab, css }
-import server/scenarios { wait }
+import server/scenarios
 import ./helpers/bench { Bench }
 import ./helpers/model { Call, Card, Model, Person, draw_rates }
-import ./helpers/page { bar, readouts }
+import ./helpers/page { bar, decline, readouts }
 import ./helpers/team { Team }
 import ./helpers/waiting { let_pages_catch_up }
 import ./main { play }
@@ -17,9 +17,7 @@ test "a request that was ticked and then declined isn't approved with the rest" 
     tab = team.tea.open_tab("/runs/{team.busy_run()}")
     tab.click("Try with others: Drag")
     tab.click("Try with others: Stall")
-    tab.click("Decline Drag")
-    tab.type("Reason", "We have that from Imola.")
-    tab.click("Decline it")
+    decline(tab, "Drag", "We have that from Imola.")
     tab.click("Approve together")
     expect tab.texts(css("#approved h3")) == ["Aero map", "Bouncing", "Stall"]
     expect tab.texts(css(".verdict")) == ["Declined We have that from Imola."]

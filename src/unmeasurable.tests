@@ -1,10 +1,9 @@
 // Requests that the car could measure when they were made, and now can't.
-import calls { Edit, Seen }
+import calls
 import random
 import test_tabs { BrowserTab, css }
-import server/scenarios { wait }
+import server/scenarios
 import ../share/logger { Need }
-import ./decisions
 import ./helpers/model { Probe }
 import ./helpers/page { bar, cannot_measure, panel_words, pick_sensor, quoted_cost, row_remarks }
 import ./helpers/team { Team, monza }
@@ -60,7 +59,7 @@ test "an approved request for a retired sensor keeps its room, and holds up the 
     expect tab.has_text(css("body"), "In “Aero map”, Pitot airspeed is no longer on the car.")
     expect listed_sensors(tab) == ["Yaw rate", "Pitot airspeed (retired)"]
 
-    team.tea.send(Server.decisions.defer(fp1, Seen.of(team.entry(fp1, anns)), ""))
+    team.defer(fp1, anns)
     team.tea.send(team.locking(fp1))
     expect team.desk(fp1).channels == [Need { sensor_id: team.sensor("Yaw rate").id, rate: 250 }]
   })

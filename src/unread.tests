@@ -1,10 +1,10 @@
 // Nothing is decided on the strength of something that has changed since it was read.
-import calls { Edit, Seen }
+import calls { Edit }
 import test_tabs { BrowserTab, css }
-import server/scenarios { wait }
+import server/scenarios
 import ../share/run_details { RunDetails }
-import ./decisions
 import ./helpers/accounts { signed_in }
+import ./helpers/page { decline }
 import ./helpers/team { Team, monza }
 import ./helpers/waiting { let_pages_catch_up }
 import ./main { play }
@@ -16,12 +16,10 @@ test "a request that has just been revised isn't declined for what it used to as
   play(() => {
     team = Team()
     fp1 = team.busy_run()
-    (tab, kerbs) = (team.tea.open_tab("/runs/{fp1}"), copy team.desk(fp1).requests[4].entry.id)
+    (tab, kerbs) = (team.tea.open_tab("/runs/{fp1}"), team.id_of(fp1, "Kerbs"))
     _ = team.bo.send(team.revision(fp1, kerbs, [("Front ride height", 400)]))
     let_pages_catch_up()
-    tab.click("Decline Kerbs")
-    tab.type("Reason", "There's no room for 650 Hz.")
-    tab.click("Decline it")
+    decline(tab, "Kerbs", "There's no room for 650 Hz.")
     expect team.entry(fp1, kerbs).status is :waiting
     expect tab.has_text(css("dialog"), "has changed since")
   })
@@ -44,9 +42,9 @@ test "an author who is revising a request is told that it has been declined, and
   play(() => {
     team = Team()
     fp1 = team.busy_run()
-    (tab, drag) = (team.bo.open_tab("/runs/{fp1}"), copy team.desk(fp1).requests[2].entry)
+    (tab, drag) = (team.bo.open_tab("/runs/{fp1}"), team.id_of(fp1, "Drag"))
     tab.click("Revise Drag")
-    team.tea.send(Server.decisions.decline(fp1, Seen.of(drag), "The pitot is cracked."))
+    team.decline(fp1, drag, "The pitot is cracked.")
     let_pages_catch_up()
     expect tab.has_text(css("main"), "The pitot is cracked.")
   })
@@ -58,13 +56,13 @@ test "the revision form shows whatever a revision would undo, as the desk does" 
   play(() => {
     team = Team()
     fp1 = team.busy_run()
-    (tab, drag) = (team.bo.open_tab("/runs/{fp1}"), copy team.desk(fp1).requests[2].entry)
+    (tab, drag) = (team.bo.open_tab("/runs/{fp1}"), team.id_of(fp1, "Drag"))
     if is_form_open { tab.click("Revise Drag") }
     expect tab.texts(css(".verdict")) == []
     match outcome {
-      "Deferred Later." => team.tea.send(Server.decisions.defer(fp1, Seen.of(drag), "Later."))
-      "Declined No." => team.tea.send(Server.decisions.decline(fp1, Seen.of(drag), "No."))
-      else => team.bo.send(team.withdrawal(fp1, drag.id))
+      "Deferred Later." => team.defer(fp1, drag, "Later.")
+      "Declined No." => team.decline(fp1, drag, "No.")
+      else => team.bo.send(team.withdrawal(fp1, drag))
     }
 
     let_pages_catch_up()
@@ -124,9 +122,7 @@ test "each decision is stopped once by a change to what it's about, whenever tha
     if is_dialog_open { open_dialog(tab, decision) }
     match change {
       :revision => {
-        _ = team.tea.send(team.revision(fp1, team.desk(fp1).requests[0].entry.id, [
-          ("Yaw rate", 200),
-        ]))
+        _ = team.tea.send(team.revision(fp1, team.id_of(fp1, "Drag"), [("Yaw rate", 200)]))
       }
       :new_priority => team.rank(fp1, "Drag", :high)
       :edit_of_run(details) => {

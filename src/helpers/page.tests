@@ -15,6 +15,23 @@ pub fn set_priority(tab: BrowserTab, title: Str, priority: Priority) {
   tab.click(priority.label)
 }
 
+pub fn defer(tab: BrowserTab, title: Str, note: Str = "") {
+  tab.click("Defer {title}")
+  if not note.is_empty() { tab.type("Note for its author", note) }
+  tab.click("Defer it")
+}
+
+// Leaves the dialog open, with the reason typed.
+pub fn start_declining(tab: BrowserTab, title: Str, reason: Str) {
+  tab.click("Decline {title}")
+  tab.type("Reason", reason)
+}
+
+pub fn decline(tab: BrowserTab, title: Str, reason: Str) {
+  start_declining(tab, title, reason)
+  tab.click("Decline it")
+}
+
 // ## A request's form
 
 pub const cannot_measure = "The car can't measure this request."

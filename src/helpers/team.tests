@@ -2,12 +2,12 @@
 import calls { Edit, ExportCall, Seen }
 import time
 import server/scenarios { TestClient }
-import ../../share/ask { Ask, Priority, Status }
+import ../../share/ask { Ask, Note, Priority, Status }
 import ../../share/logger { Need }
 import ../../share/run_details { RunDetails }
 import ../../share/sensor { Rate, SensorDetails }
 import ../decisions { WholeRun }
-import ../desk { Desk, Entry }
+import ../desk { Desk, Entry, ListedRequest }
 import ../requests
 import ../runs
 import ../sensors { ListedSensor }
@@ -21,6 +21,8 @@ pub fn Team.new() -> Team {
   team.tea.send(Server.sensors.add_usual())
   team
 }
+
+// ## Sensors
 
 pub fn Team.sensor(self, name: Str) -> ListedSensor {
   catalog = @tea.send(Server.sensors.list())
@@ -66,6 +68,8 @@ pub fn new_sensor(name: Str, top_rate: Rate = 1_000, standing_rate: Rate? = none
 
 pub const name_is_taken = "There's already a sensor with that name."
 
+// ## Runs and requests
+
 // A scene starts on 1 March.
 pub fn monza(name: Str, capacity: Int = 1_000, day: Str = "2027-03-05") -> RunDetails {
   RunDetails {
@@ -96,36 +100,56 @@ pub fn Team.entry(self, run_id: Str, id: Str) -> Entry {
   copy (board.requests.first_where(it => it.entry.id == id) else panic("no such request")).entry
 }
 
-// The call that approves these requests as they are now.
+// The only request that has this title, as telemetry sees it.
+pub fn Team.request(self, run_id: Str, title: Str) -> ListedRequest {
+  found = @desk(run_id).requests.filter(it => it.entry.ask.title == title)
+  expect (title, found.size) == (title, 1)
+  copy found[0]
+}
+
+pub fn Team.id_of(self, run_id: Str, title: Str) -> Text { @request(run_id, title).entry.id }
+
+// The titles of the requests that have this status, oldest first.
+pub fn Team.titles(self, run_id: Str, status: Status) -> List<Text> {
+  @desk(run_id).requests.filter(it => it.entry.status == status).map(it => it.entry.ask.title)
+}
+
+// ## Deciding, withdrawing and revising
+// Where a function returns a call, that's for the requests as they are now. So a test can send it
+// later, as if from an old screen, or as someone who isn't allowed to.
+
 pub fn Team.approval(self, run_id: Str, ids: [Text]) -> ExportCall<()> {
   Server.decisions.approve(run_id, Seen.of(ids.map(id => @entry(run_id, id))))
 }
 
 pub fn Team.approve(self, run_id: Str, ids: [Text]) { @tea.send(@approval(run_id, ids)) }
 
-// Returns the id of the request that has this title.
-pub fn Team.id_of(self, run_id: Str, title: Str) -> Text {
-  board = @desk(run_id)
-  board.requests.first_where(it => it.entry.ask.title == title)?.entry.id
-    else panic("no such title")
+pub fn Team.deferral(self, run_id: Str, id: Str, note: Note = "") -> ExportCall<()> {
+  Server.decisions.defer(run_id, Seen.of(@entry(run_id, id)), note)
+}
+
+pub fn Team.defer(self, run_id: Str, id: Str, note: Note = "") {
+  @tea.send(@deferral(run_id, id, note))
+}
+
+pub fn Team.declining(self, run_id: Str, id: Str, reason: Note = "No.") -> ExportCall<()> {
+  Server.decisions.decline(run_id, Seen.of(@entry(run_id, id)), reason)
+}
+
+pub fn Team.decline(self, run_id: Str, id: Str, reason: Note = "No.") {
+  @tea.send(@declining(run_id, id, reason))
 }
 
 pub fn Team.ranking(self, run_id: Str, title: Str, priority: Priority) -> ExportCall<()> {
-  Server.decisions.set_priority(run_id, Seen.of(@entry(run_id, @id_of(run_id, title))), priority)
+  Server.decisions.set_priority(run_id, Seen.of(@request(run_id, title).entry), priority)
 }
 
 pub fn Team.rank(self, run_id: Str, title: Str, priority: Priority) {
   @tea.send(@ranking(run_id, title, priority))
 }
 
-// The call that swaps the requests with these titles, as they are now.
 pub fn Team.swapping(self, run_id: Str, titles: [Str]) -> ExportCall<()> {
-  Server.decisions.swap(run_id, Seen.of(titles.map(title => @entry(run_id, @id_of(run_id, title)))))
-}
-
-// The titles of the requests that have this status, oldest first.
-pub fn Team.titles(self, run_id: Str, status: Status) -> List<Text> {
-  @desk(run_id).requests.filter(it => it.entry.status == status).map(it => it.entry.ask.title)
+  Server.decisions.swap(run_id, Seen.of(titles.map(title => @request(run_id, title).entry)))
 }
 
 pub fn Team.withdrawal(self, run_id: Str, id: Str) -> ExportCall<()> {
@@ -142,6 +166,8 @@ pub fn Team.locking(self, run_id: Str) -> ExportCall<()> {
   entries = board.requests.map(it => it.entry)
   Server.decisions.lock(run_id, Seen.of(WholeRun { details: board.run.details, entries }))
 }
+
+// ## Runs to start from
 
 // Returns the id of a run that records 700 of 1,000 samples/s: pitot at 200, ride height at 400 and
 // yaw at 100.
