@@ -1,15 +1,32 @@
-// What's sent from the request form is what was written there, and nothing written there is lost.
+// The request form. What's sent is what was written there, it's priced as it's typed, and nothing
+// written there is lost.
 import calls { Edit }
 import test_tabs { BrowserTab, TabStorageArea, css }
 import server/scenarios { wait }
 import ../share/ask { Ask }
 import ./helpers/page { no_rate, pick_sensor }
 import ./helpers/team { Team, monza }
-import ./helpers/waiting { let_pages_catch_up }
+import ./helpers/waiting { let_pages_catch_up, let_the_page_retry }
 import ./main { play }
 import ./runs
 
 with scenarios, test_tabs
+
+test "the form explains a mistake, and keeps what was typed" {
+  play(() => {
+    team = Team()
+    tab = team.ann.open_tab("/runs/{team.plan("FP1")}/ask")
+    tab.type("Title", "Cooling")
+    tab.click("Send to the desk")
+    expect tab.has_text(css("form"), "Choose from 1 to 40 sensors, each once.")
+    pick_sensor(tab, "water")
+    tab.type("Rate of Water temperature", "11")
+    expect tab.is_visible("too fast for it")
+    tab.click("Send to the desk")
+    expect tab.is_visible("Water temperature can't be sampled faster than 10 Hz.")
+    expect tab.value("Title") == "Cooling"
+  })
+}
 
 test "Enter after a misspelled sensor doesn't send the request without it" {
   play(() => {
@@ -68,6 +85,78 @@ test "a request isn't sent while a sensor has been typed but not picked" {
 }
 
 // ## The quote
+
+test "the form prices a request as it's typed, and sends it once" {
+  play(() => {
+    team = Team()
+    tab = team.ann.open_tab("/runs/{team.busy_run()}")
+    tab.click("New request")
+    tab.type("Title", "Cooling")
+    pick_sensor(tab, "pitot")
+    expect tab.value("Rate of Pitot airspeed") == "200"
+    expect tab.texts(css(".quote dd")) == ["200", "200", "0"]
+
+    pick_sensor(tab, "fuel")
+    pick_sensor(tab, "water")
+    tab.type("Rate of Pitot airspeed", "450")
+    expect tab.texts(css(".effect")) == ["+250, up from 200 Hz", "+100, new", "+10, new"]
+    expect tab.texts(css(".quote dd")) == ["560", "200", "360"]
+    expect tab.is_visible("That's 60 more than there's room for.")
+    tab.click("Remove Fuel flow")
+    expect tab.is_visible("That fits, and leaves 40 free.")
+
+    tab.set_network(:lost_reply(1))
+    tab.click("Send to the desk")
+    let_the_page_retry()
+    expect tab.texts(css("#waiting .price strong")) == ["Free", "+300", "+350", "+260"]
+  })
+}
+
+test "the form doesn't offer a recorded rate that its sensor can no longer give" {
+  play(() => {
+    team = Team()
+    fp1 = team.busy_run()
+    team.set_top_rate("Front ride height", 300)
+    tab = team.ann.open_tab("/runs/{fp1}/ask")
+    tab.type("Add a sensor", "front ride")
+    expect tab.is_visible("free up to 300 Hz")
+    tab.press_in("Add a sensor", "enter")
+    expect tab.value("Rate of Front ride height") == "300"
+  })
+}
+
+test "an engineer slows a request down until it fits" {
+  play(() => {
+    team = Team()
+    tab = team.bo.open_tab("/runs/{team.busy_run()}")
+    expect not tab.is_visible("Revise Bouncing") and not tab.is_visible("Revise Stall")
+    tab.click("Revise Kerbs")
+    expect tab.texts(css(".quote dd")) == ["750", "400", "350"]
+    tab.type("Rate of Front ride height", "500")
+    tab.click("Send to the desk")
+    expect tab.texts(css("#waiting .price strong")) == ["Free", "+300", "+200"]
+  })
+}
+
+// Its own recording would count as someone else's, so a revision would look free.
+test "the form quotes nothing for a request that has been approved meanwhile" {
+  play(() => {
+    team = Team()
+    fp1 = team.busy_run()
+    tab = team.ann.open_tab("/runs/{fp1}")
+    tab.click("Revise Stall")
+    expect tab.texts(css(".quote dd")) == ["500", "200", "300"]
+    stall = team.id_of(fp1, "Stall")
+    team.approve(fp1, [stall])
+    let_pages_catch_up()
+    expect tab.texts(css(".quote dd")) == []
+    expect tab.is_visible("“Stall” has been approved. Withdraw it before you change it.")
+
+    team.ann.send(team.withdrawal(fp1, stall))
+    let_pages_catch_up()
+    expect tab.texts(css(".quote dd")) == ["500", "200", "300"]
+  })
+}
 
 test "a thousand written the Italian way isn't quoted as fitting" {
   play(() => {

@@ -7,7 +7,7 @@ import ./helpers/accounts { signed_in }
 import ./helpers/bench { Bench }
 import ./helpers/model { Card, Model, Person, Probe, draw_calls }
 import ./helpers/team { Team, monza }
-import ./helpers/waiting { let_pages_catch_up }
+import ./helpers/waiting { let_pages_catch_up, let_the_day_pass }
 import ./main { play }
 import ./requests
 import ./runs
@@ -81,6 +81,32 @@ test "the withdrawal's dialog follows the saving, which doesn't stop the withdra
 
     tab.click(css("dialog button", text: "Withdraw"))
     expect team.titles(fp1, :withdrawn) == ["Bouncing"] and team.desk(fp1).run.load == 300
+  })
+}
+
+test "a withdrawal doesn't promise a revision once the run's day has passed" {
+  play(() => {
+    team = Team()
+    fp1 = team.busy_run()
+    let_the_day_pass()
+    tab = team.bo.open_tab("/runs/{fp1}")
+    tab.click("Withdraw Drag")
+    expect not tab.has_text(css("dialog"), "You can revise it later")
+  })
+}
+
+test "a withdrawal is said to be final just when it is" {
+  (title, has_passed) = (each("Drag", "Bouncing"), each(false, true))
+  play(() => {
+    team = Team()
+    fp1 = team.busy_run()
+    if has_passed { let_the_day_pass() }
+    tab = team.bo.open_tab("/runs/{fp1}")
+    tab.click("Withdraw {title}")
+    is_called_final = tab.has_text(css("dialog"), "you can't ask for it again on this run")
+    expect tab.has_text(css("dialog"), "ask again") == not is_called_final
+    tab.click(css("dialog button", text: "Withdraw"))
+    expect tab.is_visible("Revise {title}") == not is_called_final
   })
 }
 

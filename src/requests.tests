@@ -2,9 +2,8 @@ import test_tabs { css }
 import server/scenarios { anonymous, kill, start }
 import ../share/logger { Need }
 import ../share/sensor { SensorDetails }
-import ./helpers/page { pick_sensor }
 import ./helpers/team { Team, monza }
-import ./helpers/waiting { let_pages_catch_up, let_the_day_pass, let_the_page_retry }
+import ./helpers/waiting { let_the_day_pass }
 import ./main { play }
 import ./runs
 import ./sensors
@@ -186,95 +185,7 @@ test "a request for a retired sensor isn't sent on to another run" with test_tab
   })
 }
 
-// ## Through the page
-
-test "the form prices a request as it's typed, and sends it once" with test_tabs {
-  play(() => {
-    team = Team()
-    tab = team.ann.open_tab("/runs/{team.busy_run()}")
-    tab.click("New request")
-    tab.type("Title", "Cooling")
-    pick_sensor(tab, "pitot")
-    expect tab.value("Rate of Pitot airspeed") == "200"
-    expect tab.texts(css(".quote dd")) == ["200", "200", "0"]
-
-    pick_sensor(tab, "fuel")
-    pick_sensor(tab, "water")
-    tab.type("Rate of Pitot airspeed", "450")
-    expect tab.texts(css(".effect")) == ["+250, up from 200 Hz", "+100, new", "+10, new"]
-    expect tab.texts(css(".quote dd")) == ["560", "200", "360"]
-    expect tab.is_visible("That's 60 more than there's room for.")
-    tab.click("Remove Fuel flow")
-    expect tab.is_visible("That fits, and leaves 40 free.")
-
-    tab.set_network(:lost_reply(1))
-    tab.click("Send to the desk")
-    let_the_page_retry()
-    expect tab.texts(css("#waiting .price strong")) == ["Free", "+300", "+350", "+260"]
-  })
-}
-
-test "the form doesn't offer a recorded rate that its sensor can no longer give" with test_tabs {
-  play(() => {
-    team = Team()
-    fp1 = team.busy_run()
-    team.set_top_rate("Front ride height", 300)
-    tab = team.ann.open_tab("/runs/{fp1}/ask")
-    tab.type("Add a sensor", "front ride")
-    expect tab.is_visible("free up to 300 Hz")
-    tab.press_in("Add a sensor", "enter")
-    expect tab.value("Rate of Front ride height") == "300"
-  })
-}
-
-test "the form explains a mistake, and keeps what was typed" with test_tabs {
-  play(() => {
-    team = Team()
-    tab = team.ann.open_tab("/runs/{team.plan("FP1")}/ask")
-    tab.type("Title", "Cooling")
-    tab.click("Send to the desk")
-    expect tab.has_text(css("form"), "Choose from 1 to 40 sensors, each once.")
-    pick_sensor(tab, "water")
-    tab.type("Rate of Water temperature", "11")
-    expect tab.is_visible("too fast for it")
-    tab.click("Send to the desk")
-    expect tab.is_visible("Water temperature can't be sampled faster than 10 Hz.")
-    expect tab.value("Title") == "Cooling"
-  })
-}
-
-test "an engineer slows a request down until it fits" with test_tabs {
-  play(() => {
-    team = Team()
-    tab = team.bo.open_tab("/runs/{team.busy_run()}")
-    expect not tab.is_visible("Revise Bouncing") and not tab.is_visible("Revise Stall")
-    tab.click("Revise Kerbs")
-    expect tab.texts(css(".quote dd")) == ["750", "400", "350"]
-    tab.type("Rate of Front ride height", "500")
-    tab.click("Send to the desk")
-    expect tab.texts(css("#waiting .price strong")) == ["Free", "+300", "+200"]
-  })
-}
-
-// Its own recording would count as someone else's, so a revision would look free.
-test "the form quotes nothing for a request that has been approved meanwhile" with test_tabs {
-  play(() => {
-    team = Team()
-    fp1 = team.busy_run()
-    tab = team.ann.open_tab("/runs/{fp1}")
-    tab.click("Revise Stall")
-    expect tab.texts(css(".quote dd")) == ["500", "200", "300"]
-    stall = team.id_of(fp1, "Stall")
-    team.approve(fp1, [stall])
-    let_pages_catch_up()
-    expect tab.texts(css(".quote dd")) == []
-    expect tab.is_visible("“Stall” has been approved. Withdraw it before you change it.")
-
-    team.ann.send(team.withdrawal(fp1, stall))
-    let_pages_catch_up()
-    expect tab.texts(css(".quote dd")) == ["500", "200", "300"]
-  })
-}
+// ## Asking again on another run
 
 test "a request that a lock deferred is sent on to the next run, and priced afresh" with test_tabs {
   play(() => {
@@ -301,31 +212,5 @@ test "two days' runs with one name can be told apart when asking again" with tes
     tab = team.bo.open_tab("/runs/{fp1}")
     tab.click("Ask again for Bouncing")
     expect Set.of(tab.texts(css("[role=menuitem]"))).size == 2
-  })
-}
-
-test "a withdrawal doesn't promise a revision once the run's day has passed" with test_tabs {
-  play(() => {
-    team = Team()
-    fp1 = team.busy_run()
-    let_the_day_pass()
-    tab = team.bo.open_tab("/runs/{fp1}")
-    tab.click("Withdraw Drag")
-    expect not tab.has_text(css("dialog"), "You can revise it later")
-  })
-}
-
-test "a withdrawal is said to be final just when it is" with test_tabs {
-  (title, has_passed) = (each("Drag", "Bouncing"), each(false, true))
-  play(() => {
-    team = Team()
-    fp1 = team.busy_run()
-    if has_passed { let_the_day_pass() }
-    tab = team.bo.open_tab("/runs/{fp1}")
-    tab.click("Withdraw {title}")
-    is_called_final = tab.has_text(css("dialog"), "you can't ask for it again on this run")
-    expect tab.has_text(css("dialog"), "ask again") == not is_called_final
-    tab.click(css("dialog button", text: "Withdraw"))
-    expect tab.is_visible("Revise {title}") == not is_called_final
   })
 }
