@@ -1,27 +1,18 @@
 #!/usr/bin/env node
-// Takes the largest run through the built server: 300 requests of 40 sensors, in the letter that
-// JSON spends most bytes on. It approves them all at once, swaps them all off and on again, is
-// refused a lock, and then locks.
+// Takes the largest run through the built server. It approves its requests all at once, swaps them
+// all off and on again, is refused a lock, and then locks.
 import assert from "node:assert/strict"
-import { admin, invited } from "./server.mjs"
+import {
+  addSensors, desk, details, entriesOf, largestAsk, run_id, sendRequests,
+} from "./largest_run.mjs"
+import { admin } from "./server.mjs"
 
-const details = { name: "FP1", circuit: "Monza", day: "2999-01-01", capacity: 40_000_000 }
-const run_id = await admin("runs/plan", { details })
-const needs = []
-for (let i = 0; i < 40; i++) {
-  const sensor = { name: `Knock ${i}`, system: "powertrain", top_rate: 1_000_000 }
-  needs.push({ sensor_id: await admin("sensors/add", { details: sensor }), rate: 1_000_000 })
-}
-
-const wanted = { title: "\x01".repeat(80), purpose: "\x01".repeat(500), needs }
-for (let i = 0; i < 10; i++) {
-  const engineer = await invited(`engineer${i}`)
-  for (let n = 0; n < 30; n++) await engineer("requests/submit", { run_id, wanted })
-}
+const needs = await addSensors()
+const wanted = largestAsk(needs)
+await sendRequests(300, wanted)
 assert.match((await admin("requests/submit", { run_id, wanted }, 400)).message, /run is full/)
 
-const desk = () => admin("desk/get", { id: run_id })
-const entries = async () => (await desk()).requests.map(request => request.entry)
+const entries = async () => entriesOf(await desk())
 await admin("decisions/approve", { run_id, seen: await entries() })
 for (const load of [0, 40_000_000]) {
   await admin("decisions/swap", { run_id, seen: await entries() })
