@@ -4,7 +4,7 @@ import calls { Edit }
 import test_tabs { BrowserTab, TabStorageArea, css }
 import server/scenarios { wait }
 import ../share/ask { Ask }
-import ./helpers/page { no_rate, pick_sensor }
+import ./helpers/page { no_rate, panel_words, pick_sensor }
 import ./helpers/team { Team, monza }
 import ./helpers/waiting { let_pages_catch_up, let_the_page_retry }
 import ./main { play }
@@ -24,6 +24,37 @@ test "the form explains a mistake, and keeps what was typed" {
     expect tab.is_visible("too fast for it")
     tab.click("Send to the desk")
     expect tab.is_visible("Water temperature can't be sampled faster than 10 Hz.")
+    expect tab.value("Title") == "Cooling"
+  })
+}
+
+test "there's no form for revising someone else's request, or one that doesn't exist" {
+  play(() => {
+    team = Team()
+    fp1 = team.run_with_stall()
+    stall = team.id_of(fp1, "Stall")
+    for (person, id) in [(team.bo, stall), (team.tea, stall), (team.ann, "nothing")] {
+      tab = person.open_tab("/runs/{fp1}/revise/{id}")
+      expect tab.is_visible("You have no such request on this run.") and tab.count(css("form")) == 0
+    }
+  })
+}
+
+test "a 31st request is said to fit, and is then refused with the reason" {
+  play(() => {
+    team = Team()
+    fp1 = team.run_with_stall()
+    for i in 0..28 {
+      _ = team.submit(team.ann, fp1, "Request {i}", [("Yaw rate", 1)])
+    }
+
+    tab = team.ann.open_tab("/runs/{fp1}/ask")
+    tab.type("Title", "Cooling")
+    pick_sensor(tab, "fuel")
+    expect tab.value("Rate of Fuel flow") == "100"
+    expect panel_words(tab) == "That fits, and leaves 200 free."
+    tab.click("Send to the desk")
+    expect tab.is_visible("You already have 30 requests on this run. Revise one of those instead.")
     expect tab.value("Title") == "Cooling"
   })
 }

@@ -92,6 +92,24 @@ test "a passed run's form promises nothing until the run is moved, though its ba
   })
 }
 
+test "a revision is refused for the day first, and for a retired sensor once the run is moved" {
+  play(() => {
+    team = Team()
+    fp1 = team.run_with_stall()
+    team.set_retired("Floor pressure", true)
+    let_the_day_pass()
+    tab = team.ann.open_tab("/runs/{fp1}/revise/{team.id_of(fp1, "Stall")}")
+    tab.click("Send to the desk")
+    expect tab.texts(css(".form-error"))
+      == ["This run's day has passed, so it takes no more requests."]
+
+    moving = Edit.of(monza("FP1"), monza("FP1", day: "2027-03-14"))
+    _ = team.tea.send(Server.runs.update(fp1, moving))
+    tab.click("Send to the desk")
+    expect tab.texts(css(".form-error")) == ["Floor pressure is no longer on the car."]
+  })
+}
+
 // ## Every form, on a run in every phase
 
 type RunChange = nothing | day_passes | moved_later | locked

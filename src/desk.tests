@@ -2,8 +2,8 @@
 import calls
 import test_tabs { css }
 import server/scenarios { becomes_true }
-import ./helpers/page { decline, defer, readouts }
-import ./helpers/team { Team, monza }
+import ./helpers/page { decline, defer, listed_sensors, readouts }
+import ./helpers/team { Team, monza, new_sensor }
 import ./helpers/waiting { let_the_day_pass, let_the_page_retry }
 import ./main { play }
 import ./runs
@@ -67,6 +67,30 @@ test "the logger list has each sensor once, on the screen and in the file" with 
     tab.click("Download CSV")
     expect tab.downloads()[0].text().lines()[1..]
       == ["Front ride height,Aero,400", "Pitot airspeed,Aero,200", "Yaw rate,Chassis,100"]
+  })
+}
+
+test "the list goes by rate, and its file has every row by name, whatever is searched for"
+    with test_tabs {
+  play(() => {
+    team = Team()
+    (fp1, name) = (team.run_with_stall(), "Brake wear, front")
+    _ = team.tea.send(Server.sensors.add(new_sensor(name)))
+    team.approve(fp1, [team.submit(team.ann, fp1, "Wear", [(name, 50)])])
+    tab = team.ann.open_tab("/runs/{fp1}?tab=logger")
+    expect listed_sensors(tab) == ["Front ride height", "Pitot airspeed", "Yaw rate", name]
+    tab.type("Search", "yaw")
+    expect becomes_true(2s, () => listed_sensors(tab) == ["Yaw rate"])
+
+    tab.click("Download CSV")
+    expect tab.downloads()[0].body.starts_with("\u{feff}")
+    expect tab.downloads()[0].text().replace("\u{feff}", "").lines() == [
+      "Sensor,System,Rate (Hz)",
+      `"Brake wear, front",Powertrain,50`,
+      "Front ride height,Aero,400",
+      "Pitot airspeed,Aero,200",
+      "Yaw rate,Chassis,100",
+    ]
   })
 }
 
@@ -155,7 +179,7 @@ test "a withdrawal frees what it said, and the others keep their rates" with tes
     expect readouts(tab) == ["300", "700", "1,000"]
     expect tab.texts(css("#left-out .verdict")) == ["Withdrawn"]
     tab.click("Logger list")
-    expect tab.texts(css("td:first-child")) == ["Pitot airspeed", "Front ride height"]
+    expect listed_sensors(tab) == ["Pitot airspeed", "Front ride height"]
     expect tab.texts(css("td strong")) == ["200", "100"]
   })
 }

@@ -110,6 +110,25 @@ test "a withdrawal is said to be final just when it is" {
   })
 }
 
+test "declining takes a reason, and one that's canceled doesn't become a deferral's note" {
+  play(() => {
+    team = Team()
+    fp1 = team.run_with_stall()
+    tab = team.tea.open_tab("/runs/{fp1}")
+    tab.click("Decline Stall")
+    tab.click("Decline it")
+    expect tab.has_text(css("dialog"), "This is required.")
+    expect team.titles(fp1, :waiting) == ["Stall"]
+
+    tab.type("Reason", "We have that from Imola.")
+    tab.click("Cancel")
+    tab.click("Defer Stall")
+    expect tab.value("Note for its author") == ""
+    tab.click("Defer it")
+    expect tab.texts(css("#left-out :is(h3, .verdict)")) == ["Stall", "Deferred"]
+  })
+}
+
 // ## Any change behind a dialog
 
 const accept = css("dialog .confirm-buttons > :last-child")

@@ -59,6 +59,11 @@ test "a request is refused if the car can't measure it" {
     unknown = Ask { title: "Unknown", needs: [Need { sensor_id: "nothing", rate: 1 }] }
     expect team.ann.send(Server.requests.submit(fp1, unknown)) fails e and e.kind is :not_found
 
+    // The first sensor that's wrong gives the reason.
+    gone_first = Ask { ..unknown, needs: team.ask("Gone", [("Yaw rate", 1)]).needs + unknown.needs }
+    expect team.ann.send(Server.requests.submit(fp1, gone_first)) fails e
+      and e.message == "Yaw rate is no longer on the car."
+
     let_the_day_pass()
     expect team.submit(team.ann, fp1, "Late", [("Fuel flow", 1)]) fails e
       and e.message.contains("day has passed")

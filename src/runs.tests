@@ -2,6 +2,7 @@ import test_tabs { css }
 import server/scenarios { wait }
 import ./helpers/page { readouts }
 import ./helpers/team { Team, monza }
+import ./helpers/waiting { let_the_day_pass }
 import ./main { play }
 
 with scenarios
@@ -29,6 +30,48 @@ test "telemetry plans a run, edits it and deletes it" with test_tabs {
     tab.click("Delete run")
     tab.click("Delete")
     expect tab.address() == "/" and tab.has_text(css("main"), "No run is open for requests.")
+  })
+}
+
+test "a new run's form starts from the run that has the latest day" with test_tabs {
+  play(() => {
+    team = Team()
+    _ = team.run_with_stall()
+    tab = team.tea.open_tab("/")
+    fields = ["Name", "Circuit", "Day", "Logger capacity, in samples/s"]
+    tab.click("Plan a run")
+    expect fields.map(field => tab.value(field)) == ["", "Monza", "", "1000"]
+
+    for typed in [
+      ["Run 1", "Imola", "2027-03-20", "4000"],
+      ["FP2", "Monza", "2027-03-05", "1000"],
+    ] {
+      for at, field in fields { tab.type(field, typed[at]) }
+      tab.click("Open for requests")
+      expect tab.texts(css("h1")) == ["{typed[1]} · {typed[0]}"]
+      tab.click(css("nav a", text: "Runs"))
+      tab.click("Plan a run")
+      expect fields.map(field => tab.value(field)) == ["", "Imola", "", "4000"]
+    }
+  })
+}
+
+test "a run whose day has passed can be edited, but not moved to another such day" with test_tabs {
+  play(() => {
+    team = Team()
+    fp1 = team.run_with_stall()
+    let_the_day_pass()
+    tab = team.tea.open_tab("/runs/{fp1}")
+    tab.click("Edit run")
+    tab.type("Logger capacity, in samples/s", "1200")
+    tab.click("Save")
+    expect readouts(tab) == ["700", "500", "1,200"]
+
+    tab.click("Edit run")
+    tab.type("Day", "2027-03-04")
+    tab.click("Save")
+    expect tab.is_visible("That day has passed.")
+    expect team.desk(fp1).run.details == monza("FP1", capacity: 1_200, day: "2027-03-05")
   })
 }
 

@@ -1,5 +1,5 @@
 import calls
-import test_tabs { css, open_tab }
+import test_tabs { css, open_tab, role }
 import server/scenarios { anonymous, kill, power_loss, start }
 import ./helpers/accounts { invited, sign_in_by_form, signed_in }
 import ./helpers/team { Team, name_is_taken, new_sensor }
@@ -33,6 +33,20 @@ test "telemetry adds a sensor, edits it and retires it" with scenarios, test_tab
     tab.click("Save")
     tab.click("Retire Knock")
     expect tab.texts(css("td"))[..4] == ["Knock", "Powertrain", "Retired", "800"]
+  })
+}
+
+test "a retired sensor's status loses its style, and can be filtered by" with scenarios, test_tabs {
+  play(() => {
+    team = Team()
+    team.set_retired("Yaw rate", true)
+    tab = team.ann.open_tab("/sensors")
+    expect tab.texts(css("td .status.success")) == List<Text>.filled(22, "On the car")
+    expect tab.texts(css("td .status:not(.success)")) == ["Retired"]
+    tab.click("Filter by Status")
+    tab.click(role(:checkbox, "Retired"))
+    expect tab.texts(css("td"))[..3] == ["Yaw rate", "Chassis", "Retired"]
+    expect tab.count(css("tbody tr")) == 1
   })
 }
 

@@ -6,7 +6,7 @@ import test_tabs { BrowserTab, css }
 import server/scenarios { wait }
 import ../share/logger { Need }
 import ./helpers/accounts { signed_in }
-import ./helpers/page { readouts }
+import ./helpers/page { listed_sensors, readouts }
 import ./helpers/team { Team, monza }
 import ./helpers/waiting { let_pages_catch_up, let_the_day_pass }
 import ./main { play }
@@ -158,7 +158,7 @@ test "once deferred they're missing again, and a locked run takes no press" {
     expect tab.has_text(css("dialog"), oil_and_water)
     tab.click("Lock it")
     expect warning(tab) == ""
-    expect tab.texts(css("td:first-child")) == ["Front ride height", "Pitot airspeed", "Yaw rate"]
+    expect listed_sensors(tab) == ["Front ride height", "Pitot airspeed", "Yaw rate"]
     expect press(team, fp1) fails e and e.message.contains("is locked")
   })
 }

@@ -5,7 +5,9 @@ import test_tabs { BrowserTab, css }
 import server/scenarios
 import ../share/logger { Need }
 import ./helpers/model { Probe }
-import ./helpers/page { bar, cannot_measure, panel_words, pick_sensor, quoted_cost, row_remarks }
+import ./helpers/page {
+  bar, cannot_measure, listed_sensors, panel_words, pick_sensor, quoted_cost, row_remarks,
+}
 import ./helpers/team { Team, monza }
 import ./helpers/waiting { let_pages_catch_up, let_the_day_pass }
 import ./main { play }
@@ -20,8 +22,6 @@ fn two_requests(team: Team) -> (Text, Text, Text) {
   bos = team.submit(team.bo, fp1, "Balance", [("Yaw rate", 250)])
   (fp1, anns, bos)
 }
-
-fn listed_sensors(tab: BrowserTab) -> List<Text> { tab.texts(css("td:first-child")) }
 
 test "a request for a retired sensor isn't approved, alone or in a batch, until that's put back" {
   play(() => {

@@ -10,6 +10,9 @@ pub fn readouts(tab: BrowserTab) -> List<Text> { tab.texts(css(".readouts strong
 // The lines of the ticks' bar, if it's there.
 pub fn bar(tab: BrowserTab) -> List<Text> { tab.texts(css(".batch-bar [role=status] > *")) }
 
+// The sensors on the logger's list, with their marks.
+pub fn listed_sensors(tab: BrowserTab) -> List<Text> { tab.texts(css("td:first-child")) }
+
 pub fn set_priority(tab: BrowserTab, title: Str, priority: Priority) {
   tab.click("Priority of {title}")
   tab.click(priority.label)
