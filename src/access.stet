@@ -3,13 +3,14 @@
 //
 // Everyone who can sign in is on the team, and may read all of its work. So a read only asks for a
 // User, which an export that's open to visitors doesn't have. What's only for telemetry
-// engineers and admins asks for Staff.
+// engineers and admins asks for Staff, and `User.of_staff` lets those read what anyone may.
 part of state
 
 // ## People
 
+pub fn is_staff(user: User) -> Bool { user.role >= Role.telemetry.rank() }
+
 pub fn State.name_of(self, _user: User, id: Str) -> Text { @names.get(id) else "" }
-pub fn State.name_for_staff(self, _staff: Staff, id: Str) -> Text { @names.get(id) else "" }
 
 pub fn State.sender_of(self, _staff: Staff, invitee_id: Str) -> Text? { @senders.get(invitee_id) }
 
@@ -27,8 +28,9 @@ pub fn State.sensors_named(self, _staff: Staff, name: Str) -> List<Text> {
   @sensors.all_with_key(it => it.name, name_as_read(name)).keys()
 }
 
-pub fn State.sensor(self, _user: User, id: Str) -> Sensor { @find_sensor(id) }
-pub fn State.sensor_for_staff(self, _staff: Staff, id: Str) -> Sensor { @find_sensor(id) }
+pub fn State.sensor(self, _user: User, id: Str) -> Sensor {
+  @sensors.get(id) else fail calls.not_found("There's no such sensor.")
+}
 
 // Each sensor that's on the car and has a standing rate, at that rate.
 pub fn State.standing_channels(self, _user: User) -> List<Need> {
@@ -60,17 +62,11 @@ pub fn State.is_asked_for(self, sensor_id: Str) -> Bool {
   @runs.count_by(it => it.sensor, sensor_id) > 0
 }
 
-fn State.find_sensor(self, id: Str) -> Sensor {
-  @sensors.get(id) else fail calls.not_found("There's no such sensor.")
-}
-
 // ## Runs
 
 pub fn State.all_runs(self, _user: User) -> Map<Text, Run> { @runs.all().to_map() }
 
 pub fn State.run(self, _user: User, id: Str) -> Run { @find_run(id) }
-
-pub fn may_manage(user: User) -> Bool { user.role >= Role.telemetry.rank() }
 
 pub fn State.run_to_manage(self, _staff: Staff, id: Str) -> Run { @unlocked_run(id) }
 pub fn State.run_to_ask_of(self, _user: User, id: Str) -> Run { @unlocked_run(id) }
@@ -94,14 +90,14 @@ fn State.find_run(self, id: Str) -> Run {
 pub fn allowed_actions(user: User, request: Request, phase: Phase) -> List<RequestAction> {
   if phase is :locked { return [] }
   RequestAction.all.filter(action => {
-    role_refusal(action, may_manage(user), request.author_id == user.id) is none
+    role_refusal(action, is_staff(user), request.author_id == user.id) is none
       and status_refusal(action, request.status) is none
       and (phase is :open or action is not :revise)
   })
 }
 
 pub fn own_request(user: User, saved: Run, id: Str, action: RequestAction) -> Request {
-  permitted_request(saved, id, action, user.id, may_manage(user))
+  permitted_request(saved, id, action, user.id, is_staff(user))
 }
 
 pub fn request_to_decide(staff: Staff, saved: Run, id: Str, action: RequestAction) -> Request {
@@ -113,10 +109,10 @@ fn permitted_request(
   id: Str,
   action: RequestAction,
   user_id: Str,
-  is_telemetry: Bool,
+  is_staff: Bool,
 ) -> Request {
   request = saved.requests.get(id) else fail calls.not_found("There's no such request.")
-  if role_refusal(action, is_telemetry, request.author_id == user_id) is some(reason) {
+  if role_refusal(action, is_staff, request.author_id == user_id) is some(reason) {
     fail calls.forbidden(reason)
   }
 
@@ -127,7 +123,7 @@ fn permitted_request(
   request
 }
 
-table role_refusal(action: RequestAction, is_telemetry: Bool, is_author: Bool) -> Str? {
+table role_refusal(action: RequestAction, is_staff: Bool, is_author: Bool) -> Str? {
   :approve or :defer or :decline or :prioritize | true  | _     => none
   :approve or :defer or :decline or :prioritize | false | _     => "Only a telemetry engineer can decide that."
   :revise or :withdraw                          | _     | true  => none

@@ -8,7 +8,7 @@ pub type UserName = state.UserName
 
 export query my_name(user: User, db: State) -> Text { db.name_of(user, user.id) }
 
-export query is_staff(user: User) -> Bool { user.role >= Role.telemetry.rank() }
+export query is_staff(user: User) -> Bool { state.is_staff(user) }
 export query is_admin(user: User) -> Bool { user.role >= Role.admin.rank() }
 
 // What a team measures tells its rivals what it's working on, so everyone has to be invited. The

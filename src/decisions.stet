@@ -1,6 +1,6 @@
 // What a telemetry engineer decides.
 import calls { Seen }
-import server/backend { Now, Staff }
+import server/backend { Now, Staff, User }
 import ../share/ask { Note, Priority, RequestAction }
 import ../share/logger { Need }
 import ../share/run_details { RunDetails }
@@ -166,10 +166,11 @@ const most_reasons_given = 5
 fn check_measurable(staff: Staff, db: State, entries: [Entry], refusal: Str) {
   claim succeeds == are_measurable(db, entries)
 
+  user = User.of_staff(staff)
   var reasons = List<Text>()
   for entry in entries {
     for need in entry.ask.needs {
-      fitted = db.sensor_for_staff(staff, need.sensor_id)
+      fitted = db.sensor(user, need.sensor_id)
       if fitted.details.obstacle(fitted.is_retired, need.rate) is some(obstacle) {
         reasons.push("In “{entry.ask.title}”, {obstacle.reason}")
       }

@@ -1,4 +1,5 @@
 // All that the screens about one run show. It's one query, so that its parts always agree.
+import json { Json }
 import server/backend { Now, User }
 import ../share/ask { Ask, Note, Priority, RequestAction, Status }
 import ../share/logger { Need, covers, plain_load }
@@ -34,8 +35,11 @@ pub data Desk {
   missing: List<Need>,  // the standing channels to warn of
   sensors: List<ListedSensor>,
   locked_by: LockedBy?,
-  may_manage: Bool,
+  is_staff: Bool,
 }
+
+// A page that was opened before a release still reads this field by its earlier name.
+pub Desk is Json { is_staff as "may_manage" }
 
 export query get(user: User, db: State, now: Now, id: Text) -> Desk {
   claim succeeds == (db.saved_run(id) is not none)
@@ -57,7 +61,7 @@ export query get(user: User, db: State, now: Now, id: Text) -> Desk {
       name: db.name_of(user, lock.user_id),
       at: lock.at,
     }),
-    may_manage: state.may_manage(user),
+    is_staff: state.is_staff(user),
   }
 }
 

@@ -247,3 +247,12 @@ test "an engineer only has buttons on their own requests" with test_tabs {
       and not tab.is_visible("Approve together")
   })
 }
+
+test "a page from an earlier release can still read who is staff" {
+  play(() => {
+    team = Team()
+    reading = Server.desk.get(team.plan("FP1"))
+    expect team.tea.post_call(reading).contains(`"may_manage":true`)
+    expect team.ann.post_call(reading).contains(`"may_manage":false`)
+  })
+}

@@ -5,7 +5,7 @@
 // Nothing here sets a password or an address, since whoever can do that can sign in as anyone, and
 // read what's private to them. People choose their own passwords, by a link that's mailed to them.
 import calls
-import server/backend { After, Staff, Tx }
+import server/backend { After, Staff, Tx, User }
 import server/members
 import server/password_reset
 import ./account { UserName }
@@ -38,14 +38,14 @@ pub data Person {
 }
 
 export query list(staff: Staff) -> List<Person> {
-  db = database.state()
+  (db, user) = (database.state(), User.of_staff(staff))
   database.members().list().items.map(member => Person {
     id: member.id,
-    name: db.name_for_staff(staff, member.id),
+    name: db.name_of(user, member.id),
     email: member.name,
     role: roles.with_rank(member.role),
     is_invited: member.invited,
-    invited_by: db.sender_of(staff, member.id).map(id => db.name_for_staff(staff, id)),
+    invited_by: db.sender_of(staff, member.id).map(id => db.name_of(user, id)),
     is_disabled: member.disabled,
     may_change: member.role < staff.role
       or (member.role == staff.role and staff.role >= Role.admin.rank() and member.id != staff.id),

@@ -1,5 +1,5 @@
-// Each account has one role, which is saved as its rank (`user.role`). An export that takes `Staff`
-// in place of `User` refuses anyone below a telemetry engineer.
+// Each account has one role, which is saved as its rank (`user.role`). "Staff" are the telemetry
+// engineers and the admins. An export that takes `Staff` in place of `User` refuses anyone else.
 import calls
 
 pub type Role = engineer | telemetry | admin

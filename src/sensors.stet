@@ -41,7 +41,7 @@ export mutation update(
 ) -> SensorDetails {
   claim db.has_same_runs(old db)
 
-  saved = db.sensor_for_staff(staff, id)
+  saved = db.sensor(User.of_staff(staff), id)
   details = change.over(saved.details)
   if details.name != saved.details.name { check_name_is_free(staff, db, id, details.name) }
   if db.is_asked_for(id) and details.name != saved.details.name {
@@ -54,7 +54,7 @@ export mutation update(
 }
 
 export mutation set_retired(staff: Staff, edit db: State, id: Text, is_retired: Bool) {
-  db.put_sensor(id, Sensor { ..db.sensor_for_staff(staff, id), is_retired })
+  db.put_sensor(id, Sensor { ..db.sensor(User.of_staff(staff), id), is_retired })
 }
 
 // If one sensor were listed twice, its recording would be paid for twice.

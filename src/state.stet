@@ -110,9 +110,9 @@ pub State is saved_state.Stored {
     senders_may_send = may_all_be_sent(senders, before.senders, tx.members)
     tx.guard_rule("an invitation ends when its sender loses the right to send it", senders_may_send)
 
-    is_telemetry = tx.role >= Role.telemetry.rank()
+    is_staff = tx.role >= Role.telemetry.rank()
     same_sensors = sensors.all_changes(before.sensors, (_, _, _) => false)
-    kept_sensors = tx.keeps_rule("only telemetry changes the sensors", is_telemetry or same_sensors)
+    kept_sensors = tx.keeps_rule("only telemetry changes the sensors", is_staff or same_sensors)
     proved require kept_sensors
 
     names_differ = sensors.all_new_values(
@@ -140,7 +140,7 @@ pub State is saved_state.Stored {
       (_, old_run, new_run) => old_run?.details == new_run?.details
         and old_run?.lock == new_run?.lock,
     )
-    kept_plans = tx.keeps_rule("only telemetry plans or locks a run", is_telemetry or same_plans)
+    kept_plans = tx.keeps_rule("only telemetry plans or locks a run", is_staff or same_plans)
     proved require kept_plans
 
     by_the_right_people = runs.all_changes(before.runs, (_, old_run, new_run) => {
@@ -148,11 +148,11 @@ pub State is saved_state.Stored {
       changed.requests.all((id, request) => {
         is_author = request.author_id == tx.user_id
         if old_run is some(earlier) and earlier.requests.get(id) is some(was) {
-          may_change(was, request, is_author, is_telemetry)
+          may_change(was, request, is_author, is_staff)
         } else if request.status is :waiting {
           is_author and request.priority is :normal
         } else {
-          is_author and is_telemetry and after.is_standing_request(request)
+          is_author and is_staff and after.is_standing_request(request)
         }
       })
     })
@@ -343,10 +343,10 @@ pub proof fn a_new_server_has_no_overfull_run() { claim State {}.has_no_overfull
 
 // Only a waiting request can have new words, so what's approved is always what was asked for. And
 // what's High is always what telemetry ranked.
-fn may_change(was: Request, now: Request, is_author: Bool, is_telemetry: Bool) -> Bool {
+fn may_change(was: Request, now: Request, is_author: Bool, is_staff: Bool) -> Bool {
   if now == was { return true }
   if now.author_id != was.author_id { return false }
-  may_decide = is_telemetry and was.status is not :withdrawn
+  may_decide = is_staff and was.status is not :withdrawn
   if may_decide and now == Request { ..was, priority: now.priority } { return true }
 
   is_same_request = now.ask == was.ask and now.priority == was.priority

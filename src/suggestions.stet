@@ -1,5 +1,5 @@
 // The swap that would lead to a run's best list. Asking for it saves nothing.
-import server/backend { Staff }
+import server/backend { Staff, User }
 import ./best_list { Candidate }
 import ./desk { Entry }
 import ./run { Request, Run }
@@ -25,7 +25,7 @@ export query get(staff: Staff, db: State, run_id: Text) -> Suggestion {
   }
 
   saved = db.run_to_manage(staff, run_id)
-  candidates = candidate_ids(staff, db, saved)
+  candidates = candidate_ids(User.of_staff(staff), db, saved)
   ticks = ticks_for(saved, best_of(saved, candidates))
 
   // The search has its own arithmetic, which isn't proved.
@@ -35,7 +35,7 @@ export query get(staff: Staff, db: State, run_id: Text) -> Suggestion {
 }
 
 // The waiting and approved requests that the car can measure, oldest first.
-fn candidate_ids(staff: Staff, db: State, saved: Run) -> List<Text> {
+fn candidate_ids(user: User, db: State, saved: Run) -> List<Text> {
   claim if succeeds {
     every id in result {
       saved.requests.get(id) is some(request)
@@ -46,19 +46,19 @@ fn candidate_ids(staff: Staff, db: State, saved: Run) -> List<Text> {
 
   var ids = List<Text>()
   for id, request in saved.requests {
-    if request.status is :waiting | :approved and is_measurable(staff, db, request) { ids.push(id) }
+    if request.status is :waiting | :approved and is_measurable(user, db, request) { ids.push(id) }
   }
 
   ids.sorted_by(id => saved.requests[id].asked_at)
 }
 
-fn is_measurable(staff: Staff, db: State, request: Request) -> Bool {
+fn is_measurable(user: User, db: State, request: Request) -> Bool {
   claim if succeeds {
     result == every need in request.ask.needs { db.can_record(need) }
   }
 
   request.ask.needs.all(need => {
-    fitted = db.sensor_for_staff(staff, need.sensor_id)
+    fitted = db.sensor(user, need.sensor_id)
     fitted.details.obstacle(fitted.is_retired, need.rate) is none
   })
 }

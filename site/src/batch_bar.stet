@@ -49,7 +49,7 @@ pub view BatchBar(board: Desk, batch: List<ListedRequest>, suggested: Suggestion
     />
     <div class="row">
       <button class="ghost" on.click={on.clear()}>"Untick all"</button>
-      if board.may_manage {
+      if board.is_staff {
         <button
           class="primary"
           disabled={@cost > sharing.free_room(board) or @unmeasurable is not none}

@@ -53,7 +53,7 @@ view DeskHeader(board: Desk) {
       <h1>{@details.label()}</h1>
       <p>"{locale.date(@details.day)} · {board.run.phase.label}"</p>
     </hgroup>
-    if board.may_manage and board.locked_by is none {
+    if board.is_staff and board.locked_by is none {
       if board.requests.is_empty() { <DeleteButton run={board.run}/> }
       <button class="ghost" on.click={@is_editing = true}>
         <Icon name={icons.pencil}/>"Edit run"

@@ -66,7 +66,7 @@ pub view RequestBoard(board: Desk, is_shown: Bool) {
   }
 
   <div class="requests-tab" hidden={not is_shown}>
-    if board.may_manage and board.run.phase is not :locked {
+    if board.is_staff and board.run.phase is not :locked {
       <SuggestButton
         board={board}
         shown={@suggested}

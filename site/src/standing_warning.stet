@@ -10,7 +10,7 @@ pub view StandingWarning(board: Desk) {
       <strong>{headline(board)}</strong>
       <p>{channels(board)}</p>
     </div>
-    if board.may_manage {
+    if board.is_staff {
       <button on.click={_ = await Server.requests.add_standing(board.run.id)}>
         <Icon name={icons.plus}/>"Add the standing channels"
       </button>

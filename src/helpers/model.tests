@@ -4,7 +4,7 @@ import random { Rng }
 import ../../share/ask { Priority, Status }
 import ./drawing { pick }
 
-pub table Person | is_telemetry: Bool {
+pub table Person | is_staff: Bool {
   ann            | false
   bo             | false
   tea            | true
@@ -107,7 +107,7 @@ pub fn Model.apply(edit self, call: Call) -> Bool {
 fn Model.after(self, person: Person, action: Action) -> Model? {
   if @is_locked and action is not :set_retired(_, _) | :edit_sensor(_, _, _) { return none }
   is_a_request = action is :submit(_, _) | :revise(_, _) | :withdraw(_)
-  if not is_a_request and not person.is_telemetry { return none }
+  if not is_a_request and not person.is_staff { return none }
 
   var next = copy self
   match action {
