@@ -1,5 +1,5 @@
-// These tests break each rule in `State.rules` on purpose. The mutations never do, so nothing else
-// would notice if a rule were weakened or removed.
+// These tests break each rule in rules.stet and invariants.stet on purpose. The mutations never do,
+// so nothing else would notice if a rule were weakened or removed.
 
 import random { Rng }
 import ../share/ask { Ask, Priority }
