@@ -1,10 +1,11 @@
 // What a telemetry engineer decides.
 import calls { Seen }
-import server/backend { Now, Staff, User }
+import server/backend { Now, Staff }
 import ../share/ask { Note, Priority, RequestAction }
 import ../share/logger { Need }
 import ../share/run_details { RunDetails }
 import ./desk { Entry }
+import ./measuring { are_measurable }
 import ./run { Lock, Request, Run }
 import ./state { State }
 
@@ -45,7 +46,7 @@ export mutation approve(staff: Staff, edit db: State, run_id: Text, seen: Seen<L
   check_chosen(ids)
   entries = ids.map(id => Entry(id, state.request_to_decide(staff, saved, id, :approve)))
   seen.check_unchanged(entries)
-  check_measurable(staff, db, entries, "That can't be approved.")
+  measuring.check_entries(staff, db, entries, "That can't be approved.")
   prove every id in ids {
     saved.requests.get(id) is some(request) and request.status is :waiting | :deferred | :declined
   }
@@ -106,7 +107,7 @@ export mutation swap(staff: Staff, edit db: State, run_id: Text, seen: Seen<List
   entries = seen.value.map(entry => ticked_entry(staff, saved, entry))
   seen.check_unchanged(entries)
   going_on = entries.filter(entry => entry.status is not :approved)
-  check_measurable(staff, db, going_on, "That swap can't be applied.")
+  measuring.check_entries(staff, db, going_on, "That swap can't be applied.")
   saved.swap(ids)
   db.put_run(run_id, saved)
 }
@@ -151,40 +152,6 @@ spec fn is_a_choice(ids: [Text]) -> Bool {
   ids.size > 0 and every i in 0..ids.size {
     every j in 0..i { ids[i] != ids[j] }
   }
-}
-
-spec fn are_measurable(db: State, entries: [Entry]) -> Bool {
-  every entry in entries {
-    every need in entry.ask.needs { db.can_record(need) }
-  }
-}
-
-// A refusal that named thousands couldn't be read.
-const most_reasons_given = 5
-
-// A sensor may have been retired or slowed since these requests were made.
-fn check_measurable(staff: Staff, db: State, entries: [Entry], refusal: Str) {
-  claim succeeds == are_measurable(db, entries)
-
-  user = User.of_staff(staff)
-  var reasons = List<Text>()
-  for entry in entries {
-    for need in entry.ask.needs {
-      fitted = db.sensor(user, need.sensor_id)
-      if fitted.details.obstacle(fitted.is_retired, need.rate) is some(obstacle) {
-        reasons.push("In “{entry.ask.title}”, {obstacle.reason}")
-      }
-    }
-  }
-
-  if reasons.is_empty() { return }
-  if reasons.size > most_reasons_given {
-    rest = reasons.size - most_reasons_given
-    reasons.truncate(most_reasons_given)
-    reasons.push("The cards show {rest.with_commas()} more.")
-  }
-
-  fail calls.invalid("{refusal} {reasons.join(" ")}")
 }
 
 export mutation defer(staff: Staff, edit db: State, run_id: Text, seen: Seen<Entry>, note: Note) {
@@ -269,7 +236,8 @@ export mutation lock(staff: Staff, edit db: State, now: Now, run_id: Text, seen:
   entries = saved.requests.map((id, request) => Entry(id, request))
   seen.check_unchanged(WholeRun { details: saved.details, entries })
   approved = entries.filter(entry => entry.status is :approved)
-  check_measurable(staff, db, approved, "The car can't record this list, so it can't be locked.")
+  refusal = "The car can't record this list, so it can't be locked."
+  measuring.check_entries(staff, db, approved, refusal)
   saved.lock_list(Lock { user_id: staff.id, at: now })
   prove every need in saved.granted() { db.can_record(need) }
   db.put_run(run_id, saved)

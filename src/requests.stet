@@ -4,6 +4,7 @@ import server/backend { Staff, Tx, User }
 import ../share/ask { Ask, Needs }
 import ../share/logger { Need }
 import ./desk { Entry }
+import ./measuring
 import ./run { Request, Run }
 import ./state { State }
 
@@ -105,7 +106,8 @@ export mutation revise(
   var saved = db.run_to_ask_of(user, run_id)
   request = state.own_request(user, saved, id, :revise)
   wanted = change.over(request.ask)
-  check_can_be_measured(user, db, saved, wanted, tx.now)
+  check_day_has_not_passed(saved, tx.now)
+  measuring.check_needs(user, db, wanted.needs)
   saved.revise(id, wanted)
   db.put_run(run_id, saved)
   wanted
@@ -128,12 +130,14 @@ export mutation withdraw(user: User, edit db: State, run_id: Text, seen: Seen<En
   db.put_run(run_id, saved)
 }
 
+// A request that doesn't fit is still accepted, since telemetry may make room for it.
 fn check_can_be_sent(user: User, db: State, saved: Run, wanted: Ask, now: Moment) {
   claim if succeeds {
     every need in wanted.needs { db.can_record(need) }
   }
 
-  check_can_be_measured(user, db, saved, wanted, now)
+  check_day_has_not_passed(saved, now)
+  measuring.check_needs(user, db, wanted.needs)
   if saved.requests.count((_, request) => request.author_id == user.id) >= most_per_person {
     fail calls.invalid(
       "You already have {most_per_person} requests on this run. Revise one of those instead."
@@ -141,16 +145,8 @@ fn check_can_be_sent(user: User, db: State, saved: Run, wanted: Ask, now: Moment
   }
 }
 
-// A request that doesn't fit is still accepted, since telemetry may make room for it.
-fn check_can_be_measured(user: User, db: State, saved: Run, wanted: Ask, now: Moment) {
+fn check_day_has_not_passed(saved: Run, now: Moment) {
   if saved.details.has_passed(now) {
     fail calls.invalid("This run's day has passed, so it takes no more requests.")
-  }
-
-  for need in wanted.needs {
-    fitted = db.sensor(user, need.sensor_id)
-    if fitted.details.obstacle(fitted.is_retired, need.rate) is some(obstacle) {
-      fail calls.invalid(obstacle.reason)
-    }
   }
 }

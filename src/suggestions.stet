@@ -2,6 +2,7 @@
 import server/backend { Staff, User }
 import ./best_list { Candidate }
 import ./desk { Entry }
+import ./measuring { is_measurable }
 import ./run { Request, Run }
 import ./state { State }
 
@@ -46,21 +47,12 @@ fn candidate_ids(user: User, db: State, saved: Run) -> List<Text> {
 
   var ids = List<Text>()
   for id, request in saved.requests {
-    if request.status is :waiting | :approved and is_measurable(user, db, request) { ids.push(id) }
+    if request.status is :waiting | :approved and is_measurable(user, db, request.ask.needs) {
+      ids.push(id)
+    }
   }
 
   ids.sorted_by(id => saved.requests[id].asked_at)
-}
-
-fn is_measurable(user: User, db: State, request: Request) -> Bool {
-  claim if succeeds {
-    result == every need in request.ask.needs { db.can_record(need) }
-  }
-
-  request.ask.needs.all(need => {
-    fitted = db.sensor(user, need.sensor_id)
-    fitted.details.obstacle(fitted.is_retired, need.rate) is none
-  })
 }
 
 fn best_of(saved: Run, ids: [Text]) -> List<Text> {
