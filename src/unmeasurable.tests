@@ -1,7 +1,7 @@
 // Requests that the car could measure when they were made, and now can't.
 import calls
 import random
-import test_tabs { BrowserTab, css }
+import test_tabs { css }
 import server/scenarios
 import ../share/logger { Need }
 import ./helpers/model { Probe }

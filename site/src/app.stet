@@ -3,11 +3,11 @@
 import calls { CallError }
 import site
 import widgets/dialog
-import ./gauge { Gauge }
-import ./layout { Layout }
 import ./account_screen
 import ./ask_screens
+import ./common/gauge { Gauge }
 import ./desk_screen
+import ./layout { Layout }
 import ./people_screen
 import ./reset_screens
 import ./runs_screen

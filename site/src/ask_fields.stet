@@ -9,11 +9,10 @@ import ../../share/logger { Need }
 import ../../share/sensor { Rate }
 import ../../src/desk { Desk }
 import ../../src/sensors { ListedSensor }
-import ./batch_bar { RoomLeft }
-import ./gauge { Gauge }
-import ./layout { Field }
-import ./request_card { ShareBar, if_approved }
-import ./sharing
+import ./common/forms { Field }
+import ./common/gauge { Gauge }
+import ./common/room { RoomLeft }
+import ./common/sharing { ShareBar, if_approved }
 
 pub view AskFields(board: Desk, edit wanted: Draft<Ask>) {
   live needs = @wanted.needs.filter_map(need => need.value())
@@ -172,7 +171,7 @@ view NeedFields(board: Desk, edit need: Draft<Need>, on.remove) {
 }
 
 view Quote(board: Desk, needs: List<Need>, is_unmeasurable: Bool, is_closed: Bool) {
-  live cost = sharing.cost_of(board, needs)
+  live cost = room.cost_of(board, needs)
   live asked = needs.sum(need => Int(need.rate))
 
   <dl>
@@ -184,7 +183,7 @@ view Quote(board: Desk, needs: List<Need>, is_unmeasurable: Bool, is_closed: Boo
   <p role="status">
     if not is_unmeasurable {
       <RoomLeft board={board} cost={@cost} is_ruled_out={is_closed}/>
-      if @cost > sharing.free_room(board) and not is_closed {
+      if @cost > room.free_room(board) and not is_closed {
         " You can still send it, but a request is granted whole or not at all."
       }
     }

@@ -6,8 +6,8 @@ import ../../share/ask { Ask }
 import ../../src/desk { Desk, Entry }
 import ../../src/requests
 import ./ask_fields { AskFields }
+import ./common/verdict { Verdict }
 import ./layout { Shell }
-import ./request_card { Verdict }
 
 view NewRequestScreen(id: Text) at "/runs/{id}/ask" in Shell {
   live board = await Server.desk.get(id)

@@ -4,18 +4,20 @@ import calls
 import ../../src/decisions
 import ../../src/desk { Desk, ListedRequest }
 import ../../src/suggestions { Suggestion }
-import ./gauge { Gauge, samples }
-import ./sharing
-import ./suggest_button { Caveat }
+import ./common/caveat { Caveat }
+import ./common/desk_sensors
+import ./common/gauge { Gauge }
+import ./common/room { RoomLeft }
+import ./common/wording { samples }
 
 pub view BatchBar(board: Desk, batch: List<ListedRequest>, suggested: Suggestion?, on.clear) {
   live decision = calls.deciding_on(batch.map(request => request.entry))
   live coming_off = batch.filter(request => request.entry.status is :approved)
   live going_on = batch.filter(request => request.entry.status is not :approved)
-  live load = sharing.load_after_swap(board, batch.map(request => request.entry.id))
+  live load = room.load_after_swap(board, batch.map(request => request.entry.id))
   live cost = @load - board.run.load
   live saving = batch.sum(request => request.margin) - @cost
-  live unmeasurable = @going_on.first_where(it => sharing.is_unmeasurable(board, it.entry))
+  live unmeasurable = @going_on.first_where(it => desk_sensors.is_unmeasurable(board, it.entry))
 
   // This doesn't follow a tick that's lost, since a button with a new label wouldn't be stopped.
   var is_swap = not @coming_off.is_empty()
@@ -52,7 +54,7 @@ pub view BatchBar(board: Desk, batch: List<ListedRequest>, suggested: Suggestion
       if board.is_staff {
         <button
           class="primary"
-          disabled={@cost > sharing.free_room(board) or @unmeasurable is not none}
+          disabled={@cost > room.free_room(board) or @unmeasurable is not none}
           on.click={
             if @is_swap {
               await Server.decisions.swap(board.run.id, @decision.seen)
@@ -68,15 +70,4 @@ pub view BatchBar(board: Desk, batch: List<ListedRequest>, suggested: Suggestion
       }
     </div>
   </div>
-}
-
-// "That fits" reads as a promise, so it isn't said of what's ruled out for some other reason.
-pub view RoomLeft(board: Desk, cost: Int, is_ruled_out: Bool) {
-  live left = sharing.free_room(board) - cost
-
-  if @left < 0 {
-    <span class="danger">"That's {(-@left).with_commas()} more than there's room for."</span>
-  } else if not is_ruled_out {
-    <span>"That fits, and leaves {@left.with_commas()} free."</span>
-  }
 }

@@ -6,8 +6,8 @@ import router
 import widgets/tabs
 import ../../src/desk { Desk }
 import ../../src/runs { RunSummary }
-import ./confirm_button { ConfirmButton }
-import ./gauge { Gauge }
+import ./common/confirm_button { ConfirmButton }
+import ./common/gauge { Gauge }
 import ./layout { Shell }
 import ./lock_button { LockButton }
 import ./logger_list { LoggerList }

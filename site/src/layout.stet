@@ -1,4 +1,4 @@
-// What the screens share.
+// The frames that go around the screens.
 import avatar { Avatar }
 import drafts
 import icons { Icon }
@@ -66,14 +66,3 @@ fn is_in(section: Str) -> Bool { (router.segments().first() else "") == section 
 
 // Goes around the screens that a visitor can open.
 pub view Lobby(children: view()) in Layout { <main class="flow narrow">children()</main> }
-
-// An input and its label. If what's typed is refused, Stet puts the reason after the label, inside
-// the div.
-pub view Field(label: Str, ...input) {<div><label>{label} <input .../></label></div>}
-
-pub view FormButtons(accept: Str, on.cancel) {
-  <footer>
-    <button type="button" on.click={on.cancel()}>"Cancel"</button>
-    <button class="primary">{accept}</button>
-  </footer>
-}

@@ -3,10 +3,9 @@ import calls
 import icons { Icon }
 import ../../src/decisions { WholeRun }
 import ../../src/desk { Desk }
-import ./confirm_button { ConfirmButton }
-import ./gauge { samples }
-import ./sharing
-import ./standing_warning
+import ./common/confirm_button { ConfirmButton }
+import ./common/desk_sensors
+import ./common/wording { missing_channels, missing_headline, samples }
 
 pub view LockButton(board: Desk) {
   live entries = board.requests.map(request => request.entry)
@@ -20,11 +19,9 @@ pub view LockButton(board: Desk) {
     view detail() {
       <p>{consequences(board)}</p>
       if not board.missing.is_empty() {
-        <p class="alert warning">
-          "{standing_warning.headline(board)}: {standing_warning.channels(board)}."
-        </p>
+        <p class="alert warning">"{missing_headline(board)}: {missing_channels(board)}."</p>
       }
-      if board.channels.any(channel => sharing.obstacle(board, channel) is not none) {
+      if board.channels.any(channel => desk_sensors.obstacle(board, channel) is not none) {
         <p class="alert warning">
           "The car can't measure an approved request, so the list can't be locked yet."
         </p>

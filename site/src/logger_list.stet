@@ -6,20 +6,21 @@ import icons { Icon }
 import extra/data_table { DataTable }
 import ../../share/logger { Need }
 import ../../src/desk { Desk }
-import ./gauge { Gauge, percent }
-import ./sharing
+import ./common/desk_sensors
+import ./common/gauge { Gauge, percent }
+import ./common/sharing
 
 data ChannelRow { sensor: Text, mark: Text?, system: Text, rate: Int, serves: Text }
 
 ChannelRow is fields.Fields
 
 fn ChannelRow.new(board: Desk, channel: Need) -> ChannelRow {
-  details = sharing.sensor_details(board, channel.sensor_id)
+  details = desk_sensors.sensor_details(board, channel.sensor_id)
   served = sharing.approved_rates(board, channel.sensor_id)
     .map(it => "{it.title} ({it.rate.with_commas()} Hz)")
   ChannelRow {
     sensor: details.name,
-    mark: sharing.obstacle(board, channel)?.mark,
+    mark: desk_sensors.obstacle(board, channel)?.mark,
     system: details.system.label,
     rate: channel.rate,
     serves: served.join(" · "),

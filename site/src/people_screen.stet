@@ -3,7 +3,8 @@ import avatar { Avatar }
 import ../../src/account
 import ../../src/people { Person }
 import ../../src/roles { Role }
-import ./layout { Field, Shell }
+import ./common/forms { Field }
+import ./layout { Shell }
 
 view PeopleScreen() at "/people" in Shell {
   live everyone = await Server.people.list()

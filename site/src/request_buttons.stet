@@ -10,11 +10,11 @@ import ../../src/decisions
 import ../../src/desk { Desk, Entry, ListedRequest }
 import ../../src/requests
 import ../../src/runs { RunSummary }
-import ./confirm_button { ConfirmButton }
-import ./gauge
-import ./layout { FormButtons }
-import ./runs_screen { dated_label }
-import ./sharing
+import ./common/confirm_button { ConfirmButton }
+import ./common/desk_sensors
+import ./common/forms { FormButtons }
+import ./common/room
+import ./common/wording { dated_label, samples }
 
 pub view RequestButtons(board: Desk, request: ListedRequest) {
   live title = request.entry.ask.title
@@ -66,7 +66,7 @@ pub view RequestButtons(board: Desk, request: ListedRequest) {
       class="small"
       aria-label="Approve {@title}"
       disabled={
-        request.margin > sharing.free_room(board) or sharing.is_unmeasurable(board, request.entry)
+        request.margin > room.free_room(board) or desk_sensors.is_unmeasurable(board, request.entry)
       }
       on.click={await Server.decisions.approve(board.run.id, @approval.seen)}
     >
@@ -129,7 +129,7 @@ fn consequences(run: RunSummary, request: ListedRequest) -> Text {
   }
 
   if request.entry.status is not :approved { return way_back }
-  "That frees {gauge.samples(request.margin)}, and everyone else keeps the rates that they need. {way_back}"
+  "That frees {samples(request.margin)}, and everyone else keeps the rates that they need. {way_back}"
 }
 
 view DeferDialog(run_id: Text, seen: Seen<Entry>, on.close) {

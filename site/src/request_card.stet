@@ -4,8 +4,10 @@ import icons { Icon }
 import widgets/relative_time { RelativeTime }
 import ../../share/logger { Need }
 import ../../src/desk { Desk, Entry, ListedRequest }
-import ./gauge { percent }
-import ./sharing { Share }
+import ./common/desk_sensors
+import ./common/room
+import ./common/sharing { ShareBar, if_approved, if_withdrawn }
+import ./common/verdict { Verdict }
 
 // `children` are its buttons.
 pub view RequestCard(board: Desk, request: ListedRequest, children: view()) {
@@ -30,13 +32,13 @@ pub view RequestCard(board: Desk, request: ListedRequest, children: view()) {
           </span>
         </p>
       </div>
-      <Price request={request} free={sharing.free_room(board)}/>
+      <Price request={request} free={room.free_room(board)}/>
     </header>
     if not @entry.ask.purpose.is_blank() { <p class="purpose">{@entry.ask.purpose}</p> }
     <ul class="needs">
       for need in @entry.ask.needs { <NeedLine board={board} entry={@entry} need={need}/> }
     </ul>
-    if sharing.is_unmeasurable(board, @entry) {
+    if desk_sensors.is_unmeasurable(board, @entry) {
       <p class="warning">
         if @entry.status is :approved {
           "The car can't measure this, so the list can't be locked while it's approved."
@@ -48,20 +50,6 @@ pub view RequestCard(board: Desk, request: ListedRequest, children: view()) {
     <Verdict request={request}/>
     <footer class="row">children()</footer>
   </li>
-}
-
-// Why a request is left out, if it is.
-pub view Verdict(request: ListedRequest) {
-  live status = request.entry.status
-
-  if @status is :deferred | :declined | :withdrawn {
-    <p class="verdict">
-      <span class="badge" class.warning={@status is :deferred} class.danger={@status is :declined}>
-        {@status.label}
-      </span>
-      " {request.note}"
-    </p>
-  }
 }
 
 view Price(request: ListedRequest, free: Int) {
@@ -90,8 +78,8 @@ view NeedLine(board: Desk, entry: Entry, need: Need) {
 
   <li>
     <span class="sensor">
-      {sharing.sensor_details(board, need.sensor_id).name}
-      if sharing.obstacle(board, need) is some(obstacle) {
+      {desk_sensors.sensor_details(board, need.sensor_id).name}
+      if desk_sensors.obstacle(board, need) is some(obstacle) {
         <span class="warning">" ({obstacle.mark})"</span>
       }
     </span>
@@ -108,24 +96,4 @@ view NeedLine(board: Desk, entry: Entry, need: Need) {
       if entry.status is :approved { {if_withdrawn(@share)} } else { {if_approved(@share)} }
     </small>
   </li>
-}
-
-// The solid part is recorded for others anyway, and the hatched part is for this request alone.
-pub view ShareBar(share: Share) {
-  <div class="gauge" aria-hidden="true">
-    <div class="recorded" style.width="{percent(share.rate - share.extra(), share.rate)}%"></div>
-    <div class="extra" style.width="{percent(share.extra(), share.rate)}%"></div>
-  </div>
-}
-
-pub fn if_approved(share: Share) -> Text {
-  (extra, shared) = (share.extra().with_commas(), share.shared_rate.with_commas())
-  if share.shared_rate == 0 { return "+{extra}, new" }
-  if share.extra() == 0 { "already at {shared} Hz" } else { "+{extra}, up from {shared} Hz" }
-}
-
-fn if_withdrawn(share: Share) -> Text {
-  shared = share.shared_rate.with_commas()
-  if share.shared_rate == 0 { return "would stop" }
-  if share.extra() == 0 { "would stay at {shared} Hz" } else { "would drop to {shared} Hz" }
 }

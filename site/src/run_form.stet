@@ -4,7 +4,7 @@ import router
 import widgets/dialog
 import ../../share/run_details { RunDetails }
 import ../../src/runs { RunSummary }
-import ./layout { Field, FormButtons }
+import ./common/forms { Field, FormButtons }
 
 // A new run is usually at the same circuit as the latest, with the same logger.
 pub view NewRunDialog(latest: RunDetails?, on.close) {

@@ -4,10 +4,10 @@ import icons { Icon }
 import locale
 import time
 import extra/data_table { DataTable }
-import ../../share/run_details { RunDetails }
 import ../../src/account
 import ../../src/runs { RunSummary }
-import ./gauge { Gauge }
+import ./common/gauge { Gauge }
+import ./common/wording { dated_label, samples }
 import ./layout { Shell }
 import ./run_form { NewRunDialog }
 
@@ -42,9 +42,6 @@ view RunsScreen() at "/" in Shell {
   }
 }
 
-// For choosing between runs, since each day of a test may have its own "Run 1".
-pub fn dated_label(details: RunDetails) -> Text { "{details.label()} · {locale.date(details.day)}" }
-
 view RunCard(run: RunSummary) {
   live details = run.details
 
@@ -54,7 +51,7 @@ view RunCard(run: RunSummary) {
       <h2>{@details.name}</h2>
       <p class="room">
         <strong>{(@details.capacity - run.load).with_commas()}</strong>
-        " of {gauge.samples(@details.capacity)} free"
+        " of {samples(@details.capacity)} free"
       </p>
       <Gauge load={run.load} capacity={@details.capacity}/>
       <p class="row">

@@ -3,7 +3,7 @@ import editing { Draft }
 import widgets/dialog
 import ../../share/sensor { SensorDetails, System }
 import ../../src/sensors { ListedSensor }
-import ./layout { Field, FormButtons }
+import ./common/forms { Field, FormButtons }
 
 pub view NewSensorDialog(on.close) {
   var draft = Draft<SensorDetails>.blank()

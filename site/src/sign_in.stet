@@ -1,7 +1,7 @@
 // Signing in, which loads the page afresh, at the same address.
 import notices
 import ../../src/account
-import ./layout { Field }
+import ./common/forms { Field }
 
 pub view SignInForm() {
   <div class="card stack sign-in">

@@ -2,13 +2,13 @@
 import icons { Icon }
 import ../../src/desk { Desk }
 import ../../src/requests
-import ./sharing
+import ./common/wording { missing_channels, missing_headline }
 
 pub view StandingWarning(board: Desk) {
   <div class="standing-warning alert warning">
     <div role="status">
-      <strong>{headline(board)}</strong>
-      <p>{channels(board)}</p>
+      <strong>{missing_headline(board)}</strong>
+      <p>{missing_channels(board)}</p>
     </div>
     if board.is_staff {
       <button on.click={_ = await Server.requests.add_standing(board.run.id)}>
@@ -16,16 +16,4 @@ pub view StandingWarning(board: Desk) {
       </button>
     }
   </div>
-}
-
-pub fn headline(board: Desk) -> Text {
-  "{board.missing.size.with_noun("standing channel is", "standing channels are")} missing"
-}
-
-pub fn channels(board: Desk) -> Text {
-  named = board.missing.map(need => {
-    "{sharing.sensor_details(board, need.sensor_id).name} at {need.rate.with_commas()} Hz"
-  })
-
-  named.join(", ")
 }

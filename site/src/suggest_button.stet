@@ -3,6 +3,7 @@ import icons { Icon }
 import widgets/toasts
 import ../../src/desk { Desk }
 import ../../src/suggestions { Suggestion }
+import ./common/caveat { Caveat }
 
 // `shown` is the last suggestion, for as long as the ticks are still its own.
 pub view SuggestButton(board: Desk, shown: Suggestion?, on.suggest: Suggestion) {
@@ -32,10 +33,4 @@ pub view SuggestButton(board: Desk, shown: Suggestion?, on.suggest: Suggestion) 
       }
     </div>
   </div>
-}
-
-pub view Caveat(suggestion: Suggestion) {
-  if not suggestion.is_surely_best {
-    <p class="caveat warning">"With so many requests, this list may not be the best."</p>
-  }
 }

@@ -25,5 +25,3 @@ pub view Gauge(load: Int, capacity: Int, extra: Int = 0) {
 }
 
 pub fn percent(part: Int, whole: Int) -> F64 { F64(part * 1_000 / max(whole, 1)) / 10.0 }
-
-pub fn samples(count: Int) -> Text { "{count.with_commas()} samples/s" }

@@ -1,7 +1,7 @@
 // How a request's sensors overlap with what's approved for others.
-import ../../share/logger { Need, highest_rate, plain_load }
-import ../../share/sensor { Obstacle, SensorDetails }
-import ../../src/desk { Desk, Entry, ListedRequest }
+import ../../../share/logger { highest_rate }
+import ../../../src/desk { Desk, ListedRequest }
+import ./gauge { percent }
 
 // `shared_rate` is the rate at which the sensor is recorded anyway, for the request whose title is
 // `shared_with`. It's 0 if no other approved request needs the sensor.
@@ -47,37 +47,22 @@ spec fn rate_for_others(other: ListedRequest, request_id: Str, sensor_id: Str) -
   highest_rate(other.entry.ask.needs, sensor_id)
 }
 
-// What approving these needs together would add.
-pub fn cost_of(board: Desk, wanted: [Need]) -> Int {
-  claim result == plain_load(board.channels + wanted) - plain_load(board.channels)
-
-  logger.extra_cost(board.channels, wanted)
+// The solid part is recorded for others anyway, and the hatched part is for this request alone.
+pub view ShareBar(share: Share) {
+  <div class="gauge" aria-hidden="true">
+    <div class="recorded" style.width="{percent(share.rate - share.extra(), share.rate)}%"></div>
+    <div class="extra" style.width="{percent(share.extra(), share.rate)}%"></div>
+  </div>
 }
 
-// The load once those of these requests that are approved have come off, and the others gone on.
-pub fn load_after_swap(board: Desk, ids: [Text]) -> Int {
-  // `the_load_shown_is_what_a_swap_gives`, in src/desk.stet, goes on from this.
-  spec left_on = board.requests.filter(it => (it.entry.status is :approved) != ids.has(it.entry.id))
-  claim result == plain_load(left_on.flat_map(it => it.entry.ask.needs[..]))
-
-  listed = board.requests.filter(it => (it.entry.status is :approved) != ids.has(it.entry.id))
-  logger.load(listed.flat_map(it => it.entry.ask.needs))
+pub fn if_approved(share: Share) -> Text {
+  (extra, shared) = (share.extra().with_commas(), share.shared_rate.with_commas())
+  if share.shared_rate == 0 { return "+{extra}, new" }
+  if share.extra() == 0 { "already at {shared} Hz" } else { "+{extra}, up from {shared} Hz" }
 }
 
-pub fn free_room(board: Desk) -> Int { board.run.details.capacity - board.run.load }
-
-pub fn sensor_details(board: Desk, sensor_id: Str) -> SensorDetails {
-  board.sensors.first_where(it => it.id == sensor_id)?.details else panic("sensors aren't deleted")
-}
-
-// A locked list is a record of what the car had then, so later changes to its sensors don't show.
-pub fn obstacle(board: Desk, need: Need) -> Obstacle? {
-  if board.locked_by is not none { return none }
-  fitted =
-    board.sensors.first_where(it => it.id == need.sensor_id) else panic("sensors aren't deleted")
-  fitted.details.obstacle(fitted.is_retired, need.rate)
-}
-
-pub fn is_unmeasurable(board: Desk, entry: Entry) -> Bool {
-  entry.ask.needs.any(need => obstacle(board, need) is not none)
+pub fn if_withdrawn(share: Share) -> Text {
+  shared = share.shared_rate.with_commas()
+  if share.shared_rate == 0 { return "would stop" }
+  if share.extra() == 0 { "would stay at {shared} Hz" } else { "would drop to {shared} Hz" }
 }
