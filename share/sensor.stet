@@ -25,18 +25,29 @@ pub data SensorDetails {
 // One request asks for them all, and a request has at most 40 sensors.
 pub const most_standing = 40
 
-// What keeps the car from recording a sensor. `mark` goes beside its name, and `reason` in a
-// refusal.
-pub data Obstacle { mark: Text, reason: Text }
+// What keeps the car from recording a sensor.
+pub data Obstacle {
+  mark: Text,       // for beside its name, on a card or the logger's list
+  form_mark: Text,  // for a request's form, which shows the top rate anyway
+  reason: Text,     // for a refusal
+}
 
 pub fn SensorDetails.obstacle(self, is_retired: Bool, rate: Rate) -> Obstacle? {
   claim (result is none) == (not is_retired and rate <= @top_rate)
 
   if is_retired {
-    return Obstacle { mark: "retired", reason: "{@name} is no longer on the car." }
+    return Obstacle {
+      mark: "retired",
+      form_mark: "retired",
+      reason: "{@name} is no longer on the car.",
+    }
   }
 
   if rate <= @top_rate { return none }
   limit = "{@top_rate.with_commas()} Hz"
-  Obstacle { mark: "top rate is {limit}", reason: "{@name} can't be sampled faster than {limit}." }
+  Obstacle {
+    mark: "top rate is {limit}",
+    form_mark: "too fast for it",
+    reason: "{@name} can't be sampled faster than {limit}.",
+  }
 }

@@ -9,16 +9,12 @@ import ../../share/logger { Need }
 import ../../share/sensor { Rate }
 import ../../src/desk { Desk }
 import ../../src/sensors { ListedSensor }
+import ./common/desk_sensors
 import ./common/forms { Field }
-import ./common/gauge { Gauge }
-import ./common/room { RoomLeft }
 import ./common/sharing { ShareBar, if_approved }
+import ./cost_panel { CostPanel }
 
 pub view AskFields(board: Desk, edit wanted: Draft<Ask>) {
-  live needs = @wanted.needs.filter_map(need => need.value())
-  live is_unmeasurable = @wanted.needs.any(need => obstacle_mark(board, need) is not none)
-  live is_closed = board.run.phase is not :open
-
   <div class="stack">
     <Field
       label="Title"
@@ -38,21 +34,7 @@ pub view AskFields(board: Desk, edit wanted: Draft<Ask>) {
       }
     </ul>
   </div>
-  <aside class="logger-panel quote dark" aria-label="What it would cost">
-    if @needs.size == @wanted.needs.size {
-      <Quote
-        board={board}
-        needs={@needs}
-        is_unmeasurable={@is_unmeasurable}
-        is_closed={@is_closed}
-      />
-    } else {
-      <p>"Give each sensor a whole rate to see the cost."</p>
-      if @is_unmeasurable or @is_closed {
-        <p role="status"><Refusals is_unmeasurable={@is_unmeasurable} is_closed={@is_closed}/></p>
-      }
-    }
-  </aside>
+  <CostPanel board={board} rows={@wanted.needs}/>
   <footer>
     <button
       type="button"
@@ -65,14 +47,6 @@ pub view AskFields(board: Desk, edit wanted: Draft<Ask>) {
     </button>
     <button class="primary">"Send to the desk"</button>
   </footer>
-}
-
-// Unlike a card's mark, this needs no readable rate, and stays once the run is locked.
-fn obstacle_mark(board: Desk, need: Draft<Need>) -> Text? {
-  fitted = try board.sensors.first_where(it => it.id == need.sensor_id.text())
-  if fitted.is_retired { return "retired" }
-  rate = try need.rate.value()
-  if rate > fitted.details.top_rate { "too fast for it" } else { none }
 }
 
 // A sensor that's already recorded starts at that rate, which costs nothing.
@@ -133,7 +107,7 @@ view NeedFields(board: Desk, edit need: Draft<Need>, on.remove) {
   live sensor_id = @need.sensor_id.text()
   live share = sharing.share_of(board, "", @sensor_id, @need.rate.value() else 0)
 
-  details = board.sensors.first_where(it => it.id == @sensor_id)?.details else return
+  details = desk_sensors.find(board, @sensor_id)?.details else return
 
   <li>
     <div>
@@ -153,8 +127,8 @@ view NeedFields(board: Desk, edit need: Draft<Need>, on.remove) {
     </div>
     <div class="need-cost">
       <ShareBar share={@share}/>
-      if obstacle_mark(board, @need) is some(mark) {
-        <small class="effect danger">{mark}</small>
+      if desk_sensors.obstacle_on_form(board, @need) is some(obstacle) {
+        <small class="effect danger">{obstacle.form_mark}</small>
       } else if @share.rate > 0 {
         <small class="effect">{if_approved(@share)}</small>
       }
@@ -168,35 +142,4 @@ view NeedFields(board: Desk, edit need: Draft<Need>, on.remove) {
       <Icon name={icons.x}/>
     </button>
   </li>
-}
-
-view Quote(board: Desk, needs: List<Need>, is_unmeasurable: Bool, is_closed: Bool) {
-  live cost = room.cost_of(board, needs)
-  live asked = needs.sum(need => Int(need.rate))
-
-  <dl>
-    <div><dt>"You're asking for"</dt><dd>{@asked.with_commas()}</dd></div>
-    <div><dt>"Recorded for others anyway"</dt><dd>{(@asked - @cost).with_commas()}</dd></div>
-    <div class="total"><dt>"It would add, in samples/s"</dt><dd>{@cost.with_commas()}</dd></div>
-  </dl>
-  <Gauge load={board.run.load} capacity={board.run.details.capacity} extra={@cost}/>
-  <p role="status">
-    if not is_unmeasurable {
-      <RoomLeft board={board} cost={@cost} is_ruled_out={is_closed}/>
-      if @cost > room.free_room(board) and not is_closed {
-        " You can still send it, but a request is granted whole or not at all."
-      }
-    }
-    <Refusals is_unmeasurable={is_unmeasurable} is_closed={is_closed}/>
-  </p>
-}
-
-// Why sending would be refused. On a phone, the warning at the top is out of sight of the button.
-view Refusals(is_unmeasurable: Bool, is_closed: Bool) {
-  if is_unmeasurable {
-    <span class="danger">"The car can't measure this request."</span>
-  }
-  if is_closed {
-    <span class="danger closed">" This run takes no more requests."</span>
-  }
 }

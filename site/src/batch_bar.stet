@@ -16,6 +16,7 @@ pub view BatchBar(board: Desk, batch: List<ListedRequest>, suggested: Suggestion
   live going_on = batch.filter(request => request.entry.status is not :approved)
   live load = room.load_after_swap(board, batch.map(request => request.entry.id))
   live cost = @load - board.run.load
+  live left = room.free_room(board) - @cost
   live saving = batch.sum(request => request.margin) - @cost
   live unmeasurable = @going_on.first_where(it => desk_sensors.is_unmeasurable(board, it.entry))
 
@@ -34,7 +35,7 @@ pub view BatchBar(board: Desk, batch: List<ListedRequest>, suggested: Suggestion
       }
       <p class="load">"The load would be " <b>{samples(@load)}</b> "."</p>
       <small>
-        <RoomLeft board={board} cost={@cost} is_ruled_out={@unmeasurable is not none}/>
+        if @left < 0 or @unmeasurable is none { <RoomLeft left={@left}/> }
         if @coming_off.is_empty() and @saving > 0 {
           " They save {@saving.with_commas()} by sharing sensors."
         }
@@ -54,7 +55,7 @@ pub view BatchBar(board: Desk, batch: List<ListedRequest>, suggested: Suggestion
       if board.is_staff {
         <button
           class="primary"
-          disabled={@cost > room.free_room(board) or @unmeasurable is not none}
+          disabled={@left < 0 or @unmeasurable is not none}
           on.click={
             if @is_swap {
               await Server.decisions.swap(board.run.id, @decision.seen)

@@ -15,7 +15,7 @@ data ChannelRow { sensor: Text, mark: Text?, system: Text, rate: Int, serves: Te
 ChannelRow is fields.Fields
 
 fn ChannelRow.new(board: Desk, channel: Need) -> ChannelRow {
-  details = desk_sensors.sensor_details(board, channel.sensor_id)
+  details = desk_sensors.get(board, channel.sensor_id).details
   served = sharing.approved_rates(board, channel.sensor_id)
     .map(it => "{it.title} ({it.rate.with_commas()} Hz)")
   ChannelRow {

@@ -78,7 +78,7 @@ view NeedLine(board: Desk, entry: Entry, need: Need) {
 
   <li>
     <span class="sensor">
-      {desk_sensors.sensor_details(board, need.sensor_id).name}
+      {desk_sensors.get(board, need.sensor_id).details.name}
       if desk_sensors.obstacle(board, need) is some(obstacle) {
         <span class="warning">" ({obstacle.mark})"</span>
       }

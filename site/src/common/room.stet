@@ -21,13 +21,12 @@ pub fn load_after_swap(board: Desk, ids: [Text]) -> Int {
 
 pub fn free_room(board: Desk) -> Int { board.run.details.capacity - board.run.load }
 
-// "That fits" reads as a promise, so it isn't said of what's ruled out for some other reason.
-pub view RoomLeft(board: Desk, cost: Int, is_ruled_out: Bool) {
-  live left = free_room(board) - cost
-
-  if @left < 0 {
-    <span class="danger">"That's {(-@left).with_commas()} more than there's room for."</span>
-  } else if not is_ruled_out {
-    <span>"That fits, and leaves {@left.with_commas()} free."</span>
+// `left` is what would be free, and is negative if there's no room. "That fits" reads as a promise,
+// so don't have this say it of what's ruled out for some other reason.
+pub view RoomLeft(left: Int) {
+  if left < 0 {
+    <span class="danger">"That's {(-left).with_commas()} more than there's room for."</span>
+  } else {
+    <span>"That fits, and leaves {left.with_commas()} free."</span>
   }
 }

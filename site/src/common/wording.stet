@@ -15,7 +15,7 @@ pub fn missing_headline(board: Desk) -> Text {
 
 pub fn missing_channels(board: Desk) -> Text {
   named = board.missing.map(need => {
-    "{desk_sensors.sensor_details(board, need.sensor_id).name} at {need.rate.with_commas()} Hz"
+    "{desk_sensors.get(board, need.sensor_id).details.name} at {need.rate.with_commas()} Hz"
   })
 
   named.join(", ")
