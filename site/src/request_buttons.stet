@@ -1,8 +1,7 @@
 // The buttons on a request. The server says which of them this person may use.
-import calls { Seen }
+import calls
 import icons { Icon }
 import router
-import widgets/dialog
 import widgets/menus
 import widgets/toasts
 import ../../share/ask { Priority }
@@ -12,16 +11,15 @@ import ../../src/requests
 import ../../src/runs { RunSummary }
 import ./common/confirm_button { ConfirmButton }
 import ./common/desk_sensors
-import ./common/forms { FormButtons }
 import ./common/room
 import ./common/wording { dated_label, samples }
+import ./leave_out_dialog { LeaveOutDialog, LeavingOut }
 
 pub view RequestButtons(board: Desk, request: ListedRequest) {
   live title = request.entry.ask.title
   live approval = calls.deciding_on(List.filled(1, request.entry))
   live decision = calls.deciding_on(request.entry)  // A dialog's own would miss an earlier change.
-  var is_deferring = false
-  var is_declining = false
+  var leaving_out: LeavingOut? = none
 
   if request.is_mine and (request.entry.status is not :waiting or board.run.phase is not :open) {
     <AskAgainMenu run_id={board.run.id} entry={request.entry}/>
@@ -52,12 +50,12 @@ pub view RequestButtons(board: Desk, request: ListedRequest) {
     </menus.Menu>
   }
   if request.actions.has(:decline) {
-    <button class="ghost small" aria-label="Decline {@title}" on.click={@is_declining = true}>
+    <button class="ghost small" aria-label="Decline {@title}" on.click={@leaving_out = :decline}>
       "Decline"
     </button>
   }
   if request.actions.has(:defer) {
-    <button class="ghost small" aria-label="Defer {@title}" on.click={@is_deferring = true}>
+    <button class="ghost small" aria-label="Defer {@title}" on.click={@leaving_out = :defer}>
       "Defer"
     </button>
   }
@@ -73,11 +71,13 @@ pub view RequestButtons(board: Desk, request: ListedRequest) {
       "Approve"
     </button>
   }
-  if @is_deferring {
-    <DeferDialog run_id={board.run.id} seen={@decision.seen} on.close={@is_deferring = false}/>
-  }
-  if @is_declining {
-    <DeclineDialog run_id={board.run.id} seen={@decision.seen} on.close={@is_declining = false}/>
+  if @leaving_out is some(how) {
+    <LeaveOutDialog
+      how={how}
+      run_id={board.run.id}
+      seen={@decision.seen}
+      on.close={@leaving_out = none}
+    />
   }
 }
 
@@ -130,34 +130,4 @@ fn consequences(run: RunSummary, request: ListedRequest) -> Text {
 
   if request.entry.status is not :approved { return way_back }
   "That frees {samples(request.margin)}, and everyone else keeps the rates that they need. {way_back}"
-}
-
-view DeferDialog(run_id: Text, seen: Seen<Entry>, on.close) {
-  <dialog.Dialog aria-label="Defer a request" on.close={on.close()}>
-    <h2>"Defer “{seen.value.ask.title}”"</h2>
-    <form
-      on.submit={
-        await Server.decisions.defer(run_id, seen, form)
-        on.close()
-      }
-    >
-      <div><label>"Note for its author" <textarea name="note"></textarea></label></div>
-      <FormButtons accept="Defer it" on.cancel={on.close()}/>
-    </form>
-  </dialog.Dialog>
-}
-
-view DeclineDialog(run_id: Text, seen: Seen<Entry>, on.close) {
-  <dialog.Dialog aria-label="Decline a request" on.close={on.close()}>
-    <h2>"Decline “{seen.value.ask.title}”"</h2>
-    <form
-      on.submit={
-        await Server.decisions.decline(run_id, seen, form)
-        on.close()
-      }
-    >
-      <div><label>"Reason" <textarea name="note" required></textarea></label></div>
-      <FormButtons accept="Decline it" on.cancel={on.close()}/>
-    </form>
-  </dialog.Dialog>
 }
