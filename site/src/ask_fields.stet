@@ -105,7 +105,7 @@ view SensorPicker(board: Desk, edit needs: Draft<Needs>) {
 
 view NeedFields(board: Desk, edit need: Draft<Need>, on.remove) {
   live sensor_id = @need.sensor_id.text()
-  live share = sharing.share_of(board, "", @sensor_id, @need.rate.value() else 0)
+  live share = sharing.share_of(board, @sensor_id, @need.rate.value() else 0)
 
   details = desk_sensors.find(board, @sensor_id)?.details else return
 

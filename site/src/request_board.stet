@@ -34,7 +34,7 @@ fn can_be_ticked(board: Desk, request: ListedRequest) -> Bool {
 pub view RequestBoard(board: Desk, is_shown: Bool) {
   // A tick is for a request as it stood, so a batch can't undo a later decision on it.
   var ticked: List<Entry> = []
-  var presses = 0
+  var choice_number = 0  // goes up whenever this person sets the ticks, by hand or by a suggestion
   var suggested: Suggestion? = none
   live entries = board.requests.map(it => it.entry)
   live batch = board.requests.filter(it => @ticked.has(it.entry) and can_be_ticked(board, it))
@@ -56,7 +56,7 @@ pub view RequestBoard(board: Desk, is_shown: Bool) {
   fn set_ticks(ticks: List<Entry>, suggestion: Suggestion? = none) {
     @ticked = ticks
     @suggested = suggestion
-    @presses += 1
+    @choice_number += 1
   }
 
   fn toggle(entry: Entry) {
@@ -84,10 +84,10 @@ pub view RequestBoard(board: Desk, is_shown: Bool) {
       }
     </div>
 
-    // It starts over at each tick, so that only other people's changes stop an approval.
+    // It starts over at each choice, so that only other people's changes stop an approval.
     if not @batch.is_empty() {
       <BatchBar
-        key={@presses}
+        key={@choice_number}
         board={board}
         batch={@batch}
         suggested={@suggested}

@@ -74,7 +74,7 @@ view Price(request: ListedRequest, free: Int) {
 }
 
 view NeedLine(board: Desk, entry: Entry, need: Need) {
-  live share = sharing.share_of(board, entry.id, need.sensor_id, need.rate)
+  live share = sharing.share_of(board, need.sensor_id, need.rate, apart_from: entry.id)
 
   <li>
     <span class="sensor">

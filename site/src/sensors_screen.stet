@@ -13,7 +13,8 @@ data SensorRow {
   system: Text,
   top_rate: Int,
   standing_rate: Int?,
-  status: Text,
+  status: Text,  // for the table to show, search and filter by
+  is_retired: Bool,
 }
 
 SensorRow is fields.Fields
@@ -26,6 +27,7 @@ fn SensorRow.new(sensor: ListedSensor) -> SensorRow {
     top_rate: sensor.details.top_rate,
     standing_rate: sensor.details.standing_rate.map(rate => Int(rate)),
     status: if sensor.is_retired { "Retired" } else { "On the car" },
+    is_retired: sensor.is_retired,
   }
 }
 
@@ -64,9 +66,7 @@ view SensorsScreen() at "/sensors" in Shell {
     <DataTable table={@table} label="Sensors">
       view cell(row, field) {
         match field {
-          "status" => <span class="status" class.success={row.status != "Retired"}>
-            {row.status}
-          </span>
+          "status" => <span class="status" class.success={not row.is_retired}>{row.status}</span>
           "actions" => if @catalog.first_where(it => it.id == row.id) is some(listed) {
             <SensorButtons listed={listed}/>
           }

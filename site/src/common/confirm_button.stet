@@ -28,6 +28,8 @@ pub view ConfirmButton(
       toasts.show(notice, kind: :warning, duration: 0s)
     })
 
+    // `on_exit` runs when the task ends, so this keeps it going until the button's removal stops
+    // it.
     await until false
   }
 

@@ -23,27 +23,29 @@ pub fn approved_rates(board: Desk, sensor_id: Str) -> List<ApprovedRate> {
   rates.sorted_by(it => -it.rate)
 }
 
-pub fn share_of(board: Desk, request_id: Str, sensor_id: Str, rate: Int) -> Share {
+// A card gives its own request's id as `apart_from`. What's on a form isn't approved, so it
+// needn't.
+pub fn share_of(board: Desk, sensor_id: Str, rate: Int, apart_from: Str? = none) -> Share {
   claim result.rate == rate
 
   // It's the highest rate at which another approved request needs the sensor.
   claim every other in board.requests {
-    rate_for_others(other, request_id, sensor_id) <= result.shared_rate
+    rate_for_others(other, apart_from, sensor_id) <= result.shared_rate
   }
 
   claim result.shared_rate == 0 or any other in board.requests {
-    rate_for_others(other, request_id, sensor_id) == result.shared_rate
+    rate_for_others(other, apart_from, sensor_id) == result.shared_rate
       and other.entry.ask.title == result.shared_with
   }
 
   rates = approved_rates(board, sensor_id)
-  fastest = rates.first_where(it => it.request_id != request_id) else return Share { rate }
+  fastest = rates.first_where(it => it.request_id != apart_from) else return Share { rate }
   Share { rate, shared_rate: fastest.rate, shared_with: fastest.title }
 }
 
 // The rate at which `other` has the sensor recorded, or 0 if it's the request itself.
-spec fn rate_for_others(other: ListedRequest, request_id: Str, sensor_id: Str) -> Int {
-  if other.entry.id == request_id or other.entry.status is not :approved { return 0 }
+spec fn rate_for_others(other: ListedRequest, apart_from: Str?, sensor_id: Str) -> Int {
+  if other.entry.id == apart_from or other.entry.status is not :approved { return 0 }
   highest_rate(other.entry.ask.needs, sensor_id)
 }
 
