@@ -47,6 +47,10 @@ fn candidate_ids(user: User, db: State, saved: Run) -> List<Text> {
 
   var ids = List<Text>()
   for id, request in saved.requests {
+    invariant every chosen in ids {
+      saved.requests.get(chosen)?.status is some(:waiting | :approved)
+    }
+
     if request.status is :waiting | :approved and is_measurable(user, db, request.ask.needs) {
       ids.push(id)
     }
